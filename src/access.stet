@@ -1,0 +1,65 @@
+// Who is calling, and which rows they may reach. A statement takes each table from one of these
+// functions. There is one store, and everyone who is signed in may read all of its books.
+
+import json { Json }
+import keys
+import sql { Row }
+import server/auth
+import server/http { Staff }
+import server/row_ids
+import server/tables
+import server/verbs
+
+// ## Callers
+
+// In order of rank, since the library knows a role by its number.
+pub type Role = clerk | supervisor | admin
+pub Role is Json
+pub Role is Row
+
+pub type Supervisor = Staff<Text>
+pub type Admin = verbs.HasRole<Text, 2>
+
+// The first migration adds this account.
+const admin_id: Str = "1"
+
+data TokenOwner is Row { id: Int, role: Role }
+
+// The admin's token is a setting. Every other is stored, as its hash.
+pub fn sign_in(request: http.SignInRequest, admin_token: keys.Key) -> auth.SignIn<Text> {
+  proof = auth.verify_key("ADMIN_TOKEN", request.bearer(), admin_token) catch e {
+    return auth.key_unavailable(e)
+  }
+
+  if proof is not none {
+    return auth.by_proof_lookup(proof, _ => :found(copy admin_id, Int(Role.admin)))
+  }
+
+  auth.by_hash(request.bearer(), hash => {
+    owner = Accounts.whole().find_by_token<TokenOwner>("token_hash", hash) else return :unknown
+    :found("{owner.id}", Int(owner.role))
+  })
+}
+
+// ## Tables
+
+pub type Accounts {}
+
+Accounts is tables.OfMember {
+  name = "account"
+  member_column = "id"
+}
+
+pub fn accounts_for(_: Admin) -> sql.Writable<Accounts, sql.Everyone> { Accounts.whole().shared() }
+
+pub type Items {}
+Items is tables.Shared { name = "item" }
+
+pub Items is row_ids.Table {
+  Key = Int
+  fn column() -> row_ids.Column { Items.whole().ids_in("id") }
+}
+
+pub fn items() -> sql.Rows<Items> { Items.rows().read_only() }
+
+pub fn items_for(_: Supervisor) -> sql.Writable<Items, sql.Everyone> { Items.rows() }
