@@ -1,10 +1,12 @@
 // Who is calling, and which rows they may reach. A statement takes each table from one of these
 // functions. There is one store, and everyone who is signed in may read all of its books.
 
+import error
 import json { Json }
 import keys
 import sql { Row }
 import server/auth
+import server/db { Tx }
 import server/http { Staff }
 import server/row_ids
 import server/tables
@@ -63,3 +65,28 @@ pub Items is row_ids.Table {
 pub fn items() -> sql.Rows<Items> { Items.rows().read_only() }
 
 pub fn items_for(_: Supervisor) -> sql.Writable<Items, sql.Everyone> { Items.rows() }
+
+// Each table of an item's books is only writable with one of these. So an item's writes take turns,
+// and what a handler has read is still true when it commits.
+pub check LockedItem { pub id: Int }
+
+pub fn lock_item(edit tx: Tx, id: Int) -> LockedItem {
+  locked = tx.one<Int>("select id from {Items.rows()} where id = {id} for update")
+  LockedItem { id: error.found(locked) }
+}
+
+pub type PackSizes {}
+PackSizes is tables.Shared { name = "pack_size" }
+
+pub PackSizes is row_ids.Table {
+  Key = Int
+  fn column() -> row_ids.Column { PackSizes.whole().ids_in("id") }
+}
+
+pub fn pack_sizes(item_id: Int) -> sql.Rows<PackSizes> {
+  PackSizes.rows().where("item_id = {item_id}").read_only()
+}
+
+pub fn pack_sizes_for(_: Supervisor, item: LockedItem) -> sql.Writable<PackSizes, sql.Everyone> {
+  PackSizes.rows().restrict_to("item_id = {item.id}")
+}

@@ -27,5 +27,17 @@ pub Migrations is db.Schema {
       "create_item",
       "create table item (id bigserial primary key, code text not null unique, name text not null)",
     ),
+    db.step(
+      "create_pack_size",
+      """
+        create table pack_size (
+          id bigserial primary key,
+          item_id bigint not null references item,
+          unit text not null check (unit <> 'piece'),
+          pieces bigint not null check (pieces > 0),
+          valid_from date not null,
+          unique (item_id, unit, valid_from))
+        """,
+    ),
   ]
 }

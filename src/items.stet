@@ -2,6 +2,7 @@
 import error
 import json { Json }
 import sql { Row }
+import time { Date }
 import server/db { Page, Tx }
 import server/http { Created, SignedIn }
 import server/owned
@@ -16,6 +17,9 @@ pub fn add_routes(edit router: http.Router<Text>) {
 
 // Reads a list's `after` and `limit` from the query string.
 pub type Paging = owned.Wanted<100>
+
+// A date that Postgres can store. It has no year 0.
+pub type Day = Date where it.year >= 1
 
 type Code = Text where 1 <= it.char_count() <= 100
 type Name = Text where 1 <= it.char_count() <= 500
@@ -38,3 +42,5 @@ fn list_items(_: SignedIn<Text>, filter: Filter, paging: Paging) -> Page<Item> {
   if filter.code is some(code) { rows = rows.where("code = {code}") }
   db.page<Item>(rows, "id", paging.page())
 }
+
+pub fn must_exist(edit tx: Tx, id: Int) { _ = error.found(tx.find<Item>(access.items(), id)) }

@@ -1,0 +1,68 @@
+// The routes for an item's pack sizes over time.
+import error
+import json { Json }
+import sql { Row }
+import time { Date }
+import server/db { Page, Tx }
+import server/http { Created, SignedIn }
+import server/row
+import server/row_ids { Id }
+import server/verbs { Verbs }
+import ./access { PackSizes, Supervisor }
+import ./items { Paging }
+import ./units { Amount, PackSize, UnitName }
+
+pub fn add_routes(edit router: http.Router<Text>) {
+  router.change("POST /items/:item_id/pack-sizes", add_pack_size)
+  router.query("GET /items/:item_id/pack-sizes", list_pack_sizes)
+  router.change("DELETE /items/:item_id/pack-sizes/:id", remove_pack_size)
+}
+
+const max_for_item = 50
+
+data NewPackSize is Json { unit: UnitName, pieces: Amount, valid_from: items.Day }
+data PackSizeView is Json, Row { id: Id<PackSizes>, unit: Text, pieces: Int, valid_from: Date }
+
+fn add_pack_size(
+  supervisor: Supervisor,
+  edit tx: Tx,
+  item_id: Int,
+  new: NewPackSize,
+) -> Created<PackSizeView> {
+  sizes = access.pack_sizes_for(supervisor, access.lock_item(edit tx, item_id))
+  if new.unit == units.piece {
+    fail error.bad_request("A piece isn't a pack.", code: "not_a_pack")
+  }
+
+  if row.required(tx.one<Int>("select count(*) from {sizes}")) >= max_for_item {
+    fail error.conflict("This item has as many pack sizes as it can.", code: "over_quota")
+  }
+
+  added = tx.execute_one<PackSizeView>("""
+    insert into {sizes} (item_id, unit, pieces, valid_from)
+    values ({item_id}, {new.unit}, {new.pieces}, {new.valid_from})
+    on conflict (item_id, unit, valid_from) do nothing returning *
+    """)
+  Created(
+    added else fail error.conflict("That unit has a size from that date.", code: "date_taken")
+  )
+}
+
+fn list_pack_sizes(
+  _: SignedIn<Text>,
+  edit tx: Tx,
+  item_id: Int,
+  paging: Paging,
+) -> Page<PackSizeView> {
+  items.must_exist(edit tx, item_id)
+  tx.page<PackSizeView>(access.pack_sizes(item_id), "unit, valid_from, id", paging.page())
+}
+
+fn remove_pack_size(supervisor: Supervisor, edit tx: Tx, item_id: Int, id: Int) {
+  sizes = access.pack_sizes_for(supervisor, access.lock_item(edit tx, item_id))
+  tx.must_change("delete from {sizes} where id = {id}")
+}
+
+pub fn load(edit tx: Tx, item_id: Int) -> List<PackSize> {
+  tx.all<PackSize>("select * from {access.pack_sizes(item_id)} order by id")
+}
