@@ -43,6 +43,10 @@ pub fn sign_in(request: http.SignInRequest, admin_token: keys.Key) -> auth.SignI
   })
 }
 
+pub fn account_id(caller_id: Str) -> Int {
+  caller_id.to_int() else panic("sign_in names each caller by their account's id")
+}
+
 // ## Tables
 
 pub type Accounts {}
@@ -89,4 +93,18 @@ pub fn pack_sizes(item_id: Int) -> sql.Rows<PackSizes> {
 
 pub fn pack_sizes_for(_: Supervisor, item: LockedItem) -> sql.Writable<PackSizes, sql.Everyone> {
   PackSizes.rows().restrict_to("item_id = {item.id}")
+}
+
+pub type Movements {}
+Movements is tables.Shared { name = "movement" }
+
+pub Movements is row_ids.Table {
+  Key = Int
+  fn column() -> row_ids.Column { Movements.whole().ids_in("id") }
+}
+
+pub fn movements() -> sql.Rows<Movements> { Movements.rows().read_only() }
+
+pub fn movements_to_add(item: LockedItem) -> sql.Writable<Movements, sql.Everyone> {
+  Movements.rows().restrict_to("item_id = {item.id}")
 }

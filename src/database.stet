@@ -1,5 +1,6 @@
 // The tables, and the rules that the database itself keeps.
 import server/db
+import server/db_rules
 import server/idempotency_sql
 
 pub type Migrations {}
@@ -38,6 +39,44 @@ pub Migrations is db.Schema {
           valid_from date not null,
           unique (item_id, unit, valid_from))
         """,
+    ),
+    db.step(
+      "create_movement",
+      """
+        create sequence entry_id;
+        create table movement (
+          id bigint primary key default nextval('entry_id'),
+          item_id bigint not null references item,
+          kind text not null check (kind in ('receipt', 'issue')),
+          date date not null,
+          quantity bigint not null check (quantity <> 0),
+          unit text not null,
+          pack_size bigint not null,
+          change bigint not null,
+          total_paid numeric(12, 2),
+          reference text,
+          booked_by bigint not null references account,
+          booked_at timestamptz not null default now(),
+          constraint converted_exactly
+            check (change = quantity * pack_size * case kind when 'receipt' then 1 else -1 end),
+          constraint receipts_are_priced check ((kind = 'receipt') = (total_paid is not null)));
+        create index movement_in_order on movement (item_id, date, id) include (change);
+        create index movement_by_unit on movement (item_id, unit)
+        """,
+    ),
+    db_rules.on_update("movement_is_final", "movement", "false"),
+    db_rules.on_delete("movement_is_kept", "movement", "false"),
+    db_rules.always(
+      "movement_has_size_in_force",
+      "movement",
+      """
+        pack_size = case when unit = 'piece' then 1 else (
+          select size.pieces from pack_size size
+          where size.item_id = movement.item_id and size.unit = movement.unit
+            and size.valid_from <= movement.date
+          order by size.valid_from desc limit 1) end
+        """,
+      message: "That would change the pack size of a movement that's already booked.",
     ),
   ]
 }

@@ -21,6 +21,13 @@ pub type Paging = owned.Wanted<100>
 // A date that Postgres can store. It has no year 0.
 pub type Day = Date where it.year >= 1
 
+// Tomorrow in UTC is allowed, since it's today somewhere.
+pub fn refuse_future(date: Date) {
+  if date > time.date(Clock.now() + 24h) {
+    fail error.bad_request("That date is in the future.", code: "future_date")
+  }
+}
+
 type Code = Text where 1 <= it.char_count() <= 100
 type Name = Text where 1 <= it.char_count() <= 500
 

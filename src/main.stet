@@ -12,12 +12,14 @@ import ./access { Role }
 import ./accounts
 import ./database
 import ./items
+import ./movements
 import ./packs
 
 fn add_routes(edit router: http.Router<Text>) {
   accounts.add_routes(edit router)
   items.add_routes(edit router)
   packs.add_routes(edit router)
+  movements.add_routes(edit router)
   router.health("/healthz", () => true)
 }
 

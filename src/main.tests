@@ -1,6 +1,7 @@
 // These tests run the real server beside an empty database, on a simulated network and clock.
 import json
 import keys { FakeKeys }
+import sql
 import tasks
 import server/db { Schema }
 import server/scenarios {
@@ -96,5 +97,96 @@ test "a pack size that would be ambiguous or meaningless is refused" {
     expect add_pack(store.supervisor, "Box", 50, "2027-01-02").status() == 400
     expect add_pack(store.supervisor, "box", 0, "2027-01-02").status() == 400
     expect add_pack(store.supervisor, "box", 50, "0000-01-02").status() == 400
+  })
+}
+
+fn movement(kind: Str, date: Str, quantity: Int, unit: Str) -> json.Writer {
+  json.object().put("kind", kind).put("date", date).put("quantity", quantity).put("unit", unit)
+}
+
+fn Store.receive(self, date: Str, quantity: Int, unit: Str, total_paid: Int) -> Reply {
+  body = movement("receipt", date, quantity, unit).put("total_paid", total_paid)
+  @clerk.post("/items/1/movements", body.finish())
+}
+
+fn Store.issue(self, date: Str, quantity: Int, unit: Str) -> Reply {
+  @clerk.post("/items/1/movements", movement("issue", date, quantity, unit).finish())
+}
+
+test "a movement is converted by the size on its own date, and listed by that date" {
+  with_store(store => {
+    expect add_pack(store.supervisor, "box", 50, "2027-02-01").status() == 201
+    expect store.issue("2027-02-01", 2, "box").int_at("change") == -100
+    expect store.receive("2027-01-31", 12, "box", 60).int_at("change") == 1200
+    expect store.receive("2026-12-31", 12, "box", 60).text_at("code") == "no_pack_size"
+
+    listed = store.clerk.get("/items/1/movements")
+    expect listed.int_at("items.size") == 2 and listed.text_at("items.0.kind") == "receipt"
+    expect listed.int_at("items.0.booked_by") == 2
+  })
+}
+
+test "a movement that can't be right is refused" {
+  with_store(store => {
+    expect store.issue("2027-03-02", 1, "piece").status() == 201
+    expect store.issue("2027-03-03", 1, "piece").text_at("code") == "future_date"
+    expect store.issue("2027-02-01", 0, "piece").status() == 400
+    expect store.issue("2027-02-01", 10_000_001, "box").text_at("code") == "too_many_pieces"
+    expect store.receive("2027-02-01", 1, "box", -1).status() == 400
+
+    unpriced = movement("receipt", "2027-02-01", 1, "box").finish()
+    priced = movement("issue", "2027-02-01", 1, "box").put("total_paid", 5).finish()
+    for body in [unpriced, priced] {
+      expect store.clerk.post("/items/1/movements", body).text_at("code") == "bad_price"
+    }
+  })
+}
+
+test "a pack size can't be changed underneath a booked movement" {
+  with_store(store => {
+    expect store.receive("2027-02-10", 12, "box", 60).status() == 201
+    expect add_pack(store.supervisor, "box", 50, "2027-02-10").status() == 409
+    expect store.supervisor.delete("/items/1/pack-sizes/1").status() == 409
+    expect add_pack(store.supervisor, "box", 50, "2027-02-11").status() == 201
+    expect add_pack(store.supervisor, "box", 200, "2026-01-01").status() == 201
+    expect store.supervisor.delete("/items/1/pack-sizes/1").status() == 409
+  })
+}
+
+test "when a receipt races a new pack size, it gets that size or the size is refused" {
+  with_store(store => {
+    replies = tasks.map_index(2, task => {
+      if task == 0 { return store.receive("2027-02-10", 12, "box", 60) }
+      add_pack(store.supervisor, "box", 50, "2027-02-01")
+    })
+
+    expect (replies[0].int_at("change"), replies[1].status()) is (600, 201) | (1200, 409)
+  })
+}
+
+// Sends a statement straight to the scene's database, as another program might.
+fn refusal_of(statement: sql.Statement) -> Text {
+  with db.Pool = db.new_pool(), db.Db = test_db.of_scene() {
+    db.transaction(tx => tx.execute(statement)) catch e { return e.operator_message() }
+  }
+
+  "accepted"
+}
+
+fn issue_of_one_box(size: Int, change: Int) -> sql.Statement {
+  """
+    insert into movement (item_id, kind, date, quantity, unit, pack_size, change, booked_by)
+    values (1, 'issue', '2027-02-11', 1, 'box', {size}, {change}, 1)
+    """
+}
+
+test "the database refuses to change or delete an entry, or to take a wrong conversion" {
+  with_store(store => {
+    expect store.receive("2027-02-10", 12, "box", 60).status() == 201
+    expect refusal_of("update movement set reference = 'edited'").contains("movement_is_final")
+    expect refusal_of("delete from movement").contains("movement_is_kept")
+    expect refusal_of(issue_of_one_box(99, -99)).contains("pack size")
+    expect refusal_of(issue_of_one_box(100, -99)).contains("converted_exactly")
+    expect refusal_of(issue_of_one_box(100, -100)) == "accepted"
   })
 }
