@@ -1,6 +1,8 @@
 // One item's books as a plain value: what stands today, after any corrections.
 import json { Json }
 import sql { Row }
+import time { Date }
+import ./units { Amount }
 
 pub type Money = Decimal(2)
 pub type Price = Money where 0 <= it <= 1_000_000_000
@@ -9,7 +11,7 @@ pub type Kind = receipt | issue
 pub Kind is Json
 pub Kind is Row
 
-pub fn Kind.signed(self, pieces: Int) -> Int {
+pub fn Kind.signed(self, pieces: Amount) -> Int {
   match self {
     :receipt => pieces
     :issue => -pieces
@@ -18,3 +20,51 @@ pub fn Kind.signed(self, pieces: Int) -> Int {
 
 // With the limit on an Amount, this keeps every sum over an item's books inside an Int.
 pub const max_movements = 100_000
+
+pub data Movement {
+  id: Int,
+  kind: Kind,
+  date: Date,
+  quantity: Amount,
+  unit: Text,
+  pieces: Amount,
+  total_paid: Price?,
+} where (kind is :receipt) == (total_paid is not none)
+
+pub Movement is Row
+
+pub fn Movement.change(self) -> Int { @kind.signed(@pieces) }
+
+pub spec fn balance(movements: [Movement]) -> Int {
+  movements.sum(movement => if movement.kind is :receipt {
+    movement.pieces
+  } else {
+    -movement.pieces
+  })
+}
+
+spec fn cents_paid(movements: [Movement]) -> Int {
+  movements.sum(movement => if movement.total_paid is some(paid) { paid.units } else { 0 })
+}
+
+pub data Stock { pieces: Int, value: Money }
+pub Stock is Json
+
+// Stock leaves first in, first out, so what's left came from the latest receipts.
+pub fn stock_after(movements: [Movement]) -> Stock {
+  claim result.pieces == balance(movements)
+  claim 0 <= result.value.units <= cents_paid(movements)
+  claim if result.pieces <= 0 { result.value == 0 }
+
+  pieces = movements.sum(movement => movement.change())
+  var value: Money = 0, unvalued = pieces
+  for movement in reverse movements {
+    if unvalued <= 0 { break }
+    paid = movement.total_paid else continue
+    left = min(unvalued, movement.pieces)
+    value += paid.mul_div(left, movement.pieces, :half_even) else panic("a share of a price fits")
+    unvalued -= left
+  }
+
+  Stock { pieces, value }
+}

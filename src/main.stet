@@ -14,12 +14,14 @@ import ./database
 import ./items
 import ./movements
 import ./packs
+import ./stock
 
 fn add_routes(edit router: http.Router<Text>) {
   accounts.add_routes(edit router)
   items.add_routes(edit router)
   packs.add_routes(edit router)
   movements.add_routes(edit router)
+  stock.add_routes(edit router)
   router.health("/healthz", () => true)
 }
 

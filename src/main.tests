@@ -190,3 +190,13 @@ test "the database refuses to change or delete an entry, or to take a wrong conv
     expect refusal_of(issue_of_one_box(100, -100)) == "accepted"
   })
 }
+
+test "stock is valued in the order of the movements' dates, whenever they were entered" {
+  with_store(store => {
+    _ = store.receive("2027-02-01", 1, "box", 30)
+    _ = store.issue("2027-02-02", 150, "piece")
+    _ = store.receive("2027-01-01", 1, "box", 10)
+    expect store.clerk.get("/items/1/stock").body == `{"pieces":50,"value":15.00}`
+    expect store.clerk.get("/items/2/stock").status() == 404
+  })
+}

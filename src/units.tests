@@ -1,4 +1,4 @@
-fn january(day: time.Day) -> Date { Date { year: 2027, month: 1, day } }
+import ./samples { january }
 
 // These are out of order on purpose.
 const history: List<PackSize> = [
