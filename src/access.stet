@@ -108,3 +108,16 @@ pub fn movements() -> sql.Rows<Movements> { Movements.rows().read_only() }
 pub fn movements_to_add(item: LockedItem) -> sql.Writable<Movements, sql.Everyone> {
   Movements.rows().restrict_to("item_id = {item.id}")
 }
+
+pub type Counts {}
+
+Counts is tables.Shared {
+  name = "stock_count"
+  fixed = ["item_id", "date", "pieces"]
+}
+
+pub fn counts() -> sql.Rows<Counts> { Counts.rows().read_only() }
+
+pub fn counts_to_write(item: LockedItem) -> sql.Writable<Counts, sql.Everyone> {
+  Counts.rows().restrict_to("item_id = {item.id}")
+}

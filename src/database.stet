@@ -78,5 +78,18 @@ pub Migrations is db.Schema {
         """,
       message: "That would change the pack size of a movement that's already booked.",
     ),
+    db.step(
+      "create_stock_count",
+      """
+        create table stock_count (
+          id bigint primary key default nextval('entry_id'),
+          item_id bigint not null references item,
+          date date not null,
+          pieces bigint not null check (pieces >= 0),
+          counted_by bigint not null references account,
+          voided_by bigint references account);
+        create index stock_count_in_order on stock_count (item_id, date, id)
+        """,
+    ),
   ]
 }

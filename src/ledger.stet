@@ -18,8 +18,11 @@ pub fn Kind.signed(self, pieces: Amount) -> Int {
   }
 }
 
-// With the limit on an Amount, this keeps every sum over an item's books inside an Int.
+// With the limit on an Amount, these keep every sum over an item's books inside an Int.
 pub const max_movements = 100_000
+pub const max_counts = 10_000
+
+pub type Counted = Int where 0 <= it <= 1_000_000_000_000
 
 pub data Movement {
   id: Int,

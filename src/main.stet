@@ -10,6 +10,7 @@ import server/db { Db, Tx }
 import server/http
 import ./access { Role }
 import ./accounts
+import ./counts
 import ./database
 import ./items
 import ./movements
@@ -22,6 +23,7 @@ fn add_routes(edit router: http.Router<Text>) {
   packs.add_routes(edit router)
   movements.add_routes(edit router)
   stock.add_routes(edit router)
+  counts.add_routes(edit router)
   router.health("/healthz", () => true)
 }
 

@@ -200,3 +200,40 @@ test "stock is valued in the order of the movements' dates, whenever they were e
     expect store.clerk.get("/items/2/stock").status() == 404
   })
 }
+
+fn Store.count(self, date: Str, pieces: Int) -> Reply {
+  @clerk.post("/items/1/counts", json.object().put("date", date).put("pieces", pieces).finish())
+}
+
+test "a count is compared with the books as they stood when it was taken" {
+  with_store(store => {
+    _ = store.receive("2027-02-01", 1, "box", 5)
+    expect store.count("2027-02-01", 90).int_at("gap") == -10
+
+    _ = store.issue("2027-02-01", 30, "piece")      // Later on the same day.
+    _ = store.receive("2027-01-31", 5, "piece", 1)  // Before the count, but entered late.
+    listed = store.clerk.get("/items/1/counts")
+    expect listed.int_at("items.0.book_pieces") == 105 and listed.int_at("items.0.gap") == -15
+    expect store.clerk.get("/items/1/stock").int_at("pieces") == 75
+
+    expect store.count("2027-02-01", -1).status() == 400
+    expect store.count("2027-03-03", 1).text_at("code") == "future_date"
+  })
+}
+
+test "an item is a discrepancy while its latest count that isn't void disagrees" {
+  with_store(store => {
+    _ = store.receive("2027-02-01", 1, "box", 5)
+    _ = store.count("2027-02-10", 100)
+    _ = store.count("2027-02-05", 90)
+    expect store.clerk.get("/discrepancies").int_at("items.size") == 0
+
+    miscount = store.count("2027-02-10", 1000).int_at("id")
+    expect store.clerk.get("/discrepancies").int_at("items.0.id") == miscount
+
+    expect store.clerk.post("/counts/{miscount}/void", "").status() == 403
+    expect store.supervisor.post("/counts/{miscount}/void", "").status() == 204
+    expect store.clerk.get("/discrepancies").int_at("items.size") == 0
+    expect store.clerk.get("/items/1/counts").int_at("items.2.voided_by") == 3
+  })
+}

@@ -1,0 +1,93 @@
+// The routes for counts of the shelf. A count is evidence, and never changes the books.
+import error
+import json { Json }
+import sql { Row }
+import time { Date }
+import server/db { Page, Tx }
+import server/http { Created, SignedIn }
+import server/row
+import server/verbs { Verbs }
+import ./access { Supervisor }
+import ./items { Paging }
+import ./ledger { Counted }
+
+pub fn add_routes(edit router: http.Router<Text>) {
+  router.change("POST /items/:item_id/counts", add_count)
+  router.query("GET /items/:item_id/counts", list_counts)
+  router.change("POST /counts/:id/void", void_count)
+  router.read("GET /discrepancies", list_discrepancies)
+}
+
+data CountView is Json, Row {
+  id: Int,
+  item_id: Int,
+  date: Date,
+  pieces: Int,
+  book_pieces: Int,
+  gap: Int,
+  counted_by: Int,
+  voided_by: Int?,
+}
+
+// A gap isn't stored, since a movement that's entered late changes it. Counts and movements take
+// their ids from one sequence, which orders those of the same date.
+fn with_gaps() -> sql.Rows<CountView> {
+  """
+    select stock_count.*, book_pieces, pieces - book_pieces as gap
+    from {access.counts()}, lateral (
+      select coalesce(sum(change), 0)::bigint as book_pieces from {access.movements()}
+      where movement.item_id = stock_count.item_id
+        and (movement.date, movement.id) < (stock_count.date, stock_count.id)) books
+    """
+}
+
+// Always in pieces, so that a count can't be in the wrong unit too.
+data NewCount is Json { date: items.Day, pieces: Counted }
+
+fn add_count(
+  caller: SignedIn<Text>,
+  edit tx: Tx,
+  item_id: Int,
+  new: NewCount,
+) -> Created<CountView> {
+  counts = access.counts_to_write(access.lock_item(edit tx, item_id))
+  items.refuse_future(new.date)
+  if row.required(tx.one<Int>("select count(*) from {counts}")) >= ledger.max_counts {
+    fail error.conflict("This item has as many counts as it can.", code: "over_quota")
+  }
+
+  id = row.required(tx.execute_one<Int>("""
+    insert into {counts} (item_id, date, pieces, counted_by)
+    values ({item_id}, {new.date}, {new.pieces}, {access.account_id(caller.id)})
+    returning id
+    """))
+  Created(row.required(tx.find<CountView>(with_gaps(), id)))
+}
+
+fn list_counts(_: SignedIn<Text>, edit tx: Tx, item_id: Int, paging: Paging) -> Page<CountView> {
+  items.must_exist(edit tx, item_id)
+  tx.page<CountView>(with_gaps().where("item_id = {item_id}"), "date, id", paging.page())
+}
+
+pub fn item_of(edit tx: Tx, count_id: Int) -> Int {
+  error.found(tx.one<Int>("select item_id from {access.counts()} where id = {count_id}"))
+}
+
+// A miscount stays listed, but is no longer evidence for or against a correction.
+fn void_count(supervisor: Supervisor, edit tx: Tx, id: Int) {
+  counts = access.counts_to_write(access.lock_item(edit tx, item_of(edit tx, id)))
+  tx.execute("""
+    update {counts} set voided_by = {access.account_id(supervisor.id)}
+    where id = {id} and voided_by is null
+    """)
+}
+
+// Lists each item's latest count, if it disagrees with the books.
+fn list_discrepancies(_: SignedIn<Text>, paging: Paging) -> Page<CountView> {
+  latest = with_gaps().where("""
+    id in (
+      select distinct on (latest.item_id) latest.id from {access.counts()} latest
+      where latest.voided_by is null order by latest.item_id, latest.date desc, latest.id desc)
+    """)
+  db.page<CountView>(latest.where("gap <> 0"), "item_id, id", paging.page())
+}
