@@ -2,7 +2,7 @@
 import json { Json }
 import sql { Row }
 import time { Date }
-import ./units { Amount }
+import ./units { Amount, PackSize }
 
 pub type Money = Decimal(2)
 pub type Price = Money where 0 <= it <= 1_000_000_000
@@ -45,6 +45,25 @@ pub spec fn balance(movements: [Movement]) -> Int {
     -movement.pieces
   })
 }
+
+// Item n is the balance after the first n movements.
+pub fn balances(movements: [Movement]) -> List<Int> {
+  claim result.size == movements.size + 1
+  claim every n in 0..=movements.size { result[n] == balance(movements[..n]) }
+
+  var running: List<Int> = [0]
+  for at, movement in movements { running.push(running[at] + movement.change()) }
+  running
+}
+
+// `position` is the number of movements that came before it.
+pub data Count { id: Int, pieces: Counted, position: Size }
+
+pub fn Count.gap(self, running: [Int]) -> Int { @pieces - running[@position] }
+
+// The movements are in the order that they happened.
+pub data Ledger { packs: List<PackSize>, movements: List<Movement>, counts: List<Count> }
+  where every count in counts { count.position <= movements.size }
 
 spec fn cents_paid(movements: [Movement]) -> Int {
   movements.sum(movement => if movement.total_paid is some(paid) { paid.units } else { 0 })

@@ -1,7 +1,7 @@
 // Short ways for tests to write an item's books.
 import time { Date }
-import ./ledger { Movement, Price }
-import ./units { Amount }
+import ./ledger { Count, Counted, Ledger, Movement, Price }
+import ./units { Amount, PackSize }
 
 pub fn january(day: time.Day) -> Date { Date { year: 2027, month: 1, day } }
 
@@ -19,4 +19,19 @@ pub fn issue(pieces: Amount) -> Movement {
 
 pub fn receipt(pieces: Amount, total_paid: Price) -> Movement {
   Movement { ..issue(pieces), kind: :receipt, total_paid }
+}
+
+pub fn in_boxes(movement: Movement) -> Movement {
+  Movement { ..movement, unit: "box", pieces: movement.quantity * 100 }
+}
+
+pub fn counted(pieces: Counted, after: Size) -> Count { Count { id: 0, pieces, position: after } }
+
+// The books of an item that comes in boxes of 100.
+pub fn screws(movements: [Movement], counts: [Count]) -> Ledger {
+  Ledger {
+    packs: [PackSize { unit: "box", pieces: 100, valid_from: january(1) }],
+    movements,
+    counts,
+  }
 }

@@ -1,0 +1,124 @@
+// Decides whether one movement may be read in another unit, and what that would do to the books.
+import json { Json }
+import ./ledger { Count, Ledger, Movement, Stock, balance }
+import ./units { Amount, Conversion }
+
+// The books as a supervisor sees them, before or after a correction.
+pub data Standing {
+  gap: Int,        // Of the count in question: the pieces counted, less those on the books.
+  total_gap: Int,  // How far all of the item's counts are from the books, added up.
+  disagreeing_counts: Int,
+  stock: Stock,
+}
+
+pub Standing is Json
+
+// Only `propose` makes one, so whatever is shown or booked has passed its tests.
+pub type Proposal {
+  pub readonly count_id: Int,
+  pub readonly movement: Movement,
+  pub readonly unit: Text,
+  pub readonly conversion: Conversion,
+  pub readonly before: Standing,
+  pub readonly after: Standing,
+}
+
+pub type Refusal = gap_not_shrunk | contradicts_counts | negative_balance
+
+spec fn reread(movements: [Movement], at: Int, pieces: Amount) -> [Movement] {
+  movement = movements.get(at) else return movements
+  movements.with_item_at(at, Movement { ..movement, pieces })
+}
+
+spec fn gap_of(movements: [Movement], count: Count) -> Int {
+  count.pieces - balance(movements[..min(count.position, movements.size)])
+}
+
+spec fn total_gap_of(movements: [Movement], counts: [Count]) -> Int {
+  counts.sum(count => gap_of(movements, count).abs())
+}
+
+spec fn is_improvement(books: Ledger, count: Count, corrected: [Movement]) -> Bool {
+  gap_of(corrected, count).abs() < gap_of(books.movements, count).abs()
+    and total_gap_of(corrected, books.counts) < total_gap_of(books.movements, books.counts)
+    and every n in 0..=min(corrected.size, books.movements.size) {
+      balance(corrected[..n]) >= min(balance(books.movements[..n]), 0)
+    }
+}
+
+pub fn propose(books: Ledger, count: Count, at: Size, unit: Str) -> Proposal {
+  require at < books.movements.size, count.position <= books.movements.size
+  spec booked = books.movements[at]
+
+  claim succeeds
+    == (units.size_on(books.packs, unit, booked.date) is some(size)
+      and Amount.of(booked.quantity * size) is some(pieces)
+      and is_improvement(books, count, reread(books.movements, at, pieces)))
+  claim if succeeds {
+    result.movement == booked
+      and result.unit == unit
+      and result.count_id == count.id
+      and units.is_in_force(books.packs, unit, booked.date, result.conversion.pack_size)
+      and result.conversion.pieces == booked.quantity * result.conversion.pack_size
+  }
+
+  claim if succeeds {
+    describes(result.before, books.movements, books.counts, count)
+      and describes(
+        result.after,
+        reread(books.movements, at, result.conversion.pieces),
+        books.counts,
+        count,
+      )
+  }
+
+  // Nobody is blamed for a count that was right, or for one that came before their entry.
+  claim if succeeds { result.before.gap != 0 and at < count.position }
+
+  // A store that has stock on its books is never left owing some.
+  claim if succeeds and result.before.stock.pieces >= 0 { result.after.stock.pieces >= 0 }
+
+  movement = books.movements[at]
+  conversion = units.convert(books.packs, movement.quantity, unit, movement.date)
+  var corrected = copy books.movements
+  corrected[at].pieces = conversion.pieces
+
+  before = standing(books.movements, books.counts, count)
+  after = standing(corrected, books.counts, count)
+  if after.gap.abs() >= before.gap.abs() { fail Refusal.gap_not_shrunk }
+  if after.total_gap >= before.total_gap { fail Refusal.contradicts_counts }
+  if overdraws(ledger.balances(books.movements), ledger.balances(corrected)) {
+    fail Refusal.negative_balance
+  }
+
+  Proposal { count_id: count.id, movement, unit, conversion, before, after }
+}
+
+spec fn describes(shown: Standing, movements: [Movement], counts: [Count], count: Count) -> Bool {
+  shown.gap == gap_of(movements, count)
+    and shown.total_gap == total_gap_of(movements, counts)
+    and shown.stock.pieces == balance(movements)
+}
+
+fn standing(movements: [Movement], counts: [Count], count: Count) -> Standing {
+  claim describes(result, movements, counts, count)
+
+  balances = ledger.balances(movements)
+  Standing {
+    gap: count.gap(balances),
+    total_gap: counts.sum(each => each.gap(balances).abs()),
+    disagreeing_counts: counts.count(each => each.gap(balances) != 0),
+    stock: ledger.stock_after(movements),
+  }
+}
+
+fn overdraws(before: [Int], after: [Int]) -> Bool {
+  require before.size == after.size
+  claim result == any n in 0..after.size { after[n] < min(before[n], 0) }
+
+  for n, pieces in after {
+    if pieces < 0 and pieces < before[n] { return true }
+  }
+
+  false
+}
