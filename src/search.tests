@@ -46,6 +46,18 @@ fn books_after(steps: [Step]) -> Ledger {
 }
 
 test "the search finds just what the rule accepts, with the same gaps" (steps: List<Step>) {
+  compare_with_rule(steps)
+}
+
+test "they agree where a later balance would fall to about zero" {
+  compare_with_rule([
+    :receive(3, :piece, :box),
+    :count_shelf(0),
+    :hand_out(each(2, 3, 4), :piece, :piece),
+  ])
+}
+
+fn compare_with_rule(steps: [Step]) {
   books = books_after(steps)
   for count in books.counts {
     var found = Map<(Int, Text), Reading>(), accepted = Map<(Int, Text), Reading>()
