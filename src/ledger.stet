@@ -58,6 +58,7 @@ pub fn balances(movements: [Movement]) -> List<Int> {
 
 // `position` is the number of movements that came before it.
 pub data Count { id: Int, pieces: Counted, position: Size }
+pub Count is Row
 
 pub fn Count.gap(self, running: [Int]) -> Int { @pieces - running[@position] }
 

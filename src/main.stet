@@ -12,6 +12,7 @@ import ./access { Role }
 import ./accounts
 import ./counts
 import ./database
+import ./explanations
 import ./items
 import ./movements
 import ./packs
@@ -24,6 +25,7 @@ fn add_routes(edit router: http.Router<Text>) {
   movements.add_routes(edit router)
   stock.add_routes(edit router)
   counts.add_routes(edit router)
+  explanations.add_routes(edit router)
   router.health("/healthz", () => true)
 }
 

@@ -1,10 +1,13 @@
 // Loads an item's books, and reports what they hold.
+import error
 import server/db { Tx }
 import server/http { SignedIn }
 import server/verbs { Verbs }
 import ./access
+import ./counts
 import ./items
-import ./ledger { Movement, Stock }
+import ./ledger { Count, Ledger, Movement, Stock }
+import ./packs
 
 pub fn add_routes(edit router: http.Router<Text>) {
   router.query("GET /items/:item_id/stock", show_stock)
@@ -20,4 +23,29 @@ fn load_movements(edit tx: Tx, item_id: Int) -> List<Movement> {
     select id, kind, date, quantity, unit, abs(change) as pieces, total_paid
     from {access.movements()} where item_id = {item_id} order by date, id
     """)
+}
+
+// Puts the counts in order among the movements, to number the movements before each.
+fn load_counts(edit tx: Tx, item_id: Int) -> List<Count> {
+  tx.all<Count>("""
+    select id, pieces, position from (
+      select *, count(*) filter (where not is_count) over (order by date, id) as position from (
+        select date, id, pieces, true as is_count from {access.counts()}
+        where item_id = {item_id} and voided_by is null
+        union all
+        select date, id, 0, false from {access.movements()} where item_id = {item_id}) events
+      ) numbered
+    where is_count order by date, id
+    """)
+}
+
+// Returns a count, with the books of its item.
+pub fn load_for_count(edit tx: Tx, count_id: Int) -> (Ledger, Count) {
+  item_id = counts.item_of(edit tx, count_id)
+  evidence = load_counts(edit tx, item_id)
+  count = evidence.first_where(each => each.id == count_id)
+    else fail error.conflict("That count is void.", code: "count_is_void")
+
+  movements = load_movements(edit tx, item_id)
+  (Ledger { packs: packs.load(edit tx, item_id), movements, counts: evidence }, count)
 }
