@@ -121,3 +121,14 @@ pub fn counts() -> sql.Rows<Counts> { Counts.rows().read_only() }
 pub fn counts_to_write(item: LockedItem) -> sql.Writable<Counts, sql.Everyone> {
   Counts.rows().restrict_to("item_id = {item.id}")
 }
+
+pub type Corrections {}
+Corrections is tables.Shared { name = "correction" }
+
+pub fn corrections(item_id: Int) -> sql.Rows<Corrections> {
+  Corrections.rows().where("item_id = {item_id}").read_only()
+}
+
+pub fn corrections_for(_: Supervisor, item: LockedItem) -> sql.Writable<Corrections, sql.Everyone> {
+  Corrections.rows().restrict_to("item_id = {item.id}")
+}

@@ -37,7 +37,7 @@ fn with_gaps() -> sql.Rows<CountView> {
     from {access.counts()}, lateral (
       select coalesce(sum(change), 0)::bigint as book_pieces from {access.movements()}
       where movement.item_id = stock_count.item_id
-        and (movement.date, movement.id) < (stock_count.date, stock_count.id)) books
+        and (movement.date, movement.place) < (stock_count.date, stock_count.id)) books
     """
 }
 

@@ -91,5 +91,57 @@ pub Migrations is db.Schema {
         create index stock_count_in_order on stock_count (item_id, date, id)
         """,
     ),
+    // A reversal and a replacement name the entry that they correct, and take the original's
+    // `place` among that day's entries. Those differ once a replacement is itself corrected.
+    db.step(
+      "create_correction",
+      """
+        alter table movement
+          add role text not null default 'original'
+            check (role in ('original', 'reversal', 'replacement')),
+          add corrects bigint references movement,
+          add original_id bigint references movement,
+          add place bigint not null generated always as (coalesce(original_id, id)) stored,
+          add constraint corrected_once unique (corrects, role),
+          add constraint corrects_an_entry check ((role = 'original') = (corrects is null)),
+          add constraint has_an_original check ((role = 'original') = (original_id is null)),
+          add constraint reversals_are_negative check ((role = 'reversal') = (quantity < 0));
+        drop index movement_in_order;
+        create index movement_in_order on movement (item_id, date, place, id) include (change, role);
+        create table correction (
+          id bigserial primary key,
+          item_id bigint not null references item,
+          count_id bigint not null references stock_count,
+          movement_id bigint not null unique references movement,
+          reversal_id bigint not null references movement,
+          replacement_id bigint not null references movement,
+          gap_before bigint not null,
+          gap_after bigint not null,
+          value_before numeric(18, 2) not null,
+          value_after numeric(18, 2) not null,
+          value_change numeric(18, 2) not null
+            generated always as (value_after - value_before) stored,
+          approved_by bigint not null references account,
+          approved_at timestamptz not null default now(),
+          constraint shrinks_the_gap check (abs(gap_after) < abs(gap_before)));
+        create index correction_by_item on correction (item_id, id)
+        """,
+    ),
+    db_rules.on_insert(
+      "reversal_cancels_and_is_replaced",
+      "movement",
+      """
+        new.role = 'original' or exists (
+          select 1 from movement wrong, movement reversal, movement replacement
+          where wrong.id = new.corrects and wrong.role <> 'reversal'
+            and reversal.corrects = new.corrects and reversal.role = 'reversal'
+            and replacement.corrects = new.corrects and replacement.role = 'replacement'
+            and reversal.change = -wrong.change and replacement.quantity = wrong.quantity
+            and new.item_id = wrong.item_id and new.kind = wrong.kind
+            and new.date = wrong.date and new.place = wrong.place)
+        """,
+    ),
+    db_rules.on_update("correction_is_final", "correction", "false"),
+    db_rules.on_delete("correction_is_kept", "correction", "false"),
   ]
 }

@@ -10,6 +10,7 @@ import server/db { Db, Tx }
 import server/http
 import ./access { Role }
 import ./accounts
+import ./corrections
 import ./counts
 import ./database
 import ./explanations
@@ -26,6 +27,7 @@ fn add_routes(edit router: http.Router<Text>) {
   stock.add_routes(edit router)
   counts.add_routes(edit router)
   explanations.add_routes(edit router)
+  corrections.add_routes(edit router)
   router.health("/healthz", () => true)
 }
 

@@ -287,3 +287,75 @@ test "a count that was copied from the books hides the mistake until it's made v
     expect store.clerk.get("/counts/99/proposals").status() == 404
   })
 }
+
+fn approve(client: TestClient, count_id: Int, movement_id: Int, unit: Str, pieces: Int) -> Reply {
+  body = json.object().put("movement_id", movement_id).put("unit", unit).put("pieces", pieces)
+  client.post("/counts/{count_id}/corrections", body.finish())
+}
+
+fn Store.entries(self) -> List<Text> {
+  listed = @clerk.get("/items/1/movements")
+  List.filled_by(listed.int_at("items.size"), at => {
+    "{listed.text_at("items.{at}.role")} {listed.int_at("items.{at}.change")}"
+  })
+}
+
+test "an approved correction closes the gap, and keeps the original beside its two new entries" {
+  with_mistake(store => {
+    _ = store.issue("2027-01-20", 1, "piece")
+    original = store.clerk.get("/items/1/movements").json_at("items.2")
+    expect approve(store.clerk, 5, 3, "box", 1200).status() == 403
+
+    approved = approve(store.supervisor, 5, 3, "box", 1200)
+    expect approved.int_at("gap_before") == 1189 and approved.int_at("gap_after") == 1
+    expect approved.json_at("value_before") == "5.00"
+      and approved.json_at("value_change") == "54.45"
+    expect approved.int_at("approved_by") == 3
+    expect store.clerk.get("/items/1/stock").body == `{"pieces":1189,"value":59.45}`
+    expect store.clerk.get("/items/1/counts").int_at("items.0.gap") == 1
+    expect store.clerk.get("/items/1/corrections").json_at("items.0") == approved.body
+
+    expect store.entries()[2..6]
+      == ["original 12", "reversal -12", "replacement 1200", "original -1"]
+    listed = store.clerk.get("/items/1/movements")
+    expect listed.json_at("items.2")
+      == original.replace(`"is_reversed":false`, `"is_reversed":true`)
+    expect listed.json_at("items.3.total_paid") == "-60.00"
+      and listed.int_at("items.4.corrects") == 3
+  })
+}
+
+test "an approval is judged on the books as they are now" {
+  with_store(store => {
+    _ = store.receive("2027-01-05", 5, "box", 1)
+    _ = store.count("2027-01-06", 5)
+    expect store.clerk.get("/counts/2/proposals").text_at("proposals.0.unit") == "piece"
+    expect approve(store.supervisor, 2, 1, "piece", 6).text_at("code") == "pieces_differ"
+    expect approve(store.supervisor, 2, 1, "box", 500).text_at("code") == "gap_not_shrunk"
+    expect approve(store.supervisor, 2, 1, "bag", 50).text_at("code") == "no_pack_size"
+
+    _ = store.issue("2027-01-07", 6, "piece")
+    expect approve(store.supervisor, 2, 1, "piece", 5).text_at("code") == "negative_balance"
+    _ = store.count("2027-01-08", 494)
+    expect approve(store.supervisor, 2, 1, "piece", 5).text_at("code") == "contradicts_counts"
+    expect store.entries() == ["original 500", "original -6"]
+  })
+}
+
+test "a replacement can be corrected in its turn, but a reversed entry or a reversal can't" {
+  with_store(store => {
+    _ = add_pack(store.supervisor, "bag", 10, "2027-01-01")
+    _ = store.receive("2027-01-05", 12, "piece", 60)
+    _ = store.count("2027-01-05", 1200)
+    first = approve(store.supervisor, 2, 1, "bag", 120)
+    for id in [1, first.int_at("reversal_id")] {
+      expect approve(store.supervisor, 2, id, "box", 1200).text_at("code") == "not_correctable"
+    }
+
+    expect approve(store.supervisor, 2, first.int_at("replacement_id"), "box", 1200).status() == 201
+    expect store.entries()
+      == ["original 12", "reversal -12", "replacement 120", "reversal -120", "replacement 1200"]
+    expect store.clerk.get("/discrepancies").int_at("items.size") == 0
+    expect store.clerk.get("/counts/2/proposals").int_at("gap") == 0
+  })
+}

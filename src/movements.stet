@@ -8,10 +8,11 @@ import server/http { Created, SignedIn }
 import server/row
 import server/row_ids { Id }
 import server/verbs { Verbs }
-import ./access { Movements }
+import ./access { LockedItem, Movements, Supervisor }
 import ./items { Paging }
 import ./ledger { Kind, Money, Price }
 import ./packs
+import ./proposal { Proposal }
 import ./units { Amount, Unconvertible, UnitName }
 
 pub fn add_routes(edit router: http.Router<Text>) {
@@ -31,8 +32,17 @@ data NewMovement is Json {
   reference: Reference? = none,
 }
 
+type EntryRole = original | reversal | replacement
+EntryRole is Json
+EntryRole is Row
+
+// A reversal's quantity and price are negative, so that an item's entries add up to what stands.
 pub data Entry is Json, Row {
   id: Id<Movements>,
+  role: EntryRole,
+  corrects: Int?,
+  is_reversed: Bool,
+  place: Int,  // The original's id, which orders the entries of one date.
   kind: Kind,
   date: Date,
   quantity: Int,
@@ -43,6 +53,15 @@ pub data Entry is Json, Row {
   reference: Text?,
   booked_by: Int,
   booked_at: Moment,
+}
+
+pub fn entries_of(item_id: Int) -> sql.Rows<Entry> {
+  """
+    select movement.*, reversal.id is not null as is_reversed
+    from {access.movements()} left join {access.movements()} reversal
+      on reversal.corrects = movement.id and reversal.role = 'reversal'
+    where movement.item_id = {item_id}
+    """
 }
 
 fn book(caller: SignedIn<Text>, edit tx: Tx, item_id: Int, new: NewMovement) -> Created<Entry> {
@@ -61,19 +80,55 @@ fn book(caller: SignedIn<Text>, edit tx: Tx, item_id: Int, new: NewMovement) -> 
     fail unconvertible(reason)
   }
 
-  if row.required(tx.one<Int>("select count(*) from {entries}")) >= ledger.max_movements {
+  booked = row.required(tx.one<Int>("select count(*) from {entries} where role = 'original'"))
+  if booked >= ledger.max_movements {
     fail error.conflict("This item has as many movements as it can.", code: "over_quota")
   }
 
-  Created(row.required(tx.execute_one<Entry>("""
+  id = row.required(tx.execute_one<Int>("""
     insert into {entries}
       (item_id, kind, date, quantity, unit, pack_size, change, total_paid, reference, booked_by)
     values (
       {item_id}, {new.kind}, {new.date}, {new.quantity}, {new.unit}, {conversion.pack_size},
       {new.kind.signed(conversion.pieces)}, {new.total_paid}, {new.reference},
       {access.account_id(caller.id)})
-    returning *
-    """)))
+    returning id
+    """))
+  Created(row.required(tx.find<Entry>(entries_of(item_id), id)))
+}
+
+// Adds the movement's reversal and its replacement, and returns their ids.
+pub fn rebook(
+  edit tx: Tx,
+  supervisor: Supervisor,
+  item: LockedItem,
+  checked: Proposal,
+) -> (Int, Int) {
+  entries = access.movements_to_add(item)
+  wrong = row.required(tx.find<Entry>(entries_of(item.id), checked.movement.id))
+  approver = access.account_id(supervisor.id)
+  reversal_id = tx.execute_one<Int>("""
+    insert into {entries} (
+      role, item_id, corrects, original_id, kind, date, reference, booked_by,
+      quantity, unit, pack_size, change, total_paid)
+    values (
+      'reversal', {item.id}, {wrong.id}, {wrong.place}, {wrong.kind}, {wrong.date},
+      {wrong.reference}, {approver}, {-wrong.quantity}, {wrong.unit}, {wrong.pack_size},
+      {-wrong.change}, {wrong.total_paid.map(paid => -paid)})
+    returning id
+    """)
+  replacement_id = tx.execute_one<Int>("""
+    insert into {entries} (
+      role, item_id, corrects, original_id, kind, date, reference, booked_by,
+      quantity, unit, pack_size, change, total_paid)
+    values (
+      'replacement', {item.id}, {wrong.id}, {wrong.place}, {wrong.kind}, {wrong.date},
+      {wrong.reference}, {approver}, {wrong.quantity}, {checked.unit},
+      {checked.conversion.pack_size}, {wrong.kind.signed(checked.conversion.pieces)},
+      {wrong.total_paid})
+    returning id
+    """)
+  (row.required(reversal_id), row.required(replacement_id))
 }
 
 pub fn unconvertible(reason: Unconvertible) -> error.Error {
@@ -85,5 +140,5 @@ pub fn unconvertible(reason: Unconvertible) -> error.Error {
 
 fn list_entries(_: SignedIn<Text>, edit tx: Tx, item_id: Int, paging: Paging) -> Page<Entry> {
   items.must_exist(edit tx, item_id)
-  tx.page<Entry>(access.movements().where("item_id = {item_id}"), "date, id", paging.page())
+  tx.page<Entry>(entries_of(item_id), "date, place, id", paging.page())
 }

@@ -1,5 +1,6 @@
 // Loads an item's books, and reports what they hold.
 import error
+import sql
 import server/db { Tx }
 import server/http { SignedIn }
 import server/verbs { Verbs }
@@ -7,6 +8,7 @@ import ./access
 import ./counts
 import ./items
 import ./ledger { Count, Ledger, Movement, Stock }
+import ./movements { Entry }
 import ./packs
 
 pub fn add_routes(edit router: http.Router<Text>) {
@@ -18,10 +20,15 @@ fn show_stock(_: SignedIn<Text>, edit tx: Tx, item_id: Int) -> Stock {
   ledger.stock_after(load_movements(edit tx, item_id))
 }
 
+// A reversal and the entry that it reverses cancel out, so neither is part of the books.
+fn standing_entries(item_id: Int) -> sql.Rows<Entry> {
+  movements.entries_of(item_id).where("role <> 'reversal' and not is_reversed")
+}
+
 fn load_movements(edit tx: Tx, item_id: Int) -> List<Movement> {
   tx.all<Movement>("""
     select id, kind, date, quantity, unit, abs(change) as pieces, total_paid
-    from {access.movements()} where item_id = {item_id} order by date, id
+    from {standing_entries(item_id)} entry order by date, place
     """)
 }
 
@@ -29,11 +36,11 @@ fn load_movements(edit tx: Tx, item_id: Int) -> List<Movement> {
 fn load_counts(edit tx: Tx, item_id: Int) -> List<Count> {
   tx.all<Count>("""
     select id, pieces, position from (
-      select *, count(*) filter (where not is_count) over (order by date, id) as position from (
-        select date, id, pieces, true as is_count from {access.counts()}
+      select *, count(*) filter (where not is_count) over (order by date, place) as position from (
+        select date, id as place, id, pieces, true as is_count from {access.counts()}
         where item_id = {item_id} and voided_by is null
         union all
-        select date, id, 0, false from {access.movements()} where item_id = {item_id}) events
+        select date, place, id, 0, false from {standing_entries(item_id)} entry) events
       ) numbered
     where is_count order by date, id
     """)
@@ -46,6 +53,11 @@ pub fn load_for_count(edit tx: Tx, count_id: Int) -> (Ledger, Count) {
   count = evidence.first_where(each => each.id == count_id)
     else fail error.conflict("That count is void.", code: "count_is_void")
 
-  movements = load_movements(edit tx, item_id)
-  (Ledger { packs: packs.load(edit tx, item_id), movements, counts: evidence }, count)
+  books = Ledger {
+    packs: packs.load(edit tx, item_id),
+    movements: load_movements(edit tx, item_id),
+    counts: evidence,
+  }
+
+  (books, count)
 }
