@@ -8,3 +8,7 @@ limits src/main.stet
   // One file says which rows a statement can reach. Plain SQL can reach any (stet doc POSTGRES).
   only src/access may use server/tables
   nobody may use db.unchecked
+
+  // Entries are added in one place, and corrected only with a record of the approval.
+  only src/movements may use src/access.movements_to_add
+  only src/corrections may use src/movements.rebook

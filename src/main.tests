@@ -359,3 +359,63 @@ test "a replacement can be corrected in its turn, but a reversed entry or a reve
     expect store.clerk.get("/counts/2/proposals").int_at("gap") == 0
   })
 }
+
+test "when two supervisors explain one gap at once, only one correction is made" {
+  with_mistake(store => {
+    twin = store.receive("2027-01-21", 12, "piece", 60).int_at("id")
+    supervisors = [store.supervisor, add_account("sam", :supervisor)]
+    choices = [3, each(3, twin)]
+    statuses = tasks.map_index(2, task => {
+      approve(supervisors[task], 5, choices[task], "box", 1200).status()
+    })
+
+    expect statuses.sorted() == [201, 409]
+    expect store.clerk.get("/items/1/stock").int_at("pieces") == 1202
+  })
+}
+
+test "whatever fails, a retried approval is booked whole and once" {
+  set_time_limit(5m)
+  with_mistake(store => {
+    supervisor = store.supervisor.with_header("idempotency-key", "fix-3")
+    _ = simulate(() => approve(supervisor, 5, 3, "box", 1200))
+    expect store.entries().size is 4 | 6
+    expect approve(supervisor, 5, 3, "box", 1200).json_at("value_change") == "49.50"
+    expect store.entries().size == 6
+    expect store.clerk.get("/items/1/corrections").int_at("items.size") == 1
+  })
+}
+
+test "one item's count says nothing about another's movements" {
+  with_mistake(store => {
+    _ = store.supervisor.post("/items", `{"code":"M8","name":"M8 screw"}`)
+    other = store.clerk.post("/items/2/counts", `{"date":"2027-02-26","pieces":1188}`)
+    id = other.int_at("id")
+    expect other.int_at("book_pieces") == 0
+    expect store.clerk.get("/counts/{id}/proposals").int_at("proposals.size") == 0
+    expect approve(store.supervisor, id, 3, "box", 1200).text_at("code") == "not_correctable"
+    expect store.clerk.get("/discrepancies").int_at("items.size") == 2
+    expect store.clerk.get("/counts/5/proposals").int_at("proposals.0.after.total_gap") == 0
+  })
+}
+
+fn reversal_of(id: Int) -> sql.Statement {
+  """
+    insert into movement (
+      role, corrects, original_id, item_id, kind, date,
+      quantity, unit, pack_size, change, total_paid, booked_by)
+    select 'reversal', id, id, item_id, kind, date,
+      -quantity, unit, pack_size, -change, -total_paid, 1
+    from movement where id = {id}
+    """
+}
+
+test "the database refuses a second reversal, one with no replacement, or an edited approval" {
+  with_mistake(store => {
+    expect approve(store.supervisor, 5, 3, "box", 1200).status() == 201
+    expect refusal_of(reversal_of(3)).contains("corrected_once")
+    expect refusal_of(reversal_of(1)).contains("reversal_cancels_and_is_replaced")
+    expect refusal_of("update correction set approved_by = 1").contains("correction_is_final")
+    expect refusal_of("delete from correction").contains("correction_is_kept")
+  })
+}
