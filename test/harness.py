@@ -1,0 +1,56 @@
+"""Starts the built server for a script, and calls it as the admin."""
+import contextlib
+import decimal
+import json
+import os
+import secrets
+import subprocess
+import time
+import urllib.error
+import urllib.request
+
+TOKEN = secrets.token_hex(16)
+
+
+class Client:
+    def __init__(self, port):
+        self.url = f"http://127.0.0.1:{port}"
+
+    def call(self, path, body=None):
+        """Posts the body if there is one. Returns the status and the reply's JSON."""
+        request = urllib.request.Request(
+            self.url + path,
+            data=None if body is None else json.dumps(body).encode(),
+            headers={"authorization": f"Bearer {TOKEN}", "content-type": "application/json"},
+        )
+        try:
+            reply = urllib.request.urlopen(request, timeout=60)
+        except urllib.error.HTTPError as refusal:
+            reply = refusal
+        return reply.status, json.loads(reply.read() or "null", parse_float=decimal.Decimal)
+
+    def ok(self, path, body=None):
+        status, reply = self.call(path, body)
+        assert 200 <= status < 300, (path, body, status, reply)
+        return reply
+
+
+@contextlib.contextmanager
+def server(copy=0):
+    port = int(os.environ["PORT"]) + copy
+    settings = {**os.environ, "PORT": str(port), "ADMIN_TOKEN": TOKEN}
+    process = subprocess.Popen([os.environ["PROGRAM"]], env=settings)
+    try:
+        client = Client(port)
+        deadline = time.monotonic() + 60
+        while True:
+            try:
+                client.ok("/items")
+                break
+            except OSError:
+                assert process.poll() is None and time.monotonic() < deadline, "it didn't start"
+                time.sleep(0.1)
+        yield client
+    finally:
+        process.terminate()
+        process.wait()

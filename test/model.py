@@ -1,0 +1,115 @@
+#!/usr/bin/env python3
+"""Compares two copies of the server with a slow model, on books that careless clerks kept."""
+import random
+from concurrent.futures import ThreadPoolExecutor
+from fractions import Fraction
+
+from harness import server
+
+PACKS = [("box", 10, "2020-01-01"), ("bag", 3, "2020-01-03"), ("box", 6, "2020-01-05")]
+
+
+def sizes_on(date):
+    return {"piece": 1} | {unit: pieces for unit, pieces, since in PACKS if since <= date}
+
+
+def replay(events):
+    """Returns each balance, each count's gap by its id, and the value of what's left in cents."""
+    balances, gaps, costs = [0], {}, []
+    for event in sorted(events, key=lambda event: (event["date"], event["place"])):
+        if "kind" not in event:
+            gaps[event["id"]] = event["pieces"] - balances[-1]
+            continue
+        pieces = event["quantity"] * sizes_on(event["date"])[event["unit"]]
+        if event["kind"] == "receipt":
+            costs += [Fraction(event["total_paid"] * 100, pieces)] * pieces
+        balances.append(balances[-1] + (pieces if event["kind"] == "receipt" else -pieces))
+    return balances, gaps, round(sum(costs[len(costs) - balances[-1]:]))
+
+
+def reread(events, movement_id, **changes):
+    return [event | changes if event["id"] == movement_id else event for event in events]
+
+
+def allowed(events, count_id):
+    balances, gaps, _ = replay(events)
+    for movement in (event for event in events if "kind" in event):
+        for unit in sizes_on(movement["date"]):
+            new_balances, new_gaps, _ = replay(reread(events, movement["id"], unit=unit))
+            if (
+                abs(new_gaps[count_id]) < abs(gaps[count_id])
+                and sum(map(abs, new_gaps.values())) < sum(map(abs, gaps.values()))
+                and all(new >= 0 or new >= old for old, new in zip(balances, new_balances))
+            ):
+                yield movement["id"], unit
+
+
+def keep_books(client, item, rng):
+    """Enters the days in any order, and a third of the movements in any unit."""
+    days, shelf = [], 0
+    for date in (f"2020-01-0{day}" for day in range(1, 8)):
+        days.append([])
+        sizes = sizes_on(date)
+        for _ in range(rng.randint(1, 3)):
+            meant, slip = rng.choices(list(sizes), k=2)
+            entry = {"date": date, "quantity": rng.randint(1, 5)}
+            entry["unit"] = rng.choice([meant, meant, slip])
+            pieces = entry["quantity"] * sizes[meant]
+            if pieces <= shelf:
+                days[-1].append(entry | {"kind": "issue"})
+                shelf -= pieces
+            else:
+                days[-1].append(entry | {"kind": "receipt", "total_paid": rng.randint(0, 50)})
+                shelf += pieces
+            if rng.random() < 0.3:
+                days[-1].append({"date": date, "pieces": shelf})
+    rng.shuffle(days)
+    events = [event for day in days for event in day]
+    for place, event in enumerate(events):
+        added = client.ok(item + ("/movements" if "kind" in event else "/counts"), event)
+        event.update(id=added["id"], place=place)
+    return events
+
+
+def check_item(copies, seed):
+    """Approves proposals until none is left, each on both copies at once. Returns how many."""
+    client, rng, approved = copies[0], random.Random(seed), 0
+    item = f"/items/{client.ok('/items', {'code': str(seed), 'name': 'screw'})['id']}"
+    for unit, pieces, since in PACKS:
+        client.ok(item + "/pack-sizes", {"unit": unit, "pieces": pieces, "valid_from": since})
+    events = keep_books(client, item, rng)
+
+    for count_id in replay(events)[1]:
+        while True:
+            balances, gaps, cents = replay(events)
+            stock = client.ok(item + "/stock")
+            assert (stock["pieces"], stock["value"] * 100) == (balances[-1], cents), seed
+            listed = client.ok(item + "/counts")["items"]
+            assert {count["id"]: count["gap"] for count in listed} == gaps, seed
+
+            proposals = client.ok(f"/counts/{count_id}/proposals")["proposals"]
+            found = {(proposal["movement_id"], proposal["unit"]) for proposal in proposals}
+            expected = set(allowed(events, count_id))
+            assert found <= expected, (seed, found, expected)
+            assert len(proposals) == len(found) == min(len(expected), 10), seed
+            if not proposals:
+                break
+
+            chosen = rng.choice(proposals)
+            body = {key: chosen[key] for key in ("movement_id", "unit", "pieces")}
+            path = f"/counts/{count_id}/corrections"
+            with ThreadPoolExecutor() as pool:
+                replies = dict(pool.map(lambda copy: copy.call(path, body), copies))
+            assert set(replies) == {201, 409}, (seed, replies)
+            new_id = replies[201]["replacement_id"]
+            events = reread(events, chosen["movement_id"], unit=chosen["unit"], id=new_id)
+            assert replies[201]["value_change"] == chosen["value_change"], seed
+            assert chosen["value_change"] * 100 == replay(events)[2] - cents, seed
+            approved += 1
+    return approved
+
+
+with server(0) as first, server(1) as second:
+    total = sum(check_item([first, second], seed) for seed in range(40))
+    assert total >= 40, f"only {total} corrections were tried"
+    print(f"{total} corrections agreed with the model")
