@@ -16,7 +16,10 @@ import ./stock
 import ./units { Amount, Unconvertible, UnitName }
 
 pub fn add_routes(edit router: http.Router<Text>) {
-  router.change("POST /counts/:count_id/corrections", approve)
+  router.with(
+    stock.replay_limits,
+    group => group.change("POST /counts/:count_id/corrections", approve),
+  )
   router.query("GET /items/:item_id/corrections", list_corrections)
 }
 

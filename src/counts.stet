@@ -18,6 +18,15 @@ pub fn add_routes(edit router: http.Router<Text>) {
   router.read("GET /discrepancies", list_discrepancies)
 }
 
+data StoredCount is Row {
+  id: Int,
+  item_id: Int,
+  date: Date,
+  pieces: Int,
+  counted_by: Int,
+  voided_by: Int?,
+}
+
 data CountView is Json, Row {
   id: Int,
   item_id: Int,
@@ -29,12 +38,16 @@ data CountView is Json, Row {
   voided_by: Int?,
 }
 
+fn counts_of(item_id: Int) -> sql.Rows<StoredCount> {
+  "select * from {access.counts()} where item_id = {item_id}"
+}
+
 // A gap isn't stored, since a movement that's entered late changes it. Counts and movements take
 // their ids from one sequence, which orders those of the same date.
-fn with_gaps() -> sql.Rows<CountView> {
+fn with_gaps(counts: sql.Rows<StoredCount>) -> sql.Rows<CountView> {
   """
     select stock_count.*, book_pieces, pieces - book_pieces as gap
-    from {access.counts()}, lateral (
+    from {counts} stock_count, lateral (
       select coalesce(sum(change), 0)::bigint as book_pieces from {access.movements()}
       where movement.item_id = stock_count.item_id
         and (movement.date, movement.place) < (stock_count.date, stock_count.id)) books
@@ -61,12 +74,12 @@ fn add_count(
     values ({item_id}, {new.date}, {new.pieces}, {access.account_id(caller.id)})
     returning id
     """))
-  Created(row.required(tx.find<CountView>(with_gaps(), id)))
+  Created(row.required(tx.find<CountView>(with_gaps(counts_of(item_id)), id)))
 }
 
 fn list_counts(_: SignedIn<Text>, edit tx: Tx, item_id: Int, paging: Paging) -> Page<CountView> {
   items.must_exist(edit tx, item_id)
-  tx.page<CountView>(with_gaps().where("item_id = {item_id}"), "date, id", paging.page())
+  tx.page<CountView>(with_gaps(counts_of(item_id)), "date, id", paging.page())
 }
 
 pub fn item_of(edit tx: Tx, count_id: Int) -> Int {
@@ -84,10 +97,10 @@ fn void_count(supervisor: Supervisor, edit tx: Tx, id: Int) {
 
 // Lists each item's latest count, if it disagrees with the books.
 fn list_discrepancies(_: SignedIn<Text>, paging: Paging) -> Page<CountView> {
-  latest = with_gaps().where("""
-    id in (
-      select distinct on (latest.item_id) latest.id from {access.counts()} latest
-      where latest.voided_by is null order by latest.item_id, latest.date desc, latest.id desc)
-    """)
-  db.page<CountView>(latest.where("gap <> 0"), "item_id, id", paging.page())
+  // These are picked out first, or Postgres may add up the books for every count ever taken.
+  latest: sql.Rows<StoredCount> = """
+    select distinct on (item_id) * from {access.counts()}
+    where voided_by is null order by item_id, date desc, id desc
+    """
+  db.page<CountView>(with_gaps(latest).where("gap <> 0"), "item_id, id", paging.page())
 }

@@ -11,7 +11,10 @@ import ./stock
 import ./units { Amount }
 
 pub fn add_routes(edit router: http.Router<Text>) {
-  router.read("GET /counts/:count_id/proposals", list_proposals)
+  // The largest books take about a second to search, which is done behind other requests.
+  router.with(http.Options { ..stock.replay_limits, slow: :finish }, group => {
+    group.read("GET /counts/:count_id/proposals", list_proposals)
+  })
 }
 
 data Explanation is Json { count_id: Int, gap: Int, proposals: List<ProposalView> }

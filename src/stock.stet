@@ -12,8 +12,11 @@ import ./movements { Entry }
 import ./packs
 
 pub fn add_routes(edit router: http.Router<Text>) {
-  router.query("GET /items/:item_id/stock", show_stock)
+  router.with(replay_limits, group => group.query("GET /items/:item_id/stock", show_stock))
 }
+
+// For a route that loads all of an item's books. The largest come close to the default limit.
+pub const replay_limits = http.Options { cpu: 2s }
 
 fn show_stock(_: SignedIn<Text>, edit tx: Tx, item_id: Int) -> Stock {
   items.must_exist(edit tx, item_id)

@@ -1,0 +1,53 @@
+#!/usr/bin/env python3
+"""Runs each route on the largest item: 100,000 movements, 10,000 counts and 50 pack sizes."""
+import os
+import subprocess
+import time
+
+from harness import server
+
+# Every count is far above the books, so every receipt is a suspect in every unit.
+FILL = """
+insert into movement (item_id, kind, date, quantity, unit, pack_size, change, total_paid, booked_by)
+select 1, 'receipt', date '1990-01-01' + n / 10, 1 + n % 97, 'piece', 1, 1 + n % 97, 1 + n % 89, 1
+from generate_series(1, 99999) n;
+insert into stock_count (item_id, date, pieces, counted_by)
+select 1, date '1990-01-01' + n, 1000000000 + n * 1000, 1 from generate_series(1, 9999) n;
+analyze movement, stock_count
+"""
+
+with server() as client:
+
+    def expect(status, path, body=None):
+        start = time.monotonic()
+        got, reply = client.call(path, body)
+        print(f"{time.monotonic() - start:6.2f} s  {got} {path}")
+        assert got == status, reply
+        return reply
+
+    def pack(size):
+        return {"unit": f"box-{size}", "pieces": size, "valid_from": "1990-01-01"}
+
+    client.ok("/items", {"code": "M6", "name": "M6 screw"})
+    for size in range(2, 51):
+        client.ok("/items/1/pack-sizes", pack(size))
+    subprocess.run(["psql", "-qX", os.environ["DATABASE_URL"], "-c", FILL], check=True)
+
+    for path, last in [
+        ("pack-sizes", pack(51)),
+        ("movements", {"kind": "issue", "date": "2020-01-01", "quantity": 10**9, "unit": "piece"}),
+        ("counts", {"date": "2020-01-01", "pieces": 10**12}),
+    ]:
+        expect(201, f"/items/1/{path}", last)
+        assert expect(409, f"/items/1/{path}", last)["code"] == "over_quota"
+        expect(200, f"/items/1/{path}")
+
+    before = expect(200, "/items/1/stock")
+    [count] = expect(200, "/discrepancies")["items"]
+    proposals = expect(200, f"/counts/{count['id']}/proposals")["proposals"]
+    assert len(proposals) == 10 and proposals[0]["before"]["stock"] == before
+    approval = {key: proposals[0][key] for key in ("movement_id", "unit", "pieces")}
+    expect(201, f"/counts/{count['id']}/corrections", approval)
+    assert expect(200, "/items/1/stock") == proposals[0]["after"]["stock"]
+    expect(200, "/items/1/corrections")
+    expect(204, f"/counts/{count['id']}/void", {})
