@@ -20,3 +20,25 @@
 5. No entry is reversed twice, however many people approve it at once or retry.
 6. Nobody below a supervisor approves a correction.
 7. The effect on stock value that an approval reports is the effect that it had.
+
+## Other rules that a user would notice
+- Movements and counts are ordered by date, and within a date by when they were entered. Either may
+  be entered late, but not dated after tomorrow in UTC.
+- A reversal and a replacement have the original's date and place, so they change past gaps too.
+- A replacement can be corrected in its turn. A reversal, or an entry that's been reversed, can't.
+- Only a movement's unit can be corrected. A wrong quantity or a duplicate needs an opposite
+  movement, and a wrong price can't be mended.
+- An approval is judged on the books as they are at that moment, so its effect on value can differ
+  from an older proposal's. It needn't be one of the ten best.
+- Of two proposals with the same score, the later movement comes first.
+- A receipt that cost nothing is no evidence about prices.
+- A void count stays listed, is ignored everywhere else, and can't be restored.
+- A pack size lasts until that unit's next one. Adding or removing one is refused if it would change
+  the size of any entry. If boxes turn out to have shrunk some time ago, add a new unit such as
+  `box-50` from that date, and the entries since can be corrected to it.
+- A unit's name has 1 to 40 lower-case letters, digits or hyphens.
+- Quantities are whole numbers. Money has two places, and a value is rounded half to even. Stock of
+  zero or less is worth nothing.
+- A movement is at most a billion pieces and a billion in money, and a count a trillion pieces. An
+  item may have 100,000 movements apart from corrections, 10,000 counts and 50 pack sizes.
+- There is one store, and everyone who's signed in can read all of it.

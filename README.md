@@ -1,3 +1,96 @@
 # Booked in the Wrong Unit
 
-An HTTP service on Postgres that finds stock movements that were booked in the wrong unit.
+One clerk types twelve boxes as twelve screws, and a store's figures stay wrong for months. This
+HTTP service keeps receipts, issues, counts and pack sizes in Postgres. When a count disagrees with
+the books, it reads each earlier movement in its other possible units, and ranks the single
+corrections that would explain the counts. A supervisor approves one, and sees what it does to the
+value of the stock.
+
+## Running it
+Build it with `stet build`. It needs an empty database on Postgres 14 or later, in `DATABASE_URL`.
+`HOST` and `PORT` default to 127.0.0.1 and 8080.
+
+    export ADMIN_TOKEN=$(openssl rand -hex 16)
+    tmp/main &
+
+Once it prints `ready`, make the mistake, find it and correct it:
+
+```sh
+api() { curl -s "127.0.0.1:8080$1" -H "Authorization: Bearer $ADMIN_TOKEN" ${2:+--json} ${2:+"$2"}; echo; }
+
+api /items '{"code":"M6","name":"M6 screw"}'
+api /items/1/pack-sizes '{"unit":"box","pieces":100,"valid_from":"2026-01-01"}'
+api /items/1/movements '{"kind":"receipt","date":"2026-01-05","quantity":10,"unit":"box","total_paid":50}'
+api /items/1/movements '{"kind":"receipt","date":"2026-02-20","quantity":12,"unit":"piece","total_paid":60}'
+api /items/1/movements '{"kind":"issue","date":"2026-03-03","quantity":1010,"unit":"piece"}'
+api /items/1/counts '{"date":"2026-06-30","pieces":1190}'
+
+api /counts/4/proposals
+api /counts/4/corrections '{"movement_id":2,"unit":"box","pieces":1200}'
+api /items/1/movements
+```
+
+The count has a gap of 1,188. The one proposal reads movement 2 as boxes, which closes the gap and
+takes the stock's value from 10.00 to 59.50. The last call shows that entry beside its reversal and
+its replacement.
+
+## Routes
+Every call but `GET /healthz` needs a bearer token. A supervisor can do all that a clerk can, and an
+admin all that a supervisor can. `ADMIN_TOKEN` signs in the first admin.
+
+| Route | Who | Body, or what it returns |
+|-|-|-|
+| `POST /accounts` | admin | `name`, `role` (`clerk`, `supervisor` or `admin`) |
+| `POST /accounts/:id/token` | admin | A new token, which ends the account's last one |
+| `POST /items` | supervisor | `code`, `name` |
+| `GET /items` | clerk | The items, or with `?code=` just one |
+| `POST /items/:id/pack-sizes` | supervisor | `unit`, `pieces`, `valid_from` |
+| `DELETE /items/:id/pack-sizes/:id` | supervisor | |
+| `POST /items/:id/movements` | clerk | `kind` (`receipt` or `issue`), `date`, `quantity`, `unit` (`piece` or a pack), a receipt's `total_paid`, and optionally a `reference` |
+| `POST /items/:id/counts` | clerk | `date`, `pieces` |
+| `POST /counts/:id/void` | supervisor | Sets a miscount aside |
+| `GET /items/:id/stock` | clerk | The pieces on the books, and their value |
+| `GET /discrepancies` | clerk | Each item's latest count, if it disagrees |
+| `GET /counts/:id/proposals` | clerk | The ten best corrections, each with the books `before` and `after` |
+| `POST /counts/:id/corrections` | supervisor | A proposal's `movement_id`, `unit` and `pieces` |
+| `GET /items/:id/pack-sizes`, `movements`, `counts` or `corrections` | clerk | That history |
+
+A history or a list of items comes 100 at a time: pass its `next` as `?after=`. Send an
+`Idempotency-Key` header to retry a write safely. A refusal has an `error`, and usually a `code`,
+such as `gap_not_shrunk`, `contradicts_counts` or `negative_balance`.
+
+## The score
+A gap is the pieces counted, less those on the books at the time. A proposal's `score` is at most
+100, and `score_from` has its parts:
+
+| Part | Points | For |
+|-|-|-|
+| `gap` | 0 to 30 | The share of this count's gap that it closes |
+| `all_counts` | 0 to 30 | The share of all the item's gaps together that it closes |
+| `price` | -25 to 25 | Moving a receipt's price per piece toward the usual one, or away from it |
+| `quantity` | -15 to 15 | The same for the number of pieces |
+
+"Usual" is the median of the ten movements of that kind before it and the ten after.
+
+## What's proved, and what isn't
+**Proved, for any books that the functions are given:**
+- A conversion multiplies the quantity by the unit's latest size that had begun on the date. It's
+  refused only if there's no such size, or the result is over a billion pieces.
+- The rule in src/proposal.stet accepts a correction exactly when it converts in that way, shrinks
+  the count's gap, shrinks the total gap of all counts, and lowers no balance to below zero.
+- The gaps and the stock in pieces that the rule reports, before and after, are the true ones. It
+  never corrects for a count that agrees, or blames a movement that came after the count.
+- Stock is never valued below zero, or above all that was paid.
+
+**Checked at run time:** each proposal that's shown or approved goes through that rule. The database
+refuses a changed or deleted entry, a second reversal, a reversal with no replacement, and any write
+that leaves an entry with a size that wasn't in force on its date.
+
+**Only tested:** loading the books from SQL and saving a correction, that the search misses nothing,
+the ranking, the exact stock value, roles, and behavior under races, retries and crashes.
+test/model.py compares two running copies with a slow model, and test/largest.py runs the largest
+item, whose search takes about a second.
+
+## The code
+units, ledger, proposal, search and ranking in src/ are pure functions, and hold the rules.
+database has the tables, access says who may write to them, and the other modules are routes.

@@ -1,5 +1,14 @@
 // A service that finds stock movements that were booked in the wrong unit. Any number of copies can
 // share the database.
+//
+// What must never happen, and what stops it:
+// - A correction doesn't shrink the gap, or makes a balance negative. Only `proposal.propose` can
+//   make the Proposal that's shown or booked, and its claims rule those out.
+// - A movement is converted by the wrong size. `units.convert` has claims, and the database checks
+//   again whenever an entry or a pack size is written.
+// - An entry is changed, lost or reversed twice. The rules in database.stet refuse that.
+// - A clerk approves a correction. Booking one takes a Supervisor.
+// - An approval reports another effect than it had. It reads and writes under the item's lock.
 
 import cores
 import keys
