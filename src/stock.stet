@@ -56,6 +56,7 @@ pub fn load_for_count(edit tx: Tx, count_id: Int) -> (Ledger, Count) {
   count = evidence.first_where(each => each.id == count_id)
     else fail error.conflict("That count is void.", code: "count_is_void")
 
+  // allow(slow-guard): It checks the positions that came from SQL, once for each load.
   books = Ledger {
     packs: packs.load(edit tx, item_id),
     movements: load_movements(edit tx, item_id),
