@@ -37,8 +37,10 @@
   the size of any entry. If boxes turn out to have shrunk some time ago, add a new unit such as
   `box-50` from that date, and the entries since can be corrected to it.
 - A unit's name has 1 to 40 lower-case letters, digits or hyphens.
-- Quantities are whole numbers. Money has two places, and a value is rounded half to even. Stock of
-  zero or less is worth nothing.
+- Quantities are whole numbers, and money has two places. Stock of zero or less is worth nothing.
+- What's left of a receipt is worth its share of that receipt's price, rounded half to even to a
+  cent. The shares are then added, and the total is never rounded. Receive 2 pieces for 1.01, then 1
+  for 1.01, and issue 1: the stock is worth 0.50 + 1.01 = 1.51, and not 1.52.
 - A movement is at most a billion pieces and a billion in money, and a count a trillion pieces. An
   item may have 100,000 movements apart from corrections, 10,000 counts and 50 pack sizes.
 - There is one store, and everyone who's signed in can read all of it.

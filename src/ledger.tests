@@ -11,6 +11,12 @@ test "what's left is valued at the prices of the latest receipts" {
 expect stock_after([]) == Stock { pieces: 0, value: 0 }
 expect stock_after([receipt(3, 1), issue(1)]).value == 0.67
 
+test "a receipt's share is rounded half to even, and the total isn't" {
+  // Rounding the totals, 1.515 and 1.525, would give 1.52 both times.
+  expect stock_after([receipt(2, 1.01), receipt(1, 1.01), issue(1)]).value == 1.51
+  expect stock_after([receipt(2, 1.03), receipt(1, 1.01), issue(1)]).value == 1.53
+}
+
 type Few = Int where 1 <= it <= 20
 type Step = receive(pieces: Few, cents_each: Few) | hand_out(pieces: Few)
 

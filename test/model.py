@@ -13,18 +13,30 @@ def sizes_on(date):
     return {"piece": 1} | {unit: pieces for unit, pieces, since in PACKS if since <= date}
 
 
+def cents_left(receipts, issued):
+    """Takes what was issued from the oldest receipts, and rounds each one's share half to even."""
+    cents = 0
+    for pieces, paid in receipts:
+        taken = min(issued, pieces)
+        issued -= taken
+        cents += round(paid * 100 * (pieces - taken) / pieces)
+    return cents
+
+
 def replay(events):
     """Returns each balance, each count's gap by its id, and the value of what's left in cents."""
-    balances, gaps, costs = [0], {}, []
+    balances, gaps, receipts, issued = [0], {}, [], 0
     for event in sorted(events, key=lambda event: (event["date"], event["place"])):
         if "kind" not in event:
             gaps[event["id"]] = event["pieces"] - balances[-1]
             continue
         pieces = event["quantity"] * sizes_on(event["date"])[event["unit"]]
         if event["kind"] == "receipt":
-            costs += [Fraction(event["total_paid"] * 100, pieces)] * pieces
+            receipts.append((pieces, Fraction(str(event["total_paid"]))))
+        else:
+            issued += pieces
         balances.append(balances[-1] + (pieces if event["kind"] == "receipt" else -pieces))
-    return balances, gaps, round(sum(costs[len(costs) - balances[-1]:]))
+    return balances, gaps, cents_left(receipts, issued)
 
 
 def reread(events, movement_id, **changes):
@@ -59,7 +71,8 @@ def keep_books(client, item, rng):
                 days[-1].append(entry | {"kind": "issue"})
                 shelf -= pieces
             else:
-                days[-1].append(entry | {"kind": "receipt", "total_paid": rng.randint(0, 50)})
+                paid = rng.randint(0, 50) * 100 + rng.choice([0, rng.randint(1, 99)])
+                days[-1].append(entry | {"kind": "receipt", "total_paid": paid / 100})
                 shelf += pieces
             if rng.random() < 0.3:
                 days[-1].append({"date": date, "pieces": shelf})
@@ -109,7 +122,23 @@ def check_item(copies, seed):
     return approved
 
 
+def check_rounding(client):
+    """Random books seldom leave half a cent, where rounding the total would give 1.52."""
+    item = f"/items/{client.ok('/items', {'code': 'halves', 'name': 'screw'})['id']}"
+    events = [
+        {"kind": "receipt", "quantity": 2, "total_paid": 1.01},
+        {"kind": "receipt", "quantity": 1, "total_paid": 1.01},
+        {"kind": "issue", "quantity": 1},
+    ]
+    for place, event in enumerate(events):
+        event.update(date="2020-01-01", unit="piece")
+        client.ok(item + "/movements", event)
+        event.update(place=place)
+    assert client.ok(item + "/stock")["value"] * 100 == replay(events)[2] == 151
+
+
 with server(0) as first, server(1) as second:
+    check_rounding(first)
     total = sum(check_item([first, second], seed) for seed in range(40))
     assert total >= 40, f"only {total} corrections were tried"
     print(f"{total} corrections agreed with the model")
