@@ -70,18 +70,70 @@ spec fn cents_paid(movements: [Movement]) -> Int {
   movements.sum(movement => if movement.total_paid is some(paid) { paid.units } else { 0 })
 }
 
+spec fn received(movements: [Movement]) -> Int {
+  movements.sum(movement => if movement.kind is :receipt { movement.pieces } else { 0 })
+}
+
+spec fn issued(movements: [Movement]) -> Int {
+  movements.sum(movement => if movement.kind is :issue { movement.pieces } else { 0 })
+}
+
+// What `left` of a receipt's pieces are worth, to the nearest cent. A half goes to the even one.
+spec fn share_in_cents(movement: Movement, left: Int) -> Int {
+  paid = movement.total_paid else return 0
+  cents = paid.units * left / movement.pieces
+  twice_rest = 2 * (paid.units * left % movement.pieces)
+  if twice_rest == movement.pieces { return cents + cents % 2 }
+  if twice_rest < movement.pieces { cents } else { cents + 1 }
+}
+
+// What the receipts are worth once the first `gone` pieces that came in have left.
+spec fn cents_left(movements: [Movement], gone: Int) -> Int {
+  latest = movements.last() else return 0
+  left = min(max(received(movements) - gone, 0), latest.pieces)
+  cents_left(movements[..movements.size - 1], gone) + share_in_cents(latest, left)
+}
+
+pub spec fn value_in_cents(movements: [Movement]) -> Int {
+  cents_left(movements, issued(movements))
+}
+
+proof fn nothing_left(movements: [Movement], gone: Int) {
+  claim if received(movements) <= gone { cents_left(movements, gone) == 0 }
+
+  if movements.size > 0 { nothing_left(movements[..movements.size - 1], gone) }
+}
+
+proof fn everything_left(movements: [Movement]) {
+  claim cents_left(movements, 0) == cents_paid(movements)
+
+  if movements.size > 0 { everything_left(movements[..movements.size - 1]) }
+}
+
 pub data Stock { pieces: Int, value: Money }
 pub Stock is Json
 
 // Stock leaves first in, first out, so what's left came from the latest receipts.
 pub fn stock_after(movements: [Movement]) -> Stock {
   claim result.pieces == balance(movements)
+  claim result.value.units == value_in_cents(movements)
+
+  // No money is made up, and none is lost before anything has been issued.
   claim 0 <= result.value.units <= cents_paid(movements)
+  claim if issued(movements) == 0 { result.value.units == cents_paid(movements) } by {
+    everything_left(movements)
+  }
+
   claim if result.pieces <= 0 { result.value == 0 }
 
   pieces = movements.sum(movement => movement.change())
   var value: Money = 0, unvalued = pieces
-  for movement in reverse movements {
+  for at, movement in reverse movements {
+    invariant max(unvalued, 0) == max(received(movements[..at]) - issued(movements), 0)
+    invariant value.units + cents_left(movements[..at], issued(movements))
+      == value_in_cents(movements)
+
+    proof nothing_left(movements[..at + 1], issued(movements))
     if unvalued <= 0 { break }
     paid = movement.total_paid else continue
     left = min(unvalued, movement.pieces)
