@@ -57,6 +57,15 @@ fn list_proposals(_: SignedIn<Text>, request: http.Request, count_id: Int) -> Ex
 }
 
 fn view(ranked: Ranked) -> ProposalView {
+  spec checked = ranked.proposal
+
+  claim result.movement_id == checked.movement.id
+    and result.unit == checked.unit
+    and result.pieces == checked.conversion.pieces
+  claim result.before == checked.before and result.after == checked.after
+  claim result.before.stock.value.units + result.value_change.units
+    == result.after.stock.value.units
+
   found = ranked.proposal
   movement = found.movement
   ProposalView {

@@ -78,6 +78,11 @@ pub fn propose(books: Ledger, count: Count, at: Size, unit: Str) -> Proposal {
   // A store that has stock on its books is never left owing some.
   claim if succeeds and result.before.stock.pieces >= 0 { result.after.stock.pieces >= 0 }
 
+  // A correction moves no money, so while nothing has been issued it can't change the value.
+  claim if succeeds and books.movements.all(each => each.kind is :receipt) {
+    result.after.stock.value == result.before.stock.value
+  }
+
   movement = books.movements[at]
   conversion = units.convert(books.packs, movement.quantity, unit, movement.date)
   var corrected = copy books.movements
@@ -97,7 +102,9 @@ pub fn propose(books: Ledger, count: Count, at: Size, unit: Str) -> Proposal {
 spec fn describes(shown: Standing, movements: [Movement], counts: [Count], count: Count) -> Bool {
   shown.gap == gap_of(movements, count)
     and shown.total_gap == total_gap_of(movements, counts)
+    and shown.disagreeing_counts == counts.count(each => gap_of(movements, each) != 0)
     and shown.stock.pieces == balance(movements)
+    and shown.stock.value.units == ledger.value_in_cents(movements)
 }
 
 fn standing(movements: [Movement], counts: [Count], count: Count) -> Standing {
