@@ -293,11 +293,15 @@ fn approve(client: TestClient, count_id: Int, movement_id: Int, unit: Str, piece
   client.post("/counts/{count_id}/corrections", body.finish())
 }
 
-fn Store.entries(self) -> List<Text> {
-  listed = @clerk.get("/items/1/movements")
-  List.filled_by(listed.int_at("items.size"), at => {
-    "{listed.text_at("items.{at}.role")} {listed.int_at("items.{at}.change")}"
+// Returns a line for each row of a page, with the values of these fields.
+fn columns(page: Reply, fields: [Str]) -> List<Text> {
+  List.filled_by(page.int_at("items.size"), at => {
+    fields.map(field => page.json_at("items.{at}.{field}").replace(`"`, "")).join(" ")
   })
+}
+
+fn Store.entries(self) -> List<Text> {
+  columns(@clerk.get("/items/1/movements"), ["role", "change"])
 }
 
 test "an approved correction closes the gap, and keeps the original beside its two new entries" {
@@ -322,6 +326,27 @@ test "an approved correction closes the gap, and keeps the original beside its t
       == original.replace(`"is_reversed":false`, `"is_reversed":true`)
     expect listed.json_at("items.3.total_paid") == "-60.00"
       and listed.int_at("items.4.corrects") == 3
+  })
+}
+
+test "a reversal and a replacement keep the reference and the price, in the approver's name" {
+  with_store(store => {
+    body = movement("receipt", "2027-01-20", 12, "piece").put("total_paid", 60)
+    _ = store.clerk.post("/items/1/movements", body.put("reference", "INV-7").finish())
+    expect store.count("2027-01-21", 1200).int_at("counted_by") == 2
+    _ = add_pack(store.supervisor, "bag", 10, "2027-01-01")
+    expect approve(store.supervisor, 2, 1, "bag", 120).int_at("approved_by") == 3
+    expect approve(admin(), 2, 4, "box", 1200).int_at("approved_by") == 1
+
+    listed = store.clerk.get("/items/1/movements")
+    expect columns(listed, ["role", "quantity", "unit", "total_paid", "reference", "booked_by"])
+      == [
+        "original 12 piece 60.00 INV-7 2",
+        "reversal -12 piece -60.00 INV-7 3",
+        "replacement 12 bag 60.00 INV-7 3",
+        "reversal -12 bag -60.00 INV-7 1",
+        "replacement 12 box 60.00 INV-7 1",
+      ]
   })
 }
 
