@@ -143,5 +143,63 @@ pub Migrations is db.Schema {
     ),
     db_rules.on_update("correction_is_final", "correction", "false"),
     db_rules.on_delete("correction_is_kept", "correction", "false"),
+    // A reversal or a replacement is booked by whoever approved it. So the rules about those
+    // entries can be put on the approval. Like those rules, this key leaves the stored rows unread.
+    db.step(
+      "require_approval",
+      """
+        alter table correction add unique (movement_id, approved_by);
+        alter table movement add constraint booked_by_its_approver
+          foreign key (corrects, booked_by) references correction (movement_id, approved_by)
+          deferrable initially deferred not valid
+        """,
+    ),
+    db_rules.on_insert(
+      "approver_is_a_supervisor",
+      "correction",
+      "(select role from account where id = new.approved_by) in ('supervisor', 'admin')",
+    ),
+    // In these two rules, each table is tied to `new.item_id`. Without that, the writers of
+    // different items would take turns.
+    db_rules.on_insert(
+      "approval_changes_only_the_unit",
+      "correction",
+      """
+        exists (
+          select 1 from movement wrong, movement reversal, movement replacement
+          where wrong.item_id = new.item_id and wrong.id = new.movement_id
+            and reversal.item_id = new.item_id and reversal.id = new.reversal_id
+            and replacement.item_id = new.item_id and replacement.id = new.replacement_id
+            and wrong.role <> 'reversal'
+            and (reversal.role, reversal.corrects, reversal.kind, reversal.date, reversal.place,
+                reversal.reference, reversal.quantity, reversal.total_paid, reversal.unit,
+                reversal.change)
+              is not distinct from ('reversal', wrong.id, wrong.kind, wrong.date, wrong.place,
+                wrong.reference, -wrong.quantity, -wrong.total_paid, wrong.unit, -wrong.change)
+            and (replacement.role, replacement.corrects, replacement.kind, replacement.date,
+                replacement.place, replacement.reference, replacement.quantity,
+                replacement.total_paid)
+              is not distinct from ('replacement', wrong.id, wrong.kind, wrong.date, wrong.place,
+                wrong.reference, wrong.quantity, wrong.total_paid))
+        """,
+    ),
+    // With `shrinks_the_gap`, this checks that the gap really shrank. It reads the books as they
+    // are at the commit, so each correction of an item needs a transaction of its own.
+    db_rules.on_insert(
+      "approval_states_the_true_gaps",
+      "correction",
+      """
+        exists (
+          select 1 from stock_count counted, movement earlier
+          where counted.item_id = new.item_id and counted.id = new.count_id
+            and counted.voided_by is null and earlier.item_id = new.item_id
+            and (earlier.date, earlier.place) < (counted.date, counted.id)
+          group by counted.pieces
+          having new.gap_after = counted.pieces - sum(earlier.change)
+            and new.gap_before = counted.pieces - sum(earlier.change)
+              filter (where earlier.id not in (new.reversal_id, new.replacement_id)))
+        """,
+    ),
+    db_rules.drop("reversal_cancels_and_is_replaced"),
   ]
 }

@@ -439,8 +439,19 @@ test "the database refuses a second reversal, one with no replacement, or an edi
   with_mistake(store => {
     expect approve(store.supervisor, 5, 3, "box", 1200).status() == 201
     expect refusal_of(reversal_of(3)).contains("corrected_once")
-    expect refusal_of(reversal_of(1)).contains("reversal_cancels_and_is_replaced")
-    expect refusal_of("update correction set approved_by = 1").contains("correction_is_final")
-    expect refusal_of("delete from correction").contains("correction_is_kept")
+    expect refusal_of(reversal_of(1)).contains("booked_by_its_approver")
+    expect refusal_of("update correction set approved_by = 1").contains("booked_by_its_approver")
+    expect refusal_of("update correction set value_after = 1").contains("correction_is_final")
+    expect refusal_of("delete from correction").contains("booked_by_its_approver")
+    rewrite: sql.Statement = """
+      with gone as (delete from correction returning *)
+      insert into correction (
+        item_id, count_id, movement_id, reversal_id, replacement_id,
+        gap_before, gap_after, value_before, value_after, approved_by)
+      select item_id, count_id, movement_id, reversal_id, replacement_id,
+        gap_before, gap_after, value_before, 1, approved_by
+      from gone
+      """
+    expect refusal_of(rewrite).contains("correction_is_kept")
   })
 }

@@ -1,0 +1,217 @@
+// These tests write straight to the database, as another program might.
+import fake_net
+import sql
+import time { Date }
+import server/db { Schema }
+import server/test_db
+import ./ledger { Kind, Money }
+import ./samples { january }
+
+with fake_net.Network = test_db.network(),
+  Net = fake_net.FakeNet {},
+  test_db.TestDb = test_db.new(Migrations.steps)
+
+// Account 2 is a clerk, and 3 a supervisor. Entry 2 is twelve boxes that were typed as twelve
+// screws, and count 3 finds them. Count 1 came before it, 4 is void, and 5 is of another item.
+// Entries 8 and 9 are no part of count 3's gap.
+fn books() -> List<sql.Statement> {
+  [
+    "insert into account (name, role) values ('carl', 'clerk'), ('sue', 'supervisor')",
+    "insert into item (code, name) values ('M6', 'screw'), ('M8', 'screw')",
+    """
+      insert into pack_size (item_id, unit, pieces, valid_from) values
+        (1, 'box', 100, '2027-01-01'), (1, 'each', 1, '2027-01-01'), (2, 'box', 100, '2027-01-01')
+      """,
+    """
+      insert into movement (
+        id, item_id, kind, date, quantity, unit, pack_size, change, total_paid, reference, booked_by)
+      values
+        (2, 1, 'receipt', '2027-01-20', 12, 'piece', 1, 12, 60, 'INV-7', 2),
+        (8, 1, 'issue', '2027-01-20', 5, 'piece', 1, -5, null, null, 2),
+        (9, 2, 'issue', '2027-01-10', 5, 'piece', 1, -5, null, null, 2)
+      """,
+    """
+      insert into stock_count (id, item_id, date, pieces, counted_by, voided_by) values
+        (1, 1, '2027-01-20', 1200, 2, null), (3, 1, '2027-01-20', 1200, 2, null),
+        (4, 1, '2027-01-20', 1200, 2, 3), (5, 2, '2027-01-20', 1200, 2, null)
+      """,
+  ]
+}
+
+// Sends the statements in one transaction, on top of those books.
+fn outcome_of(statements: [sql.Statement]) -> Text {
+  test_db.connect(connection => with db.Pool = db.new_pool(), db.Db = connection {
+    db.transaction(tx => for statement in books() { tx.execute(statement) })
+    db.transaction(tx => for statement in statements { tx.execute(statement) }) catch e {
+      return e.operator_message()
+    }
+
+    "accepted"
+  })
+}
+
+data Entry {
+  id: Int,
+  role: Text,
+  quantity: Int,
+  unit: Text,
+  pack_size: Int,
+  total_paid: Money?,
+  item_id: Int = 1,
+  original_id: Int = 2,
+  kind: Kind = :receipt,
+  date: Date = january(20),
+  reference: Text? = "INV-7",
+  booked_by: Int = 3,
+}
+
+fn Entry.insert(self) -> sql.Statement {
+  """
+    insert into movement (
+      id, role, corrects, original_id, item_id, kind, date,
+      quantity, unit, pack_size, change, total_paid, reference, booked_by)
+    values (
+      {@id}, {@role}, 2, {@original_id}, {@item_id}, {@kind}, {@date},
+      {@quantity}, {@unit}, {@pack_size}, {@kind.signed(1) * @quantity * @pack_size},
+      {@total_paid}, {@reference}, {@booked_by})
+    """
+}
+
+data Approval {
+  item_id: Int = 1,
+  count_id: Int = 3,
+  reversal_id: Int = 6,
+  replacement_id: Int = 7,
+  gap_before: Int = 1188,
+  gap_after: Int = 0,
+  approved_by: Int = 3,
+}
+
+fn Approval.insert(self) -> sql.Statement {
+  """
+    insert into correction (
+      item_id, count_id, movement_id, reversal_id, replacement_id,
+      gap_before, gap_after, value_before, value_after, approved_by)
+    values (
+      {@item_id}, {@count_id}, 2, {@reversal_id}, {@replacement_id},
+      {@gap_before}, {@gap_after}, 60, 60, {@approved_by})
+    """
+}
+
+const true_reversal = Entry {
+  id: 6,
+  role: "reversal",
+  quantity: -12,
+  unit: "piece",
+  pack_size: 1,
+  total_paid: -60,
+}
+
+const true_replacement = Entry {
+  id: 7,
+  role: "replacement",
+  quantity: 12,
+  unit: "box",
+  pack_size: 100,
+  total_paid: 60,
+}
+
+// Corrects entry 2 as the server would, but for what's passed.
+fn correct(
+  reversal: Entry = true_reversal,
+  replacement: Entry = true_replacement,
+  approval: Approval = Approval {},
+) -> Text {
+  outcome_of([reversal.insert(), replacement.insert(), approval.insert()])
+}
+
+test "a true correction is accepted" { expect correct() == "accepted" }
+
+test "a receipt of 60.00 can't be reversed as 5.00 and replaced as 999.00" {
+  entries: List<sql.Statement> = [
+    Entry { ..true_reversal, total_paid: 5 }.insert(),
+    Entry { ..true_replacement, total_paid: 999 }.insert(),
+  ]
+  if each(false, true) {
+    expect outcome_of(entries + [Approval {}.insert()]).contains("approval_changes_only_the_unit")
+  } else {
+    expect outcome_of(entries).contains("booked_by_its_approver")
+  }
+}
+
+test "a reversal is the exact opposite of its entry" {
+  reversal = each(
+    Entry { ..true_reversal, total_paid: 60 },
+    Entry { ..true_reversal, total_paid: -59.99 },
+    Entry { ..true_reversal, reference: none },
+    Entry { ..true_reversal, quantity: -11 },
+    Entry { ..true_reversal, unit: "each" },
+    Entry { ..true_reversal, date: january(19) },
+    Entry { ..true_reversal, original_id: 8 },
+    Entry { ..true_reversal, item_id: 2 },
+    Entry { ..true_reversal, kind: :issue, total_paid: none },
+  )
+  expect correct(reversal).contains("approval_changes_only_the_unit")
+}
+
+test "a replacement differs from its entry only in the unit" {
+  replacement = each(
+    Entry { ..true_replacement, total_paid: 60.01 },
+    Entry { ..true_replacement, reference: none },
+    Entry { ..true_replacement, quantity: 11 },
+    Entry { ..true_replacement, date: january(19) },
+    Entry { ..true_replacement, original_id: 8 },
+    Entry { ..true_replacement, item_id: 2 },
+    Entry { ..true_replacement, kind: :issue, total_paid: none },
+  )
+  expect correct(replacement: replacement).contains("approval_changes_only_the_unit")
+}
+
+test "a reversal and its replacement need a record of their approval" {
+  outcome = outcome_of([true_reversal.insert(), true_replacement.insert()])
+  expect outcome.contains("booked_by_its_approver")
+}
+
+test "an approval needs a reversal and a replacement of its own" {
+  statements: List<sql.Statement> = each(
+    [Approval { reversal_id: 2, replacement_id: 2 }.insert()],
+    [true_reversal.insert(), Approval { replacement_id: 2 }.insert()],
+    [true_replacement.insert(), Approval { reversal_id: 7 }.insert()],
+  )
+  expect outcome_of(statements).contains("approval_changes_only_the_unit")
+}
+
+test "both entries are booked in the approver's name" {
+  (first, second) = each((2, 3), (3, 2), (1, 1))
+  outcome = correct(
+    Entry { ..true_reversal, booked_by: first },
+    Entry { ..true_replacement, booked_by: second },
+  )
+  expect outcome.contains("booked_by_its_approver")
+}
+
+test "a clerk can't be the approver" {
+  outcome = correct(
+    Entry { ..true_reversal, booked_by: 2 },
+    Entry { ..true_replacement, booked_by: 2 },
+    Approval { approved_by: 2 },
+  )
+  expect outcome.contains("approver_is_a_supervisor")
+}
+
+test "an approval states the true gaps of a later count of that item, which isn't void" {
+  approval = each(
+    Approval { gap_before: 1189 },
+    Approval { gap_after: 1 },
+    Approval { count_id: 1 },
+    Approval { count_id: 4 },
+    Approval { count_id: 5 },
+  )
+  expect correct(approval: approval).contains("approval_states_the_true_gaps")
+}
+
+test "a correction that leaves the gap as it was is refused" {
+  same_size = Entry { ..true_replacement, unit: "each", pack_size: 1 }
+  outcome = correct(replacement: same_size, approval: Approval { gap_after: 1188 })
+  expect outcome.contains("shrinks_the_gap")
+}
