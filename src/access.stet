@@ -113,7 +113,7 @@ pub type Counts {}
 
 Counts is tables.Shared {
   name = "stock_count"
-  fixed = ["item_id", "date", "pieces"]
+  fixed = ["item_id", "date", "pieces", "counted_by"]
 }
 
 pub fn counts() -> sql.Rows<Counts> { Counts.rows().read_only() }

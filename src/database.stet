@@ -201,5 +201,20 @@ pub Migrations is db.Schema {
         """,
     ),
     db_rules.drop("reversal_cancels_and_is_replaced"),
+    db_rules.on_update(
+      "count_is_only_made_void",
+      "stock_count",
+      """
+        old.voided_by is null and new.voided_by is not null
+          and (new.id, new.item_id, new.date, new.pieces, new.counted_by)
+            = (old.id, old.item_id, old.date, old.pieces, old.counted_by)
+        """,
+    ),
+    db_rules.on_update(
+      "voider_is_a_supervisor",
+      "stock_count",
+      "(select role from account where id = new.voided_by) in ('supervisor', 'admin')",
+    ),
+    db_rules.on_delete("count_is_kept", "stock_count", "false"),
   ]
 }

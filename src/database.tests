@@ -215,3 +215,27 @@ test "a correction that leaves the gap as it was is refused" {
   outcome = correct(replacement: same_size, approval: Approval { gap_after: 1188 })
   expect outcome.contains("shrinks_the_gap")
 }
+
+test "a count can't be changed, even as it's made void, and a void one stays as it is" {
+  statement: sql.Statement = each(
+    "update stock_count set pieces = 12 where id = 3",
+    "update stock_count set voided_by = 3, pieces = 12 where id = 3",
+    "update stock_count set voided_by = 3, date = '2027-01-19' where id = 3",
+    "update stock_count set voided_by = 3, item_id = 2 where id = 3",
+    "update stock_count set voided_by = 3, counted_by = 1 where id = 3",
+    "update stock_count set voided_by = 3, id = 99 where id = 3",
+    "update stock_count set voided_by = 1 where id = 4",
+    "update stock_count set voided_by = null where id = 4",
+  )
+  expect outcome_of([statement]).contains("count_is_only_made_void")
+}
+
+test "a count is made void by a supervisor or an admin" {
+  (account, outcome) = each((1, "accepted"), (2, "voider_is_a_supervisor"), (3, "accepted"))
+  expect outcome_of(["update stock_count set voided_by = {account} where id = 3"]).contains(outcome)
+}
+
+test "a count can't be deleted, even if it's void" {
+  id = each(3, 4)
+  expect outcome_of(["delete from stock_count where id = {id}"]).contains("count_is_kept")
+}

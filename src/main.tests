@@ -238,6 +238,19 @@ test "an item is a discrepancy while its latest count that isn't void disagrees"
   })
 }
 
+test "a count stays void in the name of whoever made it so first, and no other count does" {
+  with_store(store => {
+    for pieces in [90, 100] { _ = store.count("2027-02-10", pieces) }
+    expect store.supervisor.post("/counts/1/void", "").status() == 204
+    expect admin().post("/counts/1/void", "").status() == 204
+    expect admin().post("/counts/3/void", "").status() == 404
+
+    listed = store.clerk.get("/items/1/counts")
+    expect listed.int_at("items.0.voided_by") == 3 and listed.int_at("items.0.counted_by") == 2
+    expect not listed.json_at("items.1").contains("voided_by")
+  })
+}
+
 // Movement 3 is twelve boxes that were typed as twelve screws, and count 5 finds them.
 fn with_mistake(scene: fn(Store)) {
   with_store(store => {
@@ -453,5 +466,30 @@ test "the database refuses a second reversal, one with no replacement, or an edi
       from gone
       """
     expect refusal_of(rewrite).contains("correction_is_kept")
+  })
+}
+
+test "books from before the rules on approvals and counts can still be corrected" {
+  corrected_once: Sql = """
+    insert into item (code, name) values ('M6', 'M6 screw');
+    insert into pack_size (item_id, unit, pieces, valid_from)
+    values (1, 'bag', 10, '2027-01-01'), (1, 'box', 100, '2027-01-01');
+    insert into movement (
+      role, corrects, original_id, item_id, kind, date,
+      quantity, unit, pack_size, change, total_paid, booked_by)
+    values
+      ('original', null, null, 1, 'receipt', '2027-01-20', 12, 'piece', 1, 12, 60, 1),
+      ('reversal', 1, 1, 1, 'receipt', '2027-01-20', -12, 'piece', 1, -12, -60, 1),
+      ('replacement', 1, 1, 1, 'receipt', '2027-01-20', 12, 'bag', 10, 120, 60, 1);
+    insert into stock_count (item_id, date, pieces, counted_by) values (1, '2027-01-21', 1200, 1);
+    insert into correction (
+      item_id, count_id, movement_id, reversal_id, replacement_id,
+      gap_before, gap_after, value_before, value_after, approved_by)
+    values (1, 4, 1, 2, 3, 1188, 1080, 60, 60, 1)
+    """
+  test_db.run(main, database.Migrations.steps[..14], inserts: [corrected_once], () => {
+    expect approve(admin(), 4, 3, "box", 1200).int_at("gap_before") == 1080
+    expect admin().post("/counts/4/void", "").status() == 204
+    expect refusal_of("update stock_count set pieces = 1").contains("count_is_only_made_void")
   })
 }
