@@ -437,6 +437,64 @@ test "one item's count says nothing about another's movements" {
   })
 }
 
+// Adds an item that has one of everything, and whose boxes hold 100 times its id. Its pack size has
+// that id too.
+fn add_corrected_item(supervisor: TestClient, id: Int) {
+  item = json.object().put("code", "M{id}").put("name", "screw")
+  expect supervisor.post("/items", item.finish()).int_at("id") == id
+  size = json.object().put("unit", "box").put("pieces", 100 * id).put("valid_from", "2027-01-0{id}")
+  expect supervisor.post("/items/{id}/pack-sizes", size.finish()).int_at("id") == id
+
+  receipt = movement("receipt", "2027-01-20", 1, "piece").put("total_paid", id)
+  wrong = supervisor.post("/items/{id}/movements", receipt.finish()).int_at("id")
+  count = supervisor.post("/items/{id}/counts", `{"date":"2027-01-21","pieces":1000}`).int_at("id")
+  expect approve(supervisor, count, wrong, "box", 100 * id).status() == 201
+}
+
+fn with_three_items(scene: fn(TestClient)) {
+  with_server(() => {
+    supervisor = add_account("sue", :supervisor)
+    for id in 1..=3 { add_corrected_item(supervisor, id) }
+    scene(supervisor)
+  })
+}
+
+test "an item's books have nothing from the items before and after it" {
+  with_three_items(sue => {
+    expect columns(sue.get("/items/2/pack-sizes"), ["pieces"]) == ["200"]
+    expect columns(sue.get("/items/2/movements"), ["change"]) == ["1", "-1", "200"]
+    expect columns(sue.get("/items/2/counts"), ["id", "gap"]) == ["6 800"]
+    expect columns(sue.get("/items/2/corrections"), ["count_id", "gap_after"]) == ["6 800"]
+    expect sue.get("/items/2/stock").body == `{"pieces":200,"value":2.00}`
+    expect columns(sue.get("/discrepancies"), ["item_id", "gap"]) == ["1 900", "2 800", "3 700"]
+    expect columns(sue.get("/items?code=M2"), ["id"]) == ["2"]
+
+    issue = movement("issue", "2027-01-20", 1, "box").finish()
+    expect sue.post("/items/2/movements", issue).int_at("change") == -200
+    expect sue.get("/counts/6/proposals").int_at("proposals.0.before.total_gap") == 1000
+    for missing in [0, 4] {
+      expect sue.post("/items/{missing}/movements", issue).status() == 404
+    }
+
+    // This id is a movement's, and lies between those of two counts.
+    expect sue.post("/counts/5/void", "").status() == 404
+  })
+}
+
+test "a pack size can only be removed through its own item" {
+  with_three_items(sue => {
+    bag = `{"unit":"bag","pieces":10,"valid_from":"2027-01-01"}`
+    id = sue.post("/items/2/pack-sizes", bag).int_at("id")
+    for other in [1, 3] {
+      expect sue.delete("/items/{other}/pack-sizes/{id}").status() == 404
+    }
+
+    expect sue.post("/items/2/pack-sizes", bag.replace("bag", "tin")).status() == 201
+    expect sue.delete("/items/2/pack-sizes/{id}").status() == 204
+    expect columns(sue.get("/items/2/pack-sizes"), ["unit"]) == ["box", "tin"]
+  })
+}
+
 fn reversal_of(id: Int) -> sql.Statement {
   """
     insert into movement (

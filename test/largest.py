@@ -9,10 +9,10 @@ from harness import server
 # Every count is far above the books, so every receipt is a suspect in every unit.
 FILL = """
 insert into movement (item_id, kind, date, quantity, unit, pack_size, change, total_paid, booked_by)
-select 1, 'receipt', date '1990-01-01' + n / 10, 1 + n % 97, 'piece', 1, 1 + n % 97, 1 + n % 89, 1
+select 2, 'receipt', date '1990-01-01' + n / 10, 1 + n % 97, 'piece', 1, 1 + n % 97, 1 + n % 89, 1
 from generate_series(1, 99999) n;
 insert into stock_count (item_id, date, pieces, counted_by)
-select 1, date '1990-01-01' + n, 1000000000 + n * 1000, 1 from generate_series(1, 9999) n;
+select 2, date '1990-01-01' + n, 1000000000 + n * 1000, 1 from generate_series(1, 9999) n;
 analyze movement, stock_count
 """
 
@@ -28,9 +28,11 @@ with server() as client:
     def pack(size):
         return {"unit": f"box-{size}", "pieces": size, "valid_from": "1990-01-01"}
 
-    client.ok("/items", {"code": "M6", "name": "M6 screw"})
+    # Item 2 is filled. Those on each side of it have quotas of their own.
+    for code in ("M4", "M6", "M8"):
+        client.ok("/items", {"code": code, "name": "screw"})
     for size in range(2, 51):
-        client.ok("/items/1/pack-sizes", pack(size))
+        client.ok("/items/2/pack-sizes", pack(size))
     subprocess.run(["psql", "-qX", os.environ["DATABASE_URL"], "-c", FILL], check=True)
 
     for path, last in [
@@ -38,16 +40,18 @@ with server() as client:
         ("movements", {"kind": "issue", "date": "2020-01-01", "quantity": 10**9, "unit": "piece"}),
         ("counts", {"date": "2020-01-01", "pieces": 10**12}),
     ]:
-        expect(201, f"/items/1/{path}", last)
-        assert expect(409, f"/items/1/{path}", last)["code"] == "over_quota"
-        expect(200, f"/items/1/{path}")
+        expect(201, f"/items/2/{path}", last)
+        assert expect(409, f"/items/2/{path}", last)["code"] == "over_quota"
+        expect(200, f"/items/2/{path}")
+        for neighbor in (1, 3):
+            client.ok(f"/items/{neighbor}/{path}", last)
 
-    before = expect(200, "/items/1/stock")
-    [count] = expect(200, "/discrepancies")["items"]
+    before = expect(200, "/items/2/stock")
+    [_, count, _] = expect(200, "/discrepancies")["items"]
     proposals = expect(200, f"/counts/{count['id']}/proposals")["proposals"]
     assert len(proposals) == 10 and proposals[0]["before"]["stock"] == before
     approval = {key: proposals[0][key] for key in ("movement_id", "unit", "pieces")}
     expect(201, f"/counts/{count['id']}/corrections", approval)
-    assert expect(200, "/items/1/stock") == proposals[0]["after"]["stock"]
-    expect(200, "/items/1/corrections")
+    assert expect(200, "/items/2/stock") == proposals[0]["after"]["stock"]
+    expect(200, "/items/2/corrections")
     expect(204, f"/counts/{count['id']}/void", {})
