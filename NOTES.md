@@ -31,7 +31,8 @@
 - An approval is judged on the books as they are at that moment, so its effect on value can differ
   from an older proposal's. It needn't be one of the ten best.
 - Of two proposals with the same score, the later movement comes first.
-- A receipt that cost nothing is no evidence about prices.
+- A receipt that cost nothing is no evidence about prices, and isn't one of the ten on each side.
+- A median of an even number of values is the geometric mean of the middle two: 6, for 4 and 9.
 - A void count stays listed, is ignored everywhere else, and can't be restored.
 - A pack size lasts until that unit's next one. Adding or removing one is refused if it would change
   the size of any entry. If boxes turn out to have shrunk some time ago, add a new unit such as
