@@ -3,7 +3,9 @@ import json
 import keys { FakeKeys }
 import sql
 import tasks
+import server/access_test { Customer }
 import server/db { Schema }
+import server/request_search
 import server/scenarios {
   Reply, TestClient, anonymous, as_user, becomes_true, day, kill, start, wait,
 }
@@ -550,4 +552,59 @@ test "books from before the rules on approvals and counts can still be corrected
     expect admin().post("/counts/4/void", "").status() == 204
     expect refusal_of("update stock_count set pieces = 1").contains("count_is_only_made_void")
   })
+}
+
+// Everyone works in one store, so a "customer" here is a shift: a person in each role, and an item
+// whose books have been through every kind of write.
+fn set_up_shift(name: Str) -> Customer {
+  boss = add_account("{name}-admin", :admin)
+  supervisor = add_account("{name}-supervisor", :supervisor)
+  clerk = add_account("{name}-clerk", :clerk)
+
+  added = supervisor.post("/items", json.object().put("code", name).put("name", name).finish())
+  item = "/items/{added.int_at("id")}"
+  for (unit, pieces) in [("box", 100), ("bag", 10), ("tin", 5)] {
+    size = json.object().put("unit", unit).put("pieces", pieces).put("valid_from", "2027-01-01")
+    _ = supervisor.post("{item}/pack-sizes", size.finish())
+  }
+
+  receipt = movement("receipt", "2027-01-20", 12, "piece").put("total_paid", 60)
+  wrong = clerk.post("{item}/movements", receipt.put("reference", name).finish()).int_at("id")
+  _ = clerk.post("{item}/movements", movement("issue", "2027-01-20", 2, "piece").finish())
+  count = clerk.post("{item}/counts", `{"date":"2027-01-21","pieces":1200}`).int_at("id")
+  miscount = clerk.post("{item}/counts", `{"date":"2027-01-22","pieces":12}`).int_at("id")
+  _ = supervisor.post("/counts/{miscount}/void", "")
+  expect approve(supervisor, count, wrong, "bag", 120).status() == 201
+  _ = clerk.get("/counts/{count}/proposals")
+
+  // A second discrepancy gives that list a second page.
+  spare =
+    supervisor.post("/items", json.object().put("code", "{name}-2").put("name", name).finish())
+  _ = clerk.post("/items/{spare.int_at("id")}/counts", `{"date":"2027-01-21","pieces":1}`)
+  _ = clerk.get("/discrepancies?after={clerk.get("/discrepancies?limit=1").text_at("next")}")
+
+  Customer {
+    people: [boss, supervisor, clerk],
+    refused: [
+      (clerk, "POST PUT PATCH DELETE /* except /items/:item_id/movements /items/:item_id/counts"),
+      (supervisor, "/accounts/*"),
+    ],
+    never_changes: [
+      ([clerk], "select id from correction"),
+      ([clerk], "select id from stock_count where voided_by is not null"),
+    ],
+  }
+}
+
+test "each route refuses strangers, and those whose role is too low" {
+  set_time_limit(5m)
+  access_test.run(with_server, set_up_shift, [:shared("/*")], read_rows: test_db.rows)
+}
+
+// All 128 of `request_search.Seed` take about five minutes.
+type SearchSeed = u8 where it < 4
+
+test "no request gets a 500, or breaks a rule of the database" (seed: SearchSeed) {
+  set_time_limit(5m)
+  request_search.run(with_server, seed, set_up_shift)
 }
