@@ -48,6 +48,21 @@ fn approve(
   count_id: Int,
   approval: Approval,
 ) -> Created<Correction> {
+  // The books are read under the lock of the count's item.
+  claim before stock.load_for_count(_, loaded) {
+    loaded == count_id and any counts.item_of(_, asked) returned item_id {
+      asked == count_id and access.lock_item(_, item_id) returned _
+    }
+  }
+
+  // What's booked is what was asked for, and the rule accepted it for those books.
+  claim before record(_, _, _, booked) {
+    booked.movement.id == approval.movement_id
+      and booked.unit == approval.unit
+      and booked.conversion.pieces == approval.pieces
+      and any stock.load_for_count(_, _) returned loaded { booked.is_true_of(loaded.0, loaded.1) }
+  }
+
   item = access.lock_item(edit tx, counts.item_of(edit tx, count_id))
   (books, count) = stock.load_for_count(edit tx, count_id)
   at = books.movements.find_where(movement => movement.id == approval.movement_id)

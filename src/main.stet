@@ -28,6 +28,12 @@ import ./movements
 import ./packs
 import ./stock
 
+// No route, today's or a later one, books a correction without judging it on books that it read in
+// the same transaction.
+claim before movements.rebook(_, _, _, booked) inside db.change {
+  any stock.load_for_count(_, _) returned loaded { booked.is_true_of(loaded.0, loaded.1) }
+}
+
 fn add_routes(edit router: http.Router<Text>) {
   accounts.add_routes(edit router)
   items.add_routes(edit router)

@@ -46,6 +46,23 @@ spec fn is_improvement(books: Ledger, count: Count, corrected: [Movement]) -> Bo
     }
 }
 
+// It corrects one of these movements by the size in force, improves these books, and describes
+// them.
+pub spec fn Proposal.is_true_of(self, books: Ledger, count: Count) -> Bool {
+  any at in 0..books.movements.size { @corrects(books, count, at) }
+}
+
+spec fn Proposal.corrects(self, books: Ledger, count: Count, at: Int) -> Bool {
+  corrected = reread(books.movements, at, @conversion.pieces)
+  books.movements.get(at) == some(@movement)
+    and @count_id == count.id
+    and units.is_in_force(books.packs, @unit, @movement.date, @conversion.pack_size)
+    and @conversion.pieces == @movement.quantity * @conversion.pack_size
+    and is_improvement(books, count, corrected)
+    and describes(@before, books.movements, books.counts, count)
+    and describes(@after, corrected, books.counts, count)
+}
+
 pub fn propose(books: Ledger, count: Count, at: Size, unit: Str) -> Proposal {
   require at < books.movements.size, count.position <= books.movements.size
   spec booked = books.movements[at]
@@ -70,6 +87,10 @@ pub fn propose(books: Ledger, count: Count, at: Size, unit: Str) -> Proposal {
         books.counts,
         count,
       )
+  }
+
+  claim if succeeds {
+    result.corrects(books, count, at) and result.is_true_of(books, count)
   }
 
   // Nobody is blamed for a count that was right, or for one that came before their entry.

@@ -28,11 +28,19 @@ data Candidate { at: Size, unit: Text, score: Score, usual: Usual }
 
 // The likeliest comes first. Of two with the same score, the later movement does.
 pub fn best_explanations(books: Ledger, count: Count) -> List<Ranked> {
+  claim result.size <= 10
+  claim every ranked in result { ranked.proposal.is_true_of(books, count) }
+
   habits = Habits.new(books.movements)
   var best = List<Candidate>()
   search.each_suspect(books, count, (at, readings) => {
+    // Without these two invariants, the proof takes a long search.
+    invariant best.size <= max_proposals
+
     usual = habits.around(at)
     for reading in readings {
+      invariant best.size <= max_proposals  // Each insert is followed by a truncate.
+
       score = score_of(books.movements[at], reading, usual)
       place = best.partition_point(other => other.score.total() >= score.total())
       if place >= max_proposals { continue }
