@@ -7,6 +7,7 @@ import secrets
 import subprocess
 import time
 import urllib.error
+import urllib.parse
 import urllib.request
 
 TOKEN = secrets.token_hex(16)
@@ -33,6 +34,15 @@ class Client:
         status, reply = self.call(path, body)
         assert 200 <= status < 300, (path, body, status, reply)
         return reply
+
+    def rows(self, path, limit):
+        """Returns all of a list, which it reads in pages of that size."""
+        page = self.ok(f"{path}?limit={limit}")
+        rows = page["items"]
+        while page.get("next"):
+            page = self.ok(f"{path}?limit={limit}&after={urllib.parse.quote(page['next'])}")
+            rows += page["items"]
+        return rows
 
 
 @contextlib.contextmanager

@@ -66,6 +66,7 @@ def keep_books(client, item, rng):
             meant, slip = rng.choices(list(sizes), k=2)
             entry = {"date": date, "quantity": rng.randint(1, 5)}
             entry["unit"] = rng.choice([meant, meant, slip])
+            entry["reference"] = f"{date}/{len(days[-1])}" if days[-1] else None
             pieces = entry["quantity"] * sizes[meant]
             if pieces <= shelf:
                 days[-1].append(entry | {"kind": "issue"})
@@ -78,29 +79,67 @@ def keep_books(client, item, rng):
                 days[-1].append({"date": date, "pieces": shelf})
     rng.shuffle(days)
     events = [event for day in days for event in day]
-    for place, event in enumerate(events):
+    for event in events:
         added = client.ok(item + ("/movements" if "kind" in event else "/counts"), event)
-        event.update(id=added["id"], place=place)
+        event.update(id=added["id"], place=added["id"])
+    assert events == sorted(events, key=lambda event: event["id"]), "ids follow the order of entry"
     return events
+
+
+def standing(events, count_id):
+    balances, gaps, cents = replay(events)
+    return {
+        "gap": gaps[count_id],
+        "total_gap": sum(map(abs, gaps.values())),
+        "disagreeing_counts": sum(gap != 0 for gap in gaps.values()),
+        "stock": {"pieces": balances[-1], "value": Fraction(cents, 100)},
+    }
+
+
+def entry_for(movement, role="original", corrects=None):
+    """Returns the line of the item's history that books or reverses this movement."""
+    sign = -1 if role == "reversal" else 1
+    size = sizes_on(movement["date"])[movement["unit"]]
+    is_receipt = movement["kind"] == "receipt"
+    return movement | {
+        "role": role,
+        "corrects": corrects,
+        "is_reversed": False,
+        "quantity": sign * movement["quantity"],
+        "pack_size": size,
+        "change": sign * movement["quantity"] * size * (1 if is_receipt else -1),
+        "total_paid": sign * Fraction(str(movement["total_paid"])) if is_receipt else None,
+    }
+
+
+def check_rows(listed, expected):
+    assert len(listed) == len(expected), (listed, expected)
+    for row, fields in zip(listed, expected):
+        assert {name: row.get(name) for name in fields} == fields, (row, fields)
 
 
 def check_item(copies, seed):
     """Approves proposals until none is left, each on both copies at once. Returns how many."""
-    client, rng, approved = copies[0], random.Random(seed), 0
+    client, rng, corrections = copies[0], random.Random(seed), []
     item = f"/items/{client.ok('/items', {'code': str(seed), 'name': 'screw'})['id']}"
     for unit, pieces, since in PACKS:
         client.ok(item + "/pack-sizes", {"unit": unit, "pieces": pieces, "valid_from": since})
     events = keep_books(client, item, rng)
+    history = [entry_for(event) for event in events if "kind" in event]
 
     for count_id in replay(events)[1]:
         while True:
-            balances, gaps, cents = replay(events)
-            stock = client.ok(item + "/stock")
-            assert (stock["pieces"], stock["value"] * 100) == (balances[-1], cents), seed
-            listed = client.ok(item + "/counts")["items"]
-            assert {count["id"]: count["gap"] for count in listed} == gaps, seed
+            before = standing(events, count_id)
+            assert client.ok(item + "/stock") == before["stock"], seed
+            gaps = [{"id": count, "gap": gap} for count, gap in replay(events)[1].items()]
+            check_rows(client.rows(item + "/counts", 3), gaps)
+            history.sort(key=lambda entry: (entry["date"], entry["place"], entry["id"]))
+            check_rows(client.rows(item + "/movements", 7), history)
+            check_rows(client.rows(item + "/corrections", 2), corrections)
 
-            proposals = client.ok(f"/counts/{count_id}/proposals")["proposals"]
+            explanation = client.ok(f"/counts/{count_id}/proposals")
+            assert (explanation["count_id"], explanation["gap"]) == (count_id, before["gap"]), seed
+            proposals = explanation["proposals"]
             found = {(proposal["movement_id"], proposal["unit"]) for proposal in proposals}
             expected = set(allowed(events, count_id))
             assert found <= expected, (seed, found, expected)
@@ -114,12 +153,28 @@ def check_item(copies, seed):
             with ThreadPoolExecutor() as pool:
                 replies = dict(pool.map(lambda copy: copy.call(path, body), copies))
             assert set(replies) == {201, 409}, (seed, replies)
-            new_id = replies[201]["replacement_id"]
-            events = reread(events, chosen["movement_id"], unit=chosen["unit"], id=new_id)
-            assert replies[201]["value_change"] == chosen["value_change"], seed
-            assert chosen["value_change"] * 100 == replay(events)[2] - cents, seed
-            approved += 1
-    return approved
+
+            [wrong] = (event for event in events if event["id"] == chosen["movement_id"])
+            changes = {"unit": chosen["unit"], "id": replies[201]["replacement_id"]}
+            events = reread(events, wrong["id"], **changes)
+            history = reread(history, wrong["id"], is_reversed=True) + [
+                entry_for(wrong | {"id": replies[201]["reversal_id"]}, "reversal", wrong["id"]),
+                entry_for(wrong | changes, "replacement", wrong["id"]),
+            ]
+            after = standing(events, count_id)
+            change = after["stock"]["value"] - before["stock"]["value"]
+            check_rows([chosen], [{"before": before, "after": after, "value_change": change}])
+            corrections.append({
+                "count_id": count_id,
+                "movement_id": wrong["id"],
+                "gap_before": before["gap"],
+                "gap_after": after["gap"],
+                "value_before": before["stock"]["value"],
+                "value_after": after["stock"]["value"],
+                "value_change": change,
+            })
+            check_rows([replies[201]], corrections[-1:])
+    return len(corrections)
 
 
 def check_rounding(client):
