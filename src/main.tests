@@ -44,6 +44,17 @@ test "only an admin hands out tokens, and a new token ends the last one" {
   })
 }
 
+test "a new token is for that account alone" {
+  with_server(() => {
+    (ann, _, cy) =
+      (add_account("ann", :admin), add_account("bo", :clerk), add_account("cy", :admin))
+    bo = with_token("bo", admin().post("/accounts/3/token", "").text_at("token"))
+    expect bo.post("/accounts/3/token", "").status() == 403
+    for client in [ann, bo, cy] { expect client.get("/items").status() == 200 }
+    expect admin().post("/accounts/5/token", "").status() == 404
+  })
+}
+
 test "a supervisor adds items, each with a code of its own" {
   with_server(() => {
     (clerk, supervisor) = (add_account("carl", :clerk), add_account("sue", :supervisor))
@@ -237,6 +248,48 @@ test "an item is a discrepancy while its latest count that isn't void disagrees"
     expect store.supervisor.post("/counts/{miscount}/void", "").status() == 204
     expect store.clerk.get("/discrepancies").int_at("items.size") == 0
     expect store.clerk.get("/items/1/counts").int_at("items.2.voided_by") == 3
+  })
+}
+
+test "a shortage is a discrepancy too, and its proposal shows the entry as it was typed" {
+  with_store(store => {
+    for pieces in [3, 5] { _ = store.receive("2027-02-01", pieces, "piece", pieces) }
+    _ = store.receive("2027-02-02", 4, "box", 4)
+    _ = store.count("2027-02-03", 12)
+    expect columns(store.clerk.get("/discrepancies"), ["id", "gap"]) == ["4 -396"]
+
+    found = store.clerk.get("/counts/4/proposals")
+    expect found.json_at("proposals.0.booked")
+      == [
+        `{"kind":"receipt","date":"2027-02-02","quantity":4,"unit":"box","pieces":400,`,
+        `"price_per_piece":0.010000}`,
+      ].join("")
+    expect found.json_at("proposals.0.usual") == `{"pieces":4,"price_per_piece":1.000000}`
+  })
+}
+
+test "money, pieces and counts are accepted up to their limits, and no further" {
+  with_store(store => {
+    billion = 1_000_000_000
+    expect store.receive("2027-02-01", billion, "piece", billion).status() == 201
+    expect store.receive("2027-02-01", billion + 1, "piece", 1).status() == 400
+    expect store.receive("2027-02-01", 1, "piece", billion + 1).status() == 400
+    expect store.count("2027-02-01", 1000 * billion).int_at("gap") == 999 * billion
+    expect store.count("2027-02-01", 1000 * billion + 1).status() == 400
+
+    half_cent =
+      `{"kind":"receipt","date":"2027-02-01","quantity":1,"unit":"box","total_paid":1.005}`
+    expect store.clerk.post("/items/1/movements", half_cent).status() == 400
+  })
+}
+
+test "a history comes 100 at a time" {
+  with_store(store => {
+    for pieces in 0..=100 { _ = store.count("2027-02-01", pieces) }
+    first = store.clerk.get("/items/1/counts")
+    expect first.int_at("items.size") == 100
+    expect columns(store.clerk.get("/items/1/counts?after={first.text_at("next")}"), ["pieces"])
+      == ["100"]
   })
 }
 

@@ -57,6 +57,21 @@ test "they agree where a later balance would fall to about zero" {
   ])
 }
 
+test "a unit that would give too many pieces doesn't hide the others" {
+  books = Ledger {
+    packs: history,
+    movements: [receipt(500_000_000, 1)],
+    counts: [counted(1_500_000_000, after: 1)],
+  }
+
+  var found = List<Text>()
+  each_suspect(books, books.counts[0], (_, readings) => {
+    for reading in readings { found.push(reading.unit) }
+  })
+
+  expect found == ["pair"]
+}
+
 fn compare_with_rule(steps: [Step]) {
   books = books_after(steps)
   for count in books.counts {

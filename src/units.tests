@@ -17,3 +17,4 @@ expect convert([], 12, "piece", january(1)).pieces == 12
 expect convert(history, 1_000_000, "carton", january(15)).pieces == 1_000_000_000
 expect convert(history, 1_000_001, "carton", january(15)) fails :too_many_pieces
 expect is_unit_name("box-50") and not is_unit_name("Box") and not is_unit_name("")
+expect is_unit_name("a".repeat(40)) and not is_unit_name("a".repeat(41))
