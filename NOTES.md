@@ -20,6 +20,9 @@
 5. No entry is reversed twice, however many people approve it at once or retry.
 6. Nobody below a supervisor approves a correction.
 7. The effect on stock value that an approval reports is the effect that it had.
+8. A correction changes only the unit. Its reversal and its replacement keep the entry's money and
+   reference, and are booked in the approver's name, with a record of the approval.
+9. No count is ever changed or lost. It can only be made void, by a supervisor.
 
 ## Other rules that a user would notice
 - Movements and counts are ordered by date, and within a date by when they were entered. Either may
@@ -33,7 +36,8 @@
 - Of two proposals with the same score, the later movement comes first.
 - A receipt that cost nothing is no evidence about prices, and isn't one of the ten on each side.
 - A median of an even number of values is the geometric mean of the middle two: 6, for 4 and 9.
-- A void count stays listed, is ignored everywhere else, and can't be restored.
+- A void count stays listed, is ignored everywhere else, and can't be restored. Voiding it again
+  succeeds, and keeps the name of whoever did so first.
 - A pack size lasts until that unit's next one. Adding or removing one is refused if it would change
   the size of any entry. If boxes turn out to have shrunk some time ago, add a new unit such as
   `box-50` from that date, and the entries since can be corrected to it.

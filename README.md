@@ -78,18 +78,39 @@ A gap is the pieces counted, less those on the books at the time. A proposal's `
   refused only if there's no such size, or the result is over a billion pieces.
 - The rule in src/proposal.stet accepts a correction exactly when it converts in that way, shrinks
   the count's gap, shrinks the total gap of all counts, and lowers no balance to below zero.
-- The gaps and the stock in pieces that the rule reports, before and after, are the true ones. It
+- The gaps, the stock and its value that the rule reports, before and after, are the true ones. It
   never corrects for a count that agrees, or blames a movement that came after the count.
-- Stock is never valued below zero, or above all that was paid.
+- Stock is valued to the cent, first in, first out, with each receipt's share rounded half to even.
+  It's never worth less than zero or more than was paid. While nothing has been issued it's worth
+  just what was paid, and no correction changes that.
+- A count has at most ten proposals, and each meets that rule. Its `value_change` is the value after
+  less the value before.
 
-**Checked at run time:** each proposal that's shown or approved goes through that rule. The database
-refuses a changed or deleted entry, a second reversal, a reversal with no replacement, and any write
-that leaves an entry with a size that wasn't in force on its date.
+**Proved of an approval:** the correction that it passes on to be saved is the one that was asked
+for. The rule accepted it on books that were read in the same transaction, after the call that locks
+the item.
 
-**Only tested:** loading the books from SQL and saving a correction, that the search misses nothing,
-the ranking, the exact stock value, roles, and behavior under races, retries and crashes.
-test/model.py compares two running copies with a slow model, and test/largest.py runs the largest
-item, whose search takes about a second.
+**The proofs stop at SQL.** They don't show that the right rows were loaded, that the lock holds or
+that the right values were saved. They also say nothing about whether a call panics.
+
+**Checked at run time, by the database, whoever writes to it:**
+- An entry, a count or an approval is never changed or deleted, except that a count can be made void
+  once, in a supervisor's name.
+- Every entry has the pack size that was in force on its date.
+- A reversal, its replacement and their approval come together, once for an entry, and in one
+  supervisor's name. They change only the unit, and never the money or the reference.
+- An approval states the true gaps of a count of that item which isn't void, and the gap has shrunk.
+
+The database doesn't check an approval's stock values, the total gap or negative balances, so another
+program could get those wrong. The last two rules don't look back at corrections that were stored
+before the rules were added.
+
+**Only tested:** loading the books from SQL, the values that an approval saves, that the search misses
+nothing, the scores and their order, who may call each route, that items are kept apart, and behavior
+under races, retries and crashes. If the search offered a reading that the rule refuses, the request
+would fail. The ranking has a slow model in src/ranking.tests, and src/database.tests sends the
+database forged rows. test/model.py compares two running copies with a slow model of the books, and
+test/largest.py runs the largest item, whose search takes about a second.
 
 ## The code
 units, ledger, proposal, search and ranking in src/ are pure functions, and hold the rules.

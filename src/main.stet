@@ -7,8 +7,12 @@
 // - A movement is converted by the wrong size. `units.convert` has claims, and the database checks
 //   again whenever an entry or a pack size is written.
 // - An entry is changed, lost or reversed twice. The rules in database.stet refuse that.
-// - A clerk approves a correction. Booking one takes a Supervisor.
-// - An approval reports another effect than it had. It reads and writes under the item's lock.
+// - A count is changed or lost. Those rules only let a supervisor make it void, once.
+// - A correction changes the money, or has no approval. Those rules refuse that too.
+// - A clerk approves a correction. Booking one takes a Supervisor, and the database checks the
+//   role.
+// - An approval reports another effect than it had. `propose` is proved to give the exact values,
+//   and `approve` to read the books after it takes the item's lock.
 
 import cores
 import keys
