@@ -55,6 +55,14 @@ test "a new token is for that account alone" {
   })
 }
 
+test "the first admin gets no token beside ADMIN_TOKEN" {
+  with_server(() => {
+    refused = add_account("eve", :admin).post("/accounts/1/token", "")
+    expect refused.status() == 409 and refused.text_at("code") == "token_is_a_setting"
+    expect admin().get("/items").status() == 200
+  })
+}
+
 test "a supervisor adds items, each with a code of its own" {
   with_server(() => {
     (clerk, supervisor) = (add_account("carl", :clerk), add_account("sue", :supervisor))
