@@ -63,6 +63,30 @@ test "the first admin gets no token beside ADMIN_TOKEN" {
   })
 }
 
+test "every account has just one token that works, whoever asks for another" {
+  with_server(() => {
+    holders = [admin(), add_account("ann", :admin), add_account("bo", :clerk)]
+    (asker, at) = (each(0, 1), each(0..holders.size))
+    var tokens: List<TestClient> = [holders[at]]
+    reply = holders[asker].post("/accounts/{at + 1}/token", "")
+    if reply.status() == 201 { tokens.push(with_token("new", reply.text_at("token"))) }
+    expect tokens.count(client => client.get("/items").status() == 200) == 1
+  })
+}
+
+test "a token that an older build stored for the first admin ends, and no other does" {
+  stored: Sql = """
+    update account set token_hash = sha256('first');
+    insert into account (name, role, token_hash) values ('ann', 'admin', sha256('second'))
+    """
+  test_db.run(main, database.Migrations.steps[..22], inserts: [stored], () => {
+    expect with_token("ann", "second").get("/items").status() == 200
+    expect with_token("eve", "first").get("/items").status() == 401
+    expect refusal_of("update account set token_hash = sha256('third') where id = 1")
+      .contains("first_admin_has_no_token")
+  })
+}
+
 test "a supervisor adds items, each with a code of its own" {
   with_server(() => {
     (clerk, supervisor) = (add_account("carl", :clerk), add_account("sue", :supervisor))
