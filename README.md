@@ -36,7 +36,7 @@ its replacement.
 
 ## Routes
 Every call but `GET /healthz` needs a bearer token. A supervisor can do all that a clerk can, and an
-admin all that a supervisor can. `ADMIN_TOKEN` signs in the first admin.
+admin all that a supervisor can. `ADMIN_TOKEN` signs in the first admin, who can have no other token.
 
 | Route | Who | Body, or what it returns |
 |-|-|-|

@@ -216,5 +216,14 @@ pub Migrations is db.Schema {
       "(select role from account where id = new.voided_by) in ('supervisor', 'admin')",
     ),
     db_rules.on_delete("count_is_kept", "stock_count", "false"),
+    // The first admin signs in by ADMIN_TOKEN alone, so changing that setting ends their access.
+    db.step(
+      "first_admin_has_no_token",
+      """
+        update account set token_hash = null where id = 1;
+        alter table account
+          add constraint first_admin_has_no_token check (id <> 1 or token_hash is null)
+        """,
+    ),
   ]
 }
