@@ -55,6 +55,25 @@ test "a new token is for that account alone" {
   })
 }
 
+// Sends a request whose body takes a second, and replaces that account's token halfway through.
+fn while_token_ends(client: TestClient, account: Int, method: Str, path: Str, body: Str) -> Reply {
+  replies = tasks.map_index(2, task => {
+    if task == 0 { return client.with_slow_body(1s).call(method, path, body) }
+    wait(500ms)
+    admin().post("/accounts/{account}/token", "")
+  })
+
+  expect replies[1].status() == 201
+  replies[0]
+}
+
+test "an admin whose token has ended can't get a new one by a request that they'd begun" {
+  with_server(() => {
+    eve = add_account("eve", :admin)
+    expect while_token_ends(eve, 2, "POST", "/accounts/2/token", `{ }`).status() == 401
+  })
+}
+
 test "the first admin gets no token beside ADMIN_TOKEN" {
   with_server(() => {
     refused = add_account("eve", :admin).post("/accounts/1/token", "")
