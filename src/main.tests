@@ -7,7 +7,8 @@ import server/access_test { Customer }
 import server/db { Schema }
 import server/request_search
 import server/scenarios {
-  Reply, TestClient, anonymous, as_user, becomes_true, day, kill, start, wait,
+  Reply, TestClient, anonymous, as_user, becomes_true, day, fill_in_path, kill, served_routes,
+  start, wait,
 }
 import server/test_db
 
@@ -71,6 +72,28 @@ test "an admin whose token has ended can't get a new one by a request that they'
   with_server(() => {
     eve = add_account("eve", :admin)
     expect while_token_ends(eve, 2, "POST", "/accounts/2/token", `{ }`).status() == 401
+  })
+}
+
+// The caller is refused before the path and the body are read, so any will do.
+test "no route that writes serves a caller whose token ended as their request arrived" {
+  with_server(() => {
+    _ = add_account("eve", :admin)
+    writes = served_routes().filter(((method, _)) => method is not ("GET" | "HEAD"))
+    served = writes.filter(((method, pattern)) => {
+      eve = with_token("eve", admin().post("/accounts/2/token", "").text_at("token"))
+      while_token_ends(eve, 2, method, fill_in_path(pattern, ["2"])[0], `{ }`).status() != 401
+    })
+
+    expect writes.size >= 9 and served == []
+  })
+}
+
+test "when two admins end each other's tokens at once, one of them is refused" {
+  with_server(() => {
+    admins = [add_account("ann", :admin), add_account("bo", :admin)]
+    statuses = tasks.map_index(2, at => admins[at].post("/accounts/{3 - at}/token", "").status())
+    expect statuses.sorted() == [201, 401]
   })
 }
 

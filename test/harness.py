@@ -11,18 +11,31 @@ import urllib.parse
 import urllib.request
 
 TOKEN = secrets.token_hex(16)
+PSQL = ["psql", "-qXAt", "-v", "ON_ERROR_STOP=1", os.environ["DATABASE_URL"]]
+
+
+def sql(statements):
+    """Sends them straight to the server's database, and returns what they print."""
+    return subprocess.check_output(PSQL + ["-c", statements], text=True).strip()
+
+
+def wait_until(is_true):
+    deadline = time.monotonic() + 20
+    while not is_true():
+        assert time.monotonic() < deadline, "it never happened"
+        time.sleep(0.02)
 
 
 class Client:
-    def __init__(self, port):
-        self.url = f"http://127.0.0.1:{port}"
+    def __init__(self, port, token=TOKEN):
+        self.port, self.token = port, token
 
     def call(self, path, body=None):
         """Posts the body if there is one. Returns the status and the reply's JSON."""
         request = urllib.request.Request(
-            self.url + path,
+            f"http://127.0.0.1:{self.port}{path}",
             data=None if body is None else json.dumps(body).encode(),
-            headers={"authorization": f"Bearer {TOKEN}", "content-type": "application/json"},
+            headers={"authorization": f"Bearer {self.token}", "content-type": "application/json"},
         )
         try:
             reply = urllib.request.urlopen(request, timeout=60)

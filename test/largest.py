@@ -1,10 +1,8 @@
 #!/usr/bin/env python3
 """Runs each route on the largest item: 100,000 movements, 10,000 counts and 50 pack sizes."""
-import os
-import subprocess
 import time
 
-from harness import server
+from harness import server, sql
 
 # Every count is far above the books, so every receipt is a suspect in every unit.
 FILL = """
@@ -33,7 +31,7 @@ with server() as client:
         client.ok("/items", {"code": code, "name": "screw"})
     for size in range(2, 51):
         client.ok("/items/2/pack-sizes", pack(size))
-    subprocess.run(["psql", "-qX", os.environ["DATABASE_URL"], "-c", FILL], check=True)
+    sql(FILL)
 
     for path, last in [
         ("pack-sizes", pack(51)),
