@@ -7,7 +7,7 @@ import keys
 import sql { Row }
 import server/auth
 import server/db { Tx }
-import server/http { Staff }
+import server/http { SignedIn }
 import server/row_ids
 import server/tables
 import server/verbs
@@ -19,32 +19,57 @@ pub type Role = clerk | supervisor | admin
 pub Role is Json
 pub Role is Row
 
-pub type Supervisor = Staff<Text>
-pub type Admin = verbs.HasRole<Text, 2>
-
 // The first migration adds this account.
 pub const first_admin = 1
 
 data TokenOwner is Row { id: Int, role: Role }
 
-// The admin's token is a setting. Every other is stored, as its hash.
-pub fn sign_in(request: http.SignInRequest, admin_token: keys.Key) -> auth.SignIn<Text> {
+// Whose token a request came with. ADMIN_TOKEN has no hash, since it isn't stored.
+pub type Login { account_id: Int, token_hash: [u8; 32]? }
+
+fn Login.name(self) -> Text { "{@account_id}" }
+
+pub fn sign_in(request: http.SignInRequest, admin_token: keys.Key) -> auth.SignIn<Login> {
   proof = auth.verify_key("ADMIN_TOKEN", request.bearer(), admin_token) catch e {
     return auth.key_unavailable(e)
   }
 
   if proof is not none {
-    return auth.by_proof_lookup(proof, _ => :found("{first_admin}", Int(Role.admin)))
+    login = Login { account_id: first_admin, token_hash: none }
+    return auth.by_proof_lookup_with_id(proof, _ => :found(login, Int(Role.admin)), Login.name)
   }
 
-  auth.by_hash(request.bearer(), hash => {
+  auth.by_hash_with_id(request.bearer(), hash => {
     owner = Accounts.whole().find_by_token<TokenOwner>("token_hash", hash) else return :unknown
-    :found("{owner.id}", Int(owner.role))
-  })
+    :found(Login { account_id: owner.id, token_hash: hash }, Int(owner.role))
+  }, Login.name)
 }
 
-pub fn account_id(caller_id: Str) -> Int {
-  caller_id.to_int() else panic("sign_in names each caller by their account's id")
+pub type Reader = SignedIn<Login>
+
+// A caller who has at least that role, and whose token can't be replaced until this request's
+// transaction has ended. Every table takes one to be written to.
+pub check Writer<least> { pub readonly id: Int }
+
+pub type Clerk = Writer<0>
+pub type Supervisor = Writer<1>
+pub type Admin = Writer<2>
+
+pub Writer<least> is verbs.Caller<Login> {
+  checks = ["live_token"]
+  role = least
+
+  // An account's writes take turns. With a shared lock, a steady stream of them could keep the
+  // token from ever being replaced.
+  fn admit(take by: SignedIn<Login>, _given: (), edit tx: Tx) -> Writer<least> {
+    if by.id.token_hash is some(hash) {
+      _ = tx.one<Int>(
+        "select id from {Accounts.whole().shared()} where token_hash = {hash} for no key update"
+      ) else fail error.new(401, "That token has been replaced.", code: "token_replaced")
+    }
+
+    Writer { id: by.id.account_id }
+  }
 }
 
 // ## Tables
@@ -74,7 +99,7 @@ pub fn items_for(_: Supervisor) -> sql.Writable<Items, sql.Everyone> { Items.row
 // and what a handler has read is still true when it commits.
 pub check LockedItem { pub id: Int }
 
-pub fn lock_item(edit tx: Tx, id: Int) -> LockedItem {
+pub fn lock_item<least>(edit tx: Tx, _: Writer<least>, id: Int) -> LockedItem {
   locked = tx.one<Int>("select id from {Items.rows()} where id = {id} for update")
   LockedItem { id: error.found(locked) }
 }

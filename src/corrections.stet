@@ -3,10 +3,10 @@ import error
 import json { Json }
 import sql { Row }
 import server/db { Page, Tx }
-import server/http { Created, SignedIn }
+import server/http { Created }
 import server/row
 import server/verbs { Verbs }
-import ./access { LockedItem, Supervisor }
+import ./access { LockedItem, Reader, Supervisor }
 import ./counts
 import ./items { Paging }
 import ./ledger { Money }
@@ -15,7 +15,7 @@ import ./proposal { Proposal, Refusal }
 import ./stock
 import ./units { Amount, Unconvertible, UnitName }
 
-pub fn add_routes(edit router: http.Router<Text>) {
+pub fn add_routes(edit router: http.Router<access.Login>) {
   router.with(
     stock.replay_limits,
     group => group.change("POST /counts/:count_id/corrections", approve),
@@ -51,7 +51,7 @@ fn approve(
   // The books are read under the lock of the count's item.
   claim before stock.load_for_count(_, loaded) {
     loaded == count_id and any counts.item_of(_, asked) returned item_id {
-      asked == count_id and access.lock_item(_, item_id) returned _
+      asked == count_id and access.lock_item(_, _, item_id) returned _
     }
   }
 
@@ -63,7 +63,7 @@ fn approve(
       and any stock.load_for_count(_, _) returned loaded { booked.is_true_of(loaded.0, loaded.1) }
   }
 
-  item = access.lock_item(edit tx, counts.item_of(edit tx, count_id))
+  item = access.lock_item(edit tx, supervisor, counts.item_of(edit tx, count_id))
   (books, count) = stock.load_for_count(edit tx, count_id)
   at = books.movements.find_where(movement => movement.id == approval.movement_id)
     else fail error.conflict(
@@ -106,17 +106,12 @@ fn record(edit tx: Tx, supervisor: Supervisor, item: LockedItem, checked: Propos
       {item.id}, {checked.count_id}, {checked.movement.id}, {reversal_id}, {replacement_id},
       {checked.before.gap}, {checked.after.gap},
       {checked.before.stock.value}, {checked.after.stock.value},
-      {access.account_id(supervisor.id)})
+      {supervisor.id})
     returning *
     """))
 }
 
-fn list_corrections(
-  _: SignedIn<Text>,
-  edit tx: Tx,
-  item_id: Int,
-  paging: Paging,
-) -> Page<Correction> {
+fn list_corrections(_: Reader, edit tx: Tx, item_id: Int, paging: Paging) -> Page<Correction> {
   items.must_exist(edit tx, item_id)
   tx.page<Correction>(access.corrections(item_id), "id", paging.page())
 }

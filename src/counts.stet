@@ -4,14 +4,14 @@ import json { Json }
 import sql { Row }
 import time { Date }
 import server/db { Page, Tx }
-import server/http { Created, SignedIn }
+import server/http { Created }
 import server/row
 import server/verbs { Verbs }
-import ./access { Supervisor }
+import ./access { Clerk, Reader, Supervisor }
 import ./items { Paging }
 import ./ledger { Counted }
 
-pub fn add_routes(edit router: http.Router<Text>) {
+pub fn add_routes(edit router: http.Router<access.Login>) {
   router.change("POST /items/:item_id/counts", add_count)
   router.query("GET /items/:item_id/counts", list_counts)
   router.change("POST /counts/:id/void", void_count)
@@ -57,13 +57,8 @@ fn with_gaps(counts: sql.Rows<StoredCount>) -> sql.Rows<CountView> {
 // Always in pieces, so that a count can't be in the wrong unit too.
 data NewCount is Json { date: items.Day, pieces: Counted }
 
-fn add_count(
-  caller: SignedIn<Text>,
-  edit tx: Tx,
-  item_id: Int,
-  new: NewCount,
-) -> Created<CountView> {
-  counts = access.counts_to_write(access.lock_item(edit tx, item_id))
+fn add_count(clerk: Clerk, edit tx: Tx, item_id: Int, new: NewCount) -> Created<CountView> {
+  counts = access.counts_to_write(access.lock_item(edit tx, clerk, item_id))
   items.refuse_future(new.date)
   if row.required(tx.one<Int>("select count(*) from {counts}")) >= ledger.max_counts {
     fail error.conflict("This item has as many counts as it can.", code: "over_quota")
@@ -71,13 +66,13 @@ fn add_count(
 
   id = row.required(tx.execute_one<Int>("""
     insert into {counts} (item_id, date, pieces, counted_by)
-    values ({item_id}, {new.date}, {new.pieces}, {access.account_id(caller.id)})
+    values ({item_id}, {new.date}, {new.pieces}, {clerk.id})
     returning id
     """))
   Created(row.required(tx.find<CountView>(with_gaps(counts_of(item_id)), id)))
 }
 
-fn list_counts(_: SignedIn<Text>, edit tx: Tx, item_id: Int, paging: Paging) -> Page<CountView> {
+fn list_counts(_: Reader, edit tx: Tx, item_id: Int, paging: Paging) -> Page<CountView> {
   items.must_exist(edit tx, item_id)
   tx.page<CountView>(with_gaps(counts_of(item_id)), "date, id", paging.page())
 }
@@ -88,15 +83,15 @@ pub fn item_of(edit tx: Tx, count_id: Int) -> Int {
 
 // A miscount stays listed, but is no longer evidence for or against a correction.
 fn void_count(supervisor: Supervisor, edit tx: Tx, id: Int) {
-  counts = access.counts_to_write(access.lock_item(edit tx, item_of(edit tx, id)))
+  counts = access.counts_to_write(access.lock_item(edit tx, supervisor, item_of(edit tx, id)))
   tx.execute("""
-    update {counts} set voided_by = {access.account_id(supervisor.id)}
+    update {counts} set voided_by = {supervisor.id}
     where id = {id} and voided_by is null
     """)
 }
 
 // Lists each item's latest count, if it disagrees with the books.
-fn list_discrepancies(_: SignedIn<Text>, paging: Paging) -> Page<CountView> {
+fn list_discrepancies(_: Reader, paging: Paging) -> Page<CountView> {
   // These are picked out first, or Postgres may add up the books for every count ever taken.
   latest: sql.Rows<StoredCount> = """
     select distinct on (item_id) * from {access.counts()}

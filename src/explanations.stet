@@ -2,15 +2,16 @@
 import json { Json }
 import time { Date }
 import server/db
-import server/http { SignedIn }
+import server/http
 import server/verbs { Verbs }
+import ./access { Reader }
 import ./ledger { Kind, Money }
 import ./proposal { Standing }
 import ./ranking { Points, Ranked, Score }
 import ./stock
 import ./units { Amount }
 
-pub fn add_routes(edit router: http.Router<Text>) {
+pub fn add_routes(edit router: http.Router<access.Login>) {
   // The largest books take about a second to search, which is done behind other requests.
   router.with(http.Options { ..stock.replay_limits, slow: :finish }, group => {
     group.read("GET /counts/:count_id/proposals", list_proposals)
@@ -47,7 +48,7 @@ data Booked {
 
 data UsualView { pieces: Int?, price_per_piece: PiecePrice? }
 
-fn list_proposals(_: SignedIn<Text>, request: http.Request, count_id: Int) -> Explanation {
+fn list_proposals(_: Reader, request: http.Request, count_id: Int) -> Explanation {
   (books, count) = db.snapshot(tx => stock.load_for_count(edit tx, count_id))
   request.compute(() => Explanation {
     count_id,

@@ -4,13 +4,13 @@ import json { Json }
 import sql { Row }
 import time { Date }
 import server/db { Page, Tx }
-import server/http { Created, SignedIn }
+import server/http { Created }
 import server/owned
 import server/row_ids { Id }
 import server/verbs { Verbs }
-import ./access { Items, Supervisor }
+import ./access { Items, Reader, Supervisor }
 
-pub fn add_routes(edit router: http.Router<Text>) {
+pub fn add_routes(edit router: http.Router<access.Login>) {
   router.change("POST /items", add_item)
   router.read("GET /items", list_items)
 }
@@ -44,7 +44,7 @@ fn add_item(supervisor: Supervisor, edit tx: Tx, new: NewItem) -> Created<Item> 
 
 data Filter is http.Query { code: Code? = none }
 
-fn list_items(_: SignedIn<Text>, filter: Filter, paging: Paging) -> Page<Item> {
+fn list_items(_: Reader, filter: Filter, paging: Paging) -> Page<Item> {
   var rows = access.items()
   if filter.code is some(code) { rows = rows.where("code = {code}") }
   db.page<Item>(rows, "id", paging.page())

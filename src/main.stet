@@ -11,6 +11,8 @@
 // - A correction changes the money, or has no approval. Those rules refuse that too.
 // - A clerk approves a correction. Booking one takes a Supervisor, and the database checks the
 //   role.
+// - A token that has been replaced saves something. Every write takes an `access.Writer`, which
+//   checks the token again in the transaction, and holds it until the commit.
 // - An approval reports another effect than it had. `propose` is proved to give the exact values,
 //   and `approve` to read the books after it takes the item's lock.
 
@@ -21,7 +23,7 @@ import system
 import server/config
 import server/db { Db, Tx }
 import server/http
-import ./access { Role }
+import ./access
 import ./accounts
 import ./corrections
 import ./counts
@@ -38,7 +40,7 @@ claim before movements.rebook(_, _, _, booked) inside db.change {
   any stock.load_for_count(_, _) returned loaded { booked.is_true_of(loaded.0, loaded.1) }
 }
 
-fn add_routes(edit router: http.Router<Text>) {
+fn add_routes(edit router: http.Router<access.Login>) {
   accounts.add_routes(edit router)
   items.add_routes(edit router)
   packs.add_routes(edit router)
@@ -60,7 +62,7 @@ fn main() {
     fail config.invalid("ADMIN_TOKEN", "it's under 16 bytes, so it could be guessed")
   }
 
-  http_config = http.Config { max_body: 65_536, staff_role: Int(Role.supervisor) }
+  http_config = http.Config { max_body: 65_536 }
 
   // Check the settings first, since a migration can't be undone.
   http_config.validate(host)

@@ -11,6 +11,7 @@ import server/scenarios {
   start, wait,
 }
 import server/test_db
+import ./access { Role }
 
 with scenarios
 

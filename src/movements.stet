@@ -4,18 +4,18 @@ import json { Json }
 import sql { Row }
 import time { Date }
 import server/db { Page, Tx }
-import server/http { Created, SignedIn }
+import server/http { Created }
 import server/row
 import server/row_ids { Id }
 import server/verbs { Verbs }
-import ./access { LockedItem, Movements, Supervisor }
+import ./access { Clerk, LockedItem, Movements, Reader, Supervisor }
 import ./items { Paging }
 import ./ledger { Kind, Money, Price }
 import ./packs
 import ./proposal { Proposal }
 import ./units { Amount, Unconvertible, UnitName }
 
-pub fn add_routes(edit router: http.Router<Text>) {
+pub fn add_routes(edit router: http.Router<access.Login>) {
   router.change("POST /items/:item_id/movements", book)
   router.query("GET /items/:item_id/movements", list_entries)
 }
@@ -64,8 +64,8 @@ pub fn entries_of(item_id: Int) -> sql.Rows<Entry> {
     """
 }
 
-fn book(caller: SignedIn<Text>, edit tx: Tx, item_id: Int, new: NewMovement) -> Created<Entry> {
-  entries = access.movements_to_add(access.lock_item(edit tx, item_id))
+fn book(clerk: Clerk, edit tx: Tx, item_id: Int, new: NewMovement) -> Created<Entry> {
+  entries = access.movements_to_add(access.lock_item(edit tx, clerk, item_id))
   items.refuse_future(new.date)
   if (new.kind is :receipt) != (new.total_paid is not none) {
     fail error.bad_request("A receipt has a total_paid, and an issue has none.", code: "bad_price")
@@ -91,7 +91,7 @@ fn book(caller: SignedIn<Text>, edit tx: Tx, item_id: Int, new: NewMovement) -> 
     values (
       {item_id}, {new.kind}, {new.date}, {new.quantity}, {new.unit}, {conversion.pack_size},
       {new.kind.signed(conversion.pieces)}, {new.total_paid}, {new.reference},
-      {access.account_id(caller.id)})
+      {clerk.id})
     returning id
     """))
   Created(row.required(tx.find<Entry>(entries_of(item_id), id)))
@@ -106,14 +106,13 @@ pub fn rebook(
 ) -> (Int, Int) {
   entries = access.movements_to_add(item)
   wrong = row.required(tx.find<Entry>(entries_of(item.id), checked.movement.id))
-  approver = access.account_id(supervisor.id)
   reversal_id = tx.execute_one<Int>("""
     insert into {entries} (
       role, item_id, corrects, original_id, kind, date, reference, booked_by,
       quantity, unit, pack_size, change, total_paid)
     values (
       'reversal', {item.id}, {wrong.id}, {wrong.place}, {wrong.kind}, {wrong.date},
-      {wrong.reference}, {approver}, {-wrong.quantity}, {wrong.unit}, {wrong.pack_size},
+      {wrong.reference}, {supervisor.id}, {-wrong.quantity}, {wrong.unit}, {wrong.pack_size},
       {-wrong.change}, {wrong.total_paid.map(paid => -paid)})
     returning id
     """)
@@ -123,7 +122,7 @@ pub fn rebook(
       quantity, unit, pack_size, change, total_paid)
     values (
       'replacement', {item.id}, {wrong.id}, {wrong.place}, {wrong.kind}, {wrong.date},
-      {wrong.reference}, {approver}, {wrong.quantity}, {checked.unit},
+      {wrong.reference}, {supervisor.id}, {wrong.quantity}, {checked.unit},
       {checked.conversion.pack_size}, {wrong.kind.signed(checked.conversion.pieces)},
       {wrong.total_paid})
     returning id
@@ -138,7 +137,7 @@ pub fn unconvertible(reason: Unconvertible) -> error.Error {
   }
 }
 
-fn list_entries(_: SignedIn<Text>, edit tx: Tx, item_id: Int, paging: Paging) -> Page<Entry> {
+fn list_entries(_: Reader, edit tx: Tx, item_id: Int, paging: Paging) -> Page<Entry> {
   items.must_exist(edit tx, item_id)
   tx.page<Entry>(entries_of(item_id), "date, place, id", paging.page())
 }

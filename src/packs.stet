@@ -4,15 +4,15 @@ import json { Json }
 import sql { Row }
 import time { Date }
 import server/db { Page, Tx }
-import server/http { Created, SignedIn }
+import server/http { Created }
 import server/row
 import server/row_ids { Id }
 import server/verbs { Verbs }
-import ./access { PackSizes, Supervisor }
+import ./access { PackSizes, Reader, Supervisor }
 import ./items { Paging }
 import ./units { Amount, PackSize, UnitName }
 
-pub fn add_routes(edit router: http.Router<Text>) {
+pub fn add_routes(edit router: http.Router<access.Login>) {
   router.change("POST /items/:item_id/pack-sizes", add_pack_size)
   router.query("GET /items/:item_id/pack-sizes", list_pack_sizes)
   router.change("DELETE /items/:item_id/pack-sizes/:id", remove_pack_size)
@@ -29,7 +29,7 @@ fn add_pack_size(
   item_id: Int,
   new: NewPackSize,
 ) -> Created<PackSizeView> {
-  sizes = access.pack_sizes_for(supervisor, access.lock_item(edit tx, item_id))
+  sizes = access.pack_sizes_for(supervisor, access.lock_item(edit tx, supervisor, item_id))
   if new.unit == units.piece {
     fail error.bad_request("A piece isn't a pack.", code: "not_a_pack")
   }
@@ -48,18 +48,13 @@ fn add_pack_size(
   )
 }
 
-fn list_pack_sizes(
-  _: SignedIn<Text>,
-  edit tx: Tx,
-  item_id: Int,
-  paging: Paging,
-) -> Page<PackSizeView> {
+fn list_pack_sizes(_: Reader, edit tx: Tx, item_id: Int, paging: Paging) -> Page<PackSizeView> {
   items.must_exist(edit tx, item_id)
   tx.page<PackSizeView>(access.pack_sizes(item_id), "unit, valid_from, id", paging.page())
 }
 
 fn remove_pack_size(supervisor: Supervisor, edit tx: Tx, item_id: Int, id: Int) {
-  sizes = access.pack_sizes_for(supervisor, access.lock_item(edit tx, item_id))
+  sizes = access.pack_sizes_for(supervisor, access.lock_item(edit tx, supervisor, item_id))
   tx.must_change("delete from {sizes} where id = {id}")
 }
 

@@ -2,23 +2,23 @@
 import error
 import sql
 import server/db { Tx }
-import server/http { SignedIn }
+import server/http
 import server/verbs { Verbs }
-import ./access
+import ./access { Reader }
 import ./counts
 import ./items
 import ./ledger { Count, Ledger, Movement, Stock }
 import ./movements { Entry }
 import ./packs
 
-pub fn add_routes(edit router: http.Router<Text>) {
+pub fn add_routes(edit router: http.Router<access.Login>) {
   router.with(replay_limits, group => group.query("GET /items/:item_id/stock", show_stock))
 }
 
 // For a route that loads all of an item's books. The largest come close to the default limit.
 pub const replay_limits = http.Options { cpu: 2s }
 
-fn show_stock(_: SignedIn<Text>, edit tx: Tx, item_id: Int) -> Stock {
+fn show_stock(_: Reader, edit tx: Tx, item_id: Int) -> Stock {
   items.must_exist(edit tx, item_id)
   ledger.stock_after(load_movements(edit tx, item_id))
 }
