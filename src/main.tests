@@ -431,6 +431,25 @@ test "a count that was copied from the books hides the mistake until it's made v
   })
 }
 
+// Gives item 1 that many counts, spread over January and February.
+fn add_miscounts(how_many: Int) {
+  expect refusal_of("""
+    insert into stock_count (item_id, date, pieces, counted_by)
+    select 1, date '2027-01-01' + n % 59, 1 + n % 2000, 2 from generate_series(1, {how_many}::int) n
+    """)
+    == "accepted"
+}
+
+test "making a count void leaves room for another, on an item that has as many as it can" {
+  with_store(store => {
+    add_miscounts(10_000)
+    expect store.count("2027-03-01", 0).text_at("code") == "over_quota"
+    expect store.supervisor.post("/counts/1/void", "").status() == 204
+    expect store.count("2027-03-01", 0).status() == 201
+    expect store.count("2027-03-01", 0).text_at("code") == "over_quota"
+  })
+}
+
 fn approve(client: TestClient, count_id: Int, movement_id: Int, unit: Str, pieces: Int) -> Reply {
   body = json.object().put("movement_id", movement_id).put("unit", unit).put("pieces", pieces)
   client.post("/counts/{count_id}/corrections", body.finish())
