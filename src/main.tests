@@ -491,6 +491,27 @@ test "an approved correction closes the gap, and keeps the original beside its t
   })
 }
 
+// Returns what each route that reads, but the list of counts, says of item 1 and count 5.
+fn Store.answers(self) -> List<Text> {
+  served_routes()
+    .filter(((method, pattern)) => method == "GET" and pattern != "/items/:item_id/counts")
+    .flat_map(((_, pattern)) => fill_in_path(pattern, ["1", "5"]))
+    .map(path => @clerk.get(path).body)
+}
+
+test "void counts change no answer but their own list, and stop no write, however many there are" {
+  with_mistake(store => {
+    without = store.answers()
+    add_miscounts(10_000)
+    expect refusal_of("update stock_count set voided_by = 3 where id > 5") == "accepted"
+    expect store.answers() == without
+
+    expect approve(store.supervisor, 5, 3, "box", 1200).int_at("gap_after") == 0
+    expect store.issue("2027-02-27", 90, "piece").status() == 201
+    expect store.count("2027-02-27", 1100).status() == 201
+  })
+}
+
 test "a reversal and a replacement keep the reference and the price, in the approver's name" {
   with_store(store => {
     body = movement("receipt", "2027-01-20", 12, "piece").put("total_paid", 60)
