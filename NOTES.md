@@ -47,5 +47,6 @@
   cent. The shares are then added, and the total is never rounded. Receive 2 pieces for 1.01, then 1
   for 1.01, and issue 1: the stock is worth 0.50 + 1.01 = 1.51, and not 1.52.
 - A movement is at most a billion pieces and a billion in money, and a count a trillion pieces. An
-  item may have 100,000 movements apart from corrections, 10,000 counts and 50 pack sizes.
+  item may have 100,000 movements apart from corrections, 10,000 counts that aren't void, and 50
+  pack sizes.
 - There is one store, and everyone who's signed in can read all of it.

@@ -143,6 +143,11 @@ Counts is tables.Shared {
 
 pub fn counts() -> sql.Rows<Counts> { Counts.rows().read_only() }
 
+// A void count is only ever listed. Everything else goes by these.
+pub fn standing_counts() -> sql.Rows<Counts> {
+  Counts.rows().where("voided_by is null").read_only()
+}
+
 pub fn counts_to_write(item: LockedItem) -> sql.Writable<Counts, sql.Everyone> {
   Counts.rows().restrict_to("item_id = {item.id}")
 }

@@ -60,7 +60,9 @@ data NewCount is Json { date: items.Day, pieces: Counted }
 fn add_count(clerk: Clerk, edit tx: Tx, item_id: Int, new: NewCount) -> Created<CountView> {
   counts = access.counts_to_write(access.lock_item(edit tx, clerk, item_id))
   items.refuse_future(new.date)
-  if row.required(tx.one<Int>("select count(*) from {counts}")) >= ledger.max_counts {
+  standing =
+    tx.one<Int>("select count(*) from {access.standing_counts()} where item_id = {item_id}")
+  if row.required(standing) >= ledger.max_counts {
     fail error.conflict("This item has as many counts as it can.", code: "over_quota")
   }
 
@@ -94,8 +96,8 @@ fn void_count(supervisor: Supervisor, edit tx: Tx, id: Int) {
 fn list_discrepancies(_: Reader, paging: Paging) -> Page<CountView> {
   // These are picked out first, or Postgres may add up the books for every count ever taken.
   latest: sql.Rows<StoredCount> = """
-    select distinct on (item_id) * from {access.counts()}
-    where voided_by is null order by item_id, date desc, id desc
+    select distinct on (item_id) * from {access.standing_counts()}
+    order by item_id, date desc, id desc
     """
   db.page<CountView>(with_gaps(latest).where("gap <> 0"), "item_id, id", paging.page())
 }

@@ -40,8 +40,8 @@ fn load_counts(edit tx: Tx, item_id: Int) -> List<Count> {
   tx.all<Count>("""
     select id, pieces, position from (
       select *, count(*) filter (where not is_count) over (order by date, place) as position from (
-        select date, id as place, id, pieces, true as is_count from {access.counts()}
-        where item_id = {item_id} and voided_by is null
+        select date, id as place, id, pieces, true as is_count from {access.standing_counts()}
+        where item_id = {item_id}
         union all
         select date, place, id, 0, false from {standing_entries(item_id)} entry) events
       ) numbered
