@@ -239,3 +239,13 @@ test "a count can't be deleted, even if it's void" {
   id = each(3, 4)
   expect outcome_of(["delete from stock_count where id = {id}"]).contains("count_is_kept")
 }
+
+test "a count can't be added as already void in a clerk's name" {
+  outcome = outcome_of([
+    """
+      insert into stock_count (id, item_id, date, pieces, counted_by, voided_by)
+      values (99, 1, '2027-01-20', 1200, 2, 2)
+      """,
+  ])
+  expect outcome.contains("count_is_added_standing")
+}
