@@ -249,3 +249,14 @@ test "a count can't be added as already void in a clerk's name" {
   ])
   expect outcome.contains("count_is_added_standing")
 }
+
+test "however it's written, no count ends up void in a clerk's name" {
+  (id, first_voider) = (each(3, 4, 99), each<Int?>(none, 2, 3))
+  added: sql.Statement = """
+    insert into stock_count (id, item_id, date, pieces, counted_by, voided_by)
+    values ({id}, 1, '2027-01-20', 1200, 2, {first_voider}) on conflict do nothing
+    """
+  voided: sql.Statement =
+    "update stock_count set voided_by = 2 where id = {id} and voided_by is distinct from 2"
+  expect outcome_of([added, voided]).starts_with("it broke the rule")
+}
