@@ -225,5 +225,7 @@ pub Migrations is db.Schema {
           add constraint first_admin_has_no_token check (id <> 1 or token_hash is null)
         """,
     ),
+    // So the only way to be void is by an update, which `voider_is_a_supervisor` checks.
+    db_rules.on_insert("count_is_added_standing", "stock_count", "new.voided_by is null"),
   ]
 }

@@ -31,10 +31,11 @@ fn books() -> List<sql.Statement> {
         (9, 2, 'issue', '2027-01-10', 5, 'piece', 1, -5, null, null, 2)
       """,
     """
-      insert into stock_count (id, item_id, date, pieces, counted_by, voided_by) values
-        (1, 1, '2027-01-20', 1200, 2, null), (3, 1, '2027-01-20', 1200, 2, null),
-        (4, 1, '2027-01-20', 1200, 2, 3), (5, 2, '2027-01-20', 1200, 2, null)
+      insert into stock_count (id, item_id, date, pieces, counted_by) values
+        (1, 1, '2027-01-20', 1200, 2), (3, 1, '2027-01-20', 1200, 2),
+        (4, 1, '2027-01-20', 1200, 2), (5, 2, '2027-01-20', 1200, 2)
       """,
+    "update stock_count set voided_by = 3 where id = 4",
   ]
 }
 
