@@ -4,14 +4,18 @@ from harness import server, sql, wait_until
 
 ENTRIES, MOST_PASSES = 20_000, 10
 
-# The counts come after every movement, so each one's gap depends on all of them.
+# The counts come after every movement, so each one's gap depends on all of them. The other items
+# have no movements, and a count that agrees, so the list of discrepancies has to look at each.
 FILL = f"""
-insert into item (code, name) values ('M6', 'screw');
+insert into item (code, name) select 'M' || n, 'screw' from generate_series(1, 200) n;
+insert into pack_size (item_id, unit, pieces, valid_from) values (1, 'box', 100, '2000-01-01');
 insert into movement (item_id, kind, date, quantity, unit, pack_size, change, total_paid, booked_by)
-select 1, 'receipt', date '2000-01-01' + n / 10, 1, 'piece', 1, 1, 1, 1
+select 1, 'receipt', date '2000-01-01' + n / 10, 1, 'box', 100, 100, 1, 1
 from generate_series(1, {ENTRIES}) n;
 insert into stock_count (item_id, date, pieces, counted_by)
 select 1, date '2010-01-01' + n, 1000000, 1 from generate_series(1, 200) n;
+insert into stock_count (item_id, date, pieces, counted_by)
+select n, '2010-01-01', 0, 1 from generate_series(2, 200) n;
 analyze item, movement, stock_count
 """
 
@@ -28,15 +32,30 @@ def rows_read():
     """))
 
 
-def passes_for(path, body=None):
+def passes_for(path, body):
     before = rows_read()
     with server() as client:
         client.ok(path, body)
-    return (rows_read() - before) / ENTRIES
+    return round((rows_read() - before) / ENTRIES)
 
 
 with server():
     sql(FILL)
 
-passes = passes_for("/items/1/counts")
-assert passes <= MOST_PASSES, f"it read the books {passes:.0f} times over"
+count = f"/counts/{ENTRIES + 1}"
+requests = [
+    ("/discrepancies", None),
+    ("/items/1/pack-sizes", {"unit": "box", "pieces": 50, "valid_from": "2020-01-01"}),
+    ("/items/1/movements", {"kind": "issue", "date": "2020-01-01", "quantity": 1, "unit": "box"}),
+    ("/items/1/counts", {"date": "2020-01-01", "pieces": 1}),
+    (f"{count}/proposals", None),
+    (f"{count}/corrections", {"movement_id": 1, "unit": "piece", "pieces": 1}),
+    (f"{count}/void", {}),
+]
+for history in ("pack-sizes", "movements", "counts", "corrections", "stock"):
+    requests.append((f"/items/1/{history}", None))
+
+measured = [(path, passes_for(path, body)) for path, body in requests]
+print(measured)
+wasteful = [(path, passes) for path, passes in measured if passes > MOST_PASSES]
+assert not wasteful, f"these read the books that many times over: {wasteful}"
