@@ -44,13 +44,33 @@ fn counts_of(item_id: Int) -> sql.Rows<StoredCount> {
 
 // A gap isn't stored, since a movement that's entered late changes it. Counts and movements take
 // their ids from one sequence, which orders those of the same date.
+//
+// This adds up the books for each count, so pass it at most one of each item. The `order by` steers
+// Postgres to the index. Without it, if a few items have most movements, it scans all for each.
 fn with_gaps(counts: sql.Rows<StoredCount>) -> sql.Rows<CountView> {
   """
     select stock_count.*, book_pieces, pieces - book_pieces as gap
     from {counts} stock_count, lateral (
-      select coalesce(sum(change), 0)::bigint as book_pieces from {access.movements()}
-      where movement.item_id = stock_count.item_id
-        and (movement.date, movement.place) < (stock_count.date, stock_count.id)) books
+      select coalesce(sum(change), 0)::bigint as book_pieces from (
+        select change from {access.movements()}
+        where movement.item_id = stock_count.item_id
+          and (movement.date, movement.place) < (stock_count.date, stock_count.id)
+        order by movement.date, movement.place) earlier) books
+    """
+}
+
+// All of an item's counts with their gaps, from one running total of its books.
+fn history_of(item_id: Int) -> sql.Rows<CountView> {
+  """
+    select *, pieces - book_pieces as gap from (
+      select *, (sum(change) over (order by date, id))::bigint as book_pieces from (
+        select true as is_count, id, item_id, date, pieces, counted_by, voided_by, 0 as change
+        from {counts_of(item_id)} counted
+        union all
+        select false, place, item_id, date, 0, 0, null, change
+        from {access.movements()} where item_id = {item_id}) events
+      ) running
+    where is_count
     """
 }
 
@@ -71,12 +91,12 @@ fn add_count(clerk: Clerk, edit tx: Tx, item_id: Int, new: NewCount) -> Created<
     values ({item_id}, {new.date}, {new.pieces}, {clerk.id})
     returning id
     """))
-  Created(row.required(tx.find<CountView>(with_gaps(counts_of(item_id)), id)))
+  Created(row.required(tx.find<CountView>(with_gaps(counts_of(item_id).where("id = {id}")), id)))
 }
 
 fn list_counts(_: Reader, edit tx: Tx, item_id: Int, paging: Paging) -> Page<CountView> {
   items.must_exist(edit tx, item_id)
-  tx.page<CountView>(with_gaps(counts_of(item_id)), "date, id", paging.page())
+  tx.page<CountView>(history_of(item_id), "date, id", paging.page())
 }
 
 pub fn item_of(edit tx: Tx, count_id: Int) -> Int {
@@ -94,7 +114,6 @@ fn void_count(supervisor: Supervisor, edit tx: Tx, id: Int) {
 
 // Lists each item's latest count, if it disagrees with the books.
 fn list_discrepancies(_: Reader, paging: Paging) -> Page<CountView> {
-  // These are picked out first, or Postgres may add up the books for every count ever taken.
   latest: sql.Rows<StoredCount> = """
     select distinct on (item_id) * from {access.standing_counts()}
     order by item_id, date desc, id desc

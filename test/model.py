@@ -121,7 +121,8 @@ def check_rows(listed, expected):
 def check_item(copies, seed):
     """Approves proposals until none is left, each on both copies at once. Returns how many."""
     client, rng, corrections = copies[0], random.Random(seed), []
-    item = f"/items/{client.ok('/items', {'code': str(seed), 'name': 'screw'})['id']}"
+    item_id = client.ok("/items", {"code": str(seed), "name": "screw"})["id"]
+    item = f"/items/{item_id}"
     for unit, pieces, since in PACKS:
         client.ok(item + "/pack-sizes", {"unit": unit, "pieces": pieces, "valid_from": since})
     events = keep_books(client, item, rng)
@@ -133,6 +134,8 @@ def check_item(copies, seed):
             assert client.ok(item + "/stock") == before["stock"], seed
             gaps = [{"id": count, "gap": gap} for count, gap in replay(events)[1].items()]
             check_rows(client.rows(item + "/counts", 3), gaps)
+            own = [row for row in client.rows("/discrepancies", 9) if row["item_id"] == item_id]
+            check_rows(own, [latest for latest in gaps[-1:] if latest["gap"] != 0])
             history.sort(key=lambda entry: (entry["date"], entry["place"], entry["id"]))
             check_rows(client.rows(item + "/movements", 7), history)
             check_rows(client.rows(item + "/corrections", 2), corrections)
