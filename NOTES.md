@@ -7,7 +7,22 @@
 - **May an issue take the books below zero?** Here it may. After twelve boxes are booked as twelve
   screws, the screws are still on the shelf and still get issued.
 - **Which gap is "the count gap"?** Both readings are required: the gap of the count that was asked
-  about has to shrink, and so does the total gap of all the item's counts.
+  about has to shrink, and so does the total gap of all the item's counts. That can hide a
+  true mistake. Book 12 boxes of 100 as 12 screws, count 1,200, lose 1,000 and count 200 twice:
+  nothing is proposed until the loss is booked. The alternative is to let the score alone weigh it.
+- **What if a pack size is entered late, or wrongly?** Once an entry has used it, it can't be
+  mended, even if that entry has been reversed. A new unit such as `box-50` only helps where each
+  entry's correction shrinks the gap by itself. If 10 boxes came in and 8 went out, neither does,
+  and the books need an opposite movement. The alternative is one approval that rebooks all of those
+  entries.
+- **Are 100,000 movements enough for an item's whole life?** At 100 a day they last under three
+  years, one clerk can use them up, and nothing frees them. The alternative is to close old periods.
+- **Will any other program write to the database?** Here none is expected to. One could save a
+  correction that overdraws or misstates the value. It could also add an entry that the service
+  can't load, such as a negative price, after which that item's stock and proposals fail for good.
+  The alternative is to repeat those rules in SQL, and to check the rows that are already stored.
+- **Should an admin be able to list accounts, or change a role?** Here neither is possible, so the
+  accounts that a stolen admin's token added can only be found in the database.
 - **Does a count reset the books?** Here it doesn't. It's evidence, and only movements change stock.
 - **How is stock valued?** First in, first out, in one currency. A receipt's price is the total on
   its invoice, so a correction changes how many pieces that money bought, and not the money.
@@ -23,6 +38,7 @@
 8. A correction changes only the unit. Its reversal and its replacement keep the entry's money and
    reference, and are booked in the approver's name, with a record of the approval.
 9. No count is ever changed or lost. It can only be made void, by a supervisor.
+10. An account has at most one token. Once that has been replaced, nothing more is saved with it.
 
 ## Other rules that a user would notice
 - Movements and counts are ordered by date, and within a date by when they were entered. Either may
@@ -39,8 +55,7 @@
 - A void count stays listed, is ignored everywhere else, and can't be restored. Voiding it again
   succeeds, and keeps the name of whoever did so first.
 - A pack size lasts until that unit's next one. Adding or removing one is refused if it would change
-  the size of any entry. If boxes turn out to have shrunk some time ago, add a new unit such as
-  `box-50` from that date, and the entries since can be corrected to it.
+  the size of any entry.
 - A unit's name has 1 to 40 lower-case letters, digits or hyphens.
 - Quantities are whole numbers, and money has two places. Stock of zero or less is worth nothing.
 - What's left of a receipt is worth its share of that receipt's price, rounded half to even to a
@@ -49,4 +64,6 @@
 - A movement is at most a billion pieces and a billion in money, and a count a trillion pieces. An
   item may have 100,000 movements apart from corrections, 10,000 counts that aren't void, and 50
   pack sizes.
+- One account's writes take turns, unless they use ADMIN_TOKEN. Replacing its token waits for the
+  one that's under way. A read that had already begun may still be answered.
 - There is one store, and everyone who's signed in can read all of it.

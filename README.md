@@ -83,8 +83,8 @@ A gap is the pieces counted, less those on the books at the time. A proposal's `
 - Stock is valued to the cent, first in, first out, with each receipt's share rounded half to even.
   It's never worth less than zero or more than was paid. While nothing has been issued it's worth
   just what was paid, and no correction changes that.
-- A count has at most ten proposals, and each meets that rule. Its `value_change` is the value after
-  less the value before.
+- A count has at most ten proposals. Each is checked against that rule on every call, and its
+  `value_change` is the value after less the value before. An empty list would meet these claims.
 
 **Proved of an approval:** the correction that it passes on to be saved is the one that was asked
 for. The rule accepted it on books that were read in the same transaction, after the call that locks
@@ -105,12 +105,14 @@ The database doesn't check an approval's stock values, the total gap or negative
 program could get those wrong. The last two rules don't look back at corrections that were stored
 before the rules were added.
 
-**Only tested:** loading the books from SQL, the values that an approval saves, that the search misses
-nothing, the scores and their order, who may call each route, that items are kept apart, and behavior
+**Only tested:** loading the books from SQL, the values that an approval saves, that the search
+misses nothing, the scores and their order, the gaps in the lists of counts and discrepancies, who
+may call each route, that a replaced token saves nothing, that items are kept apart, and behavior
 under races, retries and crashes. If the search offered a reading that the rule refuses, the request
 would fail. The ranking has a slow model in src/ranking.tests, and src/database.tests sends the
-database forged rows. test/model.py compares two running copies with a slow model of the books, and
-test/largest.py runs the largest item, whose search takes about a second.
+database forged rows. test/model.py compares two running copies with a slow model of the books.
+test/largest.py runs the largest item, whose search takes a second or two, and test/rows_read.py
+limits how many times over a request reads the books.
 
 ## The code
 units, ledger, proposal, search and ranking in src/ are pure functions, and hold the rules.

@@ -12,7 +12,7 @@ import ./stock
 import ./units { Amount }
 
 pub fn add_routes(edit router: http.Router<access.Login>) {
-  // The largest books take about a second to search, which is done behind other requests.
+  // The largest books take a second or two to search, which is done behind other requests.
   router.with(http.Options { ..stock.replay_limits, slow: :finish }, group => {
     group.read("GET /counts/:count_id/proposals", list_proposals)
   })
