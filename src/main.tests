@@ -739,6 +739,11 @@ fn set_up_shift(name: Str) -> Customer {
   receipt = movement("receipt", "2027-01-20", 12, "piece").put("total_paid", 60)
   wrong = clerk.post("{item}/movements", receipt.put("reference", name).finish()).int_at("id")
   _ = clerk.post("{item}/movements", movement("issue", "2027-01-20", 2, "piece").finish())
+
+  // These stay uncorrected, so that the approval below also works with another entry's id.
+  twin = movement("receipt", "2027-01-20", 12, "piece").put("total_paid", 60).finish()
+  for _ in 0..3 { _ = clerk.post("{item}/movements", twin) }
+
   count = clerk.post("{item}/counts", `{"date":"2027-01-21","pieces":1200}`).int_at("id")
   miscount = clerk.post("{item}/counts", `{"date":"2027-01-22","pieces":12}`).int_at("id")
   _ = supervisor.post("/counts/{miscount}/void", "")
