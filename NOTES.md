@@ -1,31 +1,13 @@
 # Notes
 
 ## Open questions
-- **May a correction leave a balance negative, if it was negative already?** Here it may, as long as
-  it doesn't lower it. If two receipts were both booked too small, neither correction alone may lift
-  the books above zero, and the stricter reading would never propose either.
-- **May an issue take the books below zero?** Here it may. After twelve boxes are booked as twelve
-  screws, the screws are still on the shelf and still get issued.
-- **Which gap is "the count gap"?** Both readings are required: the gap of the count that was asked
-  about has to shrink, and so does the total gap of all the item's counts. That can hide a
-  true mistake. Book 12 boxes of 100 as 12 screws, count 1,200, lose 1,000 and count 200 twice:
-  nothing is proposed until the loss is booked. The alternative is to let the score alone weigh it.
 - **What if a pack size is entered late, or wrongly?** Once an entry has used it, it can't be
   mended, even if that entry has been reversed. A new unit such as `box-50` only helps where each
   entry's correction shrinks the gap by itself. If 10 boxes came in and 8 went out, neither does,
   and the books need an opposite movement. The alternative is one approval that rebooks all of those
   entries.
-- **Are 100,000 movements enough for an item's whole life?** At 100 a day they last under three
-  years, one clerk can use them up, and nothing frees them. The alternative is to close old periods.
-- **Will any other program write to the database?** Here none is expected to. One could save a
-  correction that overdraws or misstates the value. It could also add an entry that the service
-  can't load, such as a negative price, after which that item's stock and proposals fail for good.
-  The alternative is to repeat those rules in SQL, and to check the rows that are already stored.
 - **Should an admin be able to list accounts, or change a role?** Here neither is possible, so the
   accounts that a stolen admin's token added can only be found in the database.
-- **Does a count reset the books?** Here it doesn't. It's evidence, and only movements change stock.
-- **How is stock valued?** First in, first out, in one currency. A receipt's price is the total on
-  its invoice, so a correction changes how many pieces that money bought, and not the money.
 
 ## Rules that must always hold
 1. No correction is proposed or approved unless it brings the books closer to the counts.
@@ -41,6 +23,12 @@
 10. An account has at most one token. Once that has been replaced, nothing more is saved with it.
 
 ## Other rules that a user would notice
+- A count is evidence, and doesn't reset the books. Only movements change stock.
+- An issue may take the books below zero. After twelve boxes are booked as twelve screws, the screws
+  are still on the shelf and still get issued.
+- A correction may leave a balance negative that was negative already, as long as it doesn't lower it.
+- A correction has to shrink both the gap of the count that was asked about and the total gap of all
+  the item's counts. So a later loss can hide a true mistake, until that loss is booked.
 - Movements and counts are ordered by date, and within a date by when they were entered. Either may
   be entered late, but not dated after tomorrow in UTC.
 - A reversal and a replacement have the original's date and place, so they change past gaps too.
@@ -57,13 +45,18 @@
 - A pack size lasts until that unit's next one. Adding or removing one is refused if it would change
   the size of any entry.
 - A unit's name has 1 to 40 lower-case letters, digits or hyphens.
+- Stock is valued first in, first out, in one currency. A receipt's price is the total on its
+  invoice, so a correction changes how many pieces that money bought, and not the money.
 - Quantities are whole numbers, and money has two places. Stock of zero or less is worth nothing.
 - What's left of a receipt is worth its share of that receipt's price, rounded half to even to a
   cent. The shares are then added, and the total is never rounded. Receive 2 pieces for 1.01, then 1
   for 1.01, and issue 1: the stock is worth 0.50 + 1.01 = 1.51, and not 1.52.
 - A movement is at most a billion pieces and a billion in money, and a count a trillion pieces. An
   item may have 100,000 movements apart from corrections, 10,000 counts that aren't void, and 50
-  pack sizes.
+  pack sizes. The 100,000 are for its whole life, and nothing frees them.
 - One account's writes take turns, unless they use ADMIN_TOKEN. Replacing its token waits for the
   one that's under way. A read that had already begun may still be answered.
 - There is one store, and everyone who's signed in can read all of it.
+- No other program is expected to write to the database. One could save a correction that overdraws
+  or misstates the value, or an entry that the service can't load, such as a negative price, after
+  which that item's stock and proposals fail for good.
