@@ -57,6 +57,18 @@ test "a new token is for that account alone" {
   })
 }
 
+test "an admin sees who has an account, and nobody else does" {
+  with_server(() => {
+    others = [add_account("carl", :clerk), add_account("sue", :supervisor)]
+    expect admin().get("/accounts").json_at("items")
+      == [
+        `[{"id":1,"name":"admin","role":"admin"},{"id":2,"name":"carl","role":"clerk"},`,
+        `{"id":3,"name":"sue","role":"supervisor"}]`,
+      ].join("")
+    for client in others { expect client.get("/accounts").status() == 403 }
+  })
+}
+
 // Sends a request whose body takes a second, and replaces that account's token halfway through.
 fn while_token_ends(client: TestClient, account: Int, method: Str, path: Str, body: Str) -> Reply {
   replies = tasks.map_index(2, task => {
