@@ -69,6 +69,37 @@ test "an admin sees who has an account, and nobody else does" {
   })
 }
 
+// Follows the pages, and returns each row's id.
+fn listed_accounts() -> List<Int> {
+  var ids = List<Int>(), after = ""
+  loop {
+    page = admin().get("/accounts?limit=2&after={after}")
+    for at in 0..page.int_at("items.size") { ids.push(page.int_at("items.{at}.id")) }
+    if not page.contains(`"next":"`) { return ids }
+    after = page.text_at("next")
+  }
+}
+
+test "the list of accounts is enough to lock out whoever a stolen token let in" {
+  with_server(() => {
+    thief = add_account("eve", :admin)
+    var intruders: List<TestClient> = [thief]
+    for role in List.filled(each(0..4), each(Role.all)) {
+      id = thief.post("/accounts", json.object().put("name", "admin").put("role", role).finish())
+        .int_at("id")
+      intruders.push(with_token("eve", thief.post("/accounts/{id}/token", "").text_at("token")))
+    }
+
+    ids = listed_accounts()
+    expect ids == List.filled_by(intruders.size + 1, at => at + 1)
+    for id in ids[1..] {
+      expect admin().post("/accounts/{id}/token", "").status() == 201
+    }
+
+    for intruder in intruders { expect intruder.get("/items").status() == 401 }
+  })
+}
+
 // Sends a request whose body takes a second, and replaces that account's token halfway through.
 fn while_token_ends(client: TestClient, account: Int, method: Str, path: Str, body: Str) -> Reply {
   replies = tasks.map_index(2, task => {
