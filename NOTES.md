@@ -6,8 +6,6 @@
   entry's correction shrinks the gap by itself. If 10 boxes came in and 8 went out, neither does,
   and the books need an opposite movement. The alternative is one approval that rebooks all of those
   entries.
-- **Should an admin be able to list accounts, or change a role?** Here neither is possible, so the
-  accounts that a stolen admin's token added can only be found in the database.
 
 ## Rules that must always hold
 1. No correction is proposed or approved unless it brings the books closer to the counts.
@@ -54,6 +52,7 @@
 - A movement is at most a billion pieces and a billion in money, and a count a trillion pieces. An
   item may have 100,000 movements apart from corrections, 10,000 counts that aren't void, and 50
   pack sizes. The 100,000 are for its whole life, and nothing frees them.
+- An account's role can't be changed. To lock someone out, an admin replaces their token.
 - One account's writes take turns, unless they use ADMIN_TOKEN. Replacing its token waits for the
   one that's under way. A read that had already begun may still be answered.
 - There is one store, and everyone who's signed in can read all of it.

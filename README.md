@@ -41,6 +41,7 @@ admin all that a supervisor can. `ADMIN_TOKEN` signs in the first admin, who can
 | Route | Who | Body, or what it returns |
 |-|-|-|
 | `POST /accounts` | admin | `name`, `role` (`clerk`, `supervisor` or `admin`) |
+| `GET /accounts` | admin | Each account's `id`, `name` and `role` |
 | `POST /accounts/:id/token` | admin | A new token, which ends the account's last one |
 | `POST /items` | supervisor | `code`, `name` |
 | `GET /items` | clerk | The items, or with `?code=` just one |
@@ -55,7 +56,7 @@ admin all that a supervisor can. `ADMIN_TOKEN` signs in the first admin, who can
 | `POST /counts/:id/corrections` | supervisor | A proposal's `movement_id`, `unit` and `pieces` |
 | `GET /items/:id/pack-sizes`, `movements`, `counts` or `corrections` | clerk | That history |
 
-A history or a list of items comes 100 at a time: pass its `next` as `?after=`. Send an
+A history or a list of items or accounts comes 100 at a time: pass its `next` as `?after=`. Send an
 `Idempotency-Key` header to retry a write safely. A refusal has an `error`, and usually a `code`,
 such as `gap_not_shrunk`, `contradicts_counts` or `negative_balance`.
 

@@ -46,6 +46,7 @@ pub fn sign_in(request: http.SignInRequest, admin_token: keys.Key) -> auth.SignI
 }
 
 pub type Reader = SignedIn<Login>
+pub type AdminReader = verbs.HasRole<Login, 2>
 
 // A caller who has at least that role, and whose token can't be replaced until this request's
 // transaction has ended. Every table takes one to be written to.
@@ -80,6 +81,8 @@ Accounts is tables.OfMember {
   name = "account"
   member_column = "id"
 }
+
+pub fn accounts(_: AdminReader) -> sql.Rows<Accounts> { Accounts.whole().shared().read_only() }
 
 pub fn accounts_for(_: Admin) -> sql.Writable<Accounts, sql.Everyone> { Accounts.whole().shared() }
 

@@ -803,6 +803,7 @@ fn set_up_shift(name: Str) -> Customer {
     people: [boss, supervisor, clerk],
     refused: [
       (clerk, "POST PUT PATCH DELETE /* except /items/:item_id/movements /items/:item_id/counts"),
+      (clerk, "/accounts/*"),
       (supervisor, "/accounts/*"),
     ],
     never_changes: [
