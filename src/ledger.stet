@@ -56,11 +56,30 @@ pub fn balances(movements: [Movement]) -> List<Int> {
   running
 }
 
+pub fn overdraws(before: [Int], after: [Int]) -> Bool {
+  require before.size == after.size
+  claim result == any n in 0..after.size { after[n] < min(before[n], 0) }
+
+  for n, pieces in after {
+    if pieces < 0 and pieces < before[n] { return true }
+  }
+
+  false
+}
+
 // `position` is the number of movements that came before it.
 pub data Count { id: Int, pieces: Counted, position: Size }
 pub Count is Row
 
 pub fn Count.gap(self, running: [Int]) -> Int { @pieces - running[@position] }
+
+pub spec fn gap_of(movements: [Movement], count: Count) -> Int {
+  count.pieces - balance(movements[..min(count.position, movements.size)])
+}
+
+pub spec fn total_gap_of(movements: [Movement], counts: [Count]) -> Int {
+  counts.sum(count => gap_of(movements, count).abs())
+}
 
 // The movements are in the order that they happened.
 pub data Ledger { packs: List<PackSize>, movements: List<Movement>, counts: List<Count> }

@@ -18,8 +18,6 @@ pub fn add_routes(edit router: http.Router<access.Login>) {
   router.change("DELETE /items/:item_id/pack-sizes/:id", remove_pack_size)
 }
 
-const max_for_item = 50
-
 data NewPackSize is Json { unit: UnitName, pieces: Amount, valid_from: items.Day }
 data PackSizeView is Json, Row { id: Id<PackSizes>, unit: Text, pieces: Int, valid_from: Date }
 
@@ -34,7 +32,7 @@ fn add_pack_size(
     fail error.bad_request("A piece isn't a pack.", code: "not_a_pack")
   }
 
-  if row.required(tx.one<Int>("select count(*) from {sizes}")) >= max_for_item {
+  if row.required(tx.one<Int>("select count(*) from {sizes}")) >= units.max_sizes {
     fail error.conflict("This item has as many pack sizes as it can.", code: "over_quota")
   }
 

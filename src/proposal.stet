@@ -1,6 +1,6 @@
 // Decides whether one movement may be read in another unit, and what that would do to the books.
 import json { Json }
-import ./ledger { Count, Ledger, Movement, Stock, balance }
+import ./ledger { Count, Ledger, Movement, Stock, balance, gap_of, overdraws, total_gap_of }
 import ./units { Amount, Conversion }
 
 // The books as a supervisor sees them, before or after a correction.
@@ -28,14 +28,6 @@ pub type Refusal = gap_not_shrunk | contradicts_counts | negative_balance
 spec fn reread(movements: [Movement], at: Int, pieces: Amount) -> [Movement] {
   movement = movements.get(at) else return movements
   movements.with_item_at(at, Movement { ..movement, pieces })
-}
-
-spec fn gap_of(movements: [Movement], count: Count) -> Int {
-  count.pieces - balance(movements[..min(count.position, movements.size)])
-}
-
-spec fn total_gap_of(movements: [Movement], counts: [Count]) -> Int {
-  counts.sum(count => gap_of(movements, count).abs())
 }
 
 spec fn is_improvement(books: Ledger, count: Count, corrected: [Movement]) -> Bool {
@@ -138,15 +130,4 @@ fn standing(movements: [Movement], counts: [Count], count: Count) -> Standing {
     disagreeing_counts: counts.count(each => each.gap(balances) != 0),
     stock: ledger.stock_after(movements),
   }
-}
-
-fn overdraws(before: [Int], after: [Int]) -> Bool {
-  require before.size == after.size
-  claim result == any n in 0..after.size { after[n] < min(before[n], 0) }
-
-  for n, pieces in after {
-    if pieces < 0 and pieces < before[n] { return true }
-  }
-
-  false
 }

@@ -16,6 +16,8 @@ fn is_unit_name(name: Str) -> Bool {
   1 <= name.size <= 40 and name.bytes.all(byte => byte is 'a'..='z' | '0'..='9' | '-')
 }
 
+pub const max_sizes = 50  // For one item.
+
 // It's in force from `valid_from` until the same unit's next size begins.
 pub data PackSize { unit: Text, pieces: Amount, valid_from: Date }
 pub PackSize is Row
@@ -73,4 +75,12 @@ pub fn convert(packs: [PackSize], quantity: Amount, unit: Str, date: Date) -> Co
   pack_size = size_on(packs, unit, date) else fail Unconvertible.no_pack_size
   pieces = Amount.of(quantity * pack_size) else fail Unconvertible.too_many_pieces
   Conversion { pack_size, pieces }
+}
+
+// When the unit's first size after that date begins.
+pub fn next_begins(packs: [PackSize], unit: Str, after: Date) -> Date? {
+  packs
+    .filter(pack => pack.unit == unit and pack.valid_from > after)
+    .map(pack => pack.valid_from)
+    .min()
 }
