@@ -10,7 +10,8 @@
 ## Rules that must always hold
 1. No correction is proposed or approved unless it brings the books closer to the counts.
 2. No correction makes a balance negative, or a negative one lower.
-3. Every movement is converted by exactly the pack size that was in force on its date.
+3. Every entry that stands has exactly the pack size that's in force on its date. A reversed entry
+   and its reversal keep the size that they were booked with.
 4. No entry is ever changed or lost. A corrected one stays beside its reversal and its replacement.
 5. No entry is reversed twice, however many people approve it at once or retry.
 6. Nobody below a supervisor approves a correction.
@@ -41,7 +42,7 @@
 - A void count stays listed, is ignored everywhere else, and can't be restored. Voiding it again
   succeeds, and keeps the name of whoever did so first.
 - A pack size lasts until that unit's next one. Adding or removing one is refused if it would change
-  the size of any entry.
+  the size in force for any entry, reversed or not.
 - A unit's name has 1 to 40 lower-case letters, digits or hyphens.
 - Stock is valued first in, first out, in one currency. A receipt's price is the total on its
   invoice, so a correction changes how many pieces that money bought, and not the money.

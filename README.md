@@ -97,7 +97,7 @@ that the right values were saved. They also say nothing about whether a call pan
 **Checked at run time, by the database, whoever writes to it:**
 - An entry, a count or an approval is never changed or deleted, except that a count can be made void
   once, in a supervisor's name.
-- Every entry has the pack size that was in force on its date.
+- Every entry that stands has the pack size that's in force on its date.
 - A reversal, its replacement and their approval come together, once for an entry, and in one
   supervisor's name. They change only the unit, and never the money or the reference.
 - An approval states the true gaps of a count of that item which isn't void, and the gap has shrunk.

@@ -227,5 +227,24 @@ pub Migrations is db.Schema {
     ),
     // So the only way to be void is by an update, which `voider_is_a_supervisor` checks.
     db_rules.on_insert("count_is_added_standing", "stock_count", "new.voided_by is null"),
+    // A reversed entry and its reversal keep the size that they were booked with.
+    db_rules.always(
+      "standing_entry_has_size_in_force",
+      "movement",
+      """
+        role = 'reversal'
+          or pack_size = case when unit = 'piece' then 1 else (
+            select size.pieces from pack_size size
+            where size.item_id = movement.item_id and size.unit = movement.unit
+              and size.valid_from <= movement.date
+            order by size.valid_from desc limit 1) end
+          or exists (
+            select 1 from movement reversal
+            where reversal.item_id = movement.item_id and reversal.corrects = movement.id
+              and reversal.role = 'reversal')
+        """,
+      message: "That would change the pack size of a movement that's already booked.",
+    ),
+    db_rules.drop("movement_has_size_in_force"),
   ]
 }

@@ -611,6 +611,45 @@ test "a replacement can be corrected in its turn, but a reversed entry or a reve
   })
 }
 
+// Has five boxes from 2027-02-10 that were corrected to pieces, so no entry in boxes stands.
+fn with_reversed_boxes(scene: fn(Store)) {
+  with_store(store => {
+    _ = store.receive("2027-02-10", 5, "box", 1)
+    _ = store.count("2027-02-11", 5)
+    expect approve(store.supervisor, 2, 1, "piece", 5).status() == 201
+    scene(store)
+  })
+}
+
+test "a pack size can't be added or removed underneath a reversed entry either" {
+  with_reversed_boxes(store => {
+    expect add_pack(store.supervisor, "box", 50, "2027-02-10").body
+      == `{"error":"That would change the pack size of a movement that's already booked."}`
+    expect store.supervisor.delete("/items/1/pack-sizes/1").status() == 409
+
+    // None of these changes the size on the entry's date.
+    for (unit, pieces, from) in [("bag", 5, "01-01"), ("box", 50, "02-11"), ("box", 100, "02-10")] {
+      expect add_pack(store.supervisor, unit, pieces, "2027-{from}").status() == 201
+    }
+
+    between = add_pack(store.supervisor, "box", 50, "2027-02-09").int_at("id")
+    latest = between - 1
+    expect store.supervisor.delete("/items/1/pack-sizes/{latest}").status() == 409
+    for id in [between, latest] {
+      expect store.supervisor.delete("/items/1/pack-sizes/{id}").status() == 204
+    }
+  })
+}
+
+test "the database only holds the entries that stand to the size in force" {
+  with_reversed_boxes(store => {
+    expect refusal_of("update pack_size set pieces = 50") == "accepted"
+    expect store.issue("2027-02-12", 1, "box").int_at("pack_size") == 50
+    expect refusal_of("update pack_size set pieces = 100").contains("pack size")
+    expect refusal_of("delete from pack_size").contains("pack size")
+  })
+}
+
 test "when two supervisors explain one gap at once, only one correction is made" {
   with_mistake(store => {
     twin = store.receive("2027-01-21", 12, "piece", 60).int_at("id")

@@ -5,7 +5,6 @@ import sql { Row }
 import time { Date }
 import server/db { Page, Tx }
 import server/http { Created }
-import server/row
 import server/row_ids { Id }
 import server/verbs { Verbs }
 import ./access { PackSizes, Reader, Supervisor }
@@ -28,11 +27,13 @@ fn add_pack_size(
   new: NewPackSize,
 ) -> Created<PackSizeView> {
   sizes = access.pack_sizes_for(supervisor, access.lock_item(edit tx, supervisor, item_id))
+  size = PackSize { unit: new.unit, pieces: new.pieces, valid_from: new.valid_from }
   if new.unit == units.piece {
     fail error.bad_request("A piece isn't a pack.", code: "not_a_pack")
   }
 
-  if row.required(tx.one<Int>("select count(*) from {sizes}")) >= units.max_sizes {
+  others = load(edit tx, item_id)
+  if others.size >= units.max_sizes {
     fail error.conflict("This item has as many pack sizes as it can.", code: "over_quota")
   }
 
@@ -41,9 +42,25 @@ fn add_pack_size(
     values ({item_id}, {new.unit}, {new.pieces}, {new.valid_from})
     on conflict (item_id, unit, valid_from) do nothing returning *
     """)
-  Created(
-    added else fail error.conflict("That unit has a size from that date.", code: "date_taken")
-  )
+    else fail error.conflict("That unit has a size from that date.", code: "date_taken")
+  refuse_if_it_affects_entries(edit tx, item_id, size, others)
+  Created(added)
+}
+
+// Fails if the size in force for any entry depends on whether `size` is there beside the `others`.
+// That includes reversed entries, which the database's own rule leaves out.
+fn refuse_if_it_affects_entries(edit tx: Tx, item_id: Int, size: PackSize, others: [PackSize]) {
+  if units.size_on(others, size.unit, size.valid_from) == size.pieces { return }
+  until = units.next_begins(others, size.unit, size.valid_from)
+  affected = tx.one<Int>("""
+    select id from {access.movements()}
+    where item_id = {item_id} and unit = {size.unit}
+      and date >= {size.valid_from} and date < coalesce({until}::date, 'infinity')
+    limit 1
+    """)
+  if affected is not none {
+    fail error.conflict("That would change the pack size of a movement that's already booked.")
+  }
 }
 
 fn list_pack_sizes(_: Reader, edit tx: Tx, item_id: Int, paging: Paging) -> Page<PackSizeView> {
@@ -53,7 +70,8 @@ fn list_pack_sizes(_: Reader, edit tx: Tx, item_id: Int, paging: Paging) -> Page
 
 fn remove_pack_size(supervisor: Supervisor, edit tx: Tx, item_id: Int, id: Int) {
   sizes = access.pack_sizes_for(supervisor, access.lock_item(edit tx, supervisor, item_id))
-  tx.must_change("delete from {sizes} where id = {id}")
+  size = error.found(tx.execute_one<PackSize>("delete from {sizes} where id = {id} returning *"))
+  refuse_if_it_affects_entries(edit tx, item_id, size, load(edit tx, item_id))
 }
 
 pub fn load(edit tx: Tx, item_id: Int) -> List<PackSize> {
