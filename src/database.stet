@@ -246,5 +246,113 @@ pub Migrations is db.Schema {
       message: "That would change the pack size of a movement that's already booked.",
     ),
     db_rules.drop("movement_has_size_in_force"),
+    // It doesn't refer to its pack size, which may be replaced or removed later.
+    db.step(
+      "create_resize",
+      """
+        create table resize (
+          id bigserial primary key,
+          item_id bigint not null references item,
+          unit text not null,
+          pieces bigint not null,
+          valid_from date not null,
+          pieces_before bigint not null,
+          rebooked bigint not null,
+          total_gap_before bigint not null,
+          total_gap_after bigint not null,
+          disagreeing_before bigint not null,
+          disagreeing_after bigint not null,
+          stock_before bigint not null,
+          stock_after bigint not null,
+          value_before numeric(18, 2) not null,
+          value_after numeric(18, 2) not null,
+          approved_by bigint not null references account,
+          approved_at timestamptz not null default now(),
+          unique (id, item_id, approved_by),
+          constraint widens_no_gap check (total_gap_after <= total_gap_before));
+        create index resize_by_item on resize (item_id, id)
+        """,
+    ),
+    db.step(
+      "add_movement_resize",
+      """
+        alter table movement
+          add resize_id bigint,
+          add constraint booked_by_its_resizer foreign key (resize_id, item_id, booked_by)
+            references resize (id, item_id, approved_by) not valid
+        """,
+    ),
+    db.step(
+      "index_movement_by_resize",
+      """
+        create index concurrently if not exists movement_by_resize on movement (resize_id)
+        where resize_id is not null
+        """,
+    ),
+    db_rules.on_update("resize_is_final", "resize", "false"),
+    db_rules.on_delete("resize_is_kept", "resize", "false"),
+    db_rules.on_insert(
+      "resizer_is_a_supervisor",
+      "resize",
+      "(select role from account where id = new.approved_by) in ('supervisor', 'admin')",
+    ),
+    // `standing_entry_has_size_in_force` then sees to it that no entry was left out.
+    db_rules.on_insert(
+      "resize_sets_its_size",
+      "resize",
+      """
+        exists (
+          select 1 from pack_size size
+          where size.item_id = new.item_id and size.unit = new.unit
+            and size.valid_from = new.valid_from and size.pieces = new.pieces)
+        """,
+    ),
+    // A rebooked entry, its reversal and its replacement make a group of three that agree. Unlike a
+    // join, grouping reads the books once whatever Postgres guesses about their size.
+    db_rules.on_insert(
+      "resize_changes_only_the_size",
+      "resize",
+      """
+        new.rebooked = (
+          select count(*) from (
+            select 1 from movement entry
+            where entry.item_id = new.item_id and entry.unit = new.unit
+              and entry.date >= new.valid_from
+              and (entry.role <> 'reversal' or entry.resize_id = new.id)
+            group by case when entry.resize_id = new.id then entry.corrects else entry.id end,
+              entry.kind, entry.date, entry.place, entry.reference, abs(entry.quantity),
+              case entry.role when 'reversal' then -entry.total_paid else entry.total_paid end
+            having count(*) = 3 and bool_and(entry.pack_size = case
+              when entry.resize_id = new.id and entry.role = 'replacement' then new.pieces
+              else new.pieces_before end)) whole)
+        """,
+    ),
+    db_rules.always(
+      "resize_has_no_other_entries",
+      "resize",
+      "2 * rebooked = (select count(*) from movement where movement.resize_id = resize.id)",
+    ),
+    // These two take over from the key of that name, which had no way to leave out a resize's
+    // entries.
+    db_rules.on_insert(
+      "booked_by_its_approver",
+      "movement",
+      """
+        new.role = 'original' or new.resize_id is not null or exists (
+          select 1 from correction
+          where correction.movement_id = new.corrects and correction.approved_by = new.booked_by)
+        """,
+    ),
+    db_rules.on_insert(
+      "approval_is_not_of_a_resize",
+      "correction",
+      """
+        not exists (
+          select 1 from movement
+          where movement.item_id = new.item_id and movement.corrects = new.movement_id
+            and movement.resize_id is not null)
+        """,
+    ),
+    db.step("drop_approval_key", "alter table movement drop constraint booked_by_its_approver"),
   ]
 }

@@ -39,10 +39,10 @@ fn books() -> List<sql.Statement> {
   ]
 }
 
-// Sends the statements in one transaction, on top of those books.
-fn outcome_of(statements: [sql.Statement]) -> Text {
+// Sends the statements in one transaction, on top of those books and any `earlier` ones.
+fn outcome_of(statements: [sql.Statement], earlier: [sql.Statement] = []) -> Text {
   test_db.connect(connection => with db.Pool = db.new_pool(), db.Db = connection {
-    db.transaction(tx => for statement in books() { tx.execute(statement) })
+    db.transaction(tx => for statement in books() + earlier { tx.execute(statement) })
     db.transaction(tx => for statement in statements { tx.execute(statement) }) catch e {
       return e.operator_message()
     }
@@ -64,17 +64,19 @@ data Entry {
   date: Date = january(20),
   reference: Text? = "INV-7",
   booked_by: Int = 3,
+  corrects: Int = 2,
+  resize_id: Int? = none,
 }
 
 fn Entry.insert(self) -> sql.Statement {
   """
     insert into movement (
       id, role, corrects, original_id, item_id, kind, date,
-      quantity, unit, pack_size, change, total_paid, reference, booked_by)
+      quantity, unit, pack_size, change, total_paid, reference, booked_by, resize_id)
     values (
-      {@id}, {@role}, 2, {@original_id}, {@item_id}, {@kind}, {@date},
+      {@id}, {@role}, {@corrects}, {@original_id}, {@item_id}, {@kind}, {@date},
       {@quantity}, {@unit}, {@pack_size}, {@kind.signed(1) * @quantity * @pack_size},
-      {@total_paid}, {@reference}, {@booked_by})
+      {@total_paid}, {@reference}, {@booked_by}, {@resize_id})
     """
 }
 
@@ -260,4 +262,126 @@ test "however it's written, no count ends up void in a clerk's name" {
   voided: sql.Statement =
     "update stock_count set voided_by = 2 where id = {id} and voided_by is distinct from 2"
   expect outcome_of([added, voided]).starts_with("it broke the rule")
+}
+
+data Resize {
+  item_id: Int = 1,
+  pieces_before: Int = 1,
+  rebooked: Int = 1,
+  total_gap_after: Int = 0,
+  approved_by: Int = 3,
+}
+
+fn Resize.insert(self) -> sql.Statement {
+  """
+    insert into resize (
+      id, item_id, unit, pieces, valid_from, pieces_before, rebooked,
+      total_gap_before, total_gap_after, disagreeing_before, disagreeing_after,
+      stock_before, stock_after, value_before, value_after, approved_by)
+    values (
+      1, {@item_id}, 'each', 100, '2027-01-01', {@pieces_before}, {@rebooked},
+      0, {@total_gap_after}, 0, 0, 0, 0, 0, 0, {@approved_by})
+    """
+}
+
+// Entry 10 is twelve of a pack that holds 100, but was entered as holding one.
+fn in_packs() -> List<sql.Statement> {
+  [
+    """
+      insert into movement (
+        id, item_id, kind, date, quantity, unit, pack_size, change, total_paid, reference, booked_by)
+      values (10, 1, 'receipt', '2027-01-19', 12, 'each', 1, 12, 60, 'INV-7', 2)
+      """,
+  ]
+}
+
+fn new_size() -> sql.Statement { "update pack_size set pieces = 100 where unit = 'each'" }
+
+fn in_resize(entry: Entry) -> Entry {
+  Entry { ..entry, unit: "each", date: january(19), corrects: 10, original_id: 10, resize_id: 1 }
+}
+
+const resize_reversal = in_resize(true_reversal)
+const resize_replacement = in_resize(true_replacement)
+
+// Rebooks entry 10 as the server would, but for what's passed.
+fn resizing(
+  reversal: Entry = resize_reversal,
+  replacement: Entry = resize_replacement,
+  record: Resize = Resize {},
+) -> List<sql.Statement> {
+  [record.insert(), new_size(), reversal.insert(), replacement.insert()]
+}
+
+test "a true resize is accepted" { expect outcome_of(resizing(), in_packs()) == "accepted" }
+
+test "a resize needs its record, its size, and both new entries for each that the size covers" {
+  [record, size, reversal, replacement] = resizing() else panic("it has four parts")
+  of_nothing = Resize { rebooked: 0 }.insert()
+  (statements, broken) = each<(List<sql.Statement>, Str)>(
+    ([size, reversal, replacement], "booked_by_its_resizer"),
+    ([of_nothing], "resize_sets_its_size"),
+    ([of_nothing, size], "pack size"),
+    ([record, size, reversal], "resize_changes_only_the_size"),
+    ([record, size, replacement], "pack size"),
+  )
+  expect outcome_of(statements, in_packs()).contains(broken)
+}
+
+fn forgeries_of(entry: Entry) -> List<Entry> {
+  [
+    Entry { ..entry, total_paid: entry.total_paid.map(paid => -paid) },
+    Entry { ..entry, reference: none },
+    Entry { ..entry, quantity: 2 * entry.quantity },
+    Entry { ..entry, unit: "box", pack_size: 100 },
+    Entry { ..entry, date: january(18) },
+    Entry { ..entry, original_id: 8 },
+    Entry { ..entry, kind: :issue, total_paid: none },
+  ]
+}
+
+test "a resize's entries differ from the one that they rebook only in the size" {
+  statements = forgeries_of(resize_reversal).map(reversal => resizing(reversal))
+    + forgeries_of(resize_replacement).map(forged => resizing(replacement: forged))
+    + [
+      resizing(Entry { ..resize_reversal, pack_size: 100 }),
+      resizing(record: Resize { pieces_before: 2 }),
+    ]
+  expect outcome_of(statements[each(0..statements.size)], in_packs())
+    .contains("resize_changes_only_the_size")
+}
+
+test "a resize is booked in one supervisor's name, and widens no gap" {
+  by_clerk = resizing(
+    Entry { ..resize_reversal, booked_by: 2 },
+    Entry { ..resize_replacement, booked_by: 2 },
+    Resize { approved_by: 2 },
+  )
+  (statements, broken) = each(
+    (by_clerk, "resizer_is_a_supervisor"),
+    (resizing(Entry { ..resize_reversal, booked_by: 1 }), "booked_by_its_resizer"),
+    (resizing(record: Resize { item_id: 2 }), "booked_by_its_resizer"),
+    (resizing(record: Resize { total_gap_after: 1 }), "widens_no_gap"),
+  )
+  expect outcome_of(statements, in_packs()).contains(broken)
+}
+
+test "a saved resize can't be changed, added to or passed off as a correction" {
+  approval: sql.Statement = """
+    insert into correction (
+      item_id, count_id, movement_id, reversal_id, replacement_id,
+      gap_before, gap_after, value_before, value_after, approved_by)
+    values (1, 3, 10, 6, 7, 1176, -12, 60, 60, 1)
+    """
+  (statement, broken) = each<(sql.Statement, Str)>(
+    ("update resize set value_after = 1", "resize_is_final"),
+    (Entry { ..true_reversal, id: 11, resize_id: 1 }.insert(), "resize_has_no_other_entries"),
+    (approval, "approval_is_not_of_a_resize"),
+  )
+  expect outcome_of([statement], in_packs() + resizing()).contains(broken)
+}
+
+test "a resize can't be deleted, even if it rebooked nothing" {
+  expect outcome_of(["delete from resize"], [Resize { rebooked: 0 }.insert(), new_size()])
+    .contains("resize_is_kept")
 }
