@@ -189,7 +189,9 @@ test "a supervisor adds items, each with a code of its own" {
 // Has item 1, a screw that has come in boxes of 100 since the start of 2027. Today is 2027-03-01.
 data Store { clerk: TestClient, supervisor: TestClient }
 
-fn with_store(scene: fn(Store)) {
+fn with_store(scene: fn(Store)) { with_box_of(100, "2027-01-01", scene) }
+
+fn with_box_of(pieces: Int, from: Str, scene: fn(Store)) {
   with_server(() => {
     store = Store {
       clerk: add_account("carl", :clerk),
@@ -197,14 +199,17 @@ fn with_store(scene: fn(Store)) {
     }
 
     expect store.supervisor.post("/items", `{"code":"M6","name":"M6 screw"}`).int_at("id") == 1
-    expect add_pack(store.supervisor, "box", 100, "2027-01-01").status() == 201
+    expect add_pack(store.supervisor, "box", pieces, from).status() == 201
     scene(store)
   })
 }
 
+fn size_of(unit: Str, pieces: Int, from: Str) -> json.Writer {
+  json.object().put("unit", unit).put("pieces", pieces).put("valid_from", from)
+}
+
 fn add_pack(client: TestClient, unit: Str, pieces: Int, from: Str) -> Reply {
-  body = json.object().put("unit", unit).put("pieces", pieces).put("valid_from", from)
-  client.post("/items/1/pack-sizes", body.finish())
+  client.post("/items/1/pack-sizes", size_of(unit, pieces, from).finish())
 }
 
 test "a supervisor keeps each unit's sizes over time" {
@@ -801,6 +806,29 @@ test "books from before the rules on approvals and counts can still be corrected
     expect approve(admin(), 4, 3, "box", 1200).int_at("gap_before") == 1080
     expect admin().post("/counts/4/void", "").status() == 204
     expect refusal_of("update stock_count set pieces = 1").contains("count_is_only_made_void")
+  })
+}
+
+fn resize(client: TestClient, unit: Str, pieces: Int, from: Str) -> Reply {
+  client.post("/items/1/resizes", size_of(unit, pieces, from).finish())
+}
+
+// The box really holds 100.
+fn with_mistyped_box(scene: fn(Store)) {
+  with_box_of(10, "2026-01-01", store => {
+    _ = store.receive("2026-01-05", 10, "box", 50)
+    _ = store.issue("2026-02-01", 8, "box")
+    expect store.count("2026-03-01", 200).int_at("gap") == 180
+    scene(store)
+  })
+}
+
+test "a box of 100 that was entered as 10 can be mended after it's been used" {
+  with_mistyped_box(store => {
+    expect resize(store.supervisor, "box", 100, "2026-01-01").status() == 201
+    expect store.clerk.get("/items/1/stock").body == `{"pieces":200,"value":10.00}`
+    expect columns(store.clerk.get("/items/1/pack-sizes"), ["pieces"]) == ["100"]
+    expect store.clerk.get("/discrepancies").int_at("items.size") == 0
   })
 }
 
