@@ -832,6 +832,61 @@ test "a box of 100 that was entered as 10 can be mended after it's been used" {
   })
 }
 
+type Few = Int where 1 <= it <= 9
+data Delivery { day: Few, quantity: Few, is_in_boxes: Bool, is_taken_out: Bool }
+
+// Books the movements of a shelf that's never overdrawn, by the day, and counts it after each.
+fn keep_shelf(item: Str, deliveries: [Delivery], box_on: fn(Int) -> Int) {
+  var shelf = 0
+  for next in deliveries.sorted_by(each => each.day) {
+    (unit, size) = if next.is_in_boxes { ("box", box_on(next.day)) } else { ("piece", 1) }
+    date = "2026-01-0{next.day}"
+    is_issue = next.is_taken_out and next.quantity * size <= shelf
+    shelf += next.quantity * if is_issue { -size } else { size }
+    body = if is_issue {
+      movement("issue", date, next.quantity, unit)
+    } else {
+      movement("receipt", date, next.quantity, unit).put("total_paid", next.day)
+    }
+
+    expect admin().post("{item}/movements", body.finish()).status() == 201
+    _ = admin().post("{item}/counts", json.object().put("date", date).put("pieces", shelf).finish())
+  }
+}
+
+fn books_of(item: Str) -> List<Text> {
+  entries = columns(admin().get("{item}/movements"), ["role", "is_reversed", "date", "change"])
+  standing = entries.filter(line => not line.contains("reversal") and not line.contains("true"))
+  standing.map(line => line.replace("replacement", "original"))
+    + columns(admin().get("{item}/pack-sizes"), ["valid_from", "pieces"])
+    + columns(admin().get("{item}/counts"), ["gap"])
+    + [admin().get("{item}/stock").body]
+}
+
+// From the 3rd to the 6th a box holds `truth`. Item 1 has that mistyped, or doesn't have it at all.
+test "a mended item has the books that it would have had with the right size from the start" (
+  truth: Few,
+  mistyped: Few?,
+  deliveries: [Delivery; 8],
+) {
+  set_time_limit(5m)
+  with_box_of(10, "2026-01-01", store => {
+    _ = add_pack(admin(), "box", 20, "2026-01-07")
+    if mistyped is some(typo) and typo != truth { _ = add_pack(admin(), "box", typo, "2026-01-03") }
+    _ = admin().post("/items", `{"code":"M8","name":"M8 screw"}`)
+    for (pieces, from) in [(10, 1), (Int(truth), 3), (20, 7)] {
+      _ = admin().post("/items/2/pack-sizes", size_of("box", pieces, "2026-01-0{from}").finish())
+    }
+
+    for item in ["/items/1", "/items/2"] {
+      keep_shelf(item, deliveries, on => if on < 3 { 10 } else if on < 7 { truth } else { 20 })
+    }
+
+    expect resize(store.supervisor, "box", truth, "2026-01-03").status() == 201
+    expect books_of("/items/1") == books_of("/items/2")
+  })
+}
+
 // Everyone works in one store, so a "customer" here is a shift: a person in each role, and an item
 // whose books have been through every kind of write.
 fn set_up_shift(name: Str) -> Customer {
