@@ -12,3 +12,4 @@ limits src/main.stet
   // Entries are added in one place, and corrected only with a record of the approval.
   only src/movements may use src/access.movements_to_add
   only src/corrections may use src/movements.rebook
+  only src/resizes may use src/movements.rebook_resized

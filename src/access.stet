@@ -165,3 +165,19 @@ pub fn corrections(item_id: Int) -> sql.Rows<Corrections> {
 pub fn corrections_for(_: Supervisor, item: LockedItem) -> sql.Writable<Corrections, sql.Everyone> {
   Corrections.rows().restrict_to("item_id = {item.id}")
 }
+
+pub type Resizes {}
+Resizes is tables.Shared { name = "resize" }
+
+pub Resizes is row_ids.Table {
+  Key = Int
+  fn column() -> row_ids.Column { Resizes.whole().ids_in("id") }
+}
+
+pub fn resizes(item_id: Int) -> sql.Rows<Resizes> {
+  Resizes.rows().where("item_id = {item_id}").read_only()
+}
+
+pub fn resizes_for(_: Supervisor, item: LockedItem) -> sql.Writable<Resizes, sql.Everyone> {
+  Resizes.rows().restrict_to("item_id = {item.id}")
+}

@@ -32,12 +32,18 @@ import ./explanations
 import ./items
 import ./movements
 import ./packs
+import ./resizes
 import ./stock
 
 // No route, today's or a later one, books a correction without judging it on books that it read in
 // the same transaction.
 claim before movements.rebook(_, _, _, booked) inside db.change {
   any stock.load_for_count(_, _) returned loaded { booked.is_true_of(loaded.0, loaded.1) }
+}
+
+// The same goes for a resize, and the books are those of the item that it had locked before.
+claim before movements.rebook_resized(_, _, item, booked, _) inside db.change {
+  any stock.load(_, item_id) returned books { item_id == item.id and booked.is_true_of(books) }
 }
 
 fn add_routes(edit router: http.Router<access.Login>) {
@@ -49,6 +55,7 @@ fn add_routes(edit router: http.Router<access.Login>) {
   counts.add_routes(edit router)
   explanations.add_routes(edit router)
   corrections.add_routes(edit router)
+  resizes.add_routes(edit router)
   router.health("/healthz", () => true)
 }
 

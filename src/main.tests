@@ -129,7 +129,7 @@ test "no route that writes serves a caller whose token ended as their request ar
       while_token_ends(eve, 2, method, fill_in_path(pattern, ["2"])[0], `{ }`).status() != 401
     })
 
-    expect writes.size >= 9 and served == []
+    expect writes.size >= 10 and served == []
   })
 }
 
@@ -832,6 +832,140 @@ test "a box of 100 that was entered as 10 can be mended after it's been used" {
   })
 }
 
+// Returns what a resize reports, in the order of its fields.
+fn effect_of(reply: Reply) -> Text {
+  figures = ["total_gap", "disagreeing_counts", "stock.pieces", "stock.value"].map(field => {
+    "{reply.json_at("before.{field}")} to {reply.json_at("after.{field}")}"
+  })
+
+  fields = ["pieces_before", "rebooked"].map(field => reply.json_at(field))
+  (fields + figures + [reply.json_at("value_change")]).join(", ")
+}
+
+test "a resize from a new date rebooks the entries until the next size, and no others" {
+  with_box_of(100, "2026-01-01", store => {
+    _ = add_pack(store.supervisor, "box", 25, "2026-06-01")
+    _ = store.receive("2026-01-05", 10, "box", 100)
+    _ = store.receive("2026-03-01", 10, "box", 60)
+    _ = store.issue("2026-04-01", 1200, "piece")
+    _ = store.count("2026-04-30", 300)
+    _ = store.receive("2026-06-01", 4, "box", 20)
+
+    saved = resize(store.supervisor, "box", 50, "2026-03-01")
+    expect effect_of(saved) == "100, 1, 500 to 0, 1 to 0, 900 to 400, 68.00 to 56.00, -12.00"
+    expect store.clerk.get("/items/1/resizes").json_at("items") == "[{saved.body}]"
+    expect columns(store.clerk.get("/items/1/resizes"), [
+      "id", "unit", "pieces", "valid_from", "approved_by",
+    ]) == ["1 box 50 2026-03-01 3"]
+    expect store.clerk.get("/items/1/stock").body == saved.json_at("after.stock")
+
+    expect add_pack(store.supervisor, "box", 30, "2026-07-01").status() == 201
+    id = store.clerk.get("/items/1/pack-sizes").int_at("items.1.id")
+    expect store.supervisor.delete("/items/1/pack-sizes/{id}").status() == 409
+  })
+}
+
+test "a resize that would overdraw the books for a while saves nothing" {
+  with_box_of(100, "2026-01-01", store => {
+    _ = store.receive("2026-01-05", 10, "box", 50)
+    _ = store.issue("2026-02-01", 600, "piece")
+    _ = store.receive("2026-02-10", 1000, "piece", 50)
+    _ = store.count("2026-03-01", 900)
+    expect resize(store.supervisor, "box", 50, "2026-01-01").text_at("code") == "negative_balance"
+    expect columns(store.clerk.get("/items/1/pack-sizes"), ["pieces"]) == ["100"]
+    expect store.entries().size == 3
+  })
+}
+
+test "a resize needs no count, but can't contradict one" {
+  with_box_of(100, "2026-01-01", store => {
+    _ = store.receive("2026-01-05", 10, "box", 50)
+    count = store.count("2026-03-01", 1000).int_at("id")
+    for (unit, pieces, code) in [
+      ("box", 50, "contradicts_counts"),
+      ("bag", 50, "no_pack_size"),
+      ("box", 100_000_001, "too_many_pieces"),
+    ] {
+      refused = resize(store.supervisor, unit, pieces, "2026-01-01")
+      expect refused.status() == 409 and refused.text_at("code") == code
+    }
+
+    _ = store.supervisor.post("/counts/{count}/void", "")
+    expect effect_of(resize(store.supervisor, "box", 50, "2026-01-01"))
+      == "100, 1, 0 to 0, 0 to 0, 1000 to 500, 50.00 to 50.00, 0.00"
+  })
+}
+
+test "a resize rebooks a correction's replacement, and leaves a reversed entry as it was" {
+  with_box_of(100, "2026-01-01", store => {
+    _ = store.receive("2026-01-05", 12, "piece", 60)
+    boxes = movement("receipt", "2026-01-06", 5, "box").put("total_paid", 0.25)
+    _ = store.clerk.post("/items/1/movements", boxes.finish())
+    _ = store.count("2026-03-01", 1445)
+    expect approve(store.supervisor, 3, 1, "box", 1200).status() == 201
+    expect approve(store.supervisor, 3, 2, "piece", 5).status() == 201
+
+    expect effect_of(resize(store.supervisor, "box", 120, "2026-01-01"))
+      == "100, 1, 240 to 0, 1 to 0, 1205 to 1445, 60.25 to 60.25, 0.00"
+    expect columns(store.clerk.get("/items/1/movements"), ["role", "quantity", "pack_size"]) == [
+      "original 12 1",
+      "reversal -12 1",
+      "replacement 12 100",
+      "reversal -12 100",
+      "replacement 12 120",
+      "original 5 100",
+      "reversal -5 100",
+      "replacement 5 1",
+    ]
+
+    // It's the size in force that mustn't change, and not the one that the entry was booked with.
+    expect add_pack(store.supervisor, "box", 100, "2026-01-06").status() == 409
+    id = add_pack(store.supervisor, "box", 120, "2026-01-06").int_at("id")
+    expect store.supervisor.delete("/items/1/pack-sizes/{id}").status() == 204
+  })
+}
+
+test "a resize's entries keep all but the size, and can be resized or corrected in their turn" {
+  with_store(store => {
+    body = movement("receipt", "2027-01-20", 12, "box").put("total_paid", 60)
+    _ = store.clerk.post("/items/1/movements", body.put("reference", "INV-7").finish())
+    _ = store.count("2027-01-20", 12)
+    expect resize(store.supervisor, "box", 50, "2027-01-01").status() == 201
+    expect resize(admin(), "box", 20, "2027-01-20").status() == 201
+    expect approve(store.supervisor, 2, 4, "piece", 12).text_at("code") == "not_correctable"
+    expect approve(store.supervisor, 2, 6, "piece", 12).int_at("gap_before") == -228
+
+    listed = store.clerk.get("/items/1/movements")
+    expect columns(listed, ["date", "place", "reference"]) == List.filled(7, "2027-01-20 1 INV-7")
+    expect columns(listed, ["role", "quantity", "unit", "change", "total_paid", "booked_by"]) == [
+      "original 12 box 1200 60.00 2",
+      "reversal -12 box -1200 -60.00 3",
+      "replacement 12 box 600 60.00 3",
+      "reversal -12 box -600 -60.00 1",
+      "replacement 12 box 240 60.00 1",
+      "reversal -12 box -240 -60.00 3",
+      "replacement 12 piece 12 60.00 3",
+    ]
+    expect columns(store.clerk.get("/items/1/resizes"), ["pieces"]) == ["50", "20"]
+  })
+}
+
+test "a resize is checked as a new pack size is, and its record outlasts its size" {
+  with_store(store => {
+    expect resize(store.supervisor, "piece", 2, "2027-01-01").text_at("code") == "not_a_pack"
+    expect resize(store.supervisor, "Box", 50, "2027-01-01").status() == 400
+    expect resize(store.supervisor, "box", 0, "2027-01-01").status() == 400
+    expect resize(store.supervisor, "box", 50, "0000-01-02").status() == 400
+    expect admin().post("/items/2/resizes", size_of("box", 50, "2027-01-01").finish()).status()
+      == 404
+    expect store.clerk.get("/items/2/resizes").status() == 404
+
+    expect resize(store.supervisor, "box", 50, "9999-12-31").int_at("rebooked") == 0
+    expect store.supervisor.delete("/items/1/pack-sizes/2").status() == 204
+    expect store.clerk.get("/items/1/resizes").int_at("items.size") == 1
+  })
+}
+
 type Few = Int where 1 <= it <= 9
 data Delivery { day: Few, quantity: Few, is_in_boxes: Bool, is_taken_out: Bool }
 
@@ -914,6 +1048,9 @@ fn set_up_shift(name: Str) -> Customer {
   _ = supervisor.post("/counts/{miscount}/void", "")
   expect approve(supervisor, count, wrong, "bag", 120).status() == 201
   _ = clerk.get("/counts/{count}/proposals")
+  _ = clerk.post("{item}/movements", movement("issue", "2027-01-23", 1, "tin").finish())
+  resized = supervisor.post("{item}/resizes", size_of("tin", 4, "2027-01-01").finish())
+  expect resized.int_at("rebooked") == 1
 
   // A second discrepancy gives that list a second page.
   spare =
@@ -930,6 +1067,7 @@ fn set_up_shift(name: Str) -> Customer {
     ],
     never_changes: [
       ([clerk], "select id from correction"),
+      ([clerk], "select id from resize"),
       ([clerk], "select id from stock_count where voided_by is not null"),
     ],
   }

@@ -13,6 +13,7 @@ import ./items { Paging }
 import ./ledger { Kind, Money, Price }
 import ./packs
 import ./proposal { Proposal }
+import ./resize { Resize }
 import ./units { Amount, Unconvertible, UnitName }
 
 pub fn add_routes(edit router: http.Router<access.Login>) {
@@ -128,6 +129,28 @@ pub fn rebook(
     returning id
     """)
   (row.required(reversal_id), row.required(replacement_id))
+}
+
+// Adds a reversal and a replacement for each movement that the resize covers.
+pub fn rebook_resized(
+  edit tx: Tx,
+  supervisor: Supervisor,
+  item: LockedItem,
+  checked: Resize,
+  resize_id: Id<access.Resizes>,
+) {
+  // The order gives each reversal a lower id than its replacement, so that it's listed first.
+  tx.execute("""
+    insert into {access.movements_to_add(item)} (
+      role, item_id, corrects, original_id, kind, date, reference, booked_by, resize_id,
+      quantity, unit, pack_size, change, total_paid)
+    select new.role, item_id, id, place, kind, date, reference, {supervisor.id}, {resize_id},
+      sign * quantity, unit, size, sign * change / pack_size * size, sign * total_paid
+    from {access.movements()} wrong, lateral (
+      values ('reversal', -1, wrong.pack_size), ('replacement', 1, {checked.size.pieces})
+      ) new (role, sign, size)
+    where id = any({checked.rebooked_ids}) order by id, sign
+    """)
 }
 
 pub fn unconvertible(reason: Unconvertible) -> error.Error {

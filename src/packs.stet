@@ -27,15 +27,9 @@ fn add_pack_size(
   new: NewPackSize,
 ) -> Created<PackSizeView> {
   sizes = access.pack_sizes_for(supervisor, access.lock_item(edit tx, supervisor, item_id))
-  size = PackSize { unit: new.unit, pieces: new.pieces, valid_from: new.valid_from }
-  if new.unit == units.piece {
-    fail error.bad_request("A piece isn't a pack.", code: "not_a_pack")
-  }
-
+  size = new_size(new.unit, new.pieces, new.valid_from)
   others = load(edit tx, item_id)
-  if others.size >= units.max_sizes {
-    fail error.conflict("This item has as many pack sizes as it can.", code: "over_quota")
-  }
+  if others.size >= units.max_sizes { fail over_quota() }
 
   added = tx.execute_one<PackSizeView>("""
     insert into {sizes} (item_id, unit, pieces, valid_from)
@@ -45,6 +39,18 @@ fn add_pack_size(
     else fail error.conflict("That unit has a size from that date.", code: "date_taken")
   refuse_if_it_affects_entries(edit tx, item_id, size, others)
   Created(added)
+}
+
+pub fn new_size(unit: Str, pieces: Amount, valid_from: Date) -> PackSize {
+  if unit == units.piece {
+    fail error.bad_request("A piece isn't a pack.", code: "not_a_pack")
+  }
+
+  PackSize { unit, pieces, valid_from }
+}
+
+pub fn over_quota() -> error.Error {
+  error.conflict("This item has as many pack sizes as it can.", code: "over_quota")
 }
 
 // Fails if the size in force for any entry depends on whether `size` is there beside the `others`.

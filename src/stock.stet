@@ -49,19 +49,19 @@ fn load_counts(edit tx: Tx, item_id: Int) -> List<Count> {
     """)
 }
 
-// Returns a count, with the books of its item.
-pub fn load_for_count(edit tx: Tx, count_id: Int) -> (Ledger, Count) {
-  item_id = counts.item_of(edit tx, count_id)
-  evidence = load_counts(edit tx, item_id)
-  count = evidence.first_where(each => each.id == count_id)
-    else fail error.conflict("That count is void.", code: "count_is_void")
-
+pub fn load(edit tx: Tx, item_id: Int) -> Ledger {
   // allow(slow-guard): It checks the positions that came from SQL, once for each load.
-  books = Ledger {
+  Ledger {
     packs: packs.load(edit tx, item_id),
     movements: load_movements(edit tx, item_id),
-    counts: evidence,
+    counts: load_counts(edit tx, item_id),
   }
+}
 
+// Returns a count, with the books of its item.
+pub fn load_for_count(edit tx: Tx, count_id: Int) -> (Ledger, Count) {
+  books = load(edit tx, counts.item_of(edit tx, count_id))
+  count = books.counts.first_where(each => each.id == count_id)
+    else fail error.conflict("That count is void.", code: "count_is_void")
   (books, count)
 }

@@ -1,0 +1,142 @@
+// The routes by which a supervisor mends a pack size, and anyone reads those that were mended.
+import error
+import json { Json }
+import sql { Row }
+import time { Date }
+import server/db { Page, Tx }
+import server/http { Created }
+import server/row
+import server/row_ids { Id }
+import server/verbs { Verbs }
+import ./access { LockedItem, Reader, Resizes, Supervisor }
+import ./items { Paging }
+import ./ledger { Money, Stock }
+import ./movements
+import ./packs
+import ./resize { Refusal, Resize, Summary }
+import ./stock
+import ./units { Amount, UnitName }
+
+pub fn add_routes(edit router: http.Router<access.Login>) {
+  router.with(stock.replay_limits, group => group.change("POST /items/:item_id/resizes", approve))
+  router.query("GET /items/:item_id/resizes", list_resizes)
+}
+
+data NewResize is Json { unit: UnitName, pieces: Amount, valid_from: items.Day }
+
+data ResizeView is Json {
+  id: Id<Resizes>,
+  unit: Text,
+  pieces: Int,
+  valid_from: Date,
+  pieces_before: Int,
+  rebooked: Int,
+  before: Summary,
+  after: Summary,
+  value_change: Money,
+  approved_by: Int,
+  approved_at: Moment,
+}
+
+fn approve(
+  supervisor: Supervisor,
+  edit tx: Tx,
+  item_id: Int,
+  new: NewResize,
+) -> Created<ResizeView> {
+  item = access.lock_item(edit tx, supervisor, item_id)
+  size = packs.new_size(new.unit, new.pieces, new.valid_from)
+  checked = resize.judge(stock.load(edit tx, item.id), size) catch Refusal(reason) {
+    fail refused(reason)
+  }
+
+  Created(record(edit tx, supervisor, item, checked).view())
+}
+
+fn refused(reason: Refusal) -> error.Error {
+  match reason {
+    :no_pack_size => movements.unconvertible(:no_pack_size)
+    :size_unchanged => error.conflict("That unit already had that size.", code: "size_unchanged")
+    :over_quota => packs.over_quota()
+    :too_many_entries =>
+      error.conflict("That would rebook over 5,000 entries.", code: "too_many_entries")
+    :too_many_pieces =>
+      error.conflict("An entry would be over a billion pieces.", code: "too_many_pieces")
+    :contradicts_counts =>
+      error.conflict("The item's counts contradict that.", code: "contradicts_counts")
+    :negative_balance =>
+      error.conflict("That would make a balance negative, or lower.", code: "negative_balance")
+  }
+}
+
+data StoredResize is Row {
+  id: Id<Resizes>,
+  unit: Text,
+  pieces: Int,
+  valid_from: Date,
+  pieces_before: Int,
+  rebooked: Int,
+  total_gap_before: Int,
+  total_gap_after: Int,
+  disagreeing_before: Int,
+  disagreeing_after: Int,
+  stock_before: Int,
+  stock_after: Int,
+  value_before: Money,
+  value_after: Money,
+  approved_by: Int,
+  approved_at: Moment,
+}
+
+fn StoredResize.view(self) -> ResizeView {
+  ResizeView {
+    id: @id,
+    unit: @unit,
+    pieces: @pieces,
+    valid_from: @valid_from,
+    pieces_before: @pieces_before,
+    rebooked: @rebooked,
+    before: Summary {
+      total_gap: @total_gap_before,
+      disagreeing_counts: @disagreeing_before,
+      stock: Stock { pieces: @stock_before, value: @value_before },
+    },
+    after: Summary {
+      total_gap: @total_gap_after,
+      disagreeing_counts: @disagreeing_after,
+      stock: Stock { pieces: @stock_after, value: @value_after },
+    },
+    value_change: @value_after - @value_before,
+    approved_by: @approved_by,
+    approved_at: @approved_at,
+  }
+}
+
+fn record(edit tx: Tx, supervisor: Supervisor, item: LockedItem, checked: Resize) -> StoredResize {
+  (size, before, after) = (checked.size, checked.before, checked.after)
+  stored = row.required(tx.execute_one<StoredResize>("""
+    insert into {access.resizes_for(supervisor, item)} (
+      item_id, unit, pieces, valid_from, pieces_before, rebooked, approved_by,
+      total_gap_before, disagreeing_before, stock_before, value_before,
+      total_gap_after, disagreeing_after, stock_after, value_after)
+    values (
+      {item.id}, {size.unit}, {size.pieces}, {size.valid_from}, {checked.pieces_before},
+      {checked.rebooked_ids.size}, {supervisor.id},
+      {before.total_gap}, {before.disagreeing_counts}, {before.stock.pieces}, {before.stock.value},
+      {after.total_gap}, {after.disagreeing_counts}, {after.stock.pieces}, {after.stock.value})
+    returning *
+    """))
+  tx.execute("""
+    insert into {access.pack_sizes_for(supervisor, item)} (item_id, unit, pieces, valid_from)
+    values ({item.id}, {size.unit}, {size.pieces}, {size.valid_from})
+    on conflict (item_id, unit, valid_from) do update set pieces = excluded.pieces
+    """)
+  movements.rebook_resized(edit tx, supervisor, item, checked, stored.id)
+  stored
+}
+
+fn list_resizes(_: Reader, edit tx: Tx, item_id: Int, paging: Paging) -> Page<ResizeView> {
+  items.must_exist(edit tx, item_id)
+  page = tx.page<StoredResize>(access.resizes(item_id), "id", paging.page())
+  Page { items: page.items.map(stored => stored.view()), next: page.next }
+}
