@@ -227,7 +227,17 @@ pub Migrations is db.Schema {
     ),
     // So the only way to be void is by an update, which `voider_is_a_supervisor` checks.
     db_rules.on_insert("count_is_added_standing", "stock_count", "new.voided_by is null"),
-    // A reversed entry and its reversal keep the size that they were booked with.
+    db.step(
+      "index_movement_by_unit_in_order",
+      """
+        create index concurrently if not exists movement_by_unit_in_order
+        on movement (item_id, unit, date, place)
+        """,
+    ),
+    db.step("drop_movement_by_unit", "drop index concurrently if exists movement_by_unit"),
+    // A reversed entry and its reversal keep the size that they were booked with. They're matched
+    // by the columns of every index that begins with the item, so whichever Postgres picks is
+    // quick.
     db_rules.always(
       "standing_entry_has_size_in_force",
       "movement",
@@ -240,8 +250,9 @@ pub Migrations is db.Schema {
             order by size.valid_from desc limit 1) end
           or exists (
             select 1 from movement reversal
-            where reversal.item_id = movement.item_id and reversal.corrects = movement.id
-              and reversal.role = 'reversal')
+            where reversal.item_id = movement.item_id and reversal.unit = movement.unit
+              and reversal.date = movement.date and reversal.place = movement.place
+              and reversal.corrects = movement.id and reversal.role = 'reversal')
         """,
       message: "That would change the pack size of a movement that's already booked.",
     ),

@@ -328,27 +328,38 @@ test "a resize needs its record, its size, and both new entries for each that th
   expect outcome_of(statements, in_packs()).contains(broken)
 }
 
-fn forgeries_of(entry: Entry) -> List<Entry> {
+fn altered(entry: Entry) -> List<Entry> {
   [
     Entry { ..entry, total_paid: entry.total_paid.map(paid => -paid) },
     Entry { ..entry, reference: none },
     Entry { ..entry, quantity: 2 * entry.quantity },
-    Entry { ..entry, unit: "box", pack_size: 100 },
-    Entry { ..entry, date: january(18) },
-    Entry { ..entry, original_id: 8 },
     Entry { ..entry, kind: :issue, total_paid: none },
   ]
 }
 
+fn misplaced(entry: Entry) -> List<Entry> {
+  [
+    Entry { ..entry, unit: "box", pack_size: 100 },
+    Entry { ..entry, date: january(18) },
+    Entry { ..entry, original_id: 8 },
+  ]
+}
+
 test "a resize's entries differ from the one that they rebook only in the size" {
-  statements = forgeries_of(resize_reversal).map(reversal => resizing(reversal))
-    + forgeries_of(resize_replacement).map(forged => resizing(replacement: forged))
+  replacements = altered(resize_replacement) + misplaced(resize_replacement)
+  statements = altered(resize_reversal).map(reversal => resizing(reversal))
+    + replacements.map(forged => resizing(replacement: forged))
     + [
       resizing(Entry { ..resize_reversal, pack_size: 100 }),
       resizing(record: Resize { pieces_before: 2 }),
     ]
   expect outcome_of(statements[each(0..statements.size)], in_packs())
     .contains("resize_changes_only_the_size")
+}
+
+test "a reversal in another unit or place doesn't let an entry keep its old size" {
+  reversal = each(misplaced(resize_reversal))
+  expect outcome_of(resizing(reversal), in_packs()).contains("pack size")
 }
 
 test "a resize is booked in one supervisor's name, and widens no gap" {
