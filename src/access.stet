@@ -169,11 +169,6 @@ pub fn corrections_for(_: Supervisor, item: LockedItem) -> sql.Writable<Correcti
 pub type Resizes {}
 Resizes is tables.Shared { name = "resize" }
 
-pub Resizes is row_ids.Table {
-  Key = Int
-  fn column() -> row_ids.Column { Resizes.whole().ids_in("id") }
-}
-
 pub fn resizes(item_id: Int) -> sql.Rows<Resizes> {
   Resizes.rows().where("item_id = {item_id}").read_only()
 }

@@ -842,6 +842,54 @@ fn effect_of(reply: Reply) -> Text {
   (fields + figures + [reply.json_at("value_change")]).join(", ")
 }
 
+fn preview(client: TestClient, unit: Str, pieces: Int, from: Str) -> Reply {
+  client.post("/items/1/resizes", size_of(unit, pieces, from).put("preview", true).finish())
+}
+
+test "a preview shows what a resize would do, and of eight who then send it, one does that" {
+  with_mistyped_box(store => {
+    without = store.answers()
+    shown = preview(store.supervisor, "box", 100, "2026-01-01")
+    expect shown.status() == 200
+      and shown.body
+        == [
+          `{"unit":"box","pieces":100,"valid_from":"2026-01-01","pieces_before":10,"rebooked":2,`,
+          `"before":{"total_gap":180,"disagreeing_counts":1,"stock":{"pieces":20,"value":10.00}},`,
+          `"after":{"total_gap":0,"disagreeing_counts":0,"stock":{"pieces":200,"value":10.00}},`,
+          `"value_change":0.00}`,
+        ].join("")
+    expect preview(store.supervisor, "box", 9, "2026-01-01").text_at("code") == "contradicts_counts"
+    expect preview(store.clerk, "box", 100, "2026-01-01").status() == 403
+    expect resize(store.clerk, "box", 100, "2026-01-01").status() == 403
+    expect store.answers() == without and store.clerk.get("/items/1/stock").int_at("pieces") == 20
+
+    supervisors = List.filled_by(8, at => add_account("sam-{at}", :supervisor))
+    replies = tasks.map_index(8, at => resize(supervisors[at], "box", 100, "2026-01-01"))
+    [saved] = replies.filter(reply => reply.status() == 201) else panic("just one is saved")
+    expect saved.body.contains(shown.body[1..shown.body.size - 1])
+    expect replies.count(
+      reply => reply.status() == 409 and reply.text_at("code") == "size_unchanged"
+    ) == 7
+    expect store.entries().size == 6
+    expect store.clerk.get("/items/1/resizes").json_at("items") == "[{saved.body}]"
+    expect columns(store.clerk.get("/items/1/pack-sizes"), ["pieces"]) == ["100"]
+    expect store.clerk.get("/discrepancies").int_at("items.size") == 0
+  })
+}
+
+test "a preview doesn't use up its idempotency key" {
+  with_mistyped_box(store => {
+    supervisor = store.supervisor.with_header("idempotency-key", "mend-box")
+    expect preview(supervisor, "box", 100, "2026-01-01").int_at("rebooked") == 2
+    _ = store.receive("2026-03-02", 1, "box", 5)
+    expect preview(supervisor, "box", 100, "2026-01-01").int_at("rebooked") == 3
+
+    saved = resize(supervisor, "box", 100, "2026-01-01")
+    repeat = resize(supervisor, "box", 100, "2026-01-01")
+    expect (saved.status(), repeat.status()) == (201, 201) and repeat.body == saved.body
+  })
+}
+
 test "a resize from a new date rebooks the entries until the next size, and no others" {
   with_box_of(100, "2026-01-01", store => {
     _ = add_pack(store.supervisor, "box", 25, "2026-06-01")

@@ -137,7 +137,7 @@ pub fn rebook_resized(
   supervisor: Supervisor,
   item: LockedItem,
   checked: Resize,
-  resize_id: Id<access.Resizes>,
+  resize_id: Int,
 ) {
   // The order gives each reversal a lower id than its replacement, so that it's listed first.
   tx.execute("""

@@ -6,9 +6,9 @@ import time { Date }
 import server/db { Page, Tx }
 import server/http { Created }
 import server/row
-import server/row_ids { Id }
+import server/row_ids
 import server/verbs { Verbs }
-import ./access { LockedItem, Reader, Resizes, Supervisor }
+import ./access { LockedItem, Reader, Supervisor }
 import ./items { Paging }
 import ./ledger { Money, Stock }
 import ./movements
@@ -22,10 +22,16 @@ pub fn add_routes(edit router: http.Router<access.Login>) {
   router.query("GET /items/:item_id/resizes", list_resizes)
 }
 
-data NewResize is Json { unit: UnitName, pieces: Amount, valid_from: items.Day }
+data NewResize is Json {
+  unit: UnitName,
+  pieces: Amount,
+  valid_from: items.Day,
+  preview: Bool = false,
+}
 
+// A preview has no id, approver or time.
 data ResizeView is Json {
-  id: Id<Resizes>,
+  id: Int? = none,
   unit: Text,
   pieces: Int,
   valid_from: Date,
@@ -34,23 +40,50 @@ data ResizeView is Json {
   before: Summary,
   after: Summary,
   value_change: Money,
-  approved_by: Int,
-  approved_at: Moment,
+  approved_by: Int? = none,
+  approved_at: Moment? = none,
 }
 
-fn approve(
-  supervisor: Supervisor,
-  edit tx: Tx,
-  item_id: Int,
-  new: NewResize,
-) -> Created<ResizeView> {
+// A resize is never deleted, so a repeat may always show it.
+ResizeView is row_ids.Searchable { skip unit }
+
+type Answer = previewed(ResizeView) | saved(ResizeView)
+
+Answer is http.Reply {
+  fn respond(take self) -> http.Response {
+    match self {
+      :previewed(view) => http.Reply.respond(view)
+      :saved(view) => Created(view).respond()
+    }
+  }
+}
+
+fn approve(supervisor: Supervisor, edit tx: Tx, item_id: Int, new: NewResize) -> Answer {
   item = access.lock_item(edit tx, supervisor, item_id)
   size = packs.new_size(new.unit, new.pieces, new.valid_from)
   checked = resize.judge(stock.load(edit tx, item.id), size) catch Refusal(reason) {
     fail refused(reason)
   }
 
-  Created(record(edit tx, supervisor, item, checked).view())
+  if new.preview {
+    tx.rollback()  // Otherwise it would use up its idempotency key.
+    return :previewed(preview_of(checked))
+  }
+
+  :saved(record(edit tx, supervisor, item, checked).view())
+}
+
+fn preview_of(checked: Resize) -> ResizeView {
+  ResizeView {
+    unit: checked.size.unit,
+    pieces: checked.size.pieces,
+    valid_from: checked.size.valid_from,
+    pieces_before: checked.pieces_before,
+    rebooked: checked.rebooked_ids.size,
+    before: checked.before,
+    after: checked.after,
+    value_change: checked.after.stock.value - checked.before.stock.value,
+  }
 }
 
 fn refused(reason: Refusal) -> error.Error {
@@ -70,7 +103,7 @@ fn refused(reason: Refusal) -> error.Error {
 }
 
 data StoredResize is Row {
-  id: Id<Resizes>,
+  id: Int,
   unit: Text,
   pieces: Int,
   valid_from: Date,
