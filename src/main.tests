@@ -738,6 +738,15 @@ test "an item's books have nothing from the items before and after it" {
   })
 }
 
+test "a resize changes only its own item, and is only listed there" {
+  with_three_items(sue => {
+    saved = sue.post("/items/2/resizes", size_of("box", 250, "2027-01-10").finish())
+    expect effect_of(saved) == "200, 1, 800 to 750, 1 to 1, 200 to 250, 2.00 to 2.00, 0.00"
+    expect columns(sue.get("/discrepancies"), ["item_id", "gap"]) == ["1 900", "2 750", "3 700"]
+    expect [1, 2, 3].map(id => sue.get("/items/{id}/resizes").int_at("items.size")) == [0, 1, 0]
+  })
+}
+
 test "a pack size can only be removed through its own item" {
   with_three_items(sue => {
     bag = `{"unit":"bag","pieces":10,"valid_from":"2027-01-01"}`
@@ -784,7 +793,7 @@ test "the database refuses a second reversal, one with no replacement, or an edi
   })
 }
 
-test "books from before the rules on approvals and counts can still be corrected" {
+test "books from before the rules on approvals and counts can still be corrected and resized" {
   corrected_once: Sql = """
     insert into item (code, name) values ('M6', 'M6 screw');
     insert into pack_size (item_id, unit, pieces, valid_from)
@@ -804,7 +813,9 @@ test "books from before the rules on approvals and counts can still be corrected
     """
   test_db.run(main, database.Migrations.steps[..14], inserts: [corrected_once], () => {
     expect approve(admin(), 4, 3, "box", 1200).int_at("gap_before") == 1080
+    expect resize(admin(), "bag", 20, "2027-01-01").int_at("rebooked") == 0
     expect admin().post("/counts/4/void", "").status() == 204
+    expect resize(admin(), "box", 50, "2027-01-01").int_at("after.stock.pieces") == 600
     expect refusal_of("update stock_count set pieces = 1").contains("count_is_only_made_void")
   })
 }
@@ -1011,6 +1022,55 @@ test "a resize is checked as a new pack size is, and its record outlasts its siz
     expect resize(store.supervisor, "box", 50, "9999-12-31").int_at("rebooked") == 0
     expect store.supervisor.delete("/items/1/pack-sizes/2").status() == 204
     expect store.clerk.get("/items/1/resizes").int_at("items.size") == 1
+  })
+}
+
+// Each has an account of its own, since one account's writes take turns anyway.
+test "whatever races a resize, what stands has the size in force, and the report is true" {
+  with_store(store => {
+    _ = store.receive("2027-01-05", 5, "box", 10)
+    _ = store.count("2027-01-06", 5)
+    (sam, first) = (add_account("sam", :supervisor), each(0..4))
+    replies = tasks.map_index(4, task => match (first + task) % 4 {
+      0 => resize(store.supervisor, "box", 50, "2027-01-01")
+      1 => store.receive("2027-01-07", 1, "box", 1)
+      2 => approve(sam, 2, 1, "piece", 5)
+      else => add_pack(admin(), "box", 20, "2027-01-07")
+    })
+
+    [resized, booked, corrected, added] =
+      List.filled_by(4, at => replies[(at + 4 - first) % 4]) else panic("there are four")
+    expect resized.status() == 201 and booked.status() == 201
+    expect corrected.status() == 201 or corrected.text_at("code") == "not_correctable"
+    expect added.status() is 201 | 409
+    pieces = (if corrected.status() == 201 { 5 } else { 250 })
+      + (if added.status() == 201 { 20 } else { 50 })
+    expect store.clerk.get("/items/1/stock").int_at("pieces") == pieces
+
+    listed = store.clerk.get("/items/1/movements")
+    changes = List
+      .filled_by(listed.int_at("items.size"), at => at)
+      .filter(at => listed.int_at("items.{at}.booked_by") == 3)
+      .map(at => listed.int_at("items.{at}.change"))
+    expect changes.size == 2 * resized.int_at("rebooked")
+    expect changes.sum()
+      == resized.int_at("after.stock.pieces") - resized.int_at("before.stock.pieces")
+  })
+}
+
+test "whatever fails, a retried resize is saved whole and once" {
+  set_time_limit(5m)
+  with_mistyped_box(store => {
+    supervisor = store.supervisor.with_header("idempotency-key", "mend-box")
+    _ = simulate(() => resize(supervisor, "box", 100, "2026-01-01"))
+    saved = (
+      store.clerk.get("/items/1/resizes").int_at("items.size"),
+      store.clerk.get("/items/1/pack-sizes").int_at("items.0.pieces"),
+      store.entries().size,
+    )
+    expect saved is (0, 10, 2) | (1, 100, 6)
+    expect resize(supervisor, "box", 100, "2026-01-01").int_at("rebooked") == 2
+    expect store.entries().size == 6
   })
 }
 

@@ -4,11 +4,14 @@ import time
 
 from harness import server, sql
 
-# Every count is far above the books, so every receipt is a suspect in every unit.
+# Every count is far above the books, so every receipt is a suspect in nearly every unit.
 FILL = """
 insert into movement (item_id, kind, date, quantity, unit, pack_size, change, total_paid, booked_by)
 select 2, 'receipt', date '1990-01-01' + n / 10, 1 + n % 97, 'piece', 1, 1 + n % 97, 1 + n % 89, 1
-from generate_series(1, 99999) n;
+from generate_series(5001, 99999) n;
+insert into movement (item_id, kind, date, quantity, unit, pack_size, change, total_paid, booked_by)
+select 2, 'receipt', date '1990-01-01' + n / 10, 1, 'box-2', 2, 2, 1 + n % 89, 1
+from generate_series(1, 5000) n;
 insert into stock_count (item_id, date, pieces, counted_by)
 select 2, date '1990-01-01' + n, 1000000000 + n * 1000, 1 from generate_series(1, 9999) n;
 analyze movement, stock_count
@@ -52,4 +55,13 @@ with server() as client:
     expect(201, f"/counts/{count['id']}/corrections", approval)
     assert expect(200, "/items/2/stock") == proposals[0]["after"]["stock"]
     expect(200, "/items/2/corrections")
+
+    resize = pack(2) | {"pieces": 3}
+    shown = expect(200, "/items/2/resizes", resize | {"preview": True})
+    saved = expect(201, "/items/2/resizes", resize)
+    assert shown["rebooked"] == 5000 and shown.items() <= saved.items()
+    assert expect(200, "/items/2/stock") == saved["after"]["stock"]
+    assert expect(200, "/items/2/resizes")["items"] == [saved]
+    late = expect(409, "/items/2/resizes", pack(2) | {"valid_from": "1990-01-02"})
+    assert late["code"] == "over_quota"
     expect(204, f"/counts/{count['id']}/void", {})

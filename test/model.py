@@ -1,6 +1,7 @@
 #!/usr/bin/env python3
 """Compares two copies of the server with a slow model, on books that careless clerks kept."""
 import random
+from collections import Counter
 from concurrent.futures import ThreadPoolExecutor
 from fractions import Fraction
 
@@ -9,8 +10,9 @@ from harness import server
 PACKS = [("box", 10, "2020-01-01"), ("bag", 3, "2020-01-03"), ("box", 6, "2020-01-05")]
 
 
-def sizes_on(date):
-    return {"piece": 1} | {unit: pieces for unit, pieces, since in PACKS if since <= date}
+def sizes_on(date, packs):
+    in_order = sorted(packs, key=lambda pack: pack[2])
+    return {"piece": 1} | {unit: pieces for unit, pieces, since in in_order if since <= date}
 
 
 def cents_left(receipts, issued):
@@ -23,14 +25,14 @@ def cents_left(receipts, issued):
     return cents
 
 
-def replay(events):
+def replay(events, packs):
     """Returns each balance, each count's gap by its id, and the value of what's left in cents."""
     balances, gaps, receipts, issued = [0], {}, [], 0
     for event in sorted(events, key=lambda event: (event["date"], event["place"])):
         if "kind" not in event:
             gaps[event["id"]] = event["pieces"] - balances[-1]
             continue
-        pieces = event["quantity"] * sizes_on(event["date"])[event["unit"]]
+        pieces = event["quantity"] * sizes_on(event["date"], packs)[event["unit"]]
         if event["kind"] == "receipt":
             receipts.append((pieces, Fraction(str(event["total_paid"]))))
         else:
@@ -43,11 +45,11 @@ def reread(events, movement_id, **changes):
     return [event | changes if event["id"] == movement_id else event for event in events]
 
 
-def allowed(events, count_id):
-    balances, gaps, _ = replay(events)
+def allowed(events, packs, count_id):
+    balances, gaps, _ = replay(events, packs)
     for movement in (event for event in events if "kind" in event):
-        for unit in sizes_on(movement["date"]):
-            new_balances, new_gaps, _ = replay(reread(events, movement["id"], unit=unit))
+        for unit in sizes_on(movement["date"], packs):
+            new_balances, new_gaps, _ = replay(reread(events, movement["id"], unit=unit), packs)
             if (
                 abs(new_gaps[count_id]) < abs(gaps[count_id])
                 and sum(map(abs, new_gaps.values())) < sum(map(abs, gaps.values()))
@@ -61,7 +63,7 @@ def keep_books(client, item, rng):
     days, shelf = [], 0
     for date in (f"2020-01-0{day}" for day in range(1, 8)):
         days.append([])
-        sizes = sizes_on(date)
+        sizes = sizes_on(date, PACKS)
         for _ in range(rng.randint(1, 3)):
             meant, slip = rng.choices(list(sizes), k=2)
             entry = {"date": date, "quantity": rng.randint(1, 5)}
@@ -86,20 +88,23 @@ def keep_books(client, item, rng):
     return events
 
 
-def standing(events, count_id):
-    balances, gaps, cents = replay(events)
+def standing(events, packs, count_id):
+    return {"gap": replay(events, packs)[1][count_id]} | summary(events, packs)
+
+
+def summary(events, packs):
+    balances, gaps, cents = replay(events, packs)
     return {
-        "gap": gaps[count_id],
         "total_gap": sum(map(abs, gaps.values())),
         "disagreeing_counts": sum(gap != 0 for gap in gaps.values()),
         "stock": {"pieces": balances[-1], "value": Fraction(cents, 100)},
     }
 
 
-def entry_for(movement, role="original", corrects=None):
+def entry_for(movement, packs, role="original", corrects=None):
     """Returns the line of the item's history that books or reverses this movement."""
     sign = -1 if role == "reversal" else 1
-    size = sizes_on(movement["date"])[movement["unit"]]
+    size = sizes_on(movement["date"], packs)[movement["unit"]]
     is_receipt = movement["kind"] == "receipt"
     return movement | {
         "role": role,
@@ -118,21 +123,88 @@ def check_rows(listed, expected):
         assert {name: row.get(name) for name in fields} == fields, (row, fields)
 
 
-def check_item(copies, seed):
-    """Approves proposals until none is left, each on both copies at once. Returns how many."""
+def resize_refusal(events, packs, resized, unit, pieces, since):
+    if unit not in sizes_on(since, packs):
+        return "no_pack_size"
+    if sizes_on(since, packs)[unit] == pieces:
+        return "size_unchanged"
+    if summary(events, resized)["total_gap"] > summary(events, packs)["total_gap"]:
+        return "contradicts_counts"
+    balances = zip(replay(events, packs)[0], replay(events, resized)[0])
+    if any(new < min(old, 0) for old, new in balances):
+        return "negative_balance"
+    return None
+
+
+def try_resize(copies, item, events, packs, history, rng):
+    """Previews a random resize, and sends it to both copies at once. Updates the model's books."""
+    unit, pieces = rng.choice(["box", "bag"]), rng.randint(1, 12)
+    since = f"2020-01-0{rng.randint(1, 7)}"
+    body = {"unit": unit, "pieces": pieces, "valid_from": since}
+    resized = [pack for pack in packs if (pack[0], pack[2]) != (unit, since)]
+    resized.append((unit, pieces, since))
+    status, shown = copies[0].call(item + "/resizes", body | {"preview": True})
+    with ThreadPoolExecutor() as pool:
+        replies = dict(pool.map(lambda copy: copy.call(item + "/resizes", body), copies))
+
+    if code := resize_refusal(events, packs, resized, unit, pieces, since):
+        assert (status, shown["code"]) == (409, code), (item, body, shown)
+        assert replies == {409: shown}, (item, body, replies)
+        return code
+
+    wrong = [
+        event for event in events
+        if event.get("unit") == unit
+        and sizes_on(event["date"], packs)[unit] != sizes_on(event["date"], resized)[unit]
+    ]
+    before, after = summary(events, packs), summary(events, resized)
+    expected = body | {
+        "pieces_before": sizes_on(since, packs)[unit],
+        "rebooked": len(wrong),
+        "before": before,
+        "after": after,
+        "value_change": after["stock"]["value"] - before["stock"]["value"],
+    }
+    assert (status, shown) == (200, expected), (item, shown, expected)
+    check_rows([replies[201]], [expected])
+    assert replies[409]["code"] == "size_unchanged"
+    assert copies[0].rows(item + "/resizes", 2)[-1] == replies[201]
+    assert copies[0].ok(item + "/stock") == after["stock"]
+
+    listed = copies[0].rows(item + "/movements", 100)
+    ids = {(row.get("corrects"), row["role"]): row["id"] for row in listed}
+    for event in wrong:
+        old_id = event["id"]
+        history[:] = reread(history, old_id, is_reversed=True)
+        reversal = event | {"id": ids[old_id, "reversal"]}
+        history.append(entry_for(reversal, packs, "reversal", old_id))
+        event["id"] = ids[old_id, "replacement"]
+        history.append(entry_for(event, resized, "replacement", old_id))
+    packs[:] = resized
+    return "rebooked" if wrong else "saved"
+
+
+def check_item(copies, seed, outcomes):
+    """Approves proposals until none is left, each on both copies at once. Returns how many.
+
+    Seeds from 40 on also try resizes in between, and add how those ended to `outcomes`.
+    """
     client, rng, corrections = copies[0], random.Random(seed), []
     item_id = client.ok("/items", {"code": str(seed), "name": "screw"})["id"]
     item = f"/items/{item_id}"
     for unit, pieces, since in PACKS:
         client.ok(item + "/pack-sizes", {"unit": unit, "pieces": pieces, "valid_from": since})
     events = keep_books(client, item, rng)
-    history = [entry_for(event) for event in events if "kind" in event]
+    packs = list(PACKS)
+    history = [entry_for(event, packs) for event in events if "kind" in event]
 
-    for count_id in replay(events)[1]:
+    for count_id in replay(events, packs)[1]:
         while True:
-            before = standing(events, count_id)
+            if seed >= 40:
+                outcomes[try_resize(copies, item, events, packs, history, rng)] += 1
+            before = standing(events, packs, count_id)
             assert client.ok(item + "/stock") == before["stock"], seed
-            gaps = [{"id": count, "gap": gap} for count, gap in replay(events)[1].items()]
+            gaps = [{"id": count, "gap": gap} for count, gap in replay(events, packs)[1].items()]
             check_rows(client.rows(item + "/counts", 3), gaps)
             own = [row for row in client.rows("/discrepancies", 9) if row["item_id"] == item_id]
             check_rows(own, [latest for latest in gaps[-1:] if latest["gap"] != 0])
@@ -144,7 +216,7 @@ def check_item(copies, seed):
             assert (explanation["count_id"], explanation["gap"]) == (count_id, before["gap"]), seed
             proposals = explanation["proposals"]
             found = {(proposal["movement_id"], proposal["unit"]) for proposal in proposals}
-            expected = set(allowed(events, count_id))
+            expected = set(allowed(events, packs, count_id))
             assert found <= expected, (seed, found, expected)
             assert len(proposals) == len(found) == min(len(expected), 10), seed
             if not proposals:
@@ -160,11 +232,12 @@ def check_item(copies, seed):
             [wrong] = (event for event in events if event["id"] == chosen["movement_id"])
             changes = {"unit": chosen["unit"], "id": replies[201]["replacement_id"]}
             events = reread(events, wrong["id"], **changes)
+            reversal = wrong | {"id": replies[201]["reversal_id"]}
             history = reread(history, wrong["id"], is_reversed=True) + [
-                entry_for(wrong | {"id": replies[201]["reversal_id"]}, "reversal", wrong["id"]),
-                entry_for(wrong | changes, "replacement", wrong["id"]),
+                entry_for(reversal, packs, "reversal", wrong["id"]),
+                entry_for(wrong | changes, packs, "replacement", wrong["id"]),
             ]
-            after = standing(events, count_id)
+            after = standing(events, packs, count_id)
             change = after["stock"]["value"] - before["stock"]["value"]
             check_rows([chosen], [{"before": before, "after": after, "value_change": change}])
             corrections.append({
@@ -192,11 +265,13 @@ def check_rounding(client):
         event.update(date="2020-01-01", unit="piece")
         client.ok(item + "/movements", event)
         event.update(place=place)
-    assert client.ok(item + "/stock")["value"] * 100 == replay(events)[2] == 151
+    assert client.ok(item + "/stock")["value"] * 100 == replay(events, PACKS)[2] == 151
 
 
 with server(0) as first, server(1) as second:
     check_rounding(first)
-    total = sum(check_item([first, second], seed) for seed in range(40))
-    assert total >= 40, f"only {total} corrections were tried"
-    print(f"{total} corrections agreed with the model")
+    resizes = Counter()
+    total = sum(check_item([first, second], seed, resizes) for seed in range(80))
+    assert total >= 80, f"only {total} corrections were tried"
+    assert len(resizes) == 6 and resizes["rebooked"] >= 20, f"too few resizes were tried: {resizes}"
+    print(f"{total} corrections and these resizes agreed with the model: {dict(resizes)}")

@@ -51,8 +51,9 @@ requests = [
     (f"{count}/proposals", None),
     (f"{count}/corrections", {"movement_id": 1, "unit": "piece", "pieces": 1}),
     (f"{count}/void", {}),
+    ("/items/1/resizes", {"unit": "box", "pieces": 99, "valid_from": "2005-01-01"}),
 ]
-for history in ("pack-sizes", "movements", "counts", "corrections", "stock"):
+for history in ("pack-sizes", "movements", "counts", "corrections", "resizes", "stock"):
     requests.append((f"/items/1/{history}", None))
 
 measured = [(path, passes_for(path, body)) for path, body in requests]
