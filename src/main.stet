@@ -41,7 +41,7 @@ claim before movements.rebook(_, _, _, booked) inside db.change {
   any stock.load_for_count(_, _) returned loaded { booked.is_true_of(loaded.0, loaded.1) }
 }
 
-// The same goes for a resize, and the books are those of the item that it had locked before.
+// The same goes for a resize, whose books are those of the item that it rebooks.
 claim before movements.rebook_resized(_, _, item, booked, _) inside db.change {
   any stock.load(_, item_id) returned books { item_id == item.id and booked.is_true_of(books) }
 }

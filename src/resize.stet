@@ -54,10 +54,16 @@ spec fn is_replaced(pack: PackSize, size: PackSize) -> Bool {
   pack.unit == size.unit and pack.valid_from == size.valid_from
 }
 
+spec fn all_fit(books: Ledger, size: PackSize) -> Bool {
+  every movement in books.movements {
+    if is_covered(books.packs, size, movement) { movement.quantity * size.pieces <= 1_000_000_000 }
+  }
+}
+
 spec fn is_within_limits(books: Ledger, size: PackSize) -> Bool {
   (books.packs.size < 50 or any pack in books.packs { is_replaced(pack, size) })
     and covered(books, size).size <= 5_000
-    and every movement in covered(books, size) { movement.quantity * size.pieces <= 1_000_000_000 }
+    and all_fit(books, size)
 }
 
 spec fn does_no_harm(books: Ledger, rebooked: [Movement]) -> Bool {
@@ -75,6 +81,17 @@ pub spec fn Resize.is_true_of(self, books: Ledger) -> Bool {
     and does_no_harm(books, resized(books, @size))
     and describes(@before, books.movements, books.counts)
     and describes(@after, resized(books, @size), books.counts)
+}
+
+// Giving just the covered movements the new size leaves each with the size that's then in force.
+pub proof fn keeps_sizes_in_force(packs: [PackSize], size: PackSize, movement: Movement, was: Int) {
+  require size.unit != units.piece, units.is_in_force(packs, movement.unit, movement.date, was)
+  claim units.is_in_force(
+    packs.filter(pack => not is_replaced(pack, size)) + [size],
+    movement.unit,
+    movement.date,
+    if is_covered(packs, size, movement) { size.pieces } else { was },
+  )
 }
 
 pub fn judge(books: Ledger, size: PackSize) -> Resize {
@@ -99,15 +116,9 @@ pub fn judge(books: Ledger, size: PackSize) -> Resize {
   replaces = books.packs.any(pack => pack.unit == size.unit and pack.valid_from == size.valid_from)
   if not replaces and books.packs.size >= units.max_sizes { fail Refusal.over_quota }
 
-  until = units.next_begins(books.packs, size.unit, size.valid_from)
-  wrong = books.movements.filter(movement => is_in_period(movement, size, until))
-  if wrong.size > max_rebooked { fail Refusal.too_many_entries }
-
-  var rebooked = copy books.movements
-  for edit movement in rebooked {
-    if not is_in_period(movement, size, until) { continue }
-    movement.pieces = Amount.of(movement.quantity * size.pieces) else fail Refusal.too_many_pieces
-  }
+  rebooked_ids = covered_ids(books, size)
+  if rebooked_ids.size > max_rebooked { fail Refusal.too_many_entries }
+  rebooked = rebook(books, size) else fail Refusal.too_many_pieces
 
   before = summary(books.movements, books.counts)
   after = summary(rebooked, books.counts)
@@ -116,7 +127,42 @@ pub fn judge(books: Ledger, size: PackSize) -> Resize {
     fail Refusal.negative_balance
   }
 
-  Resize { size, pieces_before, rebooked_ids: wrong.map(movement => movement.id), before, after }
+  Resize { size, pieces_before, rebooked_ids, before, after }
+}
+
+fn covered_ids(books: Ledger, size: PackSize) -> List<Int> {
+  claim result == covered(books, size).map(movement => movement.id)
+
+  until = units.next_begins(books.packs, size.unit, size.valid_from)
+  books.movements
+    .filter(movement => is_in_period(movement, size, until))
+    .map(movement => movement.id)
+}
+
+// Is none if a movement would be too many pieces.
+fn rebook(books: Ledger, size: PackSize) -> List<Movement>? {
+  claim (result is not none) == all_fit(books, size)
+  claim if result is some(movements) { movements == resized(books, size) }
+
+  until = units.next_begins(books.packs, size.unit, size.valid_from)
+  var rebooked = List<Movement>()
+  for at, movement in books.movements {
+    invariant rebooked == books.movements[..at].map(each => at_size(books.packs, size, each))
+    invariant every each in books.movements[..at] {
+      if is_covered(books.packs, size, each) { each.quantity * size.pieces <= 1_000_000_000 }
+    }
+
+    prove is_in_period(movement, size, until) == is_covered(books.packs, size, movement)
+    pieces = if is_in_period(movement, size, until) {
+      try Amount.of(movement.quantity * size.pieces)
+    } else {
+      movement.pieces
+    }
+
+    rebooked.push(Movement { ..movement, pieces })
+  }
+
+  rebooked
 }
 
 fn is_in_period(movement: Movement, size: PackSize, until: Date?) -> Bool {

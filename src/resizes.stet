@@ -15,7 +15,7 @@ import ./movements
 import ./packs
 import ./resize { Refusal, Resize, Summary }
 import ./stock
-import ./units { Amount, UnitName }
+import ./units { Amount, PackSize, UnitName }
 
 pub fn add_routes(edit router: http.Router<access.Login>) {
   router.with(stock.replay_limits, group => group.change("POST /items/:item_id/resizes", approve))
@@ -59,6 +59,17 @@ Answer is http.Reply {
 }
 
 fn approve(supervisor: Supervisor, edit tx: Tx, item_id: Int, new: NewResize) -> Answer {
+  // The books are read under the item's lock.
+  claim before stock.load(_, loaded) {
+    any access.lock_item(_, _, asked) returned locked { asked == item_id and locked.id == loaded }
+  }
+
+  // What's saved is what was asked for, and a preview saves none of it.
+  claim before record(_, _, _, saved) {
+    saved.size == PackSize { unit: new.unit, pieces: new.pieces, valid_from: new.valid_from }
+      and not new.preview
+  }
+
   item = access.lock_item(edit tx, supervisor, item_id)
   size = packs.new_size(new.unit, new.pieces, new.valid_from)
   checked = resize.judge(stock.load(edit tx, item.id), size) catch Refusal(reason) {

@@ -79,6 +79,16 @@ pub fn convert(packs: [PackSize], quantity: Amount, unit: Str, date: Date) -> Co
 
 // When the unit's first size after that date begins.
 pub fn next_begins(packs: [PackSize], unit: Str, after: Date) -> Date? {
+  claim every pack in packs {
+    if pack.unit == unit and pack.valid_from > after {
+      result is some(next) and next <= pack.valid_from
+    }
+  }
+
+  claim if result is some(next) {
+    next > after and any pack in packs { pack.unit == unit and pack.valid_from == next }
+  }
+
   packs
     .filter(pack => pack.unit == unit and pack.valid_from > after)
     .map(pack => pack.valid_from)
