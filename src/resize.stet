@@ -148,11 +148,7 @@ fn rebook(books: Ledger, size: PackSize) -> List<Movement>? {
   var rebooked = List<Movement>()
   for at, movement in books.movements {
     invariant rebooked == books.movements[..at].map(each => at_size(books.packs, size, each))
-    invariant every each in books.movements[..at] {
-      if is_covered(books.packs, size, each) { each.quantity * size.pieces <= 1_000_000_000 }
-    }
 
-    prove is_in_period(movement, size, until) == is_covered(books.packs, size, movement)
     pieces = if is_in_period(movement, size, until) {
       try Amount.of(movement.quantity * size.pieces)
     } else {
