@@ -1,25 +1,26 @@
 # Notes
 
 ## Open questions
-- **What if a pack size is entered late, or wrongly?** Once an entry has used it, it can't be
-  mended, even if that entry has been reversed. A new unit such as `box-50` only helps where each
-  entry's correction shrinks the gap by itself. If 10 boxes came in and 8 went out, neither does,
-  and the books need an opposite movement. The alternative is one approval that rebooks all of those
-  entries.
+None.
 
 ## Rules that must always hold
 1. No correction is proposed or approved unless it brings the books closer to the counts.
 2. No correction makes a balance negative, or a negative one lower.
 3. Every entry that stands has exactly the pack size that's in force on its date. A reversed entry
    and its reversal keep the size that they were booked with.
-4. No entry is ever changed or lost. A corrected one stays beside its reversal and its replacement.
+4. No entry is ever changed or lost. A corrected or resized one stays beside its reversal and its
+   replacement.
 5. No entry is reversed twice, however many people approve it at once or retry.
-6. Nobody below a supervisor approves a correction.
-7. The effect on stock value that an approval reports is the effect that it had.
+6. Nobody below a supervisor approves a correction or a resize.
+7. The effect that an approval or a resize reports is the effect that it had.
 8. A correction changes only the unit. Its reversal and its replacement keep the entry's money and
    reference, and are booked in the approver's name, with a record of the approval.
 9. No count is ever changed or lost. It can only be made void, by a supervisor.
 10. An account has at most one token. Once that has been replaced, nothing more is saved with it.
+11. A resize is saved whole or not at all, and its record is never changed or lost. Its entries keep
+    all but the size, and are booked in the supervisor's name.
+12. No resize takes the books further from the counts, or makes a balance negative or a negative one
+    lower.
 
 ## Other rules that a user would notice
 - A count is evidence, and doesn't reset the books. Only movements change stock.
@@ -31,7 +32,8 @@
 - Movements and counts are ordered by date, and within a date by when they were entered. Either may
   be entered late, but not dated after tomorrow in UTC.
 - A reversal and a replacement have the original's date and place, so they change past gaps too.
-- A replacement can be corrected in its turn. A reversal, or an entry that's been reversed, can't.
+- A replacement can be corrected or resized in its turn. A reversal, or an entry that's been
+  reversed, can't.
 - Only a movement's unit can be corrected. A wrong quantity or a duplicate needs an opposite
   movement, and a wrong price can't be mended.
 - An approval is judged on the books as they are at that moment, so its effect on value can differ
@@ -43,6 +45,12 @@
   succeeds, and keeps the name of whoever did so first.
 - A pack size lasts until that unit's next one. Adding or removing one is refused if it would change
   the size in force for any entry, reversed or not.
+- Proposals never suggest a resize.
+- A period with over 5,000 entries has to be resized in parts, from the latest date back. Each part
+  is judged alone, and takes one of the item's 50 sizes. One date's entries can't be split.
+- A resize that replaces a size keeps that size's id. Its record stays if the size is later removed.
+- An item's other writes wait for a resize or a preview, which takes a few seconds on the largest item.
+- A preview doesn't use up its idempotency key.
 - A unit's name has 1 to 40 lower-case letters, digits or hyphens.
 - Stock is valued first in, first out, in one currency. A receipt's price is the total on its
   invoice, so a correction changes how many pieces that money bought, and not the money.
@@ -51,12 +59,12 @@
   cent. The shares are then added, and the total is never rounded. Receive 2 pieces for 1.01, then 1
   for 1.01, and issue 1: the stock is worth 0.50 + 1.01 = 1.51, and not 1.52.
 - A movement is at most a billion pieces and a billion in money, and a count a trillion pieces. An
-  item may have 100,000 movements apart from corrections, 10,000 counts that aren't void, and 50
-  pack sizes. The 100,000 are for its whole life, and nothing frees them.
+  item may have 100,000 movements apart from corrections and resizes, 10,000 counts that aren't void,
+  and 50 pack sizes. The 100,000 are for its whole life, and nothing frees them.
 - An account's role can't be changed. To lock someone out, an admin replaces their token.
 - One account's writes take turns, unless they use ADMIN_TOKEN. Replacing its token waits for the
   one that's under way. A read that had already begun may still be answered.
 - There is one store, and everyone who's signed in can read all of it.
-- No other program is expected to write to the database. One could save a correction that overdraws
-  or misstates the value, or an entry that the service can't load, such as a negative price, after
-  which that item's stock and proposals fail for good.
+- No other program is expected to write to the database. One could save a correction or a resize
+  that overdraws or misstates its effect, or an entry that the service can't load, such as a negative
+  price, after which that item's stock, proposals and resizes fail for good.

@@ -4,7 +4,7 @@ One clerk types twelve boxes as twelve screws, and a store's figures stay wrong 
 HTTP service keeps receipts, issues, counts and pack sizes in Postgres. When a count disagrees with
 the books, it reads each earlier movement in its other possible units, and ranks the single
 corrections that would explain the counts. A supervisor approves one, and sees what it does to the
-value of the stock.
+value of the stock. If it was the pack size that was wrong, a resize mends all of its entries at once.
 
 ## Running it
 Build it with `stet build`. It needs an empty database on Postgres 14 or later, in `DATABASE_URL`.
@@ -47,6 +47,7 @@ admin all that a supervisor can. `ADMIN_TOKEN` signs in the first admin, who can
 | `GET /items` | clerk | The items, or with `?code=` just one |
 | `POST /items/:id/pack-sizes` | supervisor | `unit`, `pieces`, `valid_from` |
 | `DELETE /items/:id/pack-sizes/:id` | supervisor | |
+| `POST /items/:id/resizes` | supervisor | `unit`, `pieces`, `valid_from`, and optionally `preview` |
 | `POST /items/:id/movements` | clerk | `kind` (`receipt` or `issue`), `date`, `quantity`, `unit` (`piece` or a pack), a receipt's `total_paid`, and optionally a `reference` |
 | `POST /items/:id/counts` | clerk | `date`, `pieces` |
 | `POST /counts/:id/void` | supervisor | Sets a miscount aside |
@@ -54,11 +55,29 @@ admin all that a supervisor can. `ADMIN_TOKEN` signs in the first admin, who can
 | `GET /discrepancies` | clerk | Each item's latest count, if it disagrees |
 | `GET /counts/:id/proposals` | clerk | The ten best corrections, each with the books `before` and `after` |
 | `POST /counts/:id/corrections` | supervisor | A proposal's `movement_id`, `unit` and `pieces` |
-| `GET /items/:id/pack-sizes`, `movements`, `counts` or `corrections` | clerk | That history |
+| `GET /items/:id/pack-sizes`, `movements`, `counts`, `corrections` or `resizes` | clerk | That history |
 
 A history or a list of items or accounts comes 100 at a time: pass its `next` as `?after=`. Send an
 `Idempotency-Key` header to retry a write safely. A refusal has an `error`, and usually a `code`,
 such as `gap_not_shrunk`, `contradicts_counts` or `negative_balance`.
+
+## Mending a pack size
+A resize gives a unit another size from `valid_from` until its next size, and replaces a size from
+that very date. Every entry that stands in that unit and period gets a reversal and a replacement. It
+needs no count. The reply has `pieces_before`, how many entries were `rebooked`, the books `before`
+and `after`, and the `value_change`. With `"preview": true` it answers 200 and saves nothing.
+
+It's refused with 409 and the first of these that applies:
+
+| `code` | Why |
+|-|-|
+| `no_pack_size` | The unit had no size on that date |
+| `size_unchanged` | It already had that size |
+| `over_quota` | The item would have over 50 sizes |
+| `too_many_entries` | It would rebook over 5,000 |
+| `too_many_pieces` | An entry would be over a billion pieces |
+| `contradicts_counts` | The total gap of the item's counts would grow |
+| `negative_balance` | It would make a balance negative, or a negative one lower |
 
 ## The score
 A gap is the pieces counted, less those on the books at the time. A proposal's `score` is at most
@@ -86,35 +105,41 @@ A gap is the pieces counted, less those on the books at the time. A proposal's `
   just what was paid, and no correction changes that.
 - A count has at most ten proposals. Each is checked against that rule on every call, and its
   `value_change` is the value after less the value before. An empty list would meet these claims.
+- The rule in src/resize.stet accepts a resize exactly when none of the seven refusals applies. It
+  picks just the movements in that unit and period, which leaves each movement with the size in force
+  if it had that before. The gaps, the stock and its value that it reports are the true ones.
 
 **Proved of an approval:** the correction that it passes on to be saved is the one that was asked
 for. The rule accepted it on books that were read in the same transaction, after the call that locks
-the item.
+the item. The same is proved of a resize, and that a preview never reaches the code that saves one.
 
 **The proofs stop at SQL.** They don't show that the right rows were loaded, that the lock holds or
 that the right values were saved. They also say nothing about whether a call panics.
 
 **Checked at run time, by the database, whoever writes to it:**
-- An entry, a count or an approval is never changed or deleted, except that a count can be made void
-  once, in a supervisor's name.
+- An entry, a count, an approval or a resize is never changed or deleted, except that a count can be
+  made void once, in a supervisor's name.
 - Every entry that stands has the pack size that's in force on its date.
-- A reversal, its replacement and their approval come together, once for an entry, and in one
-  supervisor's name. They change only the unit, and never the money or the reference.
+- A reversal, its replacement and their approval or resize come together, once for an entry, and in
+  one supervisor's name. They change only the unit or its size, and never the money or the reference.
+- A resize comes with its pack size, and with as many rebooked entries as it states.
 - An approval states the true gaps of a count of that item which isn't void, and the gap has shrunk.
 
-The database doesn't check an approval's stock values, the total gap or negative balances, so another
-program could get those wrong. The last two rules don't look back at corrections that were stored
-before the rules were added.
+The database doesn't work out stock values, the total gap or negative balances, so another program
+could get those wrong. The rules on approvals don't look back at corrections that were stored before
+they were added.
 
-**Only tested:** loading the books from SQL, the values that an approval saves, that the search
-misses nothing, the scores and their order, the gaps in the lists of counts and discrepancies, who
-may call each route, that a replaced token saves nothing, that items are kept apart, and behavior
-under races, retries and crashes. If the search offered a reading that the rule refuses, the request
-would fail. The ranking has a slow model in src/ranking.tests, and src/database.tests sends the
-database forged rows. test/model.py compares two running copies with a slow model of the books.
-test/largest.py runs the largest item, whose search takes a second or two, and test/rows_read.py
-limits how many times over a request reads the books.
+**Only tested:** loading the books from SQL, the values that an approval or a resize saves and
+shows, which refusal a resize gets, that a pack size isn't added or removed under a reversed entry,
+that the search misses nothing, the scores and their order, the gaps in the lists of counts and
+discrepancies, who may call each route, that a replaced token saves nothing, that items are kept
+apart, and behavior under races, retries and crashes. If the search offered a reading that the rule
+refuses, the request would fail. The ranking has a slow model in src/ranking.tests, and
+src/database.tests sends the database forged rows. test/model.py compares two running copies with a
+slow model of the books. test/largest.py runs the largest item, whose search takes a second or two,
+test/largest_resize.py rebooks 5,000 entries in under ten seconds, and test/rows_read.py limits how
+many times over a request reads the books.
 
 ## The code
-units, ledger, proposal, search and ranking in src/ are pure functions, and hold the rules.
+units, ledger, proposal, search, ranking and resize in src/ are pure functions, and hold the rules.
 database has the tables, access says who may write to them, and the other modules are routes.

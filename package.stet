@@ -9,7 +9,7 @@ limits src/main.stet
   only src/access may use server/tables
   nobody may use db.unchecked
 
-  // Entries are added in one place, and corrected only with a record of the approval.
+  // Entries are added in one place, and rebooked only with a record of the approval.
   only src/movements may use src/access.movements_to_add
   only src/corrections may use src/movements.rebook
   only src/resizes may use src/movements.rebook_resized

@@ -4,17 +4,20 @@
 // What must never happen, and what stops it:
 // - A correction doesn't shrink the gap, or makes a balance negative. Only `proposal.propose` can
 //   make the Proposal that's shown or booked, and its claims rule those out.
-// - A movement is converted by the wrong size. `units.convert` has claims, and the database checks
-//   again whenever an entry or a pack size is written.
+// - A resize widens the total gap, or makes a balance negative. Only `resize.judge` can make the
+//   Resize that's shown or booked, and its claims rule those out.
+// - An entry stands at the wrong size. `units.convert` and `resize.judge` have claims, and the
+//   database checks again whenever an entry or a pack size is written.
+// - A resize is saved in part. It's one transaction, and the database checks that it's whole.
 // - An entry is changed, lost or reversed twice. The rules in database.stet refuse that.
 // - A count is changed or lost. Those rules only let a supervisor make it void, once.
 // - A correction changes the money, or has no approval. Those rules refuse that too.
-// - A clerk approves a correction. Booking one takes a Supervisor, and the database checks the
-//   role.
+// - A clerk approves a correction or a resize. Booking one takes a Supervisor, and the database
+//   checks the role.
 // - A token that has been replaced saves something. Every write takes an `access.Writer`, which
 //   checks the token again in the transaction, and holds it until the commit.
-// - An approval reports another effect than it had. `propose` is proved to give the exact values,
-//   and `approve` to read the books after it takes the item's lock.
+// - An approval or a resize reports another effect than it had. `propose` and `judge` are proved to
+//   give the exact values, and each `approve` to read the books after it takes the item's lock.
 
 import cores
 import keys
