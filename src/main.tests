@@ -1063,12 +1063,12 @@ test "whatever fails, a retried resize is saved whole and once" {
   with_mistyped_box(store => {
     supervisor = store.supervisor.with_header("idempotency-key", "mend-box")
     _ = simulate(() => resize(supervisor, "box", 100, "2026-01-01"))
-    saved = (
-      store.clerk.get("/items/1/resizes").int_at("items.size"),
-      store.clerk.get("/items/1/pack-sizes").int_at("items.0.pieces"),
-      store.entries().size,
-    )
-    expect saved is (0, 10, 2) | (1, 100, 6)
+
+    // It may still be under way, so all three tables are read at one moment.
+    saved = test_db.rows("""
+      select (select count(*) from resize), (select pieces from pack_size), count(*) from movement
+      """)
+    expect saved == [["0", "10", "2"]] or saved == [["1", "100", "6"]]
     expect resize(supervisor, "box", 100, "2026-01-01").int_at("rebooked") == 2
     expect store.entries().size == 6
   })
