@@ -9,10 +9,10 @@ None.
 3. Every entry that stands has exactly the pack size that's in force on its date. A reversed entry
    and its reversal keep the size that they were booked with.
 4. No entry is ever changed or lost. A corrected or resized one stays beside its reversal and its
-   replacement.
+   replacement, and an undone write-off beside its reversal.
 5. No entry is reversed twice, however many people approve it at once or retry.
-6. Nobody below a supervisor approves a correction or a resize.
-7. The effect that an approval or a resize reports is the effect that it had.
+6. Nobody below a supervisor approves a correction or a resize, or makes or undoes a write-off.
+7. The effect that an approval, a resize, a write-off or an undo reports is the effect that it had.
 8. A correction changes only the unit. Its reversal and its replacement keep the entry's money and
    reference, and are booked in the approver's name, with a record of the approval.
 9. No count is ever changed or lost. It can only be made void, by a supervisor.
@@ -21,9 +21,13 @@ None.
     all but the size, and are booked in the supervisor's name.
 12. No resize takes the books further from the counts, or makes a balance negative or a negative one
     lower.
+13. While a write-off stands, its count agrees with the books and isn't void, and no entry before
+    that count is added or reversed, whatever is done at the same moment.
+14. A write-off or an undo is saved whole or not at all, in a supervisor's name. Its record is never
+    lost, and changes only by being undone, once.
 
 ## Other rules that a user would notice
-- A count is evidence, and doesn't reset the books. Only movements change stock.
+- A count is evidence, and doesn't reset the books. Only movements and write-offs change stock.
 - An issue may take the books below zero. After twelve boxes are booked as twelve screws, the screws
   are still on the shelf and still get issued.
 - A correction may leave a balance negative that was negative already, as long as it doesn't lower it.
@@ -32,8 +36,8 @@ None.
 - Movements and counts are ordered by date, and within a date by when they were entered. Either may
   be entered late, but not dated after tomorrow in UTC.
 - A reversal and a replacement have the original's date and place, so they change past gaps too.
-- A replacement can be corrected or resized in its turn. A reversal, or an entry that's been
-  reversed, can't.
+- A replacement can be corrected or resized in its turn. A reversal, a write-off, or an entry that's
+  been reversed, can't.
 - Only a movement's unit can be corrected. A wrong quantity or a duplicate needs an opposite
   movement, and a wrong price can't be mended.
 - An approval is judged on the books as they are at that moment, so its effect on value can differ
@@ -49,7 +53,17 @@ None.
 - A period with over 5,000 entries has to be resized in parts, from the latest date back. Each part
   is judged alone, and takes one of the item's 50 sizes. One date's entries can't be split.
 - A resize that replaces a size keeps that size's id. Its record stays if the size is later removed.
-- An item's other writes wait for a resize or a preview, which takes a few seconds on the largest item.
+- A write-off's entry has the gap's size as its `quantity`, a surplus's `value` as its `total_paid`,
+  and its count's id as its `place`. The reason is in its record alone.
+- `explained` looks at every correction, and not just the ten best, but never at a resize. A record's
+  `anyway` is what was sent, even if nothing explained the gap.
+- A movement that would be refused for another reason gets that refusal, and not `books_closed`.
+- Writing off a count that's dated tomorrow closes today's books too.
+- A count in closed books that disagrees adds to the total gap until it's made void, or the books are
+  reopened.
+- A gap of over a billion can't be written off, even in parts. Write-offs and undos have no quota.
+- An item's other writes wait for a resize, a write-off, an undo or a preview, which takes a few
+  seconds on the largest item.
 - A preview doesn't use up its idempotency key.
 - A unit's name has 1 to 40 lower-case letters, digits or hyphens.
 - Stock is valued first in, first out, in one currency. A receipt's price is the total on its
@@ -59,8 +73,8 @@ None.
   cent. The shares are then added, and the total is never rounded. Receive 2 pieces for 1.01, then 1
   for 1.01, and issue 1: the stock is worth 0.50 + 1.01 = 1.51, and not 1.52.
 - A movement is at most a billion pieces and a billion in money, and a count a trillion pieces. An
-  item may have 100,000 movements apart from corrections and resizes, 10,000 counts that aren't void,
-  and 50 pack sizes. The 100,000 are for its whole life, and nothing frees them.
+  item may have 100,000 movements apart from corrections, resizes and write-offs, 10,000 counts that
+  aren't void, and 50 pack sizes. The 100,000 are for its whole life, and nothing frees them.
 - An account's role can't be changed. To lock someone out, an admin replaces their token.
 - One account's writes take turns, unless they use ADMIN_TOKEN. Replacing its token waits for the
   one that's under way. A read that had already begun may still be answered.
