@@ -162,3 +162,25 @@ pub fn stock_after(movements: [Movement]) -> Stock {
 
   Stock { pieces, value }
 }
+
+// The books as a supervisor sees them, before or after a change to them.
+pub data Summary { total_gap: Int, disagreeing_counts: Int, stock: Stock }
+pub Summary is Json
+
+pub spec fn describes(shown: Summary, movements: [Movement], counts: [Count]) -> Bool {
+  shown.total_gap == total_gap_of(movements, counts)
+    and shown.disagreeing_counts == counts.count(count => gap_of(movements, count) != 0)
+    and shown.stock.pieces == balance(movements)
+    and shown.stock.value.units == value_in_cents(movements)
+}
+
+pub fn summary(movements: [Movement], counts: [Count]) -> Summary {
+  claim describes(result, movements, counts)
+
+  running = balances(movements)
+  Summary {
+    total_gap: counts.sum(count => count.gap(running).abs()),
+    disagreeing_counts: counts.count(count => count.gap(running) != 0),
+    stock: stock_after(movements),
+  }
+}

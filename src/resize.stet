@@ -1,15 +1,10 @@
 // Decides whether a unit may be given another size from some date, and what that would do to the
 // books.
-import json { Json }
 import time { Date }
-import ./ledger { Count, Ledger, Movement, Stock, balance, gap_of, total_gap_of }
+import ./ledger { Ledger, Movement, Summary, balance, describes, summary, total_gap_of }
 import ./units { Amount, PackSize }
 
 const max_rebooked = 5_000
-
-// The books as a supervisor sees them, before or after a resize.
-pub data Summary { total_gap: Int, disagreeing_counts: Int, stock: Stock }
-pub Summary is Json
 
 // Only `judge` makes one, so whatever is shown or booked has passed its tests.
 pub type Resize {
@@ -164,22 +159,4 @@ fn rebook(books: Ledger, size: PackSize) -> List<Movement>? {
 fn is_in_period(movement: Movement, size: PackSize, until: Date?) -> Bool {
   if until is some(end) and movement.date >= end { return false }
   movement.unit == size.unit and movement.date >= size.valid_from
-}
-
-spec fn describes(shown: Summary, movements: [Movement], counts: [Count]) -> Bool {
-  shown.total_gap == total_gap_of(movements, counts)
-    and shown.disagreeing_counts == counts.count(count => gap_of(movements, count) != 0)
-    and shown.stock.pieces == balance(movements)
-    and shown.stock.value.units == ledger.value_in_cents(movements)
-}
-
-fn summary(movements: [Movement], counts: [Count]) -> Summary {
-  claim describes(result, movements, counts)
-
-  balances = ledger.balances(movements)
-  Summary {
-    total_gap: counts.sum(count => count.gap(balances).abs()),
-    disagreeing_counts: counts.count(count => count.gap(balances) != 0),
-    stock: ledger.stock_after(movements),
-  }
 }

@@ -1,3 +1,4 @@
+import ./ledger { Stock }
 import ./samples { counted, in_boxes, issue, january, receipt, screws }
 
 fn box(pieces: Amount, from: time.Day = 1) -> PackSize {

@@ -10,10 +10,10 @@ import server/row_ids
 import server/verbs { Verbs }
 import ./access { LockedItem, Reader, Supervisor }
 import ./items { Paging }
-import ./ledger { Money, Stock }
+import ./ledger { Money, Stock, Summary }
 import ./movements
 import ./packs
-import ./resize { Refusal, Resize, Summary }
+import ./resize { Refusal, Resize }
 import ./stock
 import ./units { Amount, PackSize, UnitName }
 
