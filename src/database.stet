@@ -365,5 +365,168 @@ pub Migrations is db.Schema {
         """,
     ),
     db.step("drop_approval_key", "alter table movement drop constraint booked_by_its_approver"),
+    // A write-off stands until it has an `undone_by`.
+    db.step(
+      "create_write_off",
+      """
+        create table write_off (
+          id bigserial primary key,
+          item_id bigint not null references item,
+          count_id bigint not null references stock_count,
+          date date not null,
+          gap bigint not null,
+          reason text not null,
+          value numeric(12, 2),
+          anyway boolean not null,
+          total_gap_before bigint not null,
+          total_gap_after bigint not null,
+          disagreeing_before bigint not null,
+          disagreeing_after bigint not null,
+          stock_before bigint not null,
+          stock_after bigint not null,
+          value_before numeric(18, 2) not null,
+          value_after numeric(18, 2) not null,
+          approved_by bigint not null references account,
+          approved_at timestamptz not null default now(),
+          undone_by bigint references account,
+          undone_at timestamptz,
+          undo_value_change numeric(18, 2),
+          constraint undo_is_recorded
+            check (num_nulls(undone_by, undone_at, undo_value_change) in (0, 3)));
+        create index write_off_by_item on write_off (item_id, id);
+        create unique index write_off_standing on write_off (item_id, date, count_id)
+        where undone_by is null
+        """,
+    ),
+    // A write-off's entry has its count's id as its `original_id`, and so as its `place`, since no
+    // other number need be free between that count and the entry before it. That column therefore
+    // loses its key, but a rule checks the place of each entry that has one. The stored rows met
+    // these checks in a stricter form.
+    db.step(
+      "add_movement_write_off",
+      """
+        alter table movement
+          add write_off_id bigint,
+          add constraint write_off_is_recorded foreign key (write_off_id) references write_off
+            not valid,
+          drop constraint movement_original_id_fkey,
+          drop constraint movement_kind_check,
+          add constraint movement_kind_check check (case
+            when write_off_id is null then kind in ('receipt', 'issue')
+            else kind = 'write_off' and unit = 'piece' and pack_size = 1 end) not valid,
+          drop constraint has_an_original,
+          add constraint has_an_original
+            check ((role = 'original' and kind <> 'write_off') = (original_id is null)) not valid,
+          drop constraint receipts_are_priced,
+          add constraint receipts_are_priced
+            check (kind = 'write_off' or (kind = 'receipt') = (total_paid is not null)) not valid,
+          drop constraint converted_exactly,
+          add constraint converted_exactly check (
+            change = quantity * pack_size * case when total_paid is null then -1 else 1 end
+            ) not valid
+        """,
+    ),
+    db.step(
+      "index_movement_by_write_off",
+      """
+        create index concurrently if not exists movement_by_write_off on movement (write_off_id)
+        where write_off_id is not null
+        """,
+    ),
+    db_rules.on_delete("write_off_is_kept", "write_off", "false"),
+    db_rules.on_update(
+      "write_off_is_only_undone",
+      "write_off",
+      """
+        old.undone_by is null and new.undone_by is not null
+          and (new.id, new.item_id, new.count_id, new.date, new.gap, new.reason, new.value,
+              new.anyway, new.total_gap_before, new.total_gap_after, new.disagreeing_before,
+              new.disagreeing_after, new.stock_before, new.stock_after, new.value_before,
+              new.value_after, new.approved_by, new.approved_at)
+            is not distinct from (old.id, old.item_id, old.count_id, old.date, old.gap, old.reason,
+              old.value, old.anyway, old.total_gap_before, old.total_gap_after,
+              old.disagreeing_before, old.disagreeing_after, old.stock_before, old.stock_after,
+              old.value_before, old.value_after, old.approved_by, old.approved_at)
+        """,
+    ),
+    db_rules.on_insert(
+      "write_off_is_a_supervisors",
+      "write_off",
+      """
+        new.undone_by is null
+          and (select role from account where id = new.approved_by) in ('supervisor', 'admin')
+        """,
+    ),
+    db_rules.on_update(
+      "undoer_is_a_supervisor",
+      "write_off",
+      "(select role from account where id = new.undone_by) in ('supervisor', 'admin')",
+    ),
+    // It has its entry, that entry's reversal once it's undone, and no others.
+    db_rules.always(
+      "write_off_is_whole",
+      "write_off",
+      """
+        (select count(*) = case when write_off.undone_by is null then 1 else 2 end
+            and count(distinct coalesce(entry.corrects, entry.id)) = 1
+            and bool_and((entry.item_id, entry.date, entry.place)
+              = (write_off.item_id, write_off.date, write_off.count_id))
+            and bool_and(case entry.role
+              when 'original' then (entry.change, entry.total_paid, entry.booked_by)
+                is not distinct from (write_off.gap, write_off.value, write_off.approved_by)
+              when 'reversal' then (-entry.change, -entry.total_paid, entry.booked_by)
+                is not distinct from (write_off.gap, write_off.value, write_off.undone_by)
+              else false end)
+          from movement entry where entry.write_off_id = write_off.id)
+        """,
+    ),
+    // This takes over from `booked_by_its_approver`, and leaves an undo's reversal to the rule
+    // above.
+    db_rules.on_insert(
+      "rebooked_by_its_approver",
+      "movement",
+      """
+        new.role = 'original' or new.resize_id is not null or new.write_off_id is not null or exists (
+          select 1 from correction
+          where correction.movement_id = new.corrects and correction.approved_by = new.booked_by)
+        """,
+    ),
+    db_rules.drop("booked_by_its_approver"),
+    // The count agrees at first, and the next two rules keep it so. They read the books as they are
+    // at the commit, so each write-off needs a transaction of its own.
+    db_rules.on_insert(
+      "write_off_closes_its_gap",
+      "write_off",
+      """
+        exists (
+          select 1 from stock_count counted, movement earlier
+          where counted.item_id = new.item_id and counted.id = new.count_id
+            and counted.date = new.date and counted.voided_by is null
+            and earlier.item_id = new.item_id
+            and (earlier.date, earlier.place) <= (counted.date, counted.id)
+          group by counted.pieces having counted.pieces = sum(earlier.change))
+        """,
+    ),
+    db_rules.on_insert(
+      "closed_books_take_no_entry",
+      "movement",
+      """
+        not exists (
+          select 1 from write_off
+          where write_off.item_id = new.item_id and write_off.undone_by is null
+            and (write_off.date, write_off.count_id) >= (new.date, new.place)
+            and write_off.id is distinct from new.write_off_id)
+        """,
+    ),
+    db_rules.on_update(
+      "written_off_count_stands",
+      "stock_count",
+      """
+        not exists (
+          select 1 from write_off
+          where write_off.item_id = new.item_id and write_off.undone_by is null
+            and write_off.count_id = new.id)
+        """,
+    ),
   ]
 }

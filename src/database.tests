@@ -41,8 +41,16 @@ fn books() -> List<sql.Statement> {
 
 // Sends the statements in one transaction, on top of those books and any `earlier` ones.
 fn outcome_of(statements: [sql.Statement], earlier: [sql.Statement] = []) -> Text {
+  outcome_after([copy earlier], statements)
+}
+
+// Each step is committed before the next, since a write-off closes the books as it's committed.
+fn outcome_after(steps: [List<sql.Statement>], statements: [sql.Statement]) -> Text {
   test_db.connect(connection => with db.Pool = db.new_pool(), db.Db = connection {
-    db.transaction(tx => for statement in books() + earlier { tx.execute(statement) })
+    for step in [books()] + steps {
+      db.transaction(tx => for statement in step { tx.execute(statement) })
+    }
+
     db.transaction(tx => for statement in statements { tx.execute(statement) }) catch e {
       return e.operator_message()
     }
@@ -395,4 +403,162 @@ test "a saved resize can't be changed, added to or passed off as a correction" {
 test "a resize can't be deleted, even if it rebooked nothing" {
   expect outcome_of(["delete from resize"], [Resize { rebooked: 0 }.insert(), new_size()])
     .contains("resize_is_kept")
+}
+
+data WriteOff {
+  id: Int = 1,
+  item_id: Int = 1,
+  count_id: Int = 3,
+  date: Date = january(20),
+  gap: Int = 1188,
+  value: Money? = 59.40,
+  by: Int = 3,
+}
+
+fn WriteOff.record(self) -> sql.Statement {
+  """
+    insert into write_off (
+      id, item_id, count_id, date, gap, reason, value, anyway, approved_by,
+      total_gap_before, total_gap_after, disagreeing_before, disagreeing_after,
+      stock_before, stock_after, value_before, value_after)
+    values (
+      {@id}, {@item_id}, {@count_id}, {@date}, {@gap}, 'found', {@value}, true, {@by},
+      0, 0, 0, 0, 0, 0, 0, 0)
+    """
+}
+
+// Its id is 20 more than the record's.
+fn WriteOff.entry(self) -> sql.Statement {
+  """
+    insert into movement (
+      id, write_off_id, original_id, item_id, kind, date,
+      quantity, unit, pack_size, change, total_paid, booked_by)
+    values (
+      {20 + @id}, {@id}, {@count_id}, {@item_id}, 'write_off', {@date},
+      {@gap.abs()}, 'piece', 1, {@gap}, {@value}, {@by})
+    """
+}
+
+fn WriteOff.reversal(self, corrects: Int = 21) -> sql.Statement {
+  """
+    insert into movement (
+      id, role, corrects, write_off_id, original_id, item_id, kind, date,
+      quantity, unit, pack_size, change, total_paid, booked_by)
+    values (
+      {30 + @id}, 'reversal', {corrects}, {@id}, {@count_id}, {@item_id}, 'write_off', {@date},
+      {-@gap.abs()}, 'piece', 1, {-@gap}, {@value.map(value => -value)}, {@by})
+    """
+}
+
+fn WriteOff.mark_undone(self) -> sql.Statement {
+  """
+    update write_off set undone_by = {@by}, undone_at = now(), undo_value_change = 0
+    where id = {@id}
+    """
+}
+
+fn WriteOff.save(self) -> List<sql.Statement> { [@record(), @entry()] }
+
+fn WriteOff.undo(self) -> List<sql.Statement> { [@mark_undone(), @reversal(20 + @id)] }
+
+// Count 1 comes just before entry 2, so nothing was on the books.
+const at_first_count = WriteOff { id: 2, count_id: 1, gap: 1200 }
+
+fn unlike_the_write_off() -> List<WriteOff> {
+  [
+    WriteOff { gap: 1187 },
+    WriteOff { gap: -1188, value: none },
+    WriteOff { value: 59.41 },
+    WriteOff { count_id: 2 },
+    WriteOff { date: january(19) },
+    WriteOff { item_id: 2 },
+    WriteOff { by: 1 },
+  ]
+}
+
+test "a true write-off is accepted" { expect outcome_of(WriteOff {}.save()) == "accepted" }
+
+test "half a write-off is refused, and so is an entry that differs from its record" {
+  right = WriteOff {}
+  forged = unlike_the_write_off()
+  (statements, broken) = each<(List<sql.Statement>, Str)>(
+    ([right.entry()], "write_off_is_recorded"),
+    ([right.record()], "write_off_is_whole"),
+    ([right.record(), forged[each(0..forged.size)].entry()], "write_off_is_whole"),
+  )
+  expect outcome_of(statements).contains(broken)
+}
+
+test "a write-off closes the whole gap of that item's count, which isn't void, for a supervisor" {
+  (forged, broken) = each(
+    (WriteOff { gap: 1187 }, "write_off_closes_its_gap"),
+    (WriteOff { count_id: 1 }, "write_off_closes_its_gap"),
+    (WriteOff { count_id: 4 }, "write_off_closes_its_gap"),
+    (WriteOff { count_id: 5 }, "write_off_closes_its_gap"),
+    (WriteOff { date: january(19) }, "write_off_closes_its_gap"),
+    (WriteOff { value: none }, "converted_exactly"),
+    (WriteOff { by: 2 }, "write_off_is_a_supervisors"),
+  )
+  expect outcome_of(forged.save()).contains(broken)
+}
+
+fn issue_on(day: time.Day, item_id: Int = 1) -> sql.Statement {
+  """
+    insert into movement (id, item_id, kind, date, quantity, unit, pack_size, change, booked_by)
+    values (40, {item_id}, 'issue', {january(day)}, 1, 'piece', 1, -1, 2)
+    """
+}
+
+test "closed books take no entry, and their count stays, until the write-off is undone" {
+  (statements, broken) = each<(List<sql.Statement>, Str)>(
+    ([issue_on(19)], "closed_books_take_no_entry"),
+    (resizing(), "closed_books_take_no_entry"),
+    (WriteOff { ..at_first_count, gap: 1188 }.save(), "closed_books_take_no_entry"),
+    (["update stock_count set voided_by = 3 where id = 3"], "written_off_count_stands"),
+    ([issue_on(20)], "accepted"),
+    ([issue_on(19, item_id: 2)], "accepted"),
+    (["update stock_count set voided_by = 3 where id = 1"], "accepted"),
+  )
+  closing = WriteOff { gap: 1176 }
+  if each(false, true) {
+    expect outcome_after([in_packs(), closing.save()], statements).contains(broken)
+  } else {
+    expect outcome_after([in_packs(), closing.save(), closing.undo()], statements) == "accepted"
+  }
+}
+
+test "an undo is its record and the entry's exact opposite, in one supervisor's name" {
+  right = WriteOff {}
+  forged = unlike_the_write_off()
+  (statements, broken) = each<(List<sql.Statement>, Str)>(
+    (right.undo(), "accepted"),
+    (WriteOff { by: 2 }.undo(), "undoer_is_a_supervisor"),
+    ([right.mark_undone()], "write_off_is_whole"),
+    ([right.reversal()], "write_off_is_whole"),
+    ([right.mark_undone(), right.reversal(corrects: 2)], "write_off_is_whole"),
+    ([right.mark_undone(), forged[each(0..forged.size)].reversal()], "write_off_is_whole"),
+    (["update write_off set undone_by = 3", right.reversal()], "undo_is_recorded"),
+  )
+  expect outcome_of(statements, right.save()).contains(broken)
+}
+
+test "a write-off can't be undone behind a later one" {
+  later = WriteOff { gap: -12, value: none }
+  expect outcome_after([at_first_count.save(), later.save()], at_first_count.undo())
+    .contains("closed_books_take_no_entry")
+}
+
+test "a write-off's record can't be deleted or changed, even as it's undone" {
+  right = WriteOff {}
+  edited: sql.Statement = """
+    update write_off set undone_by = 3, undone_at = now(), undo_value_change = 0, reason = 'lost'
+    """
+  (statements, is_undone, broken) = each<(List<sql.Statement>, Bool, Str)>(
+    (["delete from write_off"], each(false, true), "write_off_is_recorded"),
+    (["update write_off set value_after = 1"], false, "write_off_is_only_undone"),
+    ([edited, right.reversal()], false, "write_off_is_only_undone"),
+    (["update write_off set undo_value_change = 1"], true, "write_off_is_only_undone"),
+  )
+  undo = if is_undone { right.undo() } else { [] }
+  expect outcome_after([right.save(), undo], statements).contains(broken)
 }
