@@ -70,6 +70,9 @@ fn approve(
       "That entry is reversed, or isn't a movement of this item.",
       code: "not_correctable",
     )
+  if books.movements[at].is_write_off() {
+    fail error.conflict("A write-off can be undone, but not corrected.", code: "not_correctable")
+  }
 
   checked = proposal.propose(books, count, at, approval.unit) catch e {
     match e {
@@ -87,6 +90,7 @@ fn approve(
 
 fn refused(reason: Refusal) -> error.Error {
   match reason {
+    :books_closed => items.books_closed()
     :gap_not_shrunk =>
       error.conflict("That wouldn't shrink the count's gap.", code: "gap_not_shrunk")
     :contradicts_counts =>

@@ -28,6 +28,10 @@ pub fn refuse_future(date: Date) {
   }
 }
 
+pub fn books_closed() -> error.Error {
+  error.conflict("A write-off has closed those books.", code: "books_closed")
+}
+
 type Code = Text where 1 <= it.char_count() <= 100
 type Name = Text where 1 <= it.char_count() <= 500
 

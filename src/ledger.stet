@@ -18,12 +18,14 @@ pub fn Kind.signed(self, pieces: Amount) -> Int {
   }
 }
 
-// With the limit on an Amount, these keep every sum over an item's books inside an Int.
+// With the limit on an Amount, these keep every sum over an item's books inside an Int. Each count
+// may add one write-off to the movements.
 pub const max_movements = 100_000
 pub const max_counts = 10_000
 
 pub type Counted = Int where 0 <= it <= 1_000_000_000_000
 
+// A write-off is a receipt if it's a surplus, and an issue if it's a shortfall.
 pub data Movement {
   id: Int,
   kind: Kind,
@@ -32,11 +34,28 @@ pub data Movement {
   unit: Text,
   pieces: Amount,
   total_paid: Price?,
+  written_off_at: Int? = none,  // The id of a write-off's count, which comes just after it.
 } where (kind is :receipt) == (total_paid is not none)
 
 pub Movement is Row
 
 pub fn Movement.change(self) -> Int { @kind.signed(@pieces) }
+
+pub fn Movement.is_write_off(self) -> Bool { @written_off_at is not none }
+
+// A write-off closes the books up to and including itself.
+pub spec fn is_closed(movements: [Movement], at: Int) -> Bool {
+  any later in max(at, 0)..movements.size { movements[later].written_off_at is not none }
+}
+
+// The movements before this position are closed.
+pub fn first_open(movements: [Movement]) -> Size {
+  claim result <= movements.size
+  claim every at in 0..movements.size { (at < result) == is_closed(movements, at) }
+
+  latest = movements.find_last_where(movement => movement.is_write_off()) else return 0
+  latest + 1
+}
 
 pub spec fn balance(movements: [Movement]) -> Int {
   movements.sum(movement => if movement.kind is :receipt {

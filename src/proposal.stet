@@ -23,7 +23,7 @@ pub type Proposal {
   pub readonly after: Standing,
 }
 
-pub type Refusal = gap_not_shrunk | contradicts_counts | negative_balance
+pub type Refusal = books_closed | gap_not_shrunk | contradicts_counts | negative_balance
 
 spec fn reread(movements: [Movement], at: Int, pieces: Amount) -> [Movement] {
   movement = movements.get(at) else return movements
@@ -38,8 +38,8 @@ spec fn is_improvement(books: Ledger, count: Count, corrected: [Movement]) -> Bo
     }
 }
 
-// It corrects one of these movements by the size in force, improves these books, and describes
-// them.
+// It corrects one of these movements that isn't closed, by the size in force, improves these books,
+// and describes them.
 pub spec fn Proposal.is_true_of(self, books: Ledger, count: Count) -> Bool {
   any at in 0..books.movements.size { @corrects(books, count, at) }
 }
@@ -47,6 +47,7 @@ pub spec fn Proposal.is_true_of(self, books: Ledger, count: Count) -> Bool {
 spec fn Proposal.corrects(self, books: Ledger, count: Count, at: Int) -> Bool {
   corrected = reread(books.movements, at, @conversion.pieces)
   books.movements.get(at) == some(@movement)
+    and not ledger.is_closed(books.movements, at)
     and @count_id == count.id
     and units.is_in_force(books.packs, @unit, @movement.date, @conversion.pack_size)
     and @conversion.pieces == @movement.quantity * @conversion.pack_size
@@ -62,6 +63,7 @@ pub fn propose(books: Ledger, count: Count, at: Size, unit: Str) -> Proposal {
   claim succeeds
     == (units.size_on(books.packs, unit, booked.date) is some(size)
       and Amount.of(booked.quantity * size) is some(pieces)
+      and not ledger.is_closed(books.movements, at)
       and is_improvement(books, count, reread(books.movements, at, pieces)))
   claim if succeeds {
     result.movement == booked
@@ -98,6 +100,7 @@ pub fn propose(books: Ledger, count: Count, at: Size, unit: Str) -> Proposal {
 
   movement = books.movements[at]
   conversion = units.convert(books.packs, movement.quantity, unit, movement.date)
+  if at < ledger.first_open(books.movements) { fail Refusal.books_closed }
   var corrected = copy books.movements
   corrected[at].pieces = conversion.pieces
 

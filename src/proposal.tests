@@ -1,4 +1,4 @@
-import ./samples { counted, in_boxes, issue, receipt, screws }
+import ./samples { as_write_off, counted, in_boxes, issue, receipt, screws }
 
 fn for_first_count(books: Ledger, at: Size, unit: Str) -> Proposal {
   propose(books, books.counts[0], at, unit)
@@ -43,4 +43,13 @@ test "a balance that's already negative may rise, but not fall" {
   expect for_first_count(rises, 1, "box").after.stock.pieces == -148
   falls = screws([issue(1), receipt(500, 5)], [counted(400, after: 2)])
   expect for_first_count(falls, 0, "box") fails :negative_balance
+}
+
+test "a write-off closes the movements before it, and no others" {
+  books =
+    screws([receipt(12, 60), as_write_off(issue(2)), receipt(12, 60)], [counted(1210, after: 3)])
+  for at in [0, 1] { expect for_first_count(books, at, "box") fails :books_closed }
+  expect for_first_count(books, 0, "piece") fails :books_closed
+  expect for_first_count(books, 0, "crate") fails :no_pack_size
+  expect for_first_count(books, 2, "box").after.gap == 0
 }

@@ -100,6 +100,7 @@ type Habits { prices: List<Sample> = [], received: List<Sample> = [], issued: Li
 fn Habits.new(movements: [Movement]) -> Habits {
   var habits = Habits {}
   for at, movement in movements {
+    if movement.is_write_off() { continue }
     pieces = F64(movement.pieces)
     if paid_for(movement) is some(paid) { habits.prices.push(Sample { at, value: paid / pieces }) }
     match movement.kind {

@@ -1,5 +1,5 @@
 import random
-import ./samples { counted, in_boxes, issue, receipt, screws }
+import ./samples { as_write_off, counted, in_boxes, issue, receipt, screws }
 
 // Explains the last count, with each movement's position as its id.
 fn explain(movements: [Movement], counts: [Count]) -> List<Ranked> {
@@ -63,6 +63,13 @@ test "what's usual comes from ten movements on each side" {
   expect Habits.new(others.reversed() + own).around(11) == usual
 }
 
+test "a closed entry is evidence but no suspect, and a write-off is neither" {
+  closed: List<Movement> = [receipt(12, 6)] + List.filled(10, as_write_off(receipt(1, 9)))
+  ranked = explain(closed + [receipt(12, 60)], [counted(1222, after: 12)])
+  expect suspects(ranked) == [11]
+  expect ranked[0].usual == Usual { price_per_piece: 0.5, pieces: 12 }
+}
+
 test "with no history, only the gap scores" {
   ranked = explain([receipt(12, 60)], [counted(1200, after: 1)])
   expect ranked[0].score.total() == 60
@@ -85,7 +92,7 @@ test "any amounts and prices can be scored" (
 // ## A slow model of the ranking, written from README.md
 
 // Long enough to have over ten movements of each kind on both sides of one. A quarter of them are
-// in the wrong unit, and some receipts are free.
+// in the wrong unit, and some receipts are free. For even seeds, some early ones are write-offs.
 fn careless_books(seed: u64) -> Ledger {
   var rng = random.new(seed), movements = List<Movement>(), counts = List<Count>(), shelf = 0
   for id in 0..60 {
@@ -100,7 +107,8 @@ fn careless_books(seed: u64) -> Ledger {
 
     is_typed_in_boxes = is_boxed != (rng.below(4) == 0)
     typed = if is_typed_in_boxes { in_boxes(entry) } else { entry }
-    movements.push(Movement { ..typed, id })
+    is_write_off = seed % 2 == 0 and id < 30 and id % 7 == 0
+    movements.push(Movement { ..(if is_write_off { as_write_off(typed) } else { typed }), id })
     shelf += typed.kind.signed(pieces)
     if id % 20 == 19 { counts.push(counted(shelf, after: id + 1)) }
   }
@@ -108,11 +116,13 @@ fn careless_books(seed: u64) -> Ledger {
   screws(movements, counts)
 }
 
+fn is_evidence(movement: Movement) -> Bool { movement.written_off_at is none }
+
 // The median of the first ten values on each side of `at`. Two in the middle are averaged by ratio.
 fn model_usual(movements: [Movement], at: Size, value_of: fn(Movement) -> F64?) -> F64? {
   _ = try value_of(movements[at])
-  earlier = movements[..at].reversed().filter_map(value_of)
-  later = movements[at + 1..].filter_map(value_of)
+  earlier = movements[..at].reversed().filter(is_evidence).filter_map(value_of)
+  later = movements[at + 1..].filter(is_evidence).filter_map(value_of)
   var values = (earlier.first_items(10) + later.first_items(10)).sorted_by(value => value)
   while values.size > 2 { values = copy values[1..values.size - 1] }
   ((try values.first()) * (try values.last())).sqrt()

@@ -22,6 +22,7 @@ pub type Refusal =
   | over_quota
   | too_many_entries
   | too_many_pieces
+  | books_closed
   | contradicts_counts
   | negative_balance
 
@@ -61,6 +62,12 @@ spec fn is_within_limits(books: Ledger, size: PackSize) -> Bool {
     and all_fit(books, size)
 }
 
+spec fn covers_closed(books: Ledger, size: PackSize) -> Bool {
+  any at in 0..books.movements.size {
+    is_covered(books.packs, size, books.movements[at]) and ledger.is_closed(books.movements, at)
+  }
+}
+
 spec fn does_no_harm(books: Ledger, rebooked: [Movement]) -> Bool {
   total_gap_of(rebooked, books.counts) <= total_gap_of(books.movements, books.counts)
     and every n in 0..=min(rebooked.size, books.movements.size) {
@@ -68,11 +75,13 @@ spec fn does_no_harm(books: Ledger, rebooked: [Movement]) -> Bool {
     }
 }
 
-// It rebooks just the movements in its period, does these books no harm, and describes them.
+// It rebooks just the movements in its period, none of which is closed, does these books no harm,
+// and describes them.
 pub spec fn Resize.is_true_of(self, books: Ledger) -> Bool {
   units.is_in_force(books.packs, @size.unit, @size.valid_from, @pieces_before)
     and @rebooked_ids == covered(books, @size).map(movement => movement.id)
     and is_within_limits(books, @size)
+    and not covers_closed(books, @size)
     and does_no_harm(books, resized(books, @size))
     and describes(@before, books.movements, books.counts)
     and describes(@after, resized(books, @size), books.counts)
@@ -96,6 +105,7 @@ pub fn judge(books: Ledger, size: PackSize) -> Resize {
     == (units.size_on(books.packs, size.unit, size.valid_from) is some(was)
       and was != size.pieces
       and is_within_limits(books, size)
+      and not covers_closed(books, size)
       and does_no_harm(books, resized(books, size)))
   claim if succeeds { result.size == size and result.is_true_of(books) }
 
@@ -114,6 +124,7 @@ pub fn judge(books: Ledger, size: PackSize) -> Resize {
   rebooked_ids = covered_ids(books, size)
   if rebooked_ids.size > max_rebooked { fail Refusal.too_many_entries }
   rebooked = rebook(books, size) else fail Refusal.too_many_pieces
+  if reaches_closed(books, size) { fail Refusal.books_closed }
 
   before = summary(books.movements, books.counts)
   after = summary(rebooked, books.counts)
@@ -132,6 +143,14 @@ fn covered_ids(books: Ledger, size: PackSize) -> List<Int> {
   books.movements
     .filter(movement => is_in_period(movement, size, until))
     .map(movement => movement.id)
+}
+
+fn reaches_closed(books: Ledger, size: PackSize) -> Bool {
+  claim result == covers_closed(books, size)
+
+  until = units.next_begins(books.packs, size.unit, size.valid_from)
+  closed = books.movements[..ledger.first_open(books.movements)]
+  closed.any(movement => is_in_period(movement, size, until))
 }
 
 // Is none if a movement would be too many pieces.

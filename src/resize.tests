@@ -1,5 +1,5 @@
 import ./ledger { Stock }
-import ./samples { counted, in_boxes, issue, january, receipt, screws }
+import ./samples { as_write_off, counted, in_boxes, issue, january, receipt, screws }
 
 fn box(pieces: Amount, from: time.Day = 1) -> PackSize {
   PackSize { unit: "box", pieces, valid_from: january(from) }
@@ -36,6 +36,12 @@ test "a resize covers its own unit, from its first day until that unit's next si
   expect judge(books, PackSize { ..box(50, from: 14), unit: "bag" }) fails :no_pack_size
 }
 
+test "a resize may begin in closed books, as long as it rebooks nothing there" {
+  books = screws([one_box_on(5), as_write_off(issue(1)), one_box_on(10)], [])
+  expect judge(books, box(50, from: 5)) fails :books_closed
+  expect judge(books, box(50, from: 6)).rebooked_ids == [10]
+}
+
 test "the total gap may stay the same, but not grow" {
   books = screws([in_boxes(receipt(1, 1))], [counted(90, after: 1)])
   expect judge(books, box(80)).after.total_gap == 10
@@ -65,6 +71,9 @@ test "of several reasons to refuse, the first is given" {
   _ = books.packs.pop()
   expect judge(books, huge) fails :too_many_entries
   expect judge(screws(movements, books.counts), huge) fails :too_many_pieces
+  closed = screws(movements + [as_write_off(issue(1))], books.counts)
+  expect judge(closed, huge) fails :too_many_pieces
+  expect judge(closed, box(500_000_000)) fails :books_closed
   expect judge(screws(movements, books.counts), box(500_000_000)) fails :contradicts_counts
   expect judge(screws(movements, []), box(500_000_000)) fails :negative_balance
 }

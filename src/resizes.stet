@@ -106,6 +106,7 @@ fn refused(reason: Refusal) -> error.Error {
       error.conflict("That would rebook over 5,000 entries.", code: "too_many_entries")
     :too_many_pieces =>
       error.conflict("An entry would be over a billion pieces.", code: "too_many_pieces")
+    :books_closed => items.books_closed()
     :contradicts_counts =>
       error.conflict("The item's counts contradict that.", code: "contradicts_counts")
     :negative_balance =>

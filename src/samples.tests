@@ -25,6 +25,10 @@ pub fn in_boxes(movement: Movement) -> Movement {
   Movement { ..movement, unit: "box", pieces: movement.quantity * 100 }
 }
 
+pub fn as_write_off(movement: Movement, count_id: Int = 0) -> Movement {
+  Movement { ..movement, written_off_at: count_id }
+}
+
 pub fn counted(pieces: Counted, after: Size) -> Count { Count { id: 0, pieces, position: after } }
 
 // The books of an item that comes in boxes of 100.

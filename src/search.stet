@@ -20,6 +20,7 @@ pub fn each_suspect(books: Ledger, count: Count, visit: fn(Size, [Reading])) {
   var earlier = books.counts.sorted_by(each => each.position), later = Gaps {}
   var lowest_balance = Int.max_value(), sizes = SizesInForce {}
   for at, movement in reverse books.movements {
+    if movement.is_write_off() { break }  // The rest are closed.
     lowest_balance = min(lowest_balance, balances[at + 1])
     while earlier.last() is some(latest) and latest.position > at {
       later.add(latest.gap(balances))

@@ -1,6 +1,6 @@
 import ./ledger { Movement }
 import ./proposal
-import ./samples { counted, issue, january, receipt }
+import ./samples { as_write_off, counted, issue, january, receipt }
 
 type Unit = piece | pair | box
 type Few = Int where 1 <= it <= 6
@@ -11,6 +11,7 @@ type Step =
   | receive(quantity: Few, meant: Unit, typed: Unit)
   | hand_out(quantity: Few, meant: Unit, typed: Unit)
   | count_shelf(Miscount)
+  | write_off_loss(Few)
   | next_day
 
 const history: List<PackSize> = [
@@ -38,6 +39,10 @@ fn books_after(steps: [Step]) -> Ledger {
         movements.push(Movement { ..entry, quantity, unit: typed.name, date: january(day) })
       }
       :count_shelf(error) => counts.push(counted(max(shelf + error, 0), after: movements.size))
+      :write_off_loss(pieces) => {
+        shelf -= pieces
+        movements.push(as_write_off(Movement { ..issue(pieces), date: january(day) }))
+      }
       :next_day => day = min(day + 1, 31)
     }
   }

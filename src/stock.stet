@@ -30,12 +30,15 @@ fn standing_entries(item_id: Int) -> sql.Rows<Entry> {
 
 fn load_movements(edit tx: Tx, item_id: Int) -> List<Movement> {
   tx.all<Movement>("""
-    select id, kind, date, quantity, unit, abs(change) as pieces, total_paid
+    select id, date, quantity, unit, abs(change) as pieces, total_paid,
+      case when change > 0 then 'receipt' else 'issue' end as kind,
+      case when kind = 'write_off' then place end as written_off_at
     from {standing_entries(item_id)} entry order by date, place
     """)
 }
 
-// Puts the counts in order among the movements, to number the movements before each.
+// Puts the counts in order among the movements, to number the movements before each. A write-off
+// ties with its count, and a running count takes in ties.
 fn load_counts(edit tx: Tx, item_id: Int) -> List<Count> {
   tx.all<Count>("""
     select id, pieces, position from (
