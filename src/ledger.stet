@@ -87,7 +87,7 @@ pub fn overdraws(before: [Int], after: [Int]) -> Bool {
 }
 
 // `position` is the number of movements that came before it.
-pub data Count { id: Int, pieces: Counted, position: Size }
+pub data Count { id: Int, date: Date, pieces: Counted, position: Size }
 pub Count is Row
 
 pub fn Count.gap(self, running: [Int]) -> Int { @pieces - running[@position] }

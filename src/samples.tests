@@ -29,7 +29,9 @@ pub fn as_write_off(movement: Movement, count_id: Int = 0) -> Movement {
   Movement { ..movement, written_off_at: count_id }
 }
 
-pub fn counted(pieces: Counted, after: Size) -> Count { Count { id: 0, pieces, position: after } }
+pub fn counted(pieces: Counted, after: Size) -> Count {
+  Count { id: 0, date: january(10), pieces, position: after }
+}
 
 // The books of an item that comes in boxes of 100.
 pub fn screws(movements: [Movement], counts: [Count]) -> Ledger {

@@ -41,7 +41,7 @@ fn load_movements(edit tx: Tx, item_id: Int) -> List<Movement> {
 // ties with its count, and a running count takes in ties.
 fn load_counts(edit tx: Tx, item_id: Int) -> List<Count> {
   tx.all<Count>("""
-    select id, pieces, position from (
+    select id, date, pieces, position from (
       select *, count(*) filter (where not is_count) over (order by date, place) as position from (
         select date, id as place, id, pieces, true as is_count from {access.standing_counts()}
         where item_id = {item_id}
