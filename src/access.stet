@@ -176,3 +176,16 @@ pub fn resizes(item_id: Int) -> sql.Rows<Resizes> {
 pub fn resizes_for(_: Supervisor, item: LockedItem) -> sql.Writable<Resizes, sql.Everyone> {
   Resizes.rows().restrict_to("item_id = {item.id}")
 }
+
+pub type WriteOffs {}
+WriteOffs is tables.Shared { name = "write_off" }
+
+pub fn write_offs() -> sql.Rows<WriteOffs> { WriteOffs.rows().read_only() }
+
+pub fn standing_write_offs(item_id: Int) -> sql.Rows<WriteOffs> {
+  write_offs().where("item_id = {item_id} and undone_by is null")
+}
+
+pub fn write_offs_for(_: Supervisor, item: LockedItem) -> sql.Writable<WriteOffs, sql.Everyone> {
+  WriteOffs.rows().restrict_to("item_id = {item.id}")
+}

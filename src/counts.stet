@@ -43,7 +43,8 @@ fn counts_of(item_id: Int) -> sql.Rows<StoredCount> {
 }
 
 // A gap isn't stored, since a movement that's entered late changes it. Counts and movements take
-// their ids from one sequence, which orders those of the same date.
+// their ids from one sequence, which orders those of the same date. Only a write-off ties with a
+// count, and it comes first.
 //
 // This adds up the books for each count, so pass it at most one of each item. The `order by` steers
 // Postgres to the index. Without it, if a few items have most movements, it scans all for each.
@@ -54,12 +55,12 @@ fn with_gaps(counts: sql.Rows<StoredCount>) -> sql.Rows<CountView> {
       select coalesce(sum(change), 0)::bigint as book_pieces from (
         select change from {access.movements()}
         where movement.item_id = stock_count.item_id
-          and (movement.date, movement.place) < (stock_count.date, stock_count.id)
+          and (movement.date, movement.place) <= (stock_count.date, stock_count.id)
         order by movement.date, movement.place) earlier) books
     """
 }
 
-// All of an item's counts with their gaps, from one running total of its books.
+// All of an item's counts with their gaps, from one running total of its books. That takes in ties.
 fn history_of(item_id: Int) -> sql.Rows<CountView> {
   """
     select *, pieces - book_pieces as gap from (
@@ -105,9 +106,12 @@ pub fn item_of(edit tx: Tx, count_id: Int) -> Int {
 
 // A miscount stays listed, but is no longer evidence for or against a correction.
 fn void_count(supervisor: Supervisor, edit tx: Tx, id: Int) {
-  counts = access.counts_to_write(access.lock_item(edit tx, supervisor, item_of(edit tx, id)))
+  item = access.lock_item(edit tx, supervisor, item_of(edit tx, id))
+  closing = access.standing_write_offs(item.id).where("count_id = {id}")
+  if tx.one<Int>("select id from {closing}") is not none { fail items.books_closed() }
+
   tx.execute("""
-    update {counts} set voided_by = {supervisor.id}
+    update {access.counts_to_write(item)} set voided_by = {supervisor.id}
     where id = {id} and voided_by is null
     """)
 }

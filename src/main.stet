@@ -37,6 +37,7 @@ import ./movements
 import ./packs
 import ./resizes
 import ./stock
+import ./write_offs
 
 // No route, today's or a later one, books a correction without judging it on books that it read in
 // the same transaction.
@@ -59,6 +60,7 @@ fn add_routes(edit router: http.Router<access.Login>) {
   explanations.add_routes(edit router)
   corrections.add_routes(edit router)
   resizes.add_routes(edit router)
+  write_offs.add_routes(edit router)
   router.health("/healthz", () => true)
 }
 

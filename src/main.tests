@@ -12,6 +12,7 @@ import server/scenarios {
 }
 import server/test_db
 import ./access { Role }
+import ./ledger { Money }
 
 with scenarios
 
@@ -843,13 +844,13 @@ test "a box of 100 that was entered as 10 can be mended after it's been used" {
   })
 }
 
-// Returns what a resize reports, in the order of its fields.
-fn effect_of(reply: Reply) -> Text {
+// Returns what a resize or a write-off reports, in the order of its fields.
+fn effect_of(reply: Reply, own_fields: [Str] = ["pieces_before", "rebooked"]) -> Text {
   figures = ["total_gap", "disagreeing_counts", "stock.pieces", "stock.value"].map(field => {
     "{reply.json_at("before.{field}")} to {reply.json_at("after.{field}")}"
   })
 
-  fields = ["pieces_before", "rebooked"].map(field => reply.json_at(field))
+  fields = own_fields.map(field => reply.json_at(field))
   (fields + figures + [reply.json_at("value_change")]).join(", ")
 }
 
@@ -1129,6 +1130,209 @@ test "a mended item has the books that it would have had with the right size fro
   })
 }
 
+fn request_for(gap: Int, value: Money? = none) -> json.Writer {
+  body = json.object().put("gap", gap).put("reason", "Stocktake")
+  if value is some(worth) { body.put("value", worth) } else { body }
+}
+
+fn write_off(client: TestClient, count_id: Int, body: json.Writer) -> Reply {
+  client.post("/counts/{count_id}/write-offs", body.finish())
+}
+
+fn conflict_of(reply: Reply) -> Text {
+  if reply.status() == 409 { reply.text_at("code") } else { "{reply.status()}" }
+}
+
+fn Store.gaps(self) -> List<Text> { columns(@clerk.get("/items/1/counts"), ["gap"]) }
+
+fn Store.stock(self) -> Text { @clerk.get("/items/1/stock").body }
+
+// Entry 1 is 1,000 pieces for 50.00.
+fn with_ten_boxes(scene: fn(Store)) {
+  with_box_of(100, "2026-01-01", store => {
+    _ = store.receive("2026-01-05", 10, "box", 50)
+    scene(store)
+  })
+}
+
+// Count 3 is 60 short.
+fn with_loss(scene: fn(Store)) {
+  with_ten_boxes(store => {
+    _ = store.issue("2026-02-01", 300, "piece")
+    expect store.count("2026-03-31", 640).int_at("id") == 3
+    scene(store)
+  })
+}
+
+test "a preview shows what a write-off would do, and of eight who then send it, one does that" {
+  with_loss(store => {
+    without = store.answers()
+    expect conflict_of(write_off(store.supervisor, 3, request_for(-50))) == "gap_changed"
+    for body in [request_for(0), request_for(-60, 3)] {
+      expect write_off(store.supervisor, 3, body).status() == 400
+    }
+
+    shown = write_off(store.supervisor, 3, request_for(-60).put("preview", true))
+    expect shown.status() == 200
+      and shown.body
+        == [
+          `{"item_id":1,"count_id":3,"date":"2026-03-31","gap":-60,"reason":"Stocktake",`,
+          `"anyway":false,`,
+          `"before":{"total_gap":60,"disagreeing_counts":1,"stock":{"pieces":700,"value":35.00}},`,
+          `"after":{"total_gap":0,"disagreeing_counts":0,"stock":{"pieces":640,"value":32.00}},`,
+          `"value_change":-3.00}`,
+        ].join("")
+    for is_preview in [false, true] {
+      expect write_off(store.clerk, 3, request_for(-60).put("preview", is_preview)).status() == 403
+    }
+
+    expect store.answers() == without and store.stock() == shown.json_at("before.stock")
+
+    supervisors = List.filled_by(8, at => add_account("sam-{at}", :supervisor))
+    replies = tasks.map_index(8, at => write_off(supervisors[at], 3, request_for(-60)))
+    [saved] = replies.filter(reply => reply.status() == 201) else panic("just one is saved")
+    expect saved.body.contains(shown.body[1..shown.body.size - 1])
+    expect replies.count(reply => conflict_of(reply) == "books_closed") == 7
+    expect columns(store.clerk.get("/items/1/movements"), ["kind", "change", "unit", "booked_by"])
+      == [
+        "receipt 1000 box 2",
+        "issue -300 piece 2",
+        "write_off -60 piece {saved.int_at("approved_by")}",
+      ]
+    expect store.clerk.get("/discrepancies").int_at("items.size") == 0
+    for list in ["/items/1/write-offs", "/write-offs"] {
+      expect store.clerk.get(list).json_at("items") == "[{saved.body}]"
+    }
+  })
+}
+
+test "writing off a loss shows the mistake that it hid" {
+  with_ten_boxes(store => {
+    _ = store.count("2026-03-31", 600)
+    _ = store.receive("2026-04-10", 5, "piece", 30)
+    _ = store.issue("2026-05-01", 900, "piece")
+    _ = store.count("2026-06-30", 200)
+    expect store.gaps() == ["-400", "95"]
+    expect store.clerk.get("/counts/5/proposals").int_at("proposals.size") == 0
+
+    expect effect_of(write_off(store.supervisor, 2, request_for(-400)), [])
+      == "495 to 495, 2 to 1, 105 to -295, 35.00 to 0.00, -35.00"
+    found = store.clerk.get("/counts/5/proposals")
+    expect found.int_at("proposals.size") == 1 and found.int_at("proposals.0.movement_id") == 3
+    expect approve(store.supervisor, 5, 3, "box", 500).status() == 201
+    expect store.gaps() == ["0", "0"] and store.stock() == `{"pieces":200,"value":12.00}`
+  })
+}
+
+test "closed books refuse whatever would change them, and take what comes after the count" {
+  with_ten_boxes(store => {
+    _ = store.count("2026-02-28", 990)
+    _ = store.count("2026-03-31", 900)
+    _ = store.issue("2026-03-31", 100, "piece")
+    expect effect_of(write_off(store.supervisor, 3, request_for(-100)), [])
+      == "110 to 10, 2 to 1, 900 to 800, 45.00 to 40.00, -5.00"
+    expect columns(store.clerk.get("/items/1/movements"), ["kind"])
+      == ["receipt", "write_off", "issue"]
+
+    for refused in [
+      store.issue("2026-03-30", 1, "piece"),
+      write_off(store.supervisor, 2, request_for(-10)),
+      store.supervisor.post("/counts/3/void", ""),
+      resize(store.supervisor, "box", 50, "2026-01-01"),
+    ] {
+      expect conflict_of(refused) == "books_closed"
+    }
+
+    expect store.receive("2026-03-31", 2, "box", 12).status() == 201
+    expect resize(store.supervisor, "box", 50, "2026-03-31").int_at("rebooked") == 1
+    expect store.stock() == `{"pieces":900,"value":52.00}`
+    expect store.clerk.get("/counts/2/proposals").int_at("proposals.size") == 0
+    expect store.supervisor.post("/counts/2/void", "").status() == 204
+
+    // A late count sees the write-off only if it comes after that write-off's count.
+    expect store.count("2026-03-30", 1000).int_at("gap") == 0
+    expect store.count("2026-03-31", 900).int_at("gap") == 0
+  })
+}
+
+test "a write-off closes only its own item, and is listed there and for the store" {
+  with_three_items(sue => {
+    expect write_off(sue, 6, request_for(800, 8)).int_at("item_id") == 2
+    expect columns(sue.get("/discrepancies"), ["item_id", "gap"]) == ["1 900", "3 700"]
+    issue = movement("issue", "2027-01-20", 1, "piece").finish()
+    expect [1, 2, 3].map(id => conflict_of(sue.post("/items/{id}/movements", issue)))
+      == ["201", "books_closed", "201"]
+
+    expect write_off(sue, 2, request_for(901, 9)).status() == 201
+    expect [1, 2, 3].map(id => sue.get("/items/{id}/write-offs").int_at("items.size")) == [1, 1, 0]
+    first = sue.get("/write-offs?limit=1")
+    expect columns(first, ["id", "item_id"]) == ["1 2"]
+    expect columns(sue.get("/write-offs?after={first.text_at("next")}"), ["id", "item_id"])
+      == ["2 1"]
+  })
+}
+
+test "opening stock is valued like a receipt, but is no evidence and can't be corrected" {
+  with_box_of(100, "2026-01-01", store => {
+    _ = store.count("2026-01-02", 250)
+    expect write_off(store.supervisor, 1, request_for(250)).status() == 400
+    expect write_off(store.supervisor, 1, request_for(250, 25)).json_at("value") == "25.00"
+    expect store.stock() == `{"pieces":250,"value":25.00}`
+    expect columns(store.clerk.get("/items/1/movements"), ["id", "place", "quantity", "total_paid"])
+      == ["2 1 250 25.00"]
+
+    _ = store.receive("2026-01-05", 10, "box", 50)
+    _ = store.issue("2026-02-01", 200, "piece")
+    expect store.stock() == `{"pieces":1050,"value":55.00}`
+
+    _ = store.receive("2026-02-20", 12, "piece", 60)
+    _ = store.count("2026-03-31", 2250)
+    found = store.clerk.get("/counts/6/proposals")
+    expect found.int_at("proposals.size") == 1 and found.int_at("proposals.0.movement_id") == 5
+    expect found.json_at("proposals.0.usual") == `{"pieces":1000,"price_per_piece":0.050000}`
+    expect conflict_of(approve(store.supervisor, 6, 2, "box", 25_000)) == "not_correctable"
+  })
+}
+
+test "a write-off is checked up to its limits, and only a supervisor's route books one" {
+  with_store(store => {
+    billion = 1_000_000_000
+    _ = store.count("2027-02-01", billion)
+    for body in [request_for(billion + 1, 1), request_for(-billion - 1), request_for(5, -1)] {
+      expect write_off(store.supervisor, 1, body).status() == 400
+    }
+
+    for (reason, value, status) in [
+      (0, "1", 400),
+      (201, "1", 400),
+      (1, "1.005", 400),
+      (1, "1000000000.01", 400),
+      (200, "1000000000", 201),
+    ] {
+      body = "\{\"gap\":{billion},\"reason\":\"{"é".repeat(reason)}\",\"value\":{value}}"
+      expect store.supervisor.post("/counts/1/write-offs", body).status() == status
+    }
+
+    void = store.count("2027-01-01", 5).int_at("id")
+    _ = store.supervisor.post("/counts/{void}/void", "")
+    expect conflict_of(write_off(store.supervisor, void, request_for(-1))) == "count_is_void"
+    expect write_off(store.supervisor, 99, request_for(-1)).status() == 404
+    expect store.clerk.get("/items/2/write-offs").status() == 404
+    typed = movement("write_off", "2027-02-02", 1, "piece").finish()
+    expect store.supervisor.post("/items/1/movements", typed).status() == 400
+  })
+}
+
+test "a write-off's preview doesn't use up its idempotency key" {
+  with_loss(store => {
+    supervisor = store.supervisor.with_header("idempotency-key", "breakage")
+    expect write_off(supervisor, 3, request_for(-60).put("preview", true)).status() == 200
+    saved = write_off(supervisor, 3, request_for(-60))
+    repeat = write_off(supervisor, 3, request_for(-60))
+    expect (saved.status(), repeat.status()) == (201, 201) and repeat.body == saved.body
+  })
+}
+
 // Everyone works in one store, so a "customer" here is a shift: a person in each role, and an item
 // whose books have been through every kind of write.
 fn set_up_shift(name: Str) -> Customer {
@@ -1160,6 +1364,13 @@ fn set_up_shift(name: Str) -> Customer {
   resized = supervisor.post("{item}/resizes", size_of("tin", 4, "2027-01-01").finish())
   expect resized.int_at("rebooked") == 1
 
+  // Opening stock is written off before the rest, so that those entries stay open.
+  for on in 1..=2 {
+    opening = json.object().put("date", "2027-01-0{on}").put("pieces", on).finish()
+    id = clerk.post("{item}/counts", opening).int_at("id")
+    expect write_off(supervisor, id, request_for(1, 1)).status() == 201
+  }
+
   // A second discrepancy gives that list a second page.
   spare =
     supervisor.post("/items", json.object().put("code", "{name}-2").put("name", name).finish())
@@ -1176,6 +1387,7 @@ fn set_up_shift(name: Str) -> Customer {
     never_changes: [
       ([clerk], "select id from correction"),
       ([clerk], "select id from resize"),
+      ([clerk], "select id, undone_by from write_off"),
       ([clerk], "select id from stock_count where voided_by is not null"),
     ],
   }

@@ -15,6 +15,7 @@ import ./packs
 import ./proposal { Proposal }
 import ./resize { Resize }
 import ./units { Amount, Unconvertible, UnitName }
+import ./write_off { WriteOff }
 
 pub fn add_routes(edit router: http.Router<access.Login>) {
   router.change("POST /items/:item_id/movements", book)
@@ -37,14 +38,18 @@ type EntryRole = original | reversal | replacement
 EntryRole is Json
 EntryRole is Row
 
+type EntryKind = receipt | issue | write_off
+EntryKind is Json
+EntryKind is Row
+
 // A reversal's quantity and price are negative, so that an item's entries add up to what stands.
 pub data Entry is Json, Row {
   id: Id<Movements>,
   role: EntryRole,
   corrects: Int?,
   is_reversed: Bool,
-  place: Int,  // The original's id, which orders the entries of one date.
-  kind: Kind,
+  place: Int,  // Orders one date's entries. It's the original's id, or a write-off's count's.
+  kind: EntryKind,
   date: Date,
   quantity: Int,
   unit: Text,
@@ -81,10 +86,15 @@ fn book(clerk: Clerk, edit tx: Tx, item_id: Int, new: NewMovement) -> Created<En
     fail unconvertible(reason)
   }
 
-  booked = row.required(tx.one<Int>("select count(*) from {entries} where role = 'original'"))
+  // This leaves out reversals, replacements and write-offs, and needs only the index.
+  booked = row.required(tx.one<Int>("select count(*) from {entries} where place = id"))
   if booked >= ledger.max_movements {
     fail error.conflict("This item has as many movements as it can.", code: "over_quota")
   }
+
+  // On a count's own date, a new movement comes after it.
+  closing = access.standing_write_offs(item_id).where("date > {new.date}")
+  if tx.one<Int>("select id from {closing} limit 1") is not none { fail items.books_closed() }
 
   id = row.required(tx.execute_one<Int>("""
     insert into {entries}
@@ -124,7 +134,7 @@ pub fn rebook(
     values (
       'replacement', {item.id}, {wrong.id}, {wrong.place}, {wrong.kind}, {wrong.date},
       {wrong.reference}, {supervisor.id}, {wrong.quantity}, {checked.unit},
-      {checked.conversion.pack_size}, {wrong.kind.signed(checked.conversion.pieces)},
+      {checked.conversion.pack_size}, {checked.movement.kind.signed(checked.conversion.pieces)},
       {wrong.total_paid})
     returning id
     """)
@@ -150,6 +160,25 @@ pub fn rebook_resized(
       values ('reversal', -1, wrong.pack_size), ('replacement', 1, {checked.size.pieces})
       ) new (role, sign, size)
     where id = any({checked.rebooked_ids}) order by id, sign
+    """)
+}
+
+// The entry takes its count's id as its place, and comes before the count that it ties with.
+pub fn book_write_off(
+  edit tx: Tx,
+  supervisor: Supervisor,
+  item: LockedItem,
+  checked: WriteOff,
+  write_off_id: Int,
+) {
+  (count, request) = (checked.count, checked.request)
+  tx.execute("""
+    insert into {access.movements_to_add(item)} (
+      item_id, original_id, kind, date, booked_by, write_off_id,
+      quantity, unit, pack_size, change, total_paid)
+    values (
+      {item.id}, {count.id}, 'write_off', {count.date}, {supervisor.id}, {write_off_id},
+      {request.gap.abs()}, {units.piece}, 1, {request.gap}, {request.value})
     """)
 }
 

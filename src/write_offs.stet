@@ -1,0 +1,193 @@
+// The routes by which a supervisor writes off a count's gap, and anyone reads those records.
+import error
+import json { Json }
+import sql { Row }
+import time { Date }
+import server/db { Page, Tx }
+import server/http { Created }
+import server/row
+import server/row_ids
+import server/verbs { Verbs }
+import ./access { LockedItem, Reader, Supervisor }
+import ./counts
+import ./items { Paging }
+import ./ledger { Money, Price, Stock, Summary }
+import ./movements
+import ./stock
+import ./write_off { Gap, Refusal, Request, WriteOff }
+
+pub fn add_routes(edit router: http.Router<access.Login>) {
+  router.with(stock.replay_limits, group => {
+    group.change("POST /counts/:count_id/write-offs", approve)
+  })
+
+  router.query("GET /items/:item_id/write-offs", list_for_item)
+  router.read("GET /write-offs", list_all)
+}
+
+type Reason = Text where 1 <= it.char_count() <= 200
+
+// `gap` is what the supervisor was shown, in case the books have changed since.
+data NewWriteOff is Json {
+  gap: Gap,
+  reason: Reason,
+  value: Price? = none,
+  anyway: Bool = false,
+  preview: Bool = false,
+}
+
+// A preview has no id, approver or time.
+data WriteOffView is Json {
+  id: Int? = none,
+  item_id: Int,
+  count_id: Int,
+  date: Date,
+  gap: Int,
+  reason: Text,
+  value: Money?,
+  anyway: Bool,
+  before: Summary,
+  after: Summary,
+  value_change: Money,
+  approved_by: Int? = none,
+  approved_at: Moment? = none,
+}
+
+// A write-off is never deleted, so a repeat may always show it.
+WriteOffView is row_ids.Searchable { skip reason }
+
+type Answer = previewed(WriteOffView) | saved(WriteOffView)
+
+Answer is http.Reply {
+  fn respond(take self) -> http.Response {
+    match self {
+      :previewed(view) => http.Reply.respond(view)
+      :saved(view) => Created(view).respond()
+    }
+  }
+}
+
+fn approve(supervisor: Supervisor, edit tx: Tx, count_id: Int, new: NewWriteOff) -> Answer {
+  item = access.lock_item(edit tx, supervisor, counts.item_of(edit tx, count_id))
+  if (new.gap > 0) != (new.value is not none) {
+    fail error.bad_request("A surplus has a value, and a shortfall has none.", code: "bad_price")
+  }
+
+  (books, count) = stock.load_for_count(edit tx, count_id)
+  request = Request { gap: new.gap, value: new.value, anyway: new.anyway }
+  checked = write_off.judge(books, count, request) catch Refusal(reason) { fail refused(reason) }
+  if new.preview {
+    tx.rollback()  // Otherwise it would use up its idempotency key.
+    return :previewed(preview_of(item, checked, new.reason))
+  }
+
+  :saved(record(edit tx, supervisor, item, checked, new.reason).view())
+}
+
+fn preview_of(item: LockedItem, checked: WriteOff, reason: Str) -> WriteOffView {
+  WriteOffView {
+    item_id: item.id,
+    count_id: checked.count.id,
+    date: checked.count.date,
+    gap: checked.request.gap,
+    reason,
+    value: checked.request.value,
+    anyway: checked.request.anyway,
+    before: checked.before,
+    after: checked.after,
+    value_change: checked.after.stock.value - checked.before.stock.value,
+  }
+}
+
+fn refused(reason: Refusal) -> error.Error {
+  match reason {
+    :books_closed => items.books_closed()
+    :gap_changed => error.conflict("That isn't the count's gap.", code: "gap_changed")
+    :explained => error.conflict("A correction would close that gap exactly.", code: "explained")
+  }
+}
+
+data StoredWriteOff is Row {
+  id: Int,
+  item_id: Int,
+  count_id: Int,
+  date: Date,
+  gap: Int,
+  reason: Text,
+  value: Money?,
+  anyway: Bool,
+  total_gap_before: Int,
+  total_gap_after: Int,
+  disagreeing_before: Int,
+  disagreeing_after: Int,
+  stock_before: Int,
+  stock_after: Int,
+  value_before: Money,
+  value_after: Money,
+  approved_by: Int,
+  approved_at: Moment,
+}
+
+fn StoredWriteOff.view(self) -> WriteOffView {
+  WriteOffView {
+    id: @id,
+    item_id: @item_id,
+    count_id: @count_id,
+    date: @date,
+    gap: @gap,
+    reason: @reason,
+    value: @value,
+    anyway: @anyway,
+    before: Summary {
+      total_gap: @total_gap_before,
+      disagreeing_counts: @disagreeing_before,
+      stock: Stock { pieces: @stock_before, value: @value_before },
+    },
+    after: Summary {
+      total_gap: @total_gap_after,
+      disagreeing_counts: @disagreeing_after,
+      stock: Stock { pieces: @stock_after, value: @value_after },
+    },
+    value_change: @value_after - @value_before,
+    approved_by: @approved_by,
+    approved_at: @approved_at,
+  }
+}
+
+fn record(
+  edit tx: Tx,
+  supervisor: Supervisor,
+  item: LockedItem,
+  checked: WriteOff,
+  reason: Str,
+) -> StoredWriteOff {
+  (count, request, before, after) = (checked.count, checked.request, checked.before, checked.after)
+  stored = row.required(tx.execute_one<StoredWriteOff>("""
+    insert into {access.write_offs_for(supervisor, item)} (
+      item_id, count_id, date, gap, reason, value, anyway, approved_by,
+      total_gap_before, disagreeing_before, stock_before, value_before,
+      total_gap_after, disagreeing_after, stock_after, value_after)
+    values (
+      {item.id}, {count.id}, {count.date}, {request.gap}, {reason}, {request.value},
+      {request.anyway}, {supervisor.id},
+      {before.total_gap}, {before.disagreeing_counts}, {before.stock.pieces}, {before.stock.value},
+      {after.total_gap}, {after.disagreeing_counts}, {after.stock.pieces}, {after.stock.value})
+    returning *
+    """))
+  movements.book_write_off(edit tx, supervisor, item, checked, stored.id)
+  stored
+}
+
+fn list_for_item(_: Reader, edit tx: Tx, item_id: Int, paging: Paging) -> Page<WriteOffView> {
+  items.must_exist(edit tx, item_id)
+  rows = access.write_offs().where("item_id = {item_id}")
+  views_of(tx.page<StoredWriteOff>(rows, "id", paging.page()))
+}
+
+fn list_all(_: Reader, paging: Paging) -> Page<WriteOffView> {
+  views_of(db.page<StoredWriteOff>(access.write_offs(), "id", paging.page()))
+}
+
+fn views_of(page: Page<StoredWriteOff>) -> Page<WriteOffView> {
+  Page { items: page.items.map(stored => stored.view()), next: page.next }
+}
