@@ -1333,6 +1333,86 @@ test "a write-off's preview doesn't use up its idempotency key" {
   })
 }
 
+fn undo(client: TestClient, id: Int) -> Reply { client.post("/write-offs/{id}/undo", "") }
+
+test "write-offs are undone from the latest back, which lets a hidden mistake be corrected" {
+  with_ten_boxes(store => {
+    sue = store.supervisor
+    _ = store.receive("2026-02-20", 12, "piece", 60)
+    _ = store.count("2026-03-31", 2200)
+    _ = store.count("2026-06-30", 2190)
+    expect conflict_of(write_off(sue, 3, request_for(1188, 59.40))) == "explained"
+    first = write_off(sue, 3, request_for(1188, 59.40).put("anyway", true))
+    expect effect_of(first, ["anyway"])
+      == "true, 2366 to 10, 2 to 1, 1012 to 2200, 110.00 to 169.40, 59.40"
+    expect write_off(sue, 4, request_for(-10)).json_at("value_change") == "-0.50"
+    for refused in [approve(sue, 3, 2, "box", 1200), undo(sue, 1)] {
+      expect conflict_of(refused) == "books_closed"
+    }
+
+    expect undo(sue, 2).json_at("undo_value_change") == "0.50"
+    expect conflict_of(store.issue("2026-03-30", 1, "piece")) == "books_closed"
+    undone = undo(admin(), 1)
+    expect undone.status() == 200
+      and undone.body
+        == first.body.trim_suffix("}")
+          + `,"undone_by":1,"undone_at":`
+          + undone.json_at("undone_at")
+          + `,"undo_value_change":-59.40}`
+    expect store.gaps() == ["1188", "1178"]
+    for id in [1, 2] { expect conflict_of(undo(sue, id)) == "already_undone" }
+
+    expect approve(sue, 3, 2, "box", 1200).status() == 201
+    expect write_off(sue, 4, request_for(-10)).status() == 201
+    expect store.stock() == `{"pieces":2190,"value":109.50}`
+    for id in [1, 2] { expect conflict_of(undo(sue, id)) == "already_undone" }
+    expect columns(store.clerk.get("/items/1/movements"), ["role", "change", "booked_by"]) == [
+      "original 1000 2",
+      "original 12 2",
+      "reversal -12 3",
+      "replacement 1200 3",
+      "original 1188 3",
+      "reversal -1188 1",
+      "original -10 3",
+      "reversal 10 3",
+      "original -10 3",
+    ]
+    listed = store.clerk.get("/write-offs")
+    expect listed.int_at("items.size") == 3 and listed.body.count("undone_by") == 2
+    expect listed.json_at("items.0") == undone.body
+  })
+}
+
+test "two counts of one date are written off apart, and of eight who undo one, one does" {
+  with_ten_boxes(store => {
+    for pieces in [900, 950] { _ = store.count("2026-03-31", pieces) }
+    expect write_off(store.supervisor, 2, request_for(-100)).status() == 201
+    expect store.gaps() == ["0", "50"]
+    expect write_off(store.supervisor, 3, request_for(50, 0)).status() == 201
+    expect store.gaps() == ["0", "0"] and store.stock() == `{"pieces":950,"value":45.00}`
+
+    expect undo(store.clerk, 2).status() == 403 and undo(store.supervisor, 3).status() == 404
+    supervisors = List.filled_by(8, at => add_account("sam-{at}", :supervisor))
+    outcomes = tasks.map_index(8, at => conflict_of(undo(supervisors[at], 2)))
+    expect outcomes.count(outcome => outcome == "200") == 1
+    expect outcomes.count(outcome => outcome == "already_undone") == 7
+    expect store.gaps() == ["0", "50"]
+  })
+}
+
+test "an undo may overdraw the books, and leaves its count free to be made void" {
+  with_store(store => {
+    _ = store.count("2027-01-02", 250)
+    _ = write_off(store.supervisor, 1, request_for(250, 25))
+    _ = store.issue("2027-01-03", 200, "piece")
+    expect undo(store.supervisor, 1).json_at("undo_value_change") == "-5.00"
+    expect store.stock() == `{"pieces":-200,"value":0.00}`
+    expect store.issue("2027-01-01", 1, "piece").status() == 201
+    expect store.supervisor.post("/counts/1/void", "").status() == 204
+    expect store.clerk.get("/write-offs").int_at("items.size") == 1
+  })
+}
+
 // Everyone works in one store, so a "customer" here is a shift: a person in each role, and an item
 // whose books have been through every kind of write.
 fn set_up_shift(name: Str) -> Customer {
@@ -1365,10 +1445,11 @@ fn set_up_shift(name: Str) -> Customer {
   expect resized.int_at("rebooked") == 1
 
   // Opening stock is written off before the rest, so that those entries stay open.
-  for on in 1..=2 {
+  for on in 1..=3 {
     opening = json.object().put("date", "2027-01-0{on}").put("pieces", on).finish()
     id = clerk.post("{item}/counts", opening).int_at("id")
-    expect write_off(supervisor, id, request_for(1, 1)).status() == 201
+    saved = write_off(supervisor, id, request_for(1, 1)).int_at("id")
+    if on == 3 { expect undo(supervisor, saved).status() == 200 }
   }
 
   // A second discrepancy gives that list a second page.

@@ -15,7 +15,7 @@ import ./packs
 import ./proposal { Proposal }
 import ./resize { Resize }
 import ./units { Amount, Unconvertible, UnitName }
-import ./write_off { WriteOff }
+import ./write_off { Undo, WriteOff }
 
 pub fn add_routes(edit router: http.Router<access.Login>) {
   router.change("POST /items/:item_id/movements", book)
@@ -179,6 +179,17 @@ pub fn book_write_off(
     values (
       {item.id}, {count.id}, 'write_off', {count.date}, {supervisor.id}, {write_off_id},
       {request.gap.abs()}, {units.piece}, 1, {request.gap}, {request.value})
+    """)
+}
+
+pub fn reverse_write_off(edit tx: Tx, supervisor: Supervisor, item: LockedItem, checked: Undo) {
+  tx.execute("""
+    insert into {access.movements_to_add(item)} (
+      role, item_id, corrects, original_id, kind, date, booked_by, write_off_id,
+      quantity, unit, pack_size, change, total_paid)
+    select 'reversal', item_id, id, place, kind, date, {supervisor.id}, write_off_id,
+      -quantity, unit, pack_size, -change, -total_paid
+    from {access.movements()} where id = {checked.entry.id}
     """)
 }
 

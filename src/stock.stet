@@ -28,7 +28,7 @@ fn standing_entries(item_id: Int) -> sql.Rows<Entry> {
   movements.entries_of(item_id).where("role <> 'reversal' and not is_reversed")
 }
 
-fn load_movements(edit tx: Tx, item_id: Int) -> List<Movement> {
+pub fn load_movements(edit tx: Tx, item_id: Int) -> List<Movement> {
   tx.all<Movement>("""
     select id, date, quantity, unit, abs(change) as pieces, total_paid,
       case when change > 0 then 'receipt' else 'issue' end as kind,

@@ -1,5 +1,6 @@
-// Decides whether a count's gap may be written off, and what that would do to the books.
-import ./ledger { Count, Ledger, Movement, Price, Summary, summary }
+// Decides whether a count's gap may be written off, or a write-off undone, and what that would do
+// to the books.
+import ./ledger { Count, Ledger, Money, Movement, Price, Summary, summary }
 import ./search
 import ./units
 
@@ -72,4 +73,18 @@ fn counts_after(books: Ledger, count: Count) -> List<Count> {
     is_earlier = other.date < count.date or (other.date == count.date and other.id < count.id)
     Count { ..other, position: if is_earlier { other.position } else { other.position + 1 } }
   })
+}
+
+// Only `undo` makes one.
+pub type Undo { pub readonly entry: Movement, pub readonly value_change: Money }
+
+// Takes out the write-off at that position. It's none if a later one has closed those books.
+pub fn undo(movements: [Movement], at: Size) -> Undo? {
+  require at < movements.size, movements[at].is_write_off()
+
+  if at + 1 < ledger.first_open(movements) { return none }
+  var reopened = copy movements
+  _ = reopened.remove(at)
+  value_change = ledger.stock_after(reopened).value - ledger.stock_after(movements).value
+  Undo { entry: movements[at], value_change }
 }

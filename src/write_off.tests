@@ -125,3 +125,10 @@ test "those books often have a gap that's explained" {
   samples = List.filled_by(50, seed => careless_books(u64(seed)))
   expect samples.count(books => books.counts.any(count => has_exact_correction(books, count))) >= 10
 }
+
+test "only the latest write-off can be undone, and it's valued on the books as they are now" {
+  movements = [receipt(100, 10), as_write_off(receipt(5, 1)), as_write_off(issue(10)), issue(92)]
+  expect undo(movements, 1) is none
+  expect undo(movements[..3], 2)?.value_change == 1.00
+  expect undo(movements, 2)?.value_change == 1.20
+}

@@ -1,4 +1,5 @@
-// The routes by which a supervisor writes off a count's gap, and anyone reads those records.
+// The routes by which a supervisor writes off a count's gap or undoes that, and anyone reads those
+// records.
 import error
 import json { Json }
 import sql { Row }
@@ -19,6 +20,7 @@ import ./write_off { Gap, Refusal, Request, WriteOff }
 pub fn add_routes(edit router: http.Router<access.Login>) {
   router.with(stock.replay_limits, group => {
     group.change("POST /counts/:count_id/write-offs", approve)
+    group.change("POST /write-offs/:id/undo", undo)
   })
 
   router.query("GET /items/:item_id/write-offs", list_for_item)
@@ -51,6 +53,9 @@ data WriteOffView is Json {
   value_change: Money,
   approved_by: Int? = none,
   approved_at: Moment? = none,
+  undone_by: Int? = none,
+  undone_at: Moment? = none,
+  undo_value_change: Money? = none,
 }
 
 // A write-off is never deleted, so a repeat may always show it.
@@ -126,6 +131,9 @@ data StoredWriteOff is Row {
   value_after: Money,
   approved_by: Int,
   approved_at: Moment,
+  undone_by: Int?,
+  undone_at: Moment?,
+  undo_value_change: Money?,
 }
 
 fn StoredWriteOff.view(self) -> WriteOffView {
@@ -151,6 +159,9 @@ fn StoredWriteOff.view(self) -> WriteOffView {
     value_change: @value_after - @value_before,
     approved_by: @approved_by,
     approved_at: @approved_at,
+    undone_by: @undone_by,
+    undone_at: @undone_at,
+    undo_value_change: @undo_value_change,
   }
 }
 
@@ -176,6 +187,28 @@ fn record(
     """))
   movements.book_write_off(edit tx, supervisor, item, checked, stored.id)
   stored
+}
+
+fn undo(supervisor: Supervisor, edit tx: Tx, id: Int) -> WriteOffView {
+  found = error.found(tx.find<StoredWriteOff>(access.write_offs(), id))
+  item = access.lock_item(edit tx, supervisor, found.item_id)
+
+  // It may have been undone while this waited for the lock.
+  if tx.find<StoredWriteOff>(access.standing_write_offs(item.id), id) is none {
+    fail error.conflict("That write-off has been undone.", code: "already_undone")
+  }
+
+  standing = stock.load_movements(edit tx, item.id)
+  at = standing.find_where(movement => movement.written_off_at == found.count_id)
+    else panic("a write-off that stands has its entry")
+  checked = write_off.undo(standing, at) else fail items.books_closed()
+  movements.reverse_write_off(edit tx, supervisor, item, checked)
+  undone = tx.execute_one<StoredWriteOff>("""
+    update {access.write_offs_for(supervisor, item)}
+    set undone_by = {supervisor.id}, undone_at = now(), undo_value_change = {checked.value_change}
+    where id = {id} returning *
+    """)
+  row.required(undone).view()
 }
 
 fn list_for_item(_: Reader, edit tx: Tx, item_id: Int, paging: Paging) -> Page<WriteOffView> {
