@@ -794,7 +794,7 @@ test "the database refuses a second reversal, one with no replacement, or an edi
   })
 }
 
-test "books from before the rules on approvals and counts can still be corrected and resized" {
+test "books from before the rules on approvals and counts can be corrected, resized and written off" {
   corrected_once: Sql = """
     insert into item (code, name) values ('M6', 'M6 screw');
     insert into pack_size (item_id, unit, pieces, valid_from)
@@ -817,6 +817,9 @@ test "books from before the rules on approvals and counts can still be corrected
     expect resize(admin(), "bag", 20, "2027-01-01").int_at("rebooked") == 0
     expect admin().post("/counts/4/void", "").status() == 204
     expect resize(admin(), "box", 50, "2027-01-01").int_at("after.stock.pieces") == 600
+    late = admin().post("/items/1/counts", `{"date":"2027-01-22","pieces":590}`).int_at("id")
+    expect write_off(admin(), late, request_for(-10)).json_at("value_change") == "-1.00"
+    expect undo(admin(), 1).status() == 200
     expect refusal_of("update stock_count set pieces = 1").contains("count_is_only_made_void")
   })
 }
@@ -1410,6 +1413,85 @@ test "an undo may overdraw the books, and leaves its count free to be made void"
     expect store.issue("2027-01-01", 1, "piece").status() == 201
     expect store.supervisor.post("/counts/1/void", "").status() == 204
     expect store.clerk.get("/write-offs").int_at("items.size") == 1
+  })
+}
+
+// Each of these would change count 2's gap or make it void, and so stop its write-off.
+fn Store.disturb(self, choice: Int) -> Reply {
+  match choice {
+    0 => @issue("2026-02-01", 5, "piece")
+    1 => approve(admin(), 2, 1, "piece", 10)
+    2 => resize(admin(), "box", 50, "2026-01-01")
+    else => admin().post("/counts/2/void", "")
+  }
+}
+
+test "of a write-off and a change to the books before its count, only one is saved" {
+  with_ten_boxes(store => {
+    _ = store.count("2026-03-31", 20)
+    (choice, first) = (each(0..4), each(0, 1))
+    replies = tasks.map_index(2, task => {
+      if task == first { return write_off(store.supervisor, 2, request_for(-980)) }
+      store.disturb(choice)
+    })
+
+    (written_off, disturbed) = (replies[first], replies[1 - first])
+    if written_off.status() == 201 {
+      expect conflict_of(disturbed) == "books_closed" and store.gaps() == ["0"]
+      expect store.stock() == written_off.json_at("after.stock")
+    } else {
+      expect conflict_of(written_off) == if choice == 3 { "count_is_void" } else { "gap_changed" }
+      expect disturbed.status() < 300 and store.clerk.get("/write-offs").int_at("items.size") == 0
+    }
+  })
+}
+
+test "of an undo and a later count's write-off, only one is saved" {
+  with_loss(store => {
+    _ = store.count("2026-06-30", 600)
+    _ = write_off(store.supervisor, 3, request_for(-60))
+    first = each(0, 1)
+    replies = tasks.map_index(2, task => {
+      if task == first {
+        undo(store.supervisor, 1)
+      } else {
+        write_off(admin(), 4, request_for(-40))
+      }
+    })
+
+    outcome = [conflict_of(replies[first]), conflict_of(replies[1 - first])] + store.gaps()
+    expect outcome.join(" ") is "200 gap_changed -60 -100" | "books_closed 201 0 0"
+  })
+}
+
+// A request may still be under way, so both tables are read at one moment.
+fn records_undos_and_entries() -> Text {
+  counted = test_db.rows("""
+    select concat_ws(' ', count(*), count(undone_by), (select count(*) from movement)) from write_off
+    """)
+  counted[0][0] else panic("concat_ws is never null")
+}
+
+test "whatever fails, a retried write-off is saved whole and once" {
+  set_time_limit(5m)
+  with_loss(store => {
+    supervisor = store.supervisor.with_header("idempotency-key", "breakage")
+    _ = simulate(() => write_off(supervisor, 3, request_for(-60)))
+    expect records_undos_and_entries() is "0 0 2" | "1 0 3"
+    expect write_off(supervisor, 3, request_for(-60)).json_at("value_change") == "-3.00"
+    expect records_undos_and_entries() == "1 0 3"
+  })
+}
+
+test "whatever fails, a retried undo is saved whole and once" {
+  set_time_limit(5m)
+  with_loss(store => {
+    _ = write_off(store.supervisor, 3, request_for(-60))
+    supervisor = store.supervisor.with_header("idempotency-key", "found-them")
+    _ = simulate(() => undo(supervisor, 1))
+    expect records_undos_and_entries() is "1 0 3" | "1 1 4"
+    expect undo(supervisor, 1).json_at("undo_value_change") == "3.00"
+    expect records_undos_and_entries() == "1 1 4"
   })
 }
 

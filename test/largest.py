@@ -36,6 +36,12 @@ with server() as client:
         client.ok("/items/2/pack-sizes", pack(size))
     sql(FILL)
 
+    # A write-off and its reversal use up none of the movements.
+    opening = client.ok("/items/2/counts", {"date": "1989-12-31", "pieces": 5})["id"]
+    expect(201, f"/counts/{opening}/write-offs", {"gap": 5, "reason": "Opening stock", "value": 1})
+    expect(200, "/write-offs/1/undo", {})
+    client.ok(f"/counts/{opening}/void", {})
+
     for path, last in [
         ("pack-sizes", pack(51)),
         ("movements", {"kind": "issue", "date": "2020-01-01", "quantity": 10**9, "unit": "piece"}),
@@ -65,3 +71,16 @@ with server() as client:
     late = expect(409, "/items/2/resizes", pack(2) | {"valid_from": "1990-01-02"})
     assert late["code"] == "over_quota"
     expect(204, f"/counts/{count['id']}/void", {})
+
+    # Millions of corrections would shrink this gap, and each is looked at.
+    count = expect(201, "/items/2/counts", {"date": "2019-12-31", "pieces": 10**9})
+    path = f"/counts/{count['id']}/write-offs"
+    surplus = {"gap": count["gap"], "reason": "Found", "value": 10**9}
+    shown = expect(200, path, surplus | {"preview": True})
+    saved = expect(201, path, surplus)
+    assert shown.items() <= saved.items()
+    assert expect(200, "/items/2/stock") == saved["after"]["stock"]
+    undone = expect(200, f"/write-offs/{saved['id']}/undo", {})
+    assert undone["undo_value_change"] == -saved["value_change"]
+    for listed in ("/items/2/write-offs", "/write-offs"):
+        assert expect(200, listed)["items"][-1] == undone

@@ -25,19 +25,35 @@ def cents_left(receipts, issued):
     return cents
 
 
+def order_of(event):
+    """A write-off has its count's date and place, and comes just before it."""
+    return event["date"], event["place"], "kind" not in event
+
+
+def is_closed(events, event):
+    return any(
+        other.get("kind") == "write_off" and order_of(event)[:2] <= order_of(other)[:2]
+        for other in events
+    )
+
+
+def comes_in(movement):
+    return movement["kind"] == "receipt" or movement.get("change", 0) > 0
+
+
 def replay(events, packs):
     """Returns each balance, each count's gap by its id, and the value of what's left in cents."""
     balances, gaps, receipts, issued = [0], {}, [], 0
-    for event in sorted(events, key=lambda event: (event["date"], event["place"])):
+    for event in sorted(events, key=order_of):
         if "kind" not in event:
             gaps[event["id"]] = event["pieces"] - balances[-1]
             continue
         pieces = event["quantity"] * sizes_on(event["date"], packs)[event["unit"]]
-        if event["kind"] == "receipt":
+        if comes_in(event):
             receipts.append((pieces, Fraction(str(event["total_paid"]))))
         else:
             issued += pieces
-        balances.append(balances[-1] + (pieces if event["kind"] == "receipt" else -pieces))
+        balances.append(balances[-1] + (pieces if comes_in(event) else -pieces))
     return balances, gaps, cents_left(receipts, issued)
 
 
@@ -47,7 +63,7 @@ def reread(events, movement_id, **changes):
 
 def allowed(events, packs, count_id):
     balances, gaps, _ = replay(events, packs)
-    for movement in (event for event in events if "kind" in event):
+    for movement in (event for event in events if "kind" in event and not is_closed(events, event)):
         for unit in sizes_on(movement["date"], packs):
             new_balances, new_gaps, _ = replay(reread(events, movement["id"], unit=unit), packs)
             if (
@@ -105,7 +121,7 @@ def entry_for(movement, packs, role="original", corrects=None):
     """Returns the line of the item's history that books or reverses this movement."""
     sign = -1 if role == "reversal" else 1
     size = sizes_on(movement["date"], packs)[movement["unit"]]
-    is_receipt = movement["kind"] == "receipt"
+    is_receipt = comes_in(movement)
     return movement | {
         "role": role,
         "corrects": corrects,
@@ -123,11 +139,21 @@ def check_rows(listed, expected):
         assert {name: row.get(name) for name in fields} == fields, (row, fields)
 
 
+def rebooked(events, packs, resized, unit):
+    return [
+        event for event in events
+        if event.get("unit") == unit
+        and sizes_on(event["date"], packs)[unit] != sizes_on(event["date"], resized)[unit]
+    ]
+
+
 def resize_refusal(events, packs, resized, unit, pieces, since):
     if unit not in sizes_on(since, packs):
         return "no_pack_size"
     if sizes_on(since, packs)[unit] == pieces:
         return "size_unchanged"
+    if any(is_closed(events, event) for event in rebooked(events, packs, resized, unit)):
+        return "books_closed"
     if summary(events, resized)["total_gap"] > summary(events, packs)["total_gap"]:
         return "contradicts_counts"
     balances = zip(replay(events, packs)[0], replay(events, resized)[0])
@@ -152,11 +178,7 @@ def try_resize(copies, item, events, packs, history, rng):
         assert replies == {409: shown}, (item, body, replies)
         return code
 
-    wrong = [
-        event for event in events
-        if event.get("unit") == unit
-        and sizes_on(event["date"], packs)[unit] != sizes_on(event["date"], resized)[unit]
-    ]
+    wrong = rebooked(events, packs, resized, unit)
     before, after = summary(events, packs), summary(events, resized)
     expected = body | {
         "pieces_before": sizes_on(since, packs)[unit],
@@ -184,10 +206,11 @@ def try_resize(copies, item, events, packs, history, rng):
     return "rebooked" if wrong else "saved"
 
 
-def check_item(copies, seed, outcomes):
+def check_item(copies, seed, outcomes, between=None):
     """Approves proposals until none is left, each on both copies at once. Returns how many.
 
-    Seeds from 40 on also try resizes in between, and add how those ended to `outcomes`.
+    Seeds from 40 on also try resizes in between, and add how those ended to `outcomes`. A
+    function that's passed as `between` may change the books in other ways.
     """
     client, rng, corrections = copies[0], random.Random(seed), []
     item_id = client.ok("/items", {"code": str(seed), "name": "screw"})["id"]
@@ -200,6 +223,8 @@ def check_item(copies, seed, outcomes):
 
     for count_id in replay(events, packs)[1]:
         while True:
+            if between:
+                between(item, events, packs, history, rng)
             if seed >= 40:
                 outcomes[try_resize(copies, item, events, packs, history, rng)] += 1
             before = standing(events, packs, count_id)
@@ -268,10 +293,11 @@ def check_rounding(client):
     assert client.ok(item + "/stock")["value"] * 100 == replay(events, PACKS)[2] == 151
 
 
-with server(0) as first, server(1) as second:
-    check_rounding(first)
-    resizes = Counter()
-    total = sum(check_item([first, second], seed, resizes) for seed in range(80))
-    assert total >= 80, f"only {total} corrections were tried"
-    assert len(resizes) == 6 and resizes["rebooked"] >= 20, f"too few resizes were tried: {resizes}"
-    print(f"{total} corrections and these resizes agreed with the model: {dict(resizes)}")
+if __name__ == "__main__":
+    with server(0) as first, server(1) as second:
+        check_rounding(first)
+        resizes = Counter()
+        total = sum(check_item([first, second], seed, resizes) for seed in range(80))
+        assert total >= 80, f"only {total} corrections were tried"
+        assert len(resizes) == 6 and resizes["rebooked"] >= 20, f"too few were tried: {resizes}"
+        print(f"{total} corrections and these resizes agreed: {dict(resizes)}")

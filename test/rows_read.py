@@ -42,6 +42,8 @@ def passes_for(path, body):
 with server():
     sql(FILL)
 
+# One box is corrected to a piece, and the 1,731 from 2005 on are resized to 99.
+GAP = 1_000_000 - (100 * ENTRIES - 99 - 1_731)
 count = f"/counts/{ENTRIES + 1}"
 requests = [
     ("/discrepancies", None),
@@ -52,8 +54,11 @@ requests = [
     (f"{count}/corrections", {"movement_id": 1, "unit": "piece", "pieces": 1}),
     (f"{count}/void", {}),
     ("/items/1/resizes", {"unit": "box", "pieces": 99, "valid_from": "2005-01-01"}),
+    (f"/counts/{ENTRIES + 2}/write-offs", {"gap": GAP, "reason": "Theft"}),
+    ("/write-offs/1/undo", {}),
+    ("/write-offs", None),
 ]
-for history in ("pack-sizes", "movements", "counts", "corrections", "resizes", "stock"):
+for history in ("pack-sizes", "movements", "counts", "corrections", "resizes", "write-offs", "stock"):
     requests.append((f"/items/1/{history}", None))
 
 measured = [(path, passes_for(path, body)) for path, body in requests]
