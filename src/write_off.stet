@@ -26,7 +26,7 @@ pub fn judge(books: Ledger, count: Count, request: Request) -> WriteOff {
 
   if is_written_off_from(books.movements, count) { fail Refusal.books_closed }
   if count.gap(ledger.balances(books.movements)) != request.gap { fail Refusal.gap_changed }
-  if not request.anyway and is_explained(books, count, request.gap) { fail Refusal.explained }
+  if not request.anyway and is_explained(books, count) { fail Refusal.explained }
 
   var booked = copy books.movements
   booked.insert(count.position, entry_for(count, request))
@@ -41,15 +41,9 @@ fn is_written_off_from(movements: [Movement], count: Count) -> Bool {
     or movements.any(movement => movement.written_off_at == count.id)
 }
 
-fn is_explained(books: Ledger, count: Count, gap: Gap) -> Bool {
+fn is_explained(books: Ledger, count: Count) -> Bool {
   var is_found = false
-  search.each_suspect(books, count, (at, readings) => {
-    movement = books.movements[at]
-    if readings.any(reading => movement.kind.signed(reading.pieces) - movement.change() == gap) {
-      is_found = true
-    }
-  })
-
+  search.each_suspect(books, count, is_exact: true, (_, _) => is_found = true)
   is_found
 }
 
