@@ -9,15 +9,19 @@
 // - An entry stands at the wrong size. `units.convert` and `resize.judge` have claims, and the
 //   database checks again whenever an entry or a pack size is written.
 // - A resize is saved in part. It's one transaction, and the database checks that it's whole.
+// - A write-off's count stops agreeing. `write_off.judge` is proved to close its gap, and `propose`
+//   and `resize.judge` to leave closed entries alone. The database checks that the count agrees,
+//   and then refuses any earlier entry, and to make that count void.
+// - A write-off or an undo is saved in part, or its record is changed. The database refuses that.
 // - An entry is changed, lost or reversed twice. The rules in database.stet refuse that.
 // - A count is changed or lost. Those rules only let a supervisor make it void, once.
 // - A correction changes the money, or has no approval. Those rules refuse that too.
-// - A clerk approves a correction or a resize. Booking one takes a Supervisor, and the database
-//   checks the role.
+// - A clerk approves a correction, a resize, a write-off or an undo. Booking one takes a
+//   Supervisor, and the database checks the role.
 // - A token that has been replaced saves something. Every write takes an `access.Writer`, which
 //   checks the token again in the transaction, and holds it until the commit.
-// - An approval or a resize reports another effect than it had. `propose` and `judge` are proved to
-//   give the exact values, and each `approve` to read the books after it takes the item's lock.
+// - One of those four reports another effect than it had. Each one's rule is proved to give the
+//   exact values, and its route to read the books after it takes the item's lock.
 
 import cores
 import keys
@@ -48,6 +52,17 @@ claim before movements.rebook(_, _, _, booked) inside db.change {
 // The same goes for a resize, whose books are those of the item that it rebooks.
 claim before movements.rebook_resized(_, _, item, booked, _) inside db.change {
   any stock.load(_, item_id) returned books { item_id == item.id and booked.is_true_of(books) }
+}
+
+// It goes for a write-off and an undo too.
+claim before movements.book_write_off(_, _, _, booked, _) inside db.change {
+  any stock.load_for_count(_, _) returned loaded { booked.is_true_of(loaded.0, loaded.1) }
+}
+
+claim before movements.reverse_write_off(_, _, item, undone) inside db.change {
+  any stock.load_movements(_, item_id) returned standing {
+    item_id == item.id and undone.is_true_of(standing)
+  }
 }
 
 fn add_routes(edit router: http.Router<access.Login>) {

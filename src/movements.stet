@@ -171,14 +171,14 @@ pub fn book_write_off(
   checked: WriteOff,
   write_off_id: Int,
 ) {
-  (count, request) = (checked.count, checked.request)
+  entry = checked.entry
   tx.execute("""
     insert into {access.movements_to_add(item)} (
       item_id, original_id, kind, date, booked_by, write_off_id,
       quantity, unit, pack_size, change, total_paid)
     values (
-      {item.id}, {count.id}, 'write_off', {count.date}, {supervisor.id}, {write_off_id},
-      {request.gap.abs()}, {units.piece}, 1, {request.gap}, {request.value})
+      {item.id}, {checked.count.id}, 'write_off', {entry.date}, {supervisor.id}, {write_off_id},
+      {entry.quantity}, {entry.unit}, 1, {entry.change()}, {entry.total_paid})
     """)
 }
 

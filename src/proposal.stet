@@ -90,6 +90,16 @@ pub fn propose(books: Ledger, count: Count, at: Size, unit: Str) -> Proposal {
   // Nobody is blamed for a count that was right, or for one that came before their entry.
   claim if succeeds { result.before.gap != 0 and at < count.position }
 
+  // A count in closed books keeps its gap, so one that was written off still agrees.
+  claim if succeeds {
+    every other in books.counts {
+      if ledger.is_closed(books.movements, other.position - 1) {
+        gap_of(reread(books.movements, at, result.conversion.pieces), other)
+          == gap_of(books.movements, other)
+      }
+    }
+  }
+
   // A store that has stock on its books is never left owing some.
   claim if succeeds and result.before.stock.pieces >= 0 { result.after.stock.pieces >= 0 }
 

@@ -112,6 +112,15 @@ pub fn judge(books: Ledger, size: PackSize) -> Resize {
   // Books that agreed with every count still do.
   claim if succeeds and result.before.total_gap == 0 { result.after.disagreeing_counts == 0 }
 
+  // A count in closed books keeps its gap, so one that was written off still agrees.
+  claim if succeeds {
+    every count in books.counts {
+      if ledger.is_closed(books.movements, count.position - 1) {
+        ledger.gap_of(resized(books, size), count) == ledger.gap_of(books.movements, count)
+      }
+    }
+  }
+
   // A store that has stock on its books is never left owing some.
   claim if succeeds and result.before.stock.pieces >= 0 { result.after.stock.pieces >= 0 }
 

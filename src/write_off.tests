@@ -132,3 +132,18 @@ test "only the latest write-off can be undone, and it's valued on the books as t
   expect undo(movements[..3], 2)?.value_change == 1.00
   expect undo(movements, 2)?.value_change == 1.20
 }
+
+test "a loss never adds value, a surplus never takes any, and an undo gives it back" (seed: u64) {
+  books = careless_books(seed)
+  for count in books.counts {
+    gap = Gap.of(count.gap(ledger.balances(books.movements))) else continue
+    request = if gap > 0 { surplus(gap, Money.units(Int(seed % 500))) } else { loss(gap) }
+    found = judge(books, count, Request { ..request, anyway: true })
+    change = found.after.stock.value - found.before.stock.value
+    expect if gap > 0 { change >= 0 } else { change <= 0 }
+
+    var booked = copy books.movements
+    booked.insert(count.position, found.entry)
+    expect undo(booked, count.position)?.value_change == -change
+  }
+}

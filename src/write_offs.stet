@@ -73,6 +73,21 @@ Answer is http.Reply {
 }
 
 fn approve(supervisor: Supervisor, edit tx: Tx, count_id: Int, new: NewWriteOff) -> Answer {
+  // The books are read under the lock of the count's item.
+  claim before stock.load_for_count(_, loaded) {
+    loaded == count_id and any counts.item_of(_, asked) returned item_id {
+      asked == count_id and access.lock_item(_, _, item_id) returned _
+    }
+  }
+
+  // What's saved is what was asked for, and a preview saves none of it.
+  claim before record(_, _, _, saved, _) {
+    saved.request.gap == new.gap
+      and saved.request.value == new.value
+      and saved.request.anyway == new.anyway
+      and not new.preview
+  }
+
   item = access.lock_item(edit tx, supervisor, counts.item_of(edit tx, count_id))
   if (new.gap > 0) != (new.value is not none) {
     fail error.bad_request("A surplus has a value, and a shortfall has none.", code: "bad_price")
@@ -190,6 +205,11 @@ fn record(
 }
 
 fn undo(supervisor: Supervisor, edit tx: Tx, id: Int) -> WriteOffView {
+  // The books are read under the item's lock.
+  claim before stock.load_movements(_, loaded) {
+    any access.lock_item(_, _, _) returned locked { locked.id == loaded }
+  }
+
   found = error.found(tx.find<StoredWriteOff>(access.write_offs(), id))
   item = access.lock_item(edit tx, supervisor, found.item_id)
 
