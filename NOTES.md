@@ -64,7 +64,7 @@ None.
 - A gap of over a billion can't be written off, even in parts. Write-offs and undos have no quota.
 - An item's other writes wait for a resize, a write-off, an undo or a preview, which takes a few
   seconds on the largest item.
-- A preview doesn't use up its idempotency key.
+- A preview doesn't use up its idempotency key. An undo has no preview, and ignores its body.
 - A unit's name has 1 to 40 lower-case letters, digits or hyphens.
 - Stock is valued first in, first out, in one currency. A receipt's price is the total on its
   invoice, so a correction changes how many pieces that money bought, and not the money.
@@ -80,5 +80,5 @@ None.
   one that's under way. A read that had already begun may still be answered.
 - There is one store, and everyone who's signed in can read all of it.
 - No other program is expected to write to the database. One could save a correction or a resize
-  that overdraws or misstates its effect, or an entry that the service can't load, such as a negative
-  price, after which that item's stock, proposals and resizes fail for good.
+  that overdraws, any record that misstates its effect, or an entry that the service can't load, such
+  as a negative price, after which that item's stock, proposals, resizes and write-offs fail for good.

@@ -5,6 +5,7 @@ HTTP service keeps receipts, issues, counts and pack sizes in Postgres. When a c
 the books, it reads each earlier movement in its other possible units, and ranks the single
 corrections that would explain the counts. A supervisor approves one, and sees what it does to the
 value of the stock. If it was the pack size that was wrong, a resize mends all of its entries at once.
+If the gap is real, a write-off books it and closes the books behind that count.
 
 ## Running it
 Build it with `stet build`. It needs an empty database on Postgres 14 or later, in `DATABASE_URL`.
@@ -55,9 +56,12 @@ admin all that a supervisor can. `ADMIN_TOKEN` signs in the first admin, who can
 | `GET /discrepancies` | clerk | Each item's latest count, if it disagrees |
 | `GET /counts/:id/proposals` | clerk | The ten best corrections, each with the books `before` and `after` |
 | `POST /counts/:id/corrections` | supervisor | A proposal's `movement_id`, `unit` and `pieces` |
-| `GET /items/:id/pack-sizes`, `movements`, `counts`, `corrections` or `resizes` | clerk | That history |
+| `POST /counts/:id/write-offs` | supervisor | `gap`, `reason`, a surplus's `value`, and optionally `anyway` and `preview` |
+| `POST /write-offs/:id/undo` | supervisor | Reverses it, and reopens the books |
+| `GET /write-offs` | clerk | The whole store's write-offs, undone ones included |
+| `GET /items/:id/pack-sizes`, `movements`, `counts`, `corrections`, `resizes` or `write-offs` | clerk | That history |
 
-A history or a list of items or accounts comes 100 at a time: pass its `next` as `?after=`. Send an
+A history or any other list comes 100 at a time: pass its `next` as `?after=`. Send an
 `Idempotency-Key` header to retry a write safely. A refusal has an `error`, and usually a `code`,
 such as `gap_not_shrunk`, `contradicts_counts` or `negative_balance`.
 
@@ -76,8 +80,33 @@ It's refused with 409 and the first of these that applies:
 | `over_quota` | The item would have over 50 sizes |
 | `too_many_entries` | It would rebook over 5,000 |
 | `too_many_pieces` | An entry would be over a billion pieces |
+| `books_closed` | It would rebook an entry that a write-off has closed |
 | `contradicts_counts` | The total gap of the item's counts would grow |
 | `negative_balance` | It would make a balance negative, or a negative one lower |
+
+## Writing off a gap
+A write-off books one entry of kind `write_off` for the count's whole gap, just before that count,
+which then agrees. A shortfall is valued like an issue, and a surplus like a receipt that cost its
+`value`. It may widen later gaps and take later balances below zero. The reply is a record with the
+books `before` and `after`, and the `value_change`. A preview works as for a resize.
+
+It's refused with 409 and the first of these that applies:
+
+| `code` | Why |
+|-|-|
+| `count_is_void` | The count is void |
+| `books_closed` | This count or a later one has a write-off that stands |
+| `gap_changed` | The count's gap isn't `gap` |
+| `explained` | A correction would close the gap exactly. `"anyway": true` overrides this |
+
+While it stands, the entries before its count are closed. A movement with an earlier date,
+correcting or resizing a closed entry, and voiding that count get `books_closed`. Closed entries
+aren't proposed, but are still evidence of what's usual. A write-off's own entry is never evidence,
+and can't be corrected.
+
+An undo books a reversal, whatever that does to gaps and balances, and reopens the books back to the
+previous write-off that stands. The record gains `undone_by`, `undone_at` and `undo_value_change`.
+It's refused with `already_undone`, or with `books_closed` if a later count's write-off stands.
 
 ## The score
 A gap is the pieces counted, less those on the books at the time. A proposal's `score` is at most
@@ -96,8 +125,9 @@ A gap is the pieces counted, less those on the books at the time. A proposal's `
 **Proved, for any books that the functions are given:**
 - A conversion multiplies the quantity by the unit's latest size that had begun on the date. It's
   refused only if there's no such size, or the result is over a billion pieces.
-- The rule in src/proposal.stet accepts a correction exactly when it converts in that way, shrinks
-  the count's gap, shrinks the total gap of all counts, and lowers no balance to below zero.
+- The rule in src/proposal.stet accepts a correction exactly when it converts in that way, is of an
+  entry that isn't closed, shrinks the count's gap, shrinks the total gap of all counts, and lowers no
+  balance to below zero.
 - The gaps, the stock and its value that the rule reports, before and after, are the true ones. It
   never corrects for a count that agrees, or blames a movement that came after the count.
 - Stock is valued to the cent, first in, first out, with each receipt's share rounded half to even.
@@ -105,13 +135,20 @@ A gap is the pieces counted, less those on the books at the time. A proposal's `
   just what was paid, and no correction changes that.
 - A count has at most ten proposals. Each is checked against that rule on every call, and its
   `value_change` is the value after less the value before. An empty list would meet these claims.
-- The rule in src/resize.stet accepts a resize exactly when none of the seven refusals applies. It
+- The rule in src/resize.stet accepts a resize exactly when none of the eight refusals applies. It
   picks just the movements in that unit and period, which leaves each movement with the size in force
   if it had that before. The gaps, the stock and its value that it reports are the true ones.
+- Neither a correction nor a resize changes the gap of a count that has only closed entries before it.
+- The rule in src/write_off.stet accepts a write-off only if the gap is the count's, and neither that
+  count nor a later one is written off. With `anyway`, it accepts every such one. The count then
+  agrees, the stock changes by the gap, and the figures that it reports are the true ones.
+- Its rule for an undo takes out an entry exactly when no later write-off stands, and reports the true
+  change in value.
 
 **Proved of an approval:** the correction that it passes on to be saved is the one that was asked
 for. The rule accepted it on books that were read in the same transaction, after the call that locks
-the item. The same is proved of a resize, and that a preview never reaches the code that saves one.
+the item. The same is proved of a resize and of a write-off's gap and value, and that a preview never
+reaches the code that saves one. An undo is also judged on books that were read after that call.
 
 **The proofs stop at SQL.** They don't show that the right rows were loaded, that the lock holds or
 that the right values were saved. They also say nothing about whether a call panics.
@@ -124,22 +161,29 @@ that the right values were saved. They also say nothing about whether a call pan
   one supervisor's name. They change only the unit or its size, and never the money or the reference.
 - A resize comes with its pack size, and with as many rebooked entries as it states.
 - An approval states the true gaps of a count of that item which isn't void, and the gap has shrunk.
+- A write-off or an undo comes with just its own entry, in a supervisor's name. Its record is never
+  deleted, and changes only by being undone, once.
+- A write-off's count agrees when it's saved. While it stands, that count isn't made void, and no
+  entry is added or reversed before it.
 
 The database doesn't work out stock values, the total gap or negative balances, so another program
 could get those wrong. The rules on approvals don't look back at corrections that were stored before
 they were added.
 
-**Only tested:** loading the books from SQL, the values that an approval or a resize saves and
-shows, which refusal a resize gets, that a pack size isn't added or removed under a reversed entry,
-that the search misses nothing, the scores and their order, the gaps in the lists of counts and
-discrepancies, who may call each route, that a replaced token saves nothing, that items are kept
-apart, and behavior under races, retries and crashes. If the search offered a reading that the rule
-refuses, the request would fail. The ranking has a slow model in src/ranking.tests, and
-src/database.tests sends the database forged rows. test/model.py compares two running copies with a
-slow model of the books. test/largest.py runs the largest item, whose search takes a second or two,
-test/largest_resize.py rebooks 5,000 entries in under ten seconds, and test/rows_read.py limits how
-many times over a request reads the books.
+**Only tested:** loading the books from SQL, the values that an approval, a resize, a write-off or
+an undo saves and shows, which refusal each gets, when a gap is `explained`, which entry an undo
+picks, that a pack size isn't added or removed under a reversed entry, that the search misses
+nothing, the scores and their order, the gaps in the lists of counts and discrepancies, who may call
+each route, that a replaced token saves nothing, that items are kept apart, and behavior under
+races, retries and crashes. If the search offered a reading that the rule refuses, the request would
+fail. The ranking has a slow model in src/ranking.tests, and src/database.tests sends the database
+forged rows. test/model.py compares two running copies with a slow model of the books, and
+test/model_write_offs.py adds write-offs to that. test/largest.py runs the largest item, whose
+search takes a few seconds. test/largest_resize.py rebooks 5,000 entries, and
+test/largest_write_off.py writes off a gap behind 100,000, each in under ten seconds.
+test/rows_read.py limits how many times over a request reads the books.
 
 ## The code
-units, ledger, proposal, search, ranking and resize in src/ are pure functions, and hold the rules.
-database has the tables, access says who may write to them, and the other modules are routes.
+units, ledger, proposal, search, ranking, resize and write_off in src/ are pure functions, and hold
+the rules. database has the tables, access says who may write to them, and the other modules are
+routes.
