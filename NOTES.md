@@ -30,7 +30,8 @@ None.
 - A count is evidence, and doesn't reset the books. Only movements and write-offs change stock.
 - An issue may take the books below zero. After twelve boxes are booked as twelve screws, the screws
   are still on the shelf and still get issued.
-- A correction may leave a balance negative that was negative already, as long as it doesn't lower it.
+- A correction may leave a balance negative that was negative already, as long as it doesn't lower
+  it.
 - A correction has to shrink both the gap of the count that was asked about and the total gap of all
   the item's counts. So a later loss can hide a true mistake, until that loss is booked.
 - Movements and counts are ordered by date, and within a date by when they were entered. Either may
@@ -55,12 +56,12 @@ None.
 - A resize that replaces a size keeps that size's id. Its record stays if the size is later removed.
 - A write-off's entry has the gap's size as its `quantity`, a surplus's `value` as its `total_paid`,
   and its count's id as its `place`. The reason is in its record alone.
-- `explained` looks at every correction, and not just the ten best, but never at a resize. A record's
-  `anyway` is what was sent, even if nothing explained the gap.
+- `explained` looks at every correction, and not just the ten best, but never at a resize. A
+  record's `anyway` is what was sent, even if nothing explained the gap.
 - A movement that would be refused for another reason gets that refusal, and not `books_closed`.
 - Writing off a count that's dated tomorrow closes today's books too.
-- A count in closed books that disagrees adds to the total gap until it's made void, or the books are
-  reopened.
+- A count in closed books that disagrees adds to the total gap until it's made void, or the books
+  are reopened.
 - A gap of over a billion can't be written off, even in parts. Write-offs and undos have no quota.
 - An item's other writes wait for a resize, a write-off, an undo or a preview, which takes a few
   seconds on the largest item.
@@ -80,5 +81,6 @@ None.
   one that's under way. A read that had already begun may still be answered.
 - There is one store, and everyone who's signed in can read all of it.
 - No other program is expected to write to the database. One could save a correction or a resize
-  that overdraws, any record that misstates its effect, or an entry that the service can't load, such
-  as a negative price, after which that item's stock, proposals, resizes and write-offs fail for good.
+  that overdraws, any record that misstates its effect, or an entry that the service can't load,
+  such as a negative price, after which that item's stock, proposals, resizes and write-offs fail
+  for good.

@@ -20,8 +20,8 @@
 //   Supervisor, and the database checks the role.
 // - A token that has been replaced saves something. Every write takes an `access.Writer`, which
 //   checks the token again in the transaction, and holds it until the commit.
-// - One of those four reports another effect than it had. Each one's rule is proved to give the
-//   exact values, and its route to read the books after it takes the item's lock.
+// - An approval, a resize, a write-off or an undo reports another effect than it had. Each one's
+//   rule is proved to give the exact values, and its route to lock the item before it reads.
 
 import cores
 import keys
