@@ -1,7 +1,9 @@
 # Notes
 
 ## Open questions
-None.
+- Should an entry in closed books be cancellable? The ticket for cancellations doesn't mention
+  write-offs. Cancelling such an entry would break rule 13, so it gets `books_closed` until the
+  write-off is undone. A write-off's own entry gets `not_cancellable`.
 
 ## Rules that must always hold
 1. No correction is proposed or approved unless it brings the books closer to the counts.
@@ -9,10 +11,12 @@ None.
 3. Every entry that stands has exactly the pack size that's in force on its date. A reversed entry
    and its reversal keep the size that they were booked with.
 4. No entry is ever changed or lost. A corrected or resized one stays beside its reversal and its
-   replacement, and an undone write-off beside its reversal.
+   replacement, and a cancelled one or an undone write-off beside its reversal.
 5. No entry is reversed twice, however many people approve it at once or retry.
-6. Nobody below a supervisor approves a correction or a resize, or makes or undoes a write-off.
-7. The effect that an approval, a resize, a write-off or an undo reports is the effect that it had.
+6. Nobody below a supervisor approves a correction or a resize, makes or undoes a write-off, or
+   cancels an entry.
+7. The effect that an approval, a resize, a write-off, an undo or a cancellation reports is the
+   effect that it had.
 8. A correction changes only the unit. Its reversal and its replacement keep the entry's money and
    reference, and are booked in the approver's name, with a record of the approval.
 9. No count is ever changed or lost. It can only be made void, by a supervisor.
@@ -25,6 +29,10 @@ None.
     that count is added or reversed, whatever is done at the same moment.
 14. A write-off or an undo is saved whole or not at all, in a supervisor's name. Its record is never
     lost, and changes only by being undone, once.
+15. Once an entry is cancelled, the stock, its value, the gaps and the proposals are as if it had
+    never been booked. It's never restored.
+16. A cancellation is saved whole or not at all, in a supervisor's name. Its record is never changed
+    or lost.
 
 ## Other rules that a user would notice
 - A count is evidence, and doesn't reset the books. Only movements and write-offs change stock.
@@ -37,10 +45,12 @@ None.
 - Movements and counts are ordered by date, and within a date by when they were entered. Either may
   be entered late, but not dated after tomorrow in UTC.
 - A reversal and a replacement have the original's date and place, so they change past gaps too.
-- A replacement can be corrected or resized in its turn. A reversal, a write-off, or an entry that's
-  been reversed, can't.
-- Only a movement's unit can be corrected. A wrong quantity or a duplicate needs an opposite
-  movement, and a wrong price can't be mended.
+- A replacement can be corrected, resized or cancelled in its turn. A reversal, a write-off, or an
+  entry that's been reversed, can't. Cancelling a replacement doesn't bring its original back.
+- Only a movement's unit can be corrected. A duplicate is cancelled, and an entry with a wrong
+  quantity or price is cancelled and booked anew. The new entry comes last on its date, and so after
+  any count of that date, even one that the cancelled entry came before.
+- A cancellation's reason is in its record alone. Its preview has no `reversal_id`.
 - An approval is judged on the books as they are at that moment, so its effect on value can differ
   from an older proposal's. It needn't be one of the ten best.
 - Of two proposals with the same score, the later movement comes first.
@@ -50,21 +60,21 @@ None.
   succeeds, and keeps the name of whoever did so first.
 - A pack size lasts until that unit's next one. Adding or removing one is refused if it would change
   the size in force for any entry, reversed or not.
-- Proposals never suggest a resize.
+- Proposals never suggest a resize or a cancellation.
 - A period with over 5,000 entries has to be resized in parts, from the latest date back. Each part
   is judged alone, and takes one of the item's 50 sizes. One date's entries can't be split.
 - A resize that replaces a size keeps that size's id. Its record stays if the size is later removed.
 - A write-off's entry has the gap's size as its `quantity`, a surplus's `value` as its `total_paid`,
   and its count's id as its `place`. The reason is in its record alone.
-- `explained` looks at every correction, and not just the ten best, but never at a resize. A
-  record's `anyway` is what was sent, even if nothing explained the gap.
+- `explained` looks at every correction, and not just the ten best, but never at a resize or a
+  cancellation. A record's `anyway` is what was sent, even if nothing explained the gap.
 - A movement that would be refused for another reason gets that refusal, and not `books_closed`.
 - Writing off a count that's dated tomorrow closes today's books too.
 - A count in closed books that disagrees adds to the total gap until it's made void, or the books
   are reopened.
 - A gap of over a billion can't be written off, even in parts. Write-offs and undos have no quota.
-- An item's other writes wait for a resize, a write-off, an undo or a preview, which takes a few
-  seconds on the largest item.
+- An item's other writes wait for a resize, a write-off, an undo, a cancellation or a preview, which
+  takes a few seconds on the largest item.
 - A preview doesn't use up its idempotency key. An undo has no preview, and ignores its body.
 - A unit's name has 1 to 40 lower-case letters, digits or hyphens.
 - Stock is valued first in, first out, in one currency. A receipt's price is the total on its
@@ -74,13 +84,14 @@ None.
   cent. The shares are then added, and the total is never rounded. Receive 2 pieces for 1.01, then 1
   for 1.01, and issue 1: the stock is worth 0.50 + 1.01 = 1.51, and not 1.52.
 - A movement is at most a billion pieces and a billion in money, and a count a trillion pieces. An
-  item may have 100,000 movements apart from corrections, resizes and write-offs, 10,000 counts that
-  aren't void, and 50 pack sizes. The 100,000 are for its whole life, and nothing frees them.
+  item may have 100,000 movements apart from reversals, replacements and write-offs, 10,000 counts
+  that aren't void, and 50 pack sizes. The 100,000 are for its whole life, and nothing frees them,
+  not even a cancellation.
 - An account's role can't be changed. To lock someone out, an admin replaces their token.
 - One account's writes take turns, unless they use ADMIN_TOKEN. Replacing its token waits for the
   one that's under way. A read that had already begun may still be answered.
 - There is one store, and everyone who's signed in can read all of it.
 - No other program is expected to write to the database. One could save a correction or a resize
   that overdraws, any record that misstates its effect, or an entry that the service can't load,
-  such as a negative price, after which that item's stock, proposals, resizes and write-offs fail
-  for good.
+  such as a negative price, after which that item's stock, proposals, resizes, write-offs and
+  cancellations fail for good.
