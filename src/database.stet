@@ -528,5 +528,83 @@ pub Migrations is db.Schema {
             and write_off.count_id = new.id)
         """,
     ),
+    db.step(
+      "create_cancellation",
+      """
+        create table cancellation (
+          id bigserial primary key,
+          item_id bigint not null references item,
+          movement_id bigint not null unique references movement,
+          reversal_id bigint not null references movement,
+          reason text not null,
+          total_gap_before bigint not null,
+          total_gap_after bigint not null,
+          disagreeing_before bigint not null,
+          disagreeing_after bigint not null,
+          stock_before bigint not null,
+          stock_after bigint not null,
+          value_before numeric(18, 2) not null,
+          value_after numeric(18, 2) not null,
+          approved_by bigint not null references account,
+          approved_at timestamptz not null default now());
+        create index cancellation_by_item on cancellation (item_id, id)
+        """,
+    ),
+    db_rules.on_update("cancellation_is_final", "cancellation", "false"),
+    db_rules.on_delete("cancellation_is_kept", "cancellation", "false"),
+    db_rules.on_insert(
+      "canceller_is_a_supervisor",
+      "cancellation",
+      "(select role from account where id = new.approved_by) in ('supervisor', 'admin')",
+    ),
+    db_rules.on_insert(
+      "cancellation_reverses_its_entry",
+      "cancellation",
+      """
+        exists (
+          select 1 from movement wrong, movement reversal
+          where wrong.item_id = new.item_id and wrong.id = new.movement_id
+            and reversal.item_id = new.item_id and reversal.id = new.reversal_id
+            and wrong.kind <> 'write_off' and reversal.booked_by = new.approved_by
+            and new.stock_after = new.stock_before - wrong.change
+            and (reversal.role, reversal.corrects, reversal.kind, reversal.date, reversal.place,
+                reversal.reference, reversal.quantity, reversal.total_paid, reversal.unit,
+                reversal.change)
+              is not distinct from ('reversal', wrong.id, wrong.kind, wrong.date, wrong.place,
+                wrong.reference, -wrong.quantity, -wrong.total_paid, wrong.unit, -wrong.change))
+        """,
+    ),
+    // These two keep a cancellation from sharing its reversal with a correction or a resize,
+    // whichever comes first. A resize already needs a reversal that's marked as its own.
+    db_rules.on_insert(
+      "cancellation_has_no_replacement",
+      "cancellation",
+      """
+        not exists (
+          select 1 from movement
+          where movement.item_id = new.item_id and movement.corrects = new.movement_id
+            and movement.role = 'replacement')
+        """,
+    ),
+    db_rules.on_insert(
+      "cancelled_entry_is_not_corrected",
+      "correction",
+      "not exists (select 1 from cancellation where cancellation.movement_id = new.movement_id)",
+    ),
+    // This takes over from `rebooked_by_its_approver`, and also allows a cancellation's reversal.
+    db_rules.on_insert(
+      "entry_rebooked_by_its_approver",
+      "movement",
+      """
+        new.role = 'original' or new.resize_id is not null or new.write_off_id is not null
+          or exists (
+            select 1 from correction
+            where correction.movement_id = new.corrects and correction.approved_by = new.booked_by)
+          or exists (
+            select 1 from cancellation
+            where cancellation.movement_id = new.corrects and cancellation.reversal_id = new.id)
+        """,
+    ),
+    db_rules.drop("rebooked_by_its_approver"),
   ]
 }

@@ -562,3 +562,105 @@ test "a write-off's record can't be deleted or changed, even as it's undone" {
   undo = if is_undone { right.undo() } else { [] }
   expect outcome_after([right.save(), undo], statements).contains(broken)
 }
+
+data Cancellation {
+  item_id: Int = 1,
+  movement_id: Int = 2,
+  reversal_id: Int = 6,
+  stock_change: Int = -12,
+  approved_by: Int = 3,
+}
+
+fn Cancellation.insert(self) -> sql.Statement {
+  """
+    insert into cancellation (
+      item_id, movement_id, reversal_id, reason, approved_by,
+      total_gap_before, total_gap_after, disagreeing_before, disagreeing_after,
+      stock_before, stock_after, value_before, value_after)
+    values (
+      {@item_id}, {@movement_id}, {@reversal_id}, 'twice', {@approved_by},
+      0, 0, 0, 0, 7, {7 + @stock_change}, 0, 0)
+    """
+}
+
+// Cancels entry 2 as the server would, but for what's passed.
+fn cancelling(
+  reversal: Entry = true_reversal,
+  record: Cancellation = Cancellation {},
+) -> List<sql.Statement> {
+  [reversal.insert(), record.insert()]
+}
+
+test "a true cancellation is accepted" { expect outcome_of(cancelling()) == "accepted" }
+
+test "half a cancellation is refused, and so is one that's in a clerk's name" {
+  by_clerk = cancelling(Entry { ..true_reversal, booked_by: 2 }, Cancellation { approved_by: 2 })
+  (statements, broken) = each<(List<sql.Statement>, Str)>(
+    ([true_reversal.insert()], "booked_by_its_approver"),
+    ([Cancellation { reversal_id: 2 }.insert()], "cancellation_reverses_its_entry"),
+    (by_clerk, "canceller_is_a_supervisor"),
+  )
+  expect outcome_of(statements).contains(broken)
+}
+
+test "a cancellation's reversal is the exact opposite of its entry, and its record agrees" {
+  reversals = altered(true_reversal)
+    + misplaced(true_reversal)
+    + [Entry { ..true_reversal, item_id: 2 }, Entry { ..true_reversal, booked_by: 1 }]
+  records = [Cancellation { item_id: 2 }, Cancellation { stock_change: 12 }]
+  statements = reversals.map(reversal => cancelling(reversal))
+    + records.map(forged => cancelling(record: forged))
+  expect outcome_of(statements[each(0..statements.size)])
+    .contains("cancellation_reverses_its_entry")
+}
+
+test "a reversal can't be cancelled, even by another with its own sign" {
+  again = Entry { ..true_reversal, id: 11, corrects: 6, total_paid: 60 }
+  record = Cancellation { movement_id: 6, reversal_id: 11, stock_change: 12 }
+  expect outcome_of(cancelling(again, record), cancelling())
+    .contains("cancellation_reverses_its_entry")
+}
+
+test "a saved cancellation can't be changed, deleted or repeated, and its entry isn't restored" {
+  (statements, broken) = each<(List<sql.Statement>, Str)>(
+    (["update cancellation set reason = 'lost'"], "cancellation_is_final"),
+    (["delete from cancellation"], "cancellation_is_kept"),
+    ([Cancellation {}.insert()], "cancellation_movement_id_key"),
+    ([true_replacement.insert()], "booked_by_its_approver"),
+    ([true_replacement.insert(), Approval {}.insert()], "cancelled_entry_is_not_corrected"),
+  )
+  expect outcome_of(statements, cancelling()).contains(broken)
+}
+
+test "a resize can't restore a cancelled entry" {
+  cancelled =
+    cancelling(Entry { ..resize_reversal, resize_id: none }, Cancellation { movement_id: 10 })
+  restored: List<sql.Statement> = [Resize {}.insert(), new_size(), resize_replacement.insert()]
+  expect outcome_of(restored, in_packs() + cancelled).contains("resize_changes_only_the_size")
+}
+
+test "a correction, a resize or an undo can't be passed off as a cancellation" {
+  corrected: List<sql.Statement> = [
+    true_reversal.insert(),
+    true_replacement.insert(),
+    Approval {}.insert(),
+  ]
+  (earlier, record, broken) = each<(List<List<sql.Statement>>, Cancellation, Str)>(
+    ([corrected], Cancellation {}, "cancellation_has_no_replacement"),
+    (
+      [in_packs() + resizing()],
+      Cancellation { movement_id: 10 },
+      "cancellation_has_no_replacement",
+    ),
+    (
+      [WriteOff {}.save(), WriteOff {}.undo()],
+      Cancellation { movement_id: 21, reversal_id: 31, stock_change: -1188 },
+      "cancellation_reverses_its_entry",
+    ),
+  )
+  expect outcome_after(earlier, [record.insert()]).contains(broken)
+}
+
+test "an entry in closed books can't be cancelled" {
+  expect outcome_of(cancelling(), WriteOff {}.save()).contains("closed_books_take_no_entry")
+}
