@@ -14,3 +14,4 @@ limits src/main.stet
   only src/corrections may use src/movements.rebook
   only src/resizes may use src/movements.rebook_resized
   only src/write_offs may use src/movements.book_write_off, src/movements.reverse_write_off
+  only src/cancellations may use src/movements.cancel

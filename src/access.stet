@@ -189,3 +189,17 @@ pub fn standing_write_offs(item_id: Int) -> sql.Rows<WriteOffs> {
 pub fn write_offs_for(_: Supervisor, item: LockedItem) -> sql.Writable<WriteOffs, sql.Everyone> {
   WriteOffs.rows().restrict_to("item_id = {item.id}")
 }
+
+pub type Cancellations {}
+Cancellations is tables.Shared { name = "cancellation" }
+
+pub fn cancellations(item_id: Int) -> sql.Rows<Cancellations> {
+  Cancellations.rows().where("item_id = {item_id}").read_only()
+}
+
+pub fn cancellations_for(
+  _: Supervisor,
+  item: LockedItem,
+) -> sql.Writable<Cancellations, sql.Everyone> {
+  Cancellations.rows().restrict_to("item_id = {item.id}")
+}

@@ -21,6 +21,9 @@ pub type Paging = owned.Wanted<100>
 // A date that Postgres can store. It has no year 0.
 pub type Day = Date where it.year >= 1
 
+// Why a supervisor wrote off a gap, or cancelled an entry.
+pub type Reason = Text where 1 <= it.char_count() <= 200
+
 // Tomorrow in UTC is allowed, since it's today somewhere.
 pub fn refuse_future(date: Date) {
   if date > time.date(Clock.now() + 24h) {

@@ -32,6 +32,7 @@ import server/db { Db, Tx }
 import server/http
 import ./access
 import ./accounts
+import ./cancellations
 import ./corrections
 import ./counts
 import ./database
@@ -76,6 +77,7 @@ fn add_routes(edit router: http.Router<access.Login>) {
   corrections.add_routes(edit router)
   resizes.add_routes(edit router)
   write_offs.add_routes(edit router)
+  cancellations.add_routes(edit router)
   router.health("/healthz", () => true)
 }
 

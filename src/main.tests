@@ -847,7 +847,7 @@ test "a box of 100 that was entered as 10 can be mended after it's been used" {
   })
 }
 
-// Returns what a resize or a write-off reports, in the order of its fields.
+// Returns what a resize, a write-off or a cancellation reports, in the order of its fields.
 fn effect_of(reply: Reply, own_fields: [Str] = ["pieces_before", "rebooked"]) -> Text {
   figures = ["total_gap", "disagreeing_counts", "stock.pieces", "stock.value"].map(field => {
     "{reply.json_at("before.{field}")} to {reply.json_at("after.{field}")}"
@@ -1495,6 +1495,87 @@ test "whatever fails, a retried undo is saved whole and once" {
   })
 }
 
+fn cancellation_of(movement_id: Int, reason: Str = "Entered twice") -> json.Writer {
+  json.object().put("movement_id", movement_id).put("reason", reason)
+}
+
+fn cancel(client: TestClient, movement_id: Int) -> Reply {
+  client.post("/items/1/cancellations", cancellation_of(movement_id).finish())
+}
+
+fn preview_cancelling(client: TestClient, movement_id: Int) -> Reply {
+  client.post("/items/1/cancellations", cancellation_of(movement_id).put("preview", true).finish())
+}
+
+// Entries 2 and 3 are one delivery, and count 4 finds it once.
+fn with_duplicate(scene: fn(Store)) {
+  with_ten_boxes(store => {
+    body = movement("receipt", "2026-02-01", 10, "box")
+      .put("total_paid", 80)
+      .put("reference", "DN-7")
+      .finish()
+    for _ in 0..2 { _ = store.clerk.post("/items/1/movements", body) }
+    expect store.count("2026-03-31", 2000).int_at("id") == 4
+    scene(store)
+  })
+}
+
+test "a preview shows what a cancellation would do, and of eight who then send it, one does that" {
+  with_duplicate(store => {
+    without = store.answers()
+    shown = preview_cancelling(store.supervisor, 3)
+    expect shown.status() == 200
+      and shown.body
+        == [
+          `{"movement_id":3,"reason":"Entered twice","before":`,
+          `{"total_gap":1000,"disagreeing_counts":1,"stock":{"pieces":3000,"value":210.00}},`,
+          `"after":{"total_gap":0,"disagreeing_counts":0,"stock":{"pieces":2000,"value":130.00}},`,
+          `"value_change":-80.00}`,
+        ].join("")
+    unexplained = cancellation_of(3, reason: "").finish()
+    expect store.supervisor.post("/items/1/cancellations", unexplained).status() == 400
+    expect cancel(store.clerk, 3).status() == 403
+    expect preview_cancelling(store.clerk, 3).status() == 403
+    expect store.answers() == without and store.stock() == shown.json_at("before.stock")
+
+    supervisors = List.filled_by(8, at => add_account("sam-{at}", :supervisor))
+    replies = tasks.map_index(8, at => cancel(supervisors[at], 3))
+    [saved] = replies.filter(reply => reply.status() == 201) else panic("just one is saved")
+    expect replies.count(reply => conflict_of(reply) == "not_cancellable") == 7
+    by = 4 + (replies.find_where(reply => reply.status() == 201) else panic("one is saved"))
+    expect saved.body
+      == `{"id":1,"movement_id":3,"reversal_id":5,`
+        + shown.body.trim_prefix(`{"movement_id":3,`).trim_suffix("}")
+        + ",\"approved_by\":{by},\"approved_at\":{saved.json_at("approved_at")}}"
+
+    listed = store.clerk.get("/items/1/movements")
+    expect columns(listed, ["id", "role", "is_reversed", "date", "place", "change", "total_paid"])
+      == [
+        "1 original false 2026-01-05 1 1000 50.00",
+        "2 original false 2026-02-01 2 1000 80.00",
+        "3 original true 2026-02-01 3 1000 80.00",
+        "5 reversal false 2026-02-01 3 -1000 -80.00",
+      ]
+    expect listed.text_at("items.3.reference") == "DN-7"
+      and listed.int_at("items.3.booked_by") == by
+    expect store.stock() == shown.json_at("after.stock")
+    expect store.clerk.get("/discrepancies").int_at("items.size") == 0
+    expect store.clerk.get("/items/1/cancellations").json_at("items") == "[{saved.body}]"
+  })
+}
+
+test "a wrong price is mended by cancelling the receipt and booking it anew" {
+  with_box_of(100, "2026-01-01", store => {
+    _ = store.receive("2026-01-05", 10, "box", 500)
+    _ = store.issue("2026-02-01", 300, "piece")
+    _ = store.count("2026-03-31", 700)
+    expect effect_of(cancel(store.supervisor, 1), [])
+      == "0 to 1000, 0 to 1, 700 to -300, 350.00 to 0.00, -350.00"
+    expect store.receive("2026-01-05", 10, "box", 50).status() == 201
+    expect store.gaps() == ["0"] and store.stock() == `{"pieces":700,"value":35.00}`
+  })
+}
+
 // Everyone works in one store, so a "customer" here is a shift: a person in each role, and an item
 // whose books have been through every kind of write.
 fn set_up_shift(name: Str) -> Customer {
@@ -1523,8 +1604,13 @@ fn set_up_shift(name: Str) -> Customer {
   expect approve(supervisor, count, wrong, "bag", 120).status() == 201
   _ = clerk.get("/counts/{count}/proposals")
   _ = clerk.post("{item}/movements", movement("issue", "2027-01-23", 1, "tin").finish())
+  shown = size_of("tin", 3, "2027-01-01").put("preview", true)
+  expect supervisor.post("{item}/resizes", shown.finish()).status() == 200
   resized = supervisor.post("{item}/resizes", size_of("tin", 4, "2027-01-01").finish())
   expect resized.int_at("rebooked") == 1
+
+  stray = clerk.post("{item}/movements", twin).int_at("id")
+  expect supervisor.post("{item}/cancellations", cancellation_of(stray).finish()).status() == 201
 
   // Opening stock is written off before the rest, so that those entries stay open.
   for on in 1..=3 {
@@ -1550,6 +1636,7 @@ fn set_up_shift(name: Str) -> Customer {
     never_changes: [
       ([clerk], "select id from correction"),
       ([clerk], "select id from resize"),
+      ([clerk], "select id from cancellation"),
       ([clerk], "select id, undone_by from write_off"),
       ([clerk], "select id from stock_count where voided_by is not null"),
     ],

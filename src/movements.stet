@@ -9,6 +9,7 @@ import server/row
 import server/row_ids { Id }
 import server/verbs { Verbs }
 import ./access { Clerk, LockedItem, Movements, Reader, Supervisor }
+import ./cancellation { Cancellation }
 import ./items { Paging }
 import ./ledger { Kind, Money, Price }
 import ./packs
@@ -115,20 +116,10 @@ pub fn rebook(
   item: LockedItem,
   checked: Proposal,
 ) -> (Int, Int) {
-  entries = access.movements_to_add(item)
   wrong = row.required(tx.find<Entry>(entries_of(item.id), checked.movement.id))
-  reversal_id = tx.execute_one<Int>("""
-    insert into {entries} (
-      role, item_id, corrects, original_id, kind, date, reference, booked_by,
-      quantity, unit, pack_size, change, total_paid)
-    values (
-      'reversal', {item.id}, {wrong.id}, {wrong.place}, {wrong.kind}, {wrong.date},
-      {wrong.reference}, {supervisor.id}, {-wrong.quantity}, {wrong.unit}, {wrong.pack_size},
-      {-wrong.change}, {wrong.total_paid.map(paid => -paid)})
-    returning id
-    """)
+  reversal_id = add_reversal(edit tx, supervisor, item, wrong)
   replacement_id = tx.execute_one<Int>("""
-    insert into {entries} (
+    insert into {access.movements_to_add(item)} (
       role, item_id, corrects, original_id, kind, date, reference, booked_by,
       quantity, unit, pack_size, change, total_paid)
     values (
@@ -138,7 +129,26 @@ pub fn rebook(
       {wrong.total_paid})
     returning id
     """)
-  (row.required(reversal_id), row.required(replacement_id))
+  (reversal_id, row.required(replacement_id))
+}
+
+// Adds the movement's reversal alone, and returns its id.
+pub fn cancel(edit tx: Tx, supervisor: Supervisor, item: LockedItem, checked: Cancellation) -> Int {
+  wrong = row.required(tx.find<Entry>(entries_of(item.id), checked.movement.id))
+  add_reversal(edit tx, supervisor, item, wrong)
+}
+
+fn add_reversal(edit tx: Tx, supervisor: Supervisor, item: LockedItem, wrong: Entry) -> Int {
+  row.required(tx.execute_one<Int>("""
+    insert into {access.movements_to_add(item)} (
+      role, item_id, corrects, original_id, kind, date, reference, booked_by,
+      quantity, unit, pack_size, change, total_paid)
+    values (
+      'reversal', {item.id}, {wrong.id}, {wrong.place}, {wrong.kind}, {wrong.date},
+      {wrong.reference}, {supervisor.id}, {-wrong.quantity}, {wrong.unit}, {wrong.pack_size},
+      {-wrong.change}, {wrong.total_paid.map(paid => -paid)})
+    returning id
+    """))
 }
 
 // Adds a reversal and a replacement for each movement that the resize covers.

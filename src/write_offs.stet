@@ -11,7 +11,7 @@ import server/row_ids
 import server/verbs { Verbs }
 import ./access { LockedItem, Reader, Supervisor }
 import ./counts
-import ./items { Paging }
+import ./items { Paging, Reason }
 import ./ledger { Money, Price, Stock, Summary }
 import ./movements
 import ./stock
@@ -26,8 +26,6 @@ pub fn add_routes(edit router: http.Router<access.Login>) {
   router.query("GET /items/:item_id/write-offs", list_for_item)
   router.read("GET /write-offs", list_all)
 }
-
-type Reason = Text where 1 <= it.char_count() <= 200
 
 // `gap` is what the supervisor was shown, in case the books have changed since.
 data NewWriteOff is Json {
