@@ -50,7 +50,8 @@
 - Only a movement's unit can be corrected. A duplicate is cancelled, and an entry with a wrong
   quantity or price is cancelled and booked anew. The new entry comes last on its date, and so after
   any count of that date, even one that the cancelled entry came before.
-- A cancellation's reason is in its record alone. Its preview has no `reversal_id`.
+- A cancellation's reason is in its record alone, and can't have a NUL. Its preview has no
+  `reversal_id`.
 - An approval is judged on the books as they are at that moment, so its effect on value can differ
   from an older proposal's. It needn't be one of the ten best.
 - Of two proposals with the same score, the later movement comes first.

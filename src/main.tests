@@ -1576,6 +1576,136 @@ test "a wrong price is mended by cancelling the receipt and booking it anew" {
   })
 }
 
+test "a cancelled issue is neither proposed nor resized" {
+  with_ten_boxes(store => {
+    for _ in 0..2 { _ = store.issue("2026-02-01", 2, "box") }
+    _ = store.count("2026-03-31", 800)
+    expect store.clerk.get("/counts/4/proposals").int_at("proposals.size") == 2
+    expect effect_of(cancel(store.supervisor, 3), [])
+      == "200 to 0, 1 to 0, 600 to 800, 30.00 to 40.00, 10.00"
+    expect store.gaps() == ["0"]
+    expect store.clerk.get("/counts/4/proposals").int_at("proposals.size") == 0
+
+    expect store.supervisor.post("/counts/4/void", "").status() == 204
+    expect resize(store.supervisor, "box", 50, "2026-01-01").int_at("rebooked") == 2
+    expect store.stock() == `{"pieces":400,"value":40.00}`
+    expect store.entries().last_items(2) == ["original -200", "reversal 200"]
+  })
+}
+
+test "a replacement can be cancelled, but not its original, a reversal or another item's entry" {
+  with_box_of(100, "2026-01-01", store => {
+    sue = store.supervisor
+    _ = store.receive("2026-02-20", 12, "piece", 60)
+    _ = store.count("2026-03-31", 1200)
+    expect approve(sue, 2, 1, "box", 1200).int_at("replacement_id") == 4
+    _ = sue.post("/items", `{"code":"M8","name":"M8 screw"}`)
+    receipt = movement("receipt", "2026-02-20", 12, "piece").put("total_paid", 60).finish()
+    expect sue.post("/items/2/movements", receipt).int_at("id") == 5
+
+    without = store.answers()
+    for id in [1, 3, 5, 2, 0, -1, Int.max_value()] {
+      expect conflict_of(cancel(sue, id)) == "not_cancellable"
+      expect conflict_of(preview_cancelling(sue, id)) == "not_cancellable"
+    }
+
+    expect store.answers() == without
+
+    saved = cancel(sue, 4)
+    expect effect_of(saved, []) == "0 to 1200, 0 to 1, 1200 to 0, 60.00 to 0.00, -60.00"
+    expect store.entries() == ["original 12", "reversal -12", "replacement 1200", "reversal -1200"]
+    expect conflict_of(cancel(sue, saved.int_at("reversal_id"))) == "not_cancellable"
+    expect conflict_of(approve(sue, 2, 4, "piece", 12)) == "not_correctable"
+    expect sue.delete("/items/1/pack-sizes/1").status() == 409
+    expect add_pack(sue, "box", 50, "2026-02-20").status() == 409
+  })
+}
+
+test "a cancelled entry is no evidence of what's usual" {
+  with_ten_boxes(store => {
+    _ = store.receive("2026-01-20", 40, "box", 800)
+    _ = store.receive("2026-02-20", 12, "piece", 60)
+    _ = store.count("2026-03-31", 2200)
+    expect effect_of(cancel(store.supervisor, 2), []).starts_with("2812 to 1188,")
+    found = store.clerk.get("/counts/4/proposals")
+    expect found.int_at("proposals.size") == 1 and found.int_at("proposals.0.movement_id") == 3
+    expect found.text_at("proposals.0.unit") == "box"
+    expect found.json_at("proposals.0.usual") == `{"pieces":1000,"price_per_piece":0.050000}`
+  })
+}
+
+test "an entry in closed books is only cancelled once they're reopened, and a write-off never" {
+  with_ten_boxes(store => {
+    sue = store.supervisor
+    _ = store.issue("2026-03-31", 300, "piece")
+    _ = store.count("2026-03-31", 640)
+    _ = store.issue("2026-03-31", 5, "piece")
+    expect write_off(sue, 3, request_for(-60)).status() == 201
+    expect [1, 2, 5].map(id => conflict_of(preview_cancelling(sue, id)))
+      == ["books_closed", "books_closed", "not_cancellable"]
+    expect [1, 2, 5, 4].map(id => conflict_of(cancel(sue, id)))
+      == ["books_closed", "books_closed", "not_cancellable", "201"]
+    expect store.gaps() == ["0"]
+
+    expect undo(sue, 1).status() == 200
+    expect [5, 7, 2].map(id => conflict_of(cancel(sue, id)))
+      == ["not_cancellable", "not_cancellable", "201"]
+    expect write_off(sue, 3, request_for(-360)).status() == 201
+    expect conflict_of(cancel(sue, 2)) == "not_cancellable"
+  })
+}
+
+test "a reversal takes its entry's side of a count on that date, and one booked anew comes last" {
+  with_ten_boxes(store => {
+    _ = store.count("2026-01-05", 1000)
+    expect cancel(store.supervisor, 1).int_at("after.total_gap") == 1000
+    _ = store.receive("2026-01-05", 10, "box", 55)
+    expect store.gaps() == ["1000"] and store.count("2026-01-05", 1000).int_at("gap") == 0
+  })
+}
+
+test "a cancellation changes only its own item, and is listed there by id" {
+  with_three_items(sue => {
+    issue = movement("issue", "2027-01-02", 1, "piece").finish()
+    late = sue.post("/items/2/movements", issue).int_at("id")
+    for id in [8, late] {
+      expect sue.post("/items/2/cancellations", cancellation_of(id).finish()).status() == 201
+    }
+
+    expect columns(sue.get("/discrepancies"), ["item_id", "gap"]) == ["1 900", "2 1000", "3 700"]
+    expect [1, 3].map(id => sue.get("/items/{id}/cancellations").int_at("items.size")) == [0, 0]
+    first = sue.get("/items/2/cancellations?limit=1")
+    rest = sue.get("/items/2/cancellations?after={first.text_at("next")}")
+    expect [first, rest].flat_map(page => columns(page, ["id", "movement_id"]))
+      == ["1 8", "2 {late}"]
+    expect sue.get("/items/4/cancellations").status() == 404
+    expect sue.post("/items/4/cancellations", cancellation_of(8).finish()).status() == 404
+  })
+}
+
+test "a cancellation needs a reason of up to 200 characters, even to be previewed" {
+  with_ten_boxes(store => {
+    (is_preview, longest) = (each(false, true), "é".repeat(200))
+    missing = json.object().put("movement_id", 1)
+    for body in [missing, cancellation_of(1, longest + "e"), cancellation_of(1, "a\0b")] {
+      refused = body.put("preview", is_preview).finish()
+      expect store.supervisor.post("/items/1/cancellations", refused).status() == 400
+    }
+
+    accepted = cancellation_of(1, longest).put("preview", is_preview).finish()
+    expect store.supervisor.post("/items/1/cancellations", accepted).text_at("reason") == longest
+  })
+}
+
+test "a cancellation's preview doesn't use up its idempotency key" {
+  with_duplicate(store => {
+    supervisor = store.supervisor.with_header("idempotency-key", "dn-7")
+    expect preview_cancelling(supervisor, 3).status() == 200
+    (saved, repeat) = (cancel(supervisor, 3), cancel(supervisor, 3))
+    expect (saved.status(), repeat.status()) == (201, 201) and repeat.body == saved.body
+  })
+}
+
 // Everyone works in one store, so a "customer" here is a shift: a person in each role, and an item
 // whose books have been through every kind of write.
 fn set_up_shift(name: Str) -> Customer {
