@@ -820,6 +820,7 @@ test "books from before the rules on approvals and counts can be corrected, resi
     late = admin().post("/items/1/counts", `{"date":"2027-01-22","pieces":590}`).int_at("id")
     expect write_off(admin(), late, request_for(-10)).json_at("value_change") == "-1.00"
     expect undo(admin(), 1).status() == 200
+    expect cancel(admin(), 8).int_at("after.stock.pieces") == 0
     expect refusal_of("update stock_count set pieces = 1").contains("count_is_only_made_void")
   })
 }
@@ -1703,6 +1704,96 @@ test "a cancellation's preview doesn't use up its idempotency key" {
     expect preview_cancelling(supervisor, 3).status() == 200
     (saved, repeat) = (cancel(supervisor, 3), cancel(supervisor, 3))
     expect (saved.status(), repeat.status()) == (201, 201) and repeat.body == saved.body
+  })
+}
+
+// Each of these would reverse entry 1, or close the books on it.
+fn rival(choice: Int) -> Reply {
+  match choice {
+    0 => approve(admin(), 2, 1, "piece", 10)
+    1 => resize(admin(), "box", 50, "2026-01-01")
+    else => write_off(admin(), 2, request_for(-980))
+  }
+}
+
+test "whatever races a cancellation, the entry is reversed at most once, and the report is true" {
+  with_ten_boxes(store => {
+    _ = store.count("2026-03-31", 20)
+    (choice, first) = (each(0..3), each(0, 1))
+    replies = tasks.map_index(2, task => {
+      if task == first { cancel(store.supervisor, 1) } else { rival(choice) }
+    })
+
+    (cancelled, other) = (replies[first], replies[1 - first])
+    if cancelled.status() == 201 {
+      expect conflict_of(other) == ["not_correctable", "201", "gap_changed"][choice]
+      expect store.entries() == ["original 1000", "reversal -1000"]
+      expect effect_of(cancelled, []) == "980 to 20, 1 to 1, 1000 to 0, 50.00 to 0.00, -50.00"
+    } else {
+      expect conflict_of(cancelled) == if choice == 2 { "books_closed" } else { "not_cancellable" }
+      expect other.status() == 201 and store.gaps() == [["10", "-480", "0"][choice]]
+      expect store.clerk.get("/items/1/cancellations").int_at("items.size") == 0
+    }
+  })
+}
+
+test "of two cancellations at once, the second starts from the books that the first left" {
+  with_duplicate(store => {
+    supervisors = [store.supervisor, admin()]
+    _ = tasks.map_index(2, at => cancel(supervisors[at], 2 + at))
+    expect columns(store.clerk.get("/items/1/cancellations"), [
+      "before.stock.value", "after.stock.value",
+    ]) == ["210.00 130.00", "130.00 50.00"]
+  })
+}
+
+test "whatever fails, a retried cancellation is saved whole and once" {
+  set_time_limit(5m)
+  with_duplicate(store => {
+    supervisor = store.supervisor.with_header("idempotency-key", "dn-7")
+    _ = simulate(() => cancel(supervisor, 3))
+
+    // It may still be under way, so both tables are read at one moment.
+    saved = test_db.rows("select (select count(*) from cancellation), count(*) from movement")
+    expect saved == [["0", "3"]] or saved == [["1", "4"]]
+    expect cancel(supervisor, 3).json_at("value_change") == "-80.00"
+    expect store.entries().size == 4
+    expect store.clerk.get("/items/1/cancellations").int_at("items.size") == 1
+  })
+}
+
+// Returns a count's proposals without their ids, which differ from one item to another.
+fn proposals_for(count_id: Int) -> List<Text> {
+  found = admin().get("/counts/{count_id}/proposals")
+  List.filled_by(found.int_at("proposals.size"), at => {
+    found.json_at("proposals.{at}").cut(',').1 else panic("it has more than an id")
+  })
+}
+
+test "once an entry is cancelled, an item reads like one that never had it" (
+  stray: Delivery,
+  deliveries: [Delivery; 6],
+) {
+  set_time_limit(5m)
+  with_box_of(10, "2026-01-01", store => {
+    _ = admin().post("/items", `{"code":"M8","name":"M8 screw"}`)
+    _ = admin().post("/items/2/pack-sizes", size_of("box", 10, "2026-01-01").finish())
+    (date, unit) = ("2026-01-0{stray.day}", if stray.is_in_boxes { "box" } else { "piece" })
+    booked = if stray.is_taken_out {
+      store.issue(date, stray.quantity, unit)
+    } else {
+      store.receive(date, stray.quantity, unit, 77)
+    }
+
+    // This count is so far off that any receipt in pieces is a suspect.
+    counts = ["/items/1", "/items/2"].map(item => {
+      keep_shelf(item, deliveries, _ => 10)
+      admin().post("{item}/counts", `{"date":"2026-01-09","pieces":1000}`).int_at("id")
+    })
+
+    expect cancel(store.supervisor, booked.int_at("id")).status() == 201
+    expect books_of("/items/1") == books_of("/items/2")
+    expect proposals_for(counts[0]) == proposals_for(counts[1])
   })
 }
 

@@ -9,6 +9,8 @@ from model import (
     allowed, check_item, check_rows, entry_for, is_closed, order_of, replay, reread, summary,
 )
 
+copies, records, outcomes = [], [], Counter()
+
 
 def on_both(path, body):
     with ThreadPoolExecutor() as pool:
@@ -114,9 +116,11 @@ def between(item, events, packs, history, rng):
         assert all(gaps[event["place"]] == 0 for event in events if event.get("kind") == "write_off")
 
 
-with server(0) as first, server(1) as second:
-    copies, records, outcomes, resizes = [first, second], [], Counter(), Counter()
-    corrections = sum(check_item(copies, seed, resizes, between) for seed in range(80, 120))
-    assert first.rows("/write-offs", 7) == records
-    print(f"{corrections} corrections, {dict(resizes)} and {dict(outcomes)} agreed with the model")
-    assert len(outcomes) == 11 and corrections >= 10 and resizes["books_closed"] >= 5
+if __name__ == "__main__":
+    with server(0) as first, server(1) as second:
+        copies += [first, second]
+        resizes = Counter()
+        corrections = sum(check_item(copies, seed, resizes, between) for seed in range(80, 120))
+        assert first.rows("/write-offs", 7) == records
+        print(f"{corrections} corrections, {dict(resizes)} and {dict(outcomes)} agreed")
+        assert len(outcomes) == 11 and corrections >= 10 and resizes["books_closed"] >= 5

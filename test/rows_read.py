@@ -57,6 +57,8 @@ requests = [
     (f"/counts/{ENTRIES + 2}/write-offs", {"gap": GAP, "reason": "Theft"}),
     ("/write-offs/1/undo", {}),
     ("/write-offs", None),
+    ("/items/1/cancellations", {"movement_id": 2, "reason": "Entered twice"}),
+    ("/items/1/cancellations", None),
 ]
 for history in ("pack-sizes", "movements", "counts", "corrections", "resizes", "write-offs", "stock"):
     requests.append((f"/items/1/{history}", None))

@@ -1,0 +1,63 @@
+#!/usr/bin/env python3
+"""Runs model.py's checks on books that also get cancellations, among write-offs and undos."""
+from collections import Counter, defaultdict
+
+from harness import server
+from model import check_item, check_rows, entry_for, is_closed, replay, reread, summary
+from model_write_offs import copies, on_both, try_undo, try_write_off
+
+records, outcomes = defaultdict(list), Counter()
+
+
+def refusal(events, entry):
+    if entry["role"] == "reversal" or entry["is_reversed"]:
+        return "reversed", "not_cancellable"
+    if entry["kind"] == "write_off":
+        return "write_off", "not_cancellable"
+    if is_closed(events, entry):
+        return "closed", "books_closed"
+    return None
+
+
+def try_cancellation(item, events, packs, history, rng):
+    """The model forgets a cancelled movement, and so goes on as if it had never been booked."""
+    entry = rng.choice(history)
+    path, body = item + "/cancellations", {"movement_id": entry["id"], "reason": "Entered twice"}
+    status, shown = copies[0].call(path, body | {"preview": True})
+    replies = on_both(path, body)
+    if refused := refusal(events, entry):
+        assert (status, shown["code"]) == (409, refused[1]), (path, body, shown)
+        assert replies == {409: shown}, (path, body, replies)
+        return refused[0]
+
+    before = summary(events, packs)
+    [wrong] = (event for event in events if event["id"] == entry["id"])
+    events.remove(wrong)
+    after = summary(events, packs)
+    change = after["stock"]["value"] - before["stock"]["value"]
+    expected = body | {"before": before, "after": after, "value_change": change}
+    assert (status, shown) == (200, expected), (path, shown, expected)
+    check_rows([replies[201]], [expected])
+    assert replies[409]["code"] == "not_cancellable"
+
+    reversal = entry_for(wrong | {"id": replies[201]["reversal_id"]}, packs, "reversal", wrong["id"])
+    history[:] = reread(history, wrong["id"], is_reversed=True) + [reversal]
+    records[item].append(replies[201])
+    return entry["role"]
+
+
+def between(item, events, packs, history, rng):
+    rng.choice([try_write_off, try_undo, try_undo])(item, events, packs, history, rng)
+    outcomes[try_cancellation(item, events, packs, history, rng)] += 1
+    gaps = replay(events, packs)[1]
+    assert all(gaps[event["place"]] == 0 for event in events if event.get("kind") == "write_off")
+
+
+with server(0) as first, server(1) as second:
+    copies += [first, second]
+    resizes = Counter()
+    corrections = sum(check_item(copies, seed, resizes, between) for seed in range(120, 150))
+    for item, saved in records.items():
+        assert first.rows(item + "/cancellations", 2) == saved
+    print(f"{corrections} corrections, {dict(resizes)} and {dict(outcomes)} agreed")
+    assert len(outcomes) == 5 and outcomes["original"] >= 30 and corrections >= 10
