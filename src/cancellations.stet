@@ -56,6 +56,16 @@ Answer is http.Reply {
 }
 
 fn approve(supervisor: Supervisor, edit tx: Tx, item_id: Int, new: NewCancellation) -> Answer {
+  // The books are read under the item's lock.
+  claim before stock.load(_, loaded) {
+    any access.lock_item(_, _, asked) returned locked { asked == item_id and locked.id == loaded }
+  }
+
+  // What's saved is what was asked for, and a preview saves none of it.
+  claim before record(_, _, _, saved, _) {
+    saved.movement.id == new.movement_id and not new.preview
+  }
+
   item = access.lock_item(edit tx, supervisor, item_id)
   books = stock.load(edit tx, item.id)
   checked = cancellation.judge(books, new.movement_id) catch Refusal(reason) {

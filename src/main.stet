@@ -9,19 +9,23 @@
 // - An entry stands at the wrong size. `units.convert` and `resize.judge` have claims, and the
 //   database checks again whenever an entry or a pack size is written.
 // - A resize is saved in part. It's one transaction, and the database checks that it's whole.
-// - A write-off's count stops agreeing. `write_off.judge` is proved to close its gap, and `propose`
-//   and `resize.judge` to leave closed entries alone. The database checks that the count agrees,
-//   and then refuses any earlier entry, and to make that count void.
-// - A write-off or an undo is saved in part, or its record is changed. The database refuses that.
+// - A write-off's count stops agreeing. `write_off.judge` is proved to close its gap, and
+//   `propose`, `resize.judge` and `cancellation.judge` to leave closed entries alone. The database
+//   checks that the count agrees, and then refuses any earlier entry, and to make that count void.
+// - A write-off, an undo or a cancellation is saved in part, or its record is changed. The database
+//   refuses that.
+// - A cancelled entry still affects the books, or is restored. stock.stet loads no reversed entry,
+//   and the database checks that its reversal is exact, and refuses it a replacement.
 // - An entry is changed, lost or reversed twice. The rules in database.stet refuse that.
 // - A count is changed or lost. Those rules only let a supervisor make it void, once.
 // - A correction changes the money, or has no approval. Those rules refuse that too.
-// - A clerk approves a correction, a resize, a write-off or an undo. Booking one takes a
-//   Supervisor, and the database checks the role.
+// - A clerk approves a correction, a resize, a write-off, an undo or a cancellation. Booking one
+//   takes a Supervisor, and the database checks the role.
 // - A token that has been replaced saves something. Every write takes an `access.Writer`, which
 //   checks the token again in the transaction, and holds it until the commit.
-// - An approval, a resize, a write-off or an undo reports another effect than it had. Each one's
-//   rule is proved to give the exact values, and its route to lock the item before it reads.
+// - An approval, a resize, a write-off, an undo or a cancellation reports another effect than it
+//   had. Each one's rule is proved to give the exact values, and its route to lock the item before
+//   it reads.
 
 import cores
 import keys
@@ -64,6 +68,11 @@ claim before movements.reverse_write_off(_, _, item, undone) inside db.change {
   any stock.load_movements(_, item_id) returned standing {
     item_id == item.id and undone.is_true_of(standing)
   }
+}
+
+// And for a cancellation.
+claim before movements.cancel(_, _, item, cancelled) inside db.change {
+  any stock.load(_, item_id) returned books { item_id == item.id and cancelled.is_true_of(books) }
 }
 
 fn add_routes(edit router: http.Router<access.Login>) {
