@@ -557,35 +557,27 @@ pub Migrations is db.Schema {
       "cancellation",
       "(select role from account where id = new.approved_by) in ('supervisor', 'admin')",
     ),
+    // The entry and its reversal are exact opposites, and there's no replacement. This names
+    // `movement` just once, since each mention slows every booking.
     db_rules.on_insert(
-      "cancellation_reverses_its_entry",
+      "cancellation_only_reverses_its_entry",
       "cancellation",
       """
-        exists (
-          select 1 from movement wrong, movement reversal
-          where wrong.item_id = new.item_id and wrong.id = new.movement_id
-            and reversal.item_id = new.item_id and reversal.id = new.reversal_id
-            and wrong.kind <> 'write_off' and reversal.booked_by = new.approved_by
-            and new.stock_after = new.stock_before - wrong.change
-            and (reversal.role, reversal.corrects, reversal.kind, reversal.date, reversal.place,
-                reversal.reference, reversal.quantity, reversal.total_paid, reversal.unit,
-                reversal.change)
-              is not distinct from ('reversal', wrong.id, wrong.kind, wrong.date, wrong.place,
-                wrong.reference, -wrong.quantity, -wrong.total_paid, wrong.unit, -wrong.change))
+        (select count(*) = 2
+            and count(distinct (entry.kind, entry.date, entry.place, entry.reference, entry.unit,
+              entry.pack_size, case when entry.id = new.movement_id
+                then (entry.quantity, entry.total_paid)
+                else (-entry.quantity, -entry.total_paid) end)) = 1
+            and bool_and(case when entry.id = new.movement_id
+              then entry.kind <> 'write_off' and new.stock_after = new.stock_before - entry.change
+              else (entry.id, entry.role, entry.booked_by)
+                = (new.reversal_id, 'reversal', new.approved_by) end)
+          from movement entry
+          where entry.item_id = new.item_id
+            and (entry.id = new.movement_id or entry.corrects = new.movement_id))
         """,
     ),
-    // These two keep a cancellation from sharing its reversal with a correction or a resize,
-    // whichever comes first. A resize already needs a reversal that's marked as its own.
-    db_rules.on_insert(
-      "cancellation_has_no_replacement",
-      "cancellation",
-      """
-        not exists (
-          select 1 from movement
-          where movement.item_id = new.item_id and movement.corrects = new.movement_id
-            and movement.role = 'replacement')
-        """,
-    ),
+    // A resize can't give it a replacement either, since that needs a reversal of its own.
     db_rules.on_insert(
       "cancelled_entry_is_not_corrected",
       "correction",

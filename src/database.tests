@@ -597,28 +597,31 @@ test "half a cancellation is refused, and so is one that's in a clerk's name" {
   by_clerk = cancelling(Entry { ..true_reversal, booked_by: 2 }, Cancellation { approved_by: 2 })
   (statements, broken) = each<(List<sql.Statement>, Str)>(
     ([true_reversal.insert()], "booked_by_its_approver"),
-    ([Cancellation { reversal_id: 2 }.insert()], "cancellation_reverses_its_entry"),
+    ([Cancellation { reversal_id: 2 }.insert()], "cancellation_only_reverses_its_entry"),
     (by_clerk, "canceller_is_a_supervisor"),
   )
   expect outcome_of(statements).contains(broken)
 }
 
 test "a cancellation's reversal is the exact opposite of its entry, and its record agrees" {
-  reversals = altered(true_reversal)
-    + misplaced(true_reversal)
-    + [Entry { ..true_reversal, item_id: 2 }, Entry { ..true_reversal, booked_by: 1 }]
+  reversals = altered(true_reversal) + misplaced(true_reversal) + [
+    Entry { ..true_reversal, unit: "each" },
+    Entry { ..true_reversal, pack_size: 2 },
+    Entry { ..true_reversal, item_id: 2 },
+    Entry { ..true_reversal, booked_by: 1 },
+  ]
   records = [Cancellation { item_id: 2 }, Cancellation { stock_change: 12 }]
   statements = reversals.map(reversal => cancelling(reversal))
     + records.map(forged => cancelling(record: forged))
   expect outcome_of(statements[each(0..statements.size)])
-    .contains("cancellation_reverses_its_entry")
+    .contains("cancellation_only_reverses_its_entry")
 }
 
 test "a reversal can't be cancelled, even by another with its own sign" {
   again = Entry { ..true_reversal, id: 11, corrects: 6, total_paid: 60 }
   record = Cancellation { movement_id: 6, reversal_id: 11, stock_change: 12 }
   expect outcome_of(cancelling(again, record), cancelling())
-    .contains("cancellation_reverses_its_entry")
+    .contains("cancellation_only_reverses_its_entry")
 }
 
 test "a saved cancellation can't be changed, deleted or repeated, and its entry isn't restored" {
@@ -645,20 +648,13 @@ test "a correction, a resize or an undo can't be passed off as a cancellation" {
     true_replacement.insert(),
     Approval {}.insert(),
   ]
-  (earlier, record, broken) = each<(List<List<sql.Statement>>, Cancellation, Str)>(
-    ([corrected], Cancellation {}, "cancellation_has_no_replacement"),
-    (
-      [in_packs() + resizing()],
-      Cancellation { movement_id: 10 },
-      "cancellation_has_no_replacement",
-    ),
-    (
-      [WriteOff {}.save(), WriteOff {}.undo()],
-      Cancellation { movement_id: 21, reversal_id: 31, stock_change: -1188 },
-      "cancellation_reverses_its_entry",
-    ),
+  undone = Cancellation { movement_id: 21, reversal_id: 31, stock_change: -1188 }
+  (earlier, record) = each<(List<List<sql.Statement>>, Cancellation)>(
+    ([corrected], Cancellation {}),
+    ([in_packs() + resizing()], Cancellation { movement_id: 10 }),
+    ([WriteOff {}.save(), WriteOff {}.undo()], undone),
   )
-  expect outcome_after(earlier, [record.insert()]).contains(broken)
+  expect outcome_after(earlier, [record.insert()]).contains("cancellation_only_reverses_its_entry")
 }
 
 test "an entry in closed books can't be cancelled" {
