@@ -178,7 +178,7 @@ each route, that a replaced token saves nothing, that items are kept apart, and 
 races, retries and crashes. If the search offered a reading that the rule refuses, the request would
 fail. The ranking has a slow model in src/ranking.tests, and src/database.tests sends the database
 forged rows. test/model.py compares two running copies with a slow model of the books, and
-test/model_write_offs.py adds write-offs to that. test/largest.py runs the largest item, whose
+test/model_write_offs.py adds write-offs to that. slow/largest.py runs the largest item, whose
 search takes a few seconds. test/largest_resize.py rebooks 5,000 entries, and
 test/largest_write_off.py writes off a gap behind 100,000, each in under ten seconds.
 test/rows_read.py limits how many times over a request reads the books.

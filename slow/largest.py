@@ -1,5 +1,9 @@
 #!/usr/bin/env python3
-"""Runs each route on the largest item: 100,000 movements, 10,000 counts and 50 pack sizes."""
+"""Runs each route on the largest item: 100,000 movements, 10,000 counts and 50 pack sizes.
+
+It takes over a minute, so the gate leaves it out. To run it:
+    cp slow/largest.py test/ && stet test --scripts --only largest.py; rm test/largest.py
+"""
 import time
 
 from harness import server, sql
@@ -84,3 +88,12 @@ with server() as client:
     assert undone["undo_value_change"] == -saved["value_change"]
     for listed in ("/items/2/write-offs", "/write-offs"):
         assert expect(200, listed)["items"][-1] == undone
+
+    # The corrected entry's replacement is cancelled, in the books that the undo reopened.
+    [corrected] = client.ok("/items/2/corrections")["items"]
+    stray = {"movement_id": corrected["replacement_id"], "reason": "Never delivered"}
+    shown = expect(200, "/items/2/cancellations", stray | {"preview": True})
+    saved = expect(201, "/items/2/cancellations", stray)
+    assert shown.items() <= saved.items()
+    assert expect(200, "/items/2/stock") == saved["after"]["stock"]
+    assert expect(200, "/items/2/cancellations")["items"] == [saved]
