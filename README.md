@@ -5,7 +5,8 @@ HTTP service keeps receipts, issues, counts and pack sizes in Postgres. When a c
 the books, it reads each earlier movement in its other possible units, and ranks the single
 corrections that would explain the counts. A supervisor approves one, and sees what it does to the
 value of the stock. If it was the pack size that was wrong, a resize mends all of its entries at once.
-If the gap is real, a write-off books it and closes the books behind that count.
+If the gap is real, a write-off books it and closes the books behind that count. An entry that
+should never have been booked can be cancelled.
 
 ## Running it
 Build it with `stet build`. It needs an empty database on Postgres 14 or later, in `DATABASE_URL`.
@@ -50,6 +51,7 @@ admin all that a supervisor can. `ADMIN_TOKEN` signs in the first admin, who can
 | `DELETE /items/:id/pack-sizes/:id` | supervisor | |
 | `POST /items/:id/resizes` | supervisor | `unit`, `pieces`, `valid_from`, and optionally `preview` |
 | `POST /items/:id/movements` | clerk | `kind` (`receipt` or `issue`), `date`, `quantity`, `unit` (`piece` or a pack), a receipt's `total_paid`, and optionally a `reference` |
+| `POST /items/:id/cancellations` | supervisor | `movement_id`, `reason`, and optionally `preview` |
 | `POST /items/:id/counts` | clerk | `date`, `pieces` |
 | `POST /counts/:id/void` | supervisor | Sets a miscount aside |
 | `GET /items/:id/stock` | clerk | The pieces on the books, and their value |
@@ -59,7 +61,7 @@ admin all that a supervisor can. `ADMIN_TOKEN` signs in the first admin, who can
 | `POST /counts/:id/write-offs` | supervisor | `gap`, `reason`, a surplus's `value`, and optionally `anyway` and `preview` |
 | `POST /write-offs/:id/undo` | supervisor | Reverses it, and reopens the books |
 | `GET /write-offs` | clerk | The whole store's write-offs, undone ones included |
-| `GET /items/:id/pack-sizes`, `movements`, `counts`, `corrections`, `resizes` or `write-offs` | clerk | That history |
+| `GET /items/:id/pack-sizes`, `movements`, `counts`, `corrections`, `resizes`, `write-offs` or `cancellations` | clerk | That history |
 
 A history or any other list comes 100 at a time: pass its `next` as `?after=`. Send an
 `Idempotency-Key` header to retry a write safely. A refusal has an `error`, and usually a `code`,
@@ -100,13 +102,29 @@ It's refused with 409 and the first of these that applies:
 | `explained` | A correction would close the gap exactly. `"anyway": true` overrides this |
 
 While it stands, the entries before its count are closed. A movement with an earlier date,
-correcting or resizing a closed entry, and voiding that count get `books_closed`. Closed entries
-aren't proposed, but are still evidence of what's usual. A write-off's own entry is never evidence,
-and can't be corrected.
+correcting, resizing or cancelling a closed entry, and voiding that count get `books_closed`. Closed
+entries aren't proposed, but are still evidence of what's usual. A write-off's own entry is never
+evidence, and can't be corrected or cancelled.
 
 An undo books a reversal, whatever that does to gaps and balances, and reopens the books back to the
 previous write-off that stands. The record gains `undone_by`, `undone_at` and `undo_value_change`.
 It's refused with `already_undone`, or with `books_closed` if a later count's write-off stands.
+
+## Cancelling an entry
+A cancellation books a reversal of a receipt or an issue, with no replacement. The stock, its value,
+the gaps and the proposals are then as if that entry had never been booked. It needs no count, and
+may widen a gap or take a balance below zero. The reply is a record with the `reversal_id`, the books
+`before` and `after`, and the `value_change`. A preview works as for a resize.
+
+It's refused with 409 and the first of these that applies:
+
+| `code` | Why |
+|-|-|
+| `not_cancellable` | It's a reversal, has been reversed, is a write-off's entry, or isn't an entry of this item |
+| `books_closed` | A write-off has closed that entry |
+
+A cancelled entry stays listed beside its reversal, and can't be restored, only booked anew. It still
+counts towards the item's 100,000 movements, and stops a pack size being added or removed under it.
 
 ## The score
 A gap is the pieces counted, less those on the books at the time. A proposal's `score` is at most
@@ -138,7 +156,12 @@ A gap is the pieces counted, less those on the books at the time. A proposal's `
 - The rule in src/resize.stet accepts a resize exactly when none of the eight refusals applies. It
   picks just the movements in that unit and period, which leaves each movement with the size in force
   if it had that before. The gaps, the stock and its value that it reports are the true ones.
-- Neither a correction nor a resize changes the gap of a count that has only closed entries before it.
+- The rule in src/cancellation.stet accepts a cancellation exactly when that entry is in the books
+  and isn't closed or a write-off. The gaps, the stock and its value that it reports are the true
+  ones, with that entry and without it. The stock changes by just its pieces, and while nothing has
+  been issued, the value by just its price.
+- No correction, resize or cancellation changes the gap of a count that has only closed entries
+  before it.
 - The rule in src/write_off.stet accepts a write-off only if the gap is the count's, and neither that
   count nor a later one is written off. With `anyway`, it accepts every such one. The count then
   agrees, the stock changes by the gap, and the figures that it reports are the true ones.
@@ -147,15 +170,16 @@ A gap is the pieces counted, less those on the books at the time. A proposal's `
 
 **Proved of an approval:** the correction that it passes on to be saved is the one that was asked
 for. The rule accepted it on books that were read in the same transaction, after the call that locks
-the item. The same is proved of a resize and of a write-off's gap and value, and that a preview never
-reaches the code that saves one. An undo is also judged on books that were read after that call.
+the item. The same is proved of a resize, of a write-off's gap and value, and of the entry that's
+cancelled, and that a preview never reaches the code that saves one. An undo is also judged on books
+that were read after that call.
 
 **The proofs stop at SQL.** They don't show that the right rows were loaded, that the lock holds or
 that the right values were saved. They also say nothing about whether a call panics.
 
 **Checked at run time, by the database, whoever writes to it:**
-- An entry, a count, an approval or a resize is never changed or deleted, except that a count can be
-  made void once, in a supervisor's name.
+- An entry, a count, an approval, a resize or a cancellation is never changed or deleted, except that
+  a count can be made void once, in a supervisor's name.
 - Every entry that stands has the pack size that's in force on its date.
 - A reversal, its replacement and their approval or resize come together, once for an entry, and in
   one supervisor's name. They change only the unit or its size, and never the money or the reference.
@@ -165,25 +189,30 @@ that the right values were saved. They also say nothing about whether a call pan
   deleted, and changes only by being undone, once.
 - A write-off's count agrees when it's saved. While it stands, that count isn't made void, and no
   entry is added or reversed before it.
+- A cancellation comes with its entry's exact reversal, in one supervisor's name, and its stock
+  changes by that entry's pieces. That entry never gets a replacement.
 
 The database doesn't work out stock values, the total gap or negative balances, so another program
 could get those wrong. The rules on approvals don't look back at corrections that were stored before
 they were added.
 
-**Only tested:** loading the books from SQL, the values that an approval, a resize, a write-off or
-an undo saves and shows, which refusal each gets, when a gap is `explained`, which entry an undo
-picks, that a pack size isn't added or removed under a reversed entry, that the search misses
-nothing, the scores and their order, the gaps in the lists of counts and discrepancies, who may call
-each route, that a replaced token saves nothing, that items are kept apart, and behavior under
-races, retries and crashes. If the search offered a reading that the rule refuses, the request would
-fail. The ranking has a slow model in src/ranking.tests, and src/database.tests sends the database
-forged rows. test/model.py compares two running copies with a slow model of the books, and
-test/model_write_offs.py adds write-offs to that. slow/largest.py runs the largest item, whose
-search takes a few seconds. test/largest_resize.py rebooks 5,000 entries, and
-test/largest_write_off.py writes off a gap behind 100,000, each in under ten seconds.
-test/rows_read.py limits how many times over a request reads the books.
+**Only tested:** loading the books from SQL, which is what leaves a reversed or cancelled entry out
+of them, the values that an approval, a resize, a write-off, an undo or a cancellation saves and
+shows, which refusal each gets, when a gap is `explained`, which entry an undo picks, that a pack
+size isn't added or removed under a reversed entry, that the search misses nothing, the scores and
+their order, the gaps in the lists of counts and discrepancies, who may call each route, that a
+replaced token saves nothing, that items are kept apart, and behavior under races, retries and
+crashes. If the search offered a reading that the rule refuses, the request would fail.
+
+The ranking has a slow model in src/ranking.tests, and src/database.tests sends the database forged
+rows. test/model.py compares two running copies with a slow model of the books, and
+test/model_write_offs.py and test/model_cancellations.py add those to it. slow/largest.py, which is
+run by hand, tries the largest item, whose search takes a few seconds. test/largest_resize.py rebooks
+5,000 entries, test/largest_write_off.py writes off a gap behind 100,000, and
+test/largest_cancellation.py cancels one of 100,000, each in under ten seconds. test/rows_read.py
+limits how many times over a request reads the books.
 
 ## The code
-units, ledger, proposal, search, ranking, resize and write_off in src/ are pure functions, and hold
-the rules. database has the tables, access says who may write to them, and the other modules are
-routes.
+units, ledger, proposal, search, ranking, resize, write_off and cancellation in src/ are pure
+functions, and hold the rules. database has the tables, access says who may write to them, and the
+other modules are routes.
