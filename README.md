@@ -140,42 +140,42 @@ A gap is the pieces counted, less those on the books at the time. A proposal's `
 "Usual" is the median of the ten movements of that kind before it and the ten after.
 
 ## What's proved, and what isn't
-**Proved, for any books that the functions are given:**
+**Proved of the rules, for any books that they're given:**
 - A conversion multiplies the quantity by the unit's latest size that had begun on the date. It's
   refused only if there's no such size, or the result is over a billion pieces.
-- The rule in src/proposal.stet accepts a correction exactly when it converts in that way, is of an
-  entry that isn't closed, shrinks the count's gap, shrinks the total gap of all counts, and lowers no
-  balance to below zero.
-- The gaps, the stock and its value that the rule reports, before and after, are the true ones. It
-  never corrects for a count that agrees, or blames a movement that came after the count.
 - Stock is valued to the cent, first in, first out, with each receipt's share rounded half to even.
-  It's never worth less than zero or more than was paid. While nothing has been issued it's worth
-  just what was paid, and no correction changes that.
-- A count has at most ten proposals. Each is checked against that rule on every call, and its
-  `value_change` is the value after less the value before. An empty list would meet these claims.
-- The rule in src/resize.stet accepts a resize exactly when none of the eight refusals applies. It
-  picks just the movements in that unit and period, which leaves each movement with the size in force
-  if it had that before. The gaps, the stock and its value that it reports are the true ones.
-- The rule in src/cancellation.stet accepts a cancellation exactly when that entry is in the books
-  and isn't closed or a write-off. The gaps, the stock and its value that it reports are the true
-  ones, with that entry and without it. The stock changes by just its pieces, and while nothing has
-  been issued, the value by just its price.
+  It's never worth less than zero or more than was paid. While nothing has been issued, it's worth
+  just what was paid.
+- A correction is accepted exactly when the entry isn't closed, its quantity converts to the new unit,
+  the count's gap and the total gap both shrink, and no balance turns negative or, if it's negative,
+  falls. So it never blames a movement that came after the count, or is made for a count that agrees.
+- A count has at most ten proposals, and each is checked against that rule on every call. Its
+  `value_change` is the value after less the value before. That any are found is only tested.
+- A resize is accepted exactly when none of its eight refusals applies. It picks just the movements
+  in that unit and period. If every movement had the size in force before, every one still does.
+- A write-off is accepted only if its gap is the count's, and neither that count nor a later one is
+  written off. With `anyway`, that's enough. The count then agrees, and the stock changes by the gap.
+- A write-off that stands can be undone exactly when no later one stands. The change in value that's
+  worked out for that is the true one.
+- A cancellation is accepted exactly when the entry is in the books, and isn't closed or a write-off.
+  The stock changes by just its pieces. While nothing has been issued, the value changes by just its
+  price.
+- For a correction, a resize, a write-off or a cancellation, the gaps, the stock and its value that
+  are worked out, before and after, are the true ones.
 - No correction, resize or cancellation changes the gap of a count that has only closed entries
   before it.
-- The rule in src/write_off.stet accepts a write-off only if the gap is the count's, and neither that
-  count nor a later one is written off. With `anyway`, it accepts every such one. The count then
-  agrees, the stock changes by the gap, and the figures that it reports are the true ones.
-- Its rule for an undo takes out an entry exactly when no later write-off stands, and reports the true
-  change in value.
 
-**Proved of an approval:** the correction that it passes on to be saved is the one that was asked
-for. The rule accepted it on books that were read in the same transaction, after the call that locks
-the item. The same is proved of a resize, of a write-off's gap and value, and of the entry that's
-cancelled, and that a preview never reaches the code that saves one. An undo is also judged on books
-that were read after that call.
+**Proved of the routes:**
+- A correction, a resize, a write-off, an undo or a cancellation goes on to be saved only if its rule
+  accepted it. The books that it was judged on were read in the same transaction, after the call that
+  locks the item.
+- What goes on to be saved is what was asked for: a correction's entry, unit and pieces, a resize's
+  unit, size and date, a write-off's gap and value, or the entry to cancel. That a correction or a
+  write-off is for the count that was named, or an undo for that write-off, is only tested.
+- A preview never reaches the code that saves a resize, a write-off or a cancellation.
 
-**The proofs stop at SQL.** They don't show that the right rows were loaded, that the lock holds or
-that the right values were saved. They also say nothing about whether a call panics.
+**The proofs stop at SQL.** They don't show that the right rows were loaded in the right order, that
+the lock holds or that the right values were saved. Nor do they show that a call never panics.
 
 **Checked at run time, by the database, whoever writes to it:**
 - An entry, a count, an approval, a resize or a cancellation is never changed or deleted, except that
@@ -196,13 +196,17 @@ The database doesn't work out stock values, the total gap or negative balances, 
 could get those wrong. The rules on approvals don't look back at corrections that were stored before
 they were added.
 
-**Only tested:** loading the books from SQL, which is what leaves a reversed or cancelled entry out
-of them, the values that an approval, a resize, a write-off, an undo or a cancellation saves and
-shows, which refusal each gets, when a gap is `explained`, which entry an undo picks, that a pack
-size isn't added or removed under a reversed entry, that the search misses nothing, the scores and
-their order, the gaps in the lists of counts and discrepancies, who may call each route, that a
-replaced token saves nothing, that items are kept apart, and behavior under races, retries and
-crashes. If the search offered a reading that the rule refuses, the request would fail.
+**Only tested:**
+- Loading the books. That's what leaves out reversed and cancelled entries and void counts, keeps
+  items apart, and decides which movements came before a count.
+- That replies, previews and saved records carry the figures that the rules worked out, and which
+  `code` a refusal gets.
+- The gaps in the lists of counts and discrepancies.
+- That the search misses nothing, the scores and their order, and when a gap is `explained`. If the
+  search offered a correction that the rule refuses, the request would fail.
+- That a pack size isn't added or removed under a reversed entry.
+- Who may call each route, and that a replaced token saves nothing.
+- What happens under races, retries and crashes.
 
 The ranking has a slow model in src/ranking.tests, and src/database.tests sends the database forged
 rows. test/model.py compares two running copies with a slow model of the books, and
