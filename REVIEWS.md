@@ -44,3 +44,51 @@ A box is 100 unless it says otherwise.
    item's stock both get 500. The service itself never saves one.
 
 Harmless: a write-off's preview accepts a reason with a NUL, and saving it then gets 400.
+
+## 2027-01-08, at 164f09d (a second look, where the first didn't)
+**No bug found.**
+
+### What was tried
+- Scores: 14,132 proposals from 1,000 random items, against a model written for this review. Each
+  part of the score, what's usual, the ten best and their order all agreed. Where one mistake was
+  planted and the counts were exact, it came first in 451 of 474 items, and never below fifth.
+- A store of 20,000 items and a million movements, whose discrepancies took under 0.5 s. An item of
+  99,000 movements among those, once Postgres had planned for small ones, and an item with 3,000
+  write-offs. The slowest call was a resize of 5,000 entries, at 3.6 s.
+- Up to 30 callers at once on the largest item. All were answered, the last search after 16 s, and
+  another item's bookings waited at most 3.5 s.
+- One database taken through three older builds to this one, and then dumped and restored. The books
+  were the same at each step, and the restored database still refused changes to them.
+- 1,600 database connections cut during 2,250 bookings and cancellations, with keyed retries. Each
+  was saved once.
+- Eight supervisors closing one gap by different corrections, with Postgres set to another isolation
+  level, date style and time zone: just one got through. Two admins replacing each other's tokens at
+  once: just one did. Also odd item codes, query strings and methods, and the largest prices and packs.
+
+### For the owner to decide
+These are besides the seven above. Each was tried, and the worst is first. A box is 100.
+
+1. **`?preview=true` in the address is ignored, and the write is carried out.** A cancellation, a
+   resize, a write-off and a correction each answer 201, and a cancellation can't be taken back.
+   README.md puts `preview` in the body, where a misspelling gets 400. Should an unknown name in the
+   query string get 400 too? `/items/1/stock?date=2026-01-01` likewise gives today's stock.
+2. **One clerk's two mistakes can block each other.** Receive 12 pieces for 60.00 and issue 10 pieces,
+   both of which were boxes, and count 200. The gap of 198 has no proposal, and both true corrections
+   get `gap_not_shrunk`. Writing it off at the true price, 9.90, needs no `anyway`, and leaves stock
+   worth 19.90 where it should be 10.00. SPEC.md asks only for single corrections, but should the
+   service warn of a pair? If the issue was 12 and the last count is 0, the item isn't among the
+   discrepancies at all, even though a count between the two is 1,188 out.
+3. **The order in which a day was typed can hide a mistake.** Receive a box on 01-05. For 02-01, enter
+   an issue of 2 pieces that were boxes, and then a receipt of 10 boxes. Count 900 on 03-31. There's
+   no proposal, and the true correction gets `negative_balance`, though no day would end below zero. A
+   write-off's preview accepts the -198 without `anyway`. Should only a day's last balance matter?
+4. **Approving the wrong proposal has no undo.** Receive 12 pieces for 60.00 and 12 for 0.60, count
+   1,212, and correct the second to boxes. Correcting it back, or correcting the first, gets
+   `gap_not_shrunk`. It's mended by cancelling the replacement, booking it anew and then correcting
+   the first, but README.md doesn't say so.
+5. **`GET /items?code=` with an empty code lists every item.** A client that looks up a blank code
+   and takes the first result gets the wrong item. Codes are also taken as typed, so `M6`, `m6` and
+   `M6` with a space after it are three items.
+6. **An older build still starts on today's database.** One from before write-offs then lists a
+   written-off count among the discrepancies, and answers 500 for that item's stock and movements.
+   Should it be stopped from starting?
