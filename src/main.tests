@@ -1797,6 +1797,51 @@ test "once an entry is cancelled, an item reads like one that never had it" (
   })
 }
 
+test "a preview that's asked for in the address is refused, and so is a filter that isn't one" {
+  with_ten_boxes(store => {
+    _ = store.receive("2026-02-20", 12, "piece", 60)
+    _ = store.count("2026-03-31", 2200)
+    for (path, body) in [
+      ("/items/1/cancellations", cancellation_of(2).finish()),
+      ("/counts/3/corrections", `{"movement_id":2,"unit":"box","pieces":1200}`),
+      ("/items/1/resizes", size_of("box", 200, "2026-01-01").finish()),
+      ("/counts/3/write-offs", request_for(1188, 59.40).put("anyway", true).finish()),
+    ] {
+      expect store.supervisor.post("{path}?preview=true", body).status() == 400
+    }
+
+    expect store.entries().size == 2 and store.stock() == `{"pieces":1012,"value":110.00}`
+    for path in ["/items/1/stock?date=2026-01-01", "/items?cod=M6"] {
+      expect store.clerk.get(path).status() == 400
+    }
+
+    first = store.clerk.get("/items/1/movements?limit=1")
+    rest = store.clerk.get("/items/1/movements?after={first.text_at("next")}")
+    expect columns(first, ["id"]) == ["1"] and columns(rest, ["id"]) == ["2"]
+    expect columns(store.clerk.get("/items?code=M6"), ["id"]) == ["1"]
+  })
+}
+
+test "an undo, a void, a size's removal and a new token have no preview, and refuse to give one" {
+  with_ten_boxes(store => {
+    (sue, asked) = (store.supervisor, `{"preview": true}`)
+    _ = store.count("2026-03-31", 900)
+    expect write_off(sue, 2, request_for(-100)).status() == 201
+    expect sue.post("/write-offs/1/undo", asked).status() == 400
+    expect store.stock() == `{"pieces":900,"value":45.00}`
+    expect sue.post("/write-offs/1/undo", `{}`).status() == 200
+
+    expect sue.post("/counts/2/void", asked).status() == 400
+    expect not store.clerk.get("/items/1/counts").contains("voided_by")
+    expect sue.post("/counts/2/void", "").status() == 204
+
+    unused = add_pack(sue, "bag", 10, "2026-01-01").int_at("id")
+    expect sue.call("DELETE", "/items/1/pack-sizes/{unused}", asked).status() == 400
+    expect admin().post("/accounts/2/token", asked).status() == 400
+    expect store.issue("2026-04-01", 1, "bag").int_at("change") == -10
+  })
+}
+
 // Everyone works in one store, so a "customer" here is a shift: a person in each role, and an item
 // whose books have been through every kind of write.
 fn set_up_shift(name: Str) -> Customer {
