@@ -1842,6 +1842,91 @@ test "an undo, a void, a size's removal and a new token have no preview, and ref
   })
 }
 
+// One request for each route that writes. After `with_mistake`, each is accepted in its turn.
+const each_write: List<(Text, Text, Text)> = [
+  ("POST", "/accounts", `{"name":"bo","role":"clerk"}`),
+  ("POST", "/accounts/4/token", ""),
+  ("POST", "/items", `{"code":"M8","name":"M8 screw"}`),
+  ("POST", "/items/1/pack-sizes", `{"unit":"bag","pieces":10,"valid_from":"2027-01-01"}`),
+  ("POST", "/items/1/resizes", `{"unit":"bag","pieces":20,"valid_from":"2027-01-01"}`),
+  ("DELETE", "/items/1/pack-sizes/2", ""),
+  (
+    "POST",
+    "/items/1/movements",
+    `{"kind":"issue","date":"2027-02-04","quantity":1,"unit":"piece"}`,
+  ),
+  ("POST", "/items/1/counts", `{"date":"2027-02-27","pieces":1190}`),
+  ("POST", "/counts/5/corrections", `{"movement_id":3,"unit":"box","pieces":1200}`),
+  ("POST", "/counts/5/write-offs", `{"gap":1,"reason":"Found","value":1}`),
+  ("POST", "/write-offs/1/undo", ""),
+  ("POST", "/items/1/cancellations", `{"movement_id":6,"reason":"Never issued"}`),
+  ("POST", "/counts/5/void", ""),
+]
+
+const stray_queries: List<Text> = [
+  "preview=true", "preview", "preview=", "%70review=true", "Limit=1", "=1",
+  "limit=1&date=2027-01-01",
+]
+
+fn every_table() -> List<List<Text?>> {
+  test_db.rows("""
+    select query_to_xml(format('table %I', tablename), true, false, '')::text
+    from pg_tables where schemaname = current_schema() order by tablename
+    """)
+}
+
+test "no write saves anything if it's sent a name or a body that it doesn't take" {
+  with_mistake(_ => {
+    for (method, pattern) in served_routes().filter(((method, _)) => method != "GET") {
+      paths = fill_in_path(pattern, ["1", "2", "4", "5"])
+      expect each_write.any(write => write.0 == method and paths.has(write.1))
+    }
+
+    var served = List<Text>()
+    for (method, path, body) in each_write {
+      before = every_table()
+      queries = stray_queries + ["limit=1", "after=", "code=M6"]
+      strays = queries.map(query => ("{path}?{query}", copy body))
+        + if body.is_empty() {
+          [`{"preview":true}`, `{"":null}`, `{}{}`, "[]", "null", "0", " ", "preview=true"].map(
+            other => (copy path, copy other)
+          )
+        } else {
+          [(copy path, `{"dry_run":true,` + body[1..])]
+        }
+
+      for (target, sent) in strays {
+        if admin().call(method, target, sent).status() != 400 {
+          served.push("{method} {target} {sent}")
+        }
+      }
+
+      expect served == [] and every_table() == before
+      expect admin().call(method, path, body).status() < 300 and every_table() != before
+    }
+  })
+}
+
+test "a list takes `after` and `limit`, the items also `code`, and no read takes another name" {
+  with_mistake(_ => {
+    for (method, pattern) in served_routes() {
+      if method != "GET" or pattern == "/healthz" { continue }
+      path = fill_in_path(pattern, [if pattern.starts_with("/counts") { "5" } else { "1" }])[0]
+      plain = admin().get(path)
+      is_list = plain.body.starts_with(`{"items":`)
+      taken = [("", true), ("after=&%6cimit=100&", is_list), ("code=M6", path == "/items")]
+      for (query, is_taken) in taken + stray_queries.map(query => (query[..], false)) {
+        reply = admin().get("{path}?{query}")
+        expect (path, query, reply.status()) == (path, query, if is_taken { 200 } else { 400 })
+        if is_taken { expect reply.body == plain.body }
+      }
+    }
+
+    expect anonymous().get("/healthz?probe=1").status() == 200
+    expect anonymous().get("/items?probe=1").status() == 401
+  })
+}
+
 // Everyone works in one store, so a "customer" here is a shift: a person in each role, and an item
 // whose books have been through every kind of write.
 fn set_up_shift(name: Str) -> Customer {
