@@ -33,6 +33,7 @@
     never been booked. It's never restored.
 16. A cancellation is saved whole or not at all, in a supervisor's name. Its record is never changed
     or lost.
+17. A request with a field or a query name that its route doesn't take saves nothing.
 
 ## Other rules that a user would notice
 - A count is evidence, and doesn't reset the books. Only movements and write-offs change stock.
@@ -76,7 +77,9 @@
 - A gap of over a billion can't be written off, even in parts. Write-offs and undos have no quota.
 - An item's other writes wait for a resize, a write-off, an undo, a cancellation or a preview, which
   takes a few seconds on the largest item.
-- A preview doesn't use up its idempotency key. An undo has no preview, and ignores its body.
+- A preview doesn't use up its idempotency key.
+- A query name that the route doesn't take gets its 400 after a stranger's 401, but before the 403
+  for a role that's too low. A read's body is ignored.
 - A unit's name has 1 to 40 lower-case letters, digits or hyphens.
 - Stock is valued first in, first out, in one currency. A receipt's price is the total on its
   invoice, so a correction changes how many pieces that money bought, and not the money.

@@ -63,9 +63,12 @@ admin all that a supervisor can. `ADMIN_TOKEN` signs in the first admin, who can
 | `GET /write-offs` | clerk | The whole store's write-offs, undone ones included |
 | `GET /items/:id/pack-sizes`, `movements`, `counts`, `corrections`, `resizes`, `write-offs` or `cancellations` | clerk | That history |
 
-A history or any other list comes 100 at a time: pass its `next` as `?after=`. Send an
-`Idempotency-Key` header to retry a write safely. A refusal has an `error`, and usually a `code`,
-such as `gap_not_shrunk`, `contradicts_counts` or `negative_balance`.
+A history or any other list comes 100 at a time, or fewer with `?limit=`: pass its `next` as
+`?after=`. Send an `Idempotency-Key` header to retry a write safely. A refusal has an `error`, and
+usually a `code`, such as `gap_not_shrunk`, `contradicts_counts` or `negative_balance`.
+
+A field or a query name that a route doesn't take gets 400, everywhere but `/healthz`. A write with
+no fields takes no body or `{}`. So `preview` goes in the body, and only where it's listed above.
 
 ## Mending a pack size
 A resize gives a unit another size from `valid_from` until its next size, and replaces a size from
@@ -205,6 +208,7 @@ they were added.
 - That the search misses nothing, the scores and their order, and when a gap is `explained`. If the
   search offered a correction that the rule refuses, the request would fail.
 - That a pack size isn't added or removed under a reversed entry.
+- That a field or a query name that a route doesn't take is refused.
 - Who may call each route, and that a replaced token saves nothing.
 - What happens under races, retries and crashes.
 
@@ -218,5 +222,5 @@ limits how many times over a request reads the books.
 
 ## The code
 units, ledger, proposal, search, ranking, resize, write_off and cancellation in src/ are pure
-functions, and hold the rules. database has the tables, access says who may write to them, and the
-other modules are routes.
+functions, and hold the rules. database has the tables, access says who may write to them, requests
+refuses what a route doesn't take, and the other modules are routes.

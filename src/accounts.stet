@@ -9,6 +9,7 @@ import server/row
 import server/verbs { Verbs }
 import ./access { Admin, AdminReader, Role }
 import ./items { Paging }
+import ./requests { NoFields }
 
 pub fn add_routes(edit router: http.Router<access.Login>) {
   router.change("POST /accounts", add_account)
@@ -37,7 +38,7 @@ fn list_accounts(admin: AdminReader, paging: Paging) -> Page<Account> {
 }
 
 // The account's last token stops working. `must_change` fails with 404 if no row matches.
-fn replace_token(admin: Admin, edit tx: Tx, id: Int) -> http.Response {
+fn replace_token(admin: Admin, edit tx: Tx, id: Int, _: NoFields) -> http.Response {
   if id == access.first_admin {
     fail error.conflict("To replace that token, change ADMIN_TOKEN.", code: "token_is_a_setting")
   }

@@ -10,6 +10,7 @@ import server/verbs { Verbs }
 import ./access { Clerk, Reader, Supervisor }
 import ./items { Paging }
 import ./ledger { Counted }
+import ./requests { NoFields }
 
 pub fn add_routes(edit router: http.Router<access.Login>) {
   router.change("POST /items/:item_id/counts", add_count)
@@ -105,7 +106,7 @@ pub fn item_of(edit tx: Tx, count_id: Int) -> Int {
 }
 
 // A miscount stays listed, but is no longer evidence for or against a correction.
-fn void_count(supervisor: Supervisor, edit tx: Tx, id: Int) {
+fn void_count(supervisor: Supervisor, edit tx: Tx, id: Int, _: NoFields) {
   item = access.lock_item(edit tx, supervisor, item_of(edit tx, id))
   closing = access.standing_write_offs(item.id).where("count_id = {id}")
   if tx.one<Int>("select id from {closing}") is not none { fail items.books_closed() }

@@ -23,6 +23,9 @@
 //   takes a Supervisor, and the database checks the role.
 // - A token that has been replaced saves something. Every write takes an `access.Writer`, which
 //   checks the token again in the transaction, and holds it until the commit.
+// - A request is carried out with part of it ignored, such as a preview that it can't have. Every
+//   request passes `requests.KnownNamesOnly`, and every write reads its body, if only as
+//   `NoFields`.
 // - An approval, a resize, a write-off, an undo or a cancellation reports another effect than it
 //   had. Each one's rule is proved to give the exact values, and its route to lock the item before
 //   it reads.
@@ -44,6 +47,7 @@ import ./explanations
 import ./items
 import ./movements
 import ./packs
+import ./requests
 import ./resizes
 import ./stock
 import ./write_offs
@@ -120,6 +124,7 @@ fn main() {
         request => access.sign_in(request, admin_token),
         http.json_errors,
         add_routes,
+        order: requests.KnownNamesOnly {},
       )
     }
   })

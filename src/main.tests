@@ -1839,6 +1839,7 @@ test "an undo, a void, a size's removal and a new token have no preview, and ref
     expect sue.call("DELETE", "/items/1/pack-sizes/{unused}", asked).status() == 400
     expect admin().post("/accounts/2/token", asked).status() == 400
     expect store.issue("2026-04-01", 1, "bag").int_at("change") == -10
+    expect admin().post("/accounts/2/token", " \{ }\n").status() == 201
   })
 }
 

@@ -9,6 +9,7 @@ import server/row_ids { Id }
 import server/verbs { Verbs }
 import ./access { PackSizes, Reader, Supervisor }
 import ./items { Paging }
+import ./requests { NoFields }
 import ./units { Amount, PackSize, UnitName }
 
 pub fn add_routes(edit router: http.Router<access.Login>) {
@@ -74,7 +75,7 @@ fn list_pack_sizes(_: Reader, edit tx: Tx, item_id: Int, paging: Paging) -> Page
   tx.page<PackSizeView>(access.pack_sizes(item_id), "unit, valid_from, id", paging.page())
 }
 
-fn remove_pack_size(supervisor: Supervisor, edit tx: Tx, item_id: Int, id: Int) {
+fn remove_pack_size(supervisor: Supervisor, edit tx: Tx, item_id: Int, id: Int, _: NoFields) {
   sizes = access.pack_sizes_for(supervisor, access.lock_item(edit tx, supervisor, item_id))
   size = error.found(tx.execute_one<PackSize>("delete from {sizes} where id = {id} returning *"))
   refuse_if_it_affects_entries(edit tx, item_id, size, load(edit tx, item_id))

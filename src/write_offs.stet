@@ -14,6 +14,7 @@ import ./counts
 import ./items { Paging, Reason }
 import ./ledger { Money, Price, Stock, Summary }
 import ./movements
+import ./requests { NoFields }
 import ./stock
 import ./write_off { Gap, Refusal, Request, WriteOff }
 
@@ -202,7 +203,7 @@ fn record(
   stored
 }
 
-fn undo(supervisor: Supervisor, edit tx: Tx, id: Int) -> WriteOffView {
+fn undo(supervisor: Supervisor, edit tx: Tx, id: Int, _: NoFields) -> WriteOffView {
   // The books are read under the item's lock.
   claim before stock.load_movements(_, loaded) {
     any access.lock_item(_, _, _) returned locked { locked.id == loaded }
