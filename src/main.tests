@@ -1928,6 +1928,92 @@ test "a list takes `after` and `limit`, the items also `code`, and no read takes
   })
 }
 
+fn ten_boxes(date: Str, total_paid: Int, in_place_of: Int?) -> Text {
+  body = movement("receipt", date, 10, "box").put("total_paid", total_paid)
+  (if in_place_of is some(id) { body.put("in_place_of", id) } else { body }).finish()
+}
+
+fn rebook(client: TestClient, date: Str, total_paid: Int, in_place_of: Int?) -> Reply {
+  client.post("/items/1/movements", ten_boxes(date, total_paid, in_place_of))
+}
+
+// Entry 2 was booked at 500.00 for 50.00, ahead of entry 3 and count 4, and entry 6 reverses it.
+fn with_wrong_price_cancelled(scene: fn(Store)) {
+  with_box_of(100, "2026-01-01", store => {
+    _ = store.receive("2026-01-05", 10, "piece", 5)
+    for paid in [500, 80] { _ = store.receive("2026-03-31", 10, "box", paid) }
+    _ = store.count("2026-03-31", 2010)
+    _ = store.issue("2026-04-01", 1010, "piece")
+    expect cancel(store.supervisor, 2).int_at("reversal_id") == 6
+    scene(store)
+  })
+}
+
+test "a receipt that's booked in a cancelled one's place comes before that day's later entries" {
+  with_wrong_price_cancelled(store => {
+    booked = rebook(store.clerk, "2026-03-31", 50, in_place_of: 2)
+    expect booked.status() == 201 and booked.int_at("in_place_of") == 2
+    expect store.gaps() == ["0"] and proposals_for(4) == []
+    expect store.stock() == `{"pieces":1000,"value":80.00}`
+
+    listed = store.clerk.get("/items/1/movements")
+    expect columns(listed, ["id", "role"])
+      == ["1 original", "2 original", "6 reversal", "7 original", "3 original", "5 original"]
+    expect listed.json_at("items.3") == booked.body and listed.body.count("in_place_of") == 1
+  })
+}
+
+test "without in_place_of, that receipt comes last on its date" {
+  with_wrong_price_cancelled(store => {
+    expect not rebook(store.clerk, "2026-03-31", 50, in_place_of: none).contains("in_place_of")
+    expect store.gaps() == ["1000"] and store.stock() == `{"pieces":1000,"value":50.00}`
+  })
+}
+
+test "only a cancelled entry of that item and date gives up its place, and to one of eight" {
+  with_wrong_price_cancelled(store => {
+    sue = store.supervisor
+    expect rebook(store.clerk, "2026-03-31", 50, in_place_of: 2).int_at("id") == 7
+    _ = sue.post("/items", `{"code":"M8","name":"M8 screw"}`)
+    issue = movement("issue", "2026-03-31", 1, "piece").finish()
+    foreign = sue.post("/items/2/movements", issue).int_at("id")
+    expect sue.post("/items/2/cancellations", cancellation_of(foreign).finish()).status() == 201
+    for id in [2, 6, 3, foreign, 4, 7, 0, -1, Int.max_value()] {
+      expect conflict_of(rebook(store.clerk, "2026-03-31", 50, id)) == "not_replaceable"
+    }
+
+    expect cancel(sue, 7).status() == 201
+    for (date, id) in [("2026-03-30", 7), ("2026-04-01", 7), ("2026-03-31", 2)] {
+      expect conflict_of(rebook(store.clerk, date, 55, id)) == "not_replaceable"
+    }
+
+    clerks = List.filled_by(8, at => add_account("cy-{at}", :clerk))
+    outcomes = tasks.map_index(8, at => conflict_of(rebook(clerks[at], "2026-03-31", 55, 7)))
+    expect outcomes.count(outcome => outcome == "201") == 1
+    expect outcomes.count(outcome => outcome == "not_replaceable") == 7
+    expect store.gaps() == ["0"] and store.stock() == `{"pieces":1000,"value":80.00}`
+  })
+}
+
+test "a place in closed books is only taken once they're reopened" {
+  with_box_of(100, "2026-01-01", store => {
+    _ = store.receive("2026-03-31", 10, "box", 500)
+    _ = store.count("2026-03-31", 1000)
+    _ = cancel(store.supervisor, 1)
+    expect write_off(store.supervisor, 2, request_for(1000, 50)).status() == 201
+    expect conflict_of(rebook(store.clerk, "2026-03-31", 50, in_place_of: 1)) == "books_closed"
+
+    // A place that comes after the count, on its own date, is open.
+    late = store.issue("2026-03-31", 1, "piece").int_at("id")
+    _ = cancel(store.supervisor, late)
+    _ = cancel(store.supervisor, rebook(store.clerk, "2026-03-31", 1, late).int_at("id"))
+
+    expect undo(store.supervisor, 1).status() == 200
+    expect rebook(store.clerk, "2026-03-31", 50, in_place_of: 1).status() == 201
+    expect store.gaps() == ["0"] and store.stock() == `{"pieces":1000,"value":50.00}`
+  })
+}
+
 // Everyone works in one store, so a "customer" here is a shift: a person in each role, and an item
 // whose books have been through every kind of write.
 fn set_up_shift(name: Str) -> Customer {
