@@ -2014,6 +2014,58 @@ test "a place in closed books is only taken once they're reopened" {
   })
 }
 
+// There are just two dates, so that most entries share theirs with others and with counts.
+data Line { is_next_day: Bool, what: Booking }
+data Typed { quantity: Few, is_in_boxes: Bool, total_paid: Few? }
+type Booking = moved(Typed) | counted(Few)
+
+fn Line.book(self, item: Str, in_place_of: Int? = none) -> Int {
+  date = if @is_next_day { "2026-01-02" } else { "2026-01-01" }
+  match @what {
+    :counted(boxes) => {
+      body = json.object().put("date", date).put("pieces", 10 * boxes)
+      admin().post("{item}/counts", body.finish()).int_at("id")
+    }
+    :moved(typed) => {
+      kind = if typed.total_paid is none { "issue" } else { "receipt" }
+      body = movement(kind, date, typed.quantity, if typed.is_in_boxes { "box" } else { "piece" })
+        .put("total_paid", typed.total_paid)
+      placed = if in_place_of is some(id) { body.put("in_place_of", id) } else { body }
+      admin().post("{item}/movements", placed.finish()).int_at("id")
+    }
+  }
+}
+
+// Item 1 gets the entry wrong twice over, and item 2 has it right from the start.
+test "an entry that's booked in another's place gives the books that it would have at first" (
+  earlier: [Line; 3],
+  later: [Line; 4],
+  attempts: [Typed; 3],
+  is_next_day: Bool,
+) {
+  set_time_limit(5m)
+  with_box_of(10, "2026-01-01", store => {
+    _ = admin().post("/items", `{"code":"M8","name":"M8 screw"}`)
+    _ = admin().post("/items/2/pack-sizes", size_of("box", 10, "2026-01-01").finish())
+    versions = attempts.map(typed => Line { is_next_day, what: :moved(typed) })
+    lines = [0, 2].map(at => earlier[..] + [versions[at]] + later[..])
+    ids = List.filled_by(2, at => lines[at].map(line => line.book("/items/{at + 1}")))
+
+    var standing = ids[0][earlier.size]
+    for version in versions[1..] {
+      expect cancel(store.supervisor, standing).status() == 201
+      standing = version.book("/items/1", in_place_of: standing)
+    }
+
+    expect books_of("/items/1") == books_of("/items/2")
+    for at, line in lines[0] {
+      if line.what is :counted(_) {
+        expect proposals_for(ids[0][at]) == proposals_for(ids[1][at])
+      }
+    }
+  })
+}
+
 // Everyone works in one store, so a "customer" here is a shift: a person in each role, and an item
 // whose books have been through every kind of write.
 fn set_up_shift(name: Str) -> Customer {
