@@ -34,6 +34,8 @@
 16. A cancellation is saved whole or not at all, in a supervisor's name. Its record is never changed
     or lost.
 17. A request with a field or a query name that its route doesn't take saves nothing.
+18. Cancelling an entry and booking another in its place gives the stock, value, gaps and proposals
+    that booking the right one at first would have given.
 
 ## Other rules that a user would notice
 - A count is evidence, and doesn't reset the books. Only movements and write-offs change stock.
@@ -49,8 +51,10 @@
 - A replacement can be corrected, resized or cancelled in its turn. A reversal, a write-off, or an
   entry that's been reversed, can't. Cancelling a replacement doesn't bring its original back.
 - Only a movement's unit can be corrected. A duplicate is cancelled, and an entry with a wrong
-  quantity or price is cancelled and booked anew. The new entry comes last on its date, and so after
-  any count of that date, even one that the cancelled entry came before.
+  quantity or price is cancelled and booked anew.
+- A movement that's booked in another's place may differ from it in all but the date, even in kind.
+  Its own reversal and replacement don't show `in_place_of`. `not_replaceable` comes after a refusal
+  of the unit, and before `over_quota`.
 - A cancellation's reason is in its record alone, and can't have a NUL. Its preview has no
   `reversal_id`.
 - An approval is judged on the books as they are at that moment, so its effect on value can differ

@@ -50,7 +50,7 @@ admin all that a supervisor can. `ADMIN_TOKEN` signs in the first admin, who can
 | `POST /items/:id/pack-sizes` | supervisor | `unit`, `pieces`, `valid_from` |
 | `DELETE /items/:id/pack-sizes/:id` | supervisor | |
 | `POST /items/:id/resizes` | supervisor | `unit`, `pieces`, `valid_from`, and optionally `preview` |
-| `POST /items/:id/movements` | clerk | `kind` (`receipt` or `issue`), `date`, `quantity`, `unit` (`piece` or a pack), a receipt's `total_paid`, and optionally a `reference` |
+| `POST /items/:id/movements` | clerk | `kind` (`receipt` or `issue`), `date`, `quantity`, `unit` (`piece` or a pack), a receipt's `total_paid`, and optionally a `reference` and `in_place_of` |
 | `POST /items/:id/cancellations` | supervisor | `movement_id`, `reason`, and optionally `preview` |
 | `POST /items/:id/counts` | clerk | `date`, `pieces` |
 | `POST /counts/:id/void` | supervisor | Sets a miscount aside |
@@ -129,6 +129,15 @@ It's refused with 409 and the first of these that applies:
 A cancelled entry stays listed beside its reversal, and can't be restored, only booked anew. It still
 counts towards the item's 100,000 movements, and stops a pack size being added or removed under it.
 
+## Booking an entry anew
+A new movement comes last on its date, after that day's counts and other entries. With `in_place_of`,
+the id of a cancelled entry of that item and date, it takes that entry's place among them instead. It
+is listed after that entry's reversal, and shows the field. Otherwise it's an ordinary movement, which
+a clerk can book and which counts towards the 100,000.
+
+Each cancelled entry can be named once. A second use, or any other id, gets 409 `not_replaceable`. A
+place in closed books gets `books_closed`.
+
 ## The score
 A gap is the pieces counted, less those on the books at the time. A proposal's `score` is at most
 100, and `score_from` has its parts:
@@ -194,6 +203,8 @@ the lock holds or that the right values were saved. Nor do they show that a call
   entry is added or reversed before it.
 - A cancellation comes with its entry's exact reversal, in one supervisor's name, and its stock
   changes by that entry's pieces. That entry never gets a replacement.
+- A movement with `in_place_of` has the item, date and place of that entry, which is cancelled and is
+  named by no other.
 
 The database doesn't work out stock values, the total gap or negative balances, so another program
 could get those wrong. The rules on approvals don't look back at corrections that were stored before
@@ -204,6 +215,7 @@ they were added.
   items apart, and decides which movements came before a count.
 - That replies, previews and saved records carry the figures that the rules worked out, and which
   `code` a refusal gets.
+- That booking in a cancelled entry's place gives the books that the right entry would have given.
 - The gaps in the lists of counts and discrepancies.
 - That the search misses nothing, the scores and their order, and when a gap is `explained`. If the
   search offered a correction that the rule refuses, the request would fail.

@@ -598,5 +598,37 @@ pub Migrations is db.Schema {
         """,
     ),
     db_rules.drop("rebooked_by_its_approver"),
+    // A movement that's booked in a cancelled entry's place has that as its `original_id`. The
+    // stored rows met this check in a stricter form.
+    db.step(
+      "add_movement_in_place_of",
+      """
+        alter table movement
+          add in_place_of bigint,
+          add constraint in_place_of_a_cancelled_entry foreign key (in_place_of)
+            references cancellation (movement_id) not valid,
+          drop constraint has_an_original,
+          add constraint has_an_original check (
+            (role = 'original' and kind <> 'write_off' and in_place_of is null)
+              = (original_id is null)) not valid
+        """,
+    ),
+    db.step(
+      "index_movement_by_in_place_of",
+      """
+        create unique index concurrently if not exists place_is_taken_once
+        on movement (item_id, in_place_of) where in_place_of is not null
+        """,
+    ),
+    db_rules.on_insert(
+      "movement_takes_that_very_place",
+      "movement",
+      """
+        new.in_place_of is null or new.role = 'original' and new.kind <> 'write_off' and exists (
+          select 1 from movement cancelled
+          where cancelled.item_id = new.item_id and cancelled.id = new.in_place_of
+            and cancelled.date = new.date and cancelled.place = new.place)
+        """,
+    ),
   ]
 }

@@ -660,3 +660,39 @@ test "a correction, a resize or an undo can't be passed off as a cancellation" {
 test "an entry in closed books can't be cancelled" {
   expect outcome_of(cancelling(), WriteOff {}.save()).contains("closed_books_take_no_entry")
 }
+
+data StandIn {
+  id: Int = 50,
+  in_place_of: Int? = 2,
+  original_id: Int? = 2,
+  item_id: Int = 1,
+  date: Date = january(20),
+}
+
+fn StandIn.insert(self) -> sql.Statement {
+  """
+    insert into movement (
+      id, in_place_of, original_id, item_id, date, kind, quantity, unit, pack_size, change, booked_by)
+    values ({@id}, {@in_place_of}, {@original_id}, {@item_id}, {@date}, 'issue', 1, 'piece', 1, -1, 2)
+    """
+}
+
+test "a movement takes only the place of a cancelled entry of its item and date, and only once" {
+  (entries, broken) = each<(List<StandIn>, Str)>(
+    ([StandIn {}], "accepted"),
+    ([StandIn {}, StandIn { id: 51 }], "place_is_taken_once"),
+    ([StandIn { in_place_of: 8, original_id: 8 }], "in_place_of_a_cancelled_entry"),
+    ([StandIn { in_place_of: 6 }], "in_place_of_a_cancelled_entry"),
+    ([StandIn { in_place_of: none }], "has_an_original"),
+    ([StandIn { original_id: none }], "has_an_original"),
+    ([StandIn { original_id: 8 }], "movement_takes_that_very_place"),
+    ([StandIn { item_id: 2 }], "movement_takes_that_very_place"),
+    ([StandIn { date: january(19) }], "movement_takes_that_very_place"),
+  )
+  expect outcome_of(entries.map(entry => entry.insert()), cancelling()).contains(broken)
+}
+
+test "a place in closed books can't be taken" {
+  expect outcome_after([cancelling(), WriteOff { gap: 1200 }.save()], [StandIn {}.insert()])
+    .contains("closed_books_take_no_entry")
+}

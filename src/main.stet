@@ -16,6 +16,8 @@
 //   refuses that.
 // - A cancelled entry still affects the books, or is restored. stock.stet loads no reversed entry,
 //   and the database checks that its reversal is exact, and refuses it a replacement.
+// - A movement takes a place that no cancellation left, or that's been taken. The database refuses
+//   that.
 // - An entry is changed, lost or reversed twice. The rules in database.stet refuse that.
 // - A count is changed or lost. Those rules only let a supervisor make it void, once.
 // - A correction changes the money, or has no approval. Those rules refuse that too.

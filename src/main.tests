@@ -2101,6 +2101,8 @@ fn set_up_shift(name: Str) -> Customer {
 
   stray = clerk.post("{item}/movements", twin).int_at("id")
   expect supervisor.post("{item}/cancellations", cancellation_of(stray).finish()).status() == 201
+  mended = movement("issue", "2027-01-20", 1, "piece").put("in_place_of", stray).finish()
+  expect clerk.post("{item}/movements", mended).status() == 201
 
   // Opening stock is written off before the rest, so that those entries stay open.
   for on in 1..=3 {

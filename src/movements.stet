@@ -33,6 +33,7 @@ data NewMovement is Json {
   unit: UnitName,
   total_paid: Price? = none,
   reference: Reference? = none,
+  in_place_of: Int? = none,  // The id of a cancelled entry.
 }
 
 type EntryRole = original | reversal | replacement
@@ -48,8 +49,10 @@ pub data Entry is Json, Row {
   id: Id<Movements>,
   role: EntryRole,
   corrects: Int?,
+  in_place_of: Int?,
   is_reversed: Bool,
-  place: Int,  // Orders one date's entries. It's the original's id, or a write-off's count's.
+  // Orders one date's entries. It's the first id in that place, or a write-off's count's.
+  place: Int,
   kind: EntryKind,
   date: Date,
   quantity: Int,
@@ -87,26 +90,52 @@ fn book(clerk: Clerk, edit tx: Tx, item_id: Int, new: NewMovement) -> Created<En
     fail unconvertible(reason)
   }
 
-  // This leaves out reversals, replacements and write-offs, and needs only the index.
-  booked = row.required(tx.one<Int>("select count(*) from {entries} where place = id"))
+  place: Int? = if new.in_place_of is some(id) {
+    place_left_by(edit tx, item_id, id, new.date)
+  } else {
+    none
+  }
+
+  // This leaves out reversals, replacements and write-offs, and each part needs only an index.
+  booked = row.required(tx.one<Int>("""
+    select (select count(*) from {entries} where place = id)
+      + (select count(*) from {entries} where in_place_of is not null)
+    """))
   if booked >= ledger.max_movements {
     fail error.conflict("This item has as many movements as it can.", code: "over_quota")
   }
 
-  // On a count's own date, a new movement comes after it.
-  closing = access.standing_write_offs(item_id).where("date > {new.date}")
+  // Unless it takes another's place, a new movement comes after each count of its date.
+  closing = access.standing_write_offs(item_id)
+    .where("(date, count_id) > ({new.date}, {place else Int.max_value()})")
   if tx.one<Int>("select id from {closing} limit 1") is not none { fail items.books_closed() }
 
   id = row.required(tx.execute_one<Int>("""
-    insert into {entries}
-      (item_id, kind, date, quantity, unit, pack_size, change, total_paid, reference, booked_by)
+    insert into {entries} (
+      item_id, kind, date, quantity, unit, pack_size, change, total_paid, reference, booked_by,
+      in_place_of, original_id)
     values (
       {item_id}, {new.kind}, {new.date}, {new.quantity}, {new.unit}, {conversion.pack_size},
       {new.kind.signed(conversion.pieces)}, {new.total_paid}, {new.reference},
-      {clerk.id})
+      {clerk.id}, {new.in_place_of}, {place})
     returning id
     """))
   Created(row.required(tx.find<Entry>(entries_of(item_id), id)))
+}
+
+// Returns the place of a cancelled entry of that date, unless another has been booked in it.
+fn place_left_by(edit tx: Tx, item_id: Int, cancelled_id: Int, date: Date) -> Int {
+  tx.one<Int>("""
+    select place from {access.movements()}
+    where id = {cancelled_id} and date = {date}
+      and exists (select 1 from {access.cancellations(item_id)} where movement_id = {cancelled_id})
+      and not exists (
+        select 1 from {access.movements()} where item_id = {item_id} and in_place_of = {cancelled_id})
+    """)
+    else fail error.conflict(
+      "That isn't a cancelled entry of this item and date, or its place has been taken.",
+      code: "not_replaceable",
+    )
 }
 
 // Adds the movement's reversal and its replacement, and returns their ids.
