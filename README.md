@@ -229,8 +229,9 @@ rows. test/model.py compares two running copies with a slow model of the books, 
 test/model_write_offs.py and test/model_cancellations.py add those to it. slow/largest.py, which is
 run by hand, tries the largest item, whose search takes a few seconds. test/largest_resize.py rebooks
 5,000 entries, test/largest_write_off.py writes off a gap behind 100,000, and
-test/largest_cancellation.py cancels one of 100,000, each in under ten seconds. test/rows_read.py
-limits how many times over a request reads the books.
+test/largest_cancellation.py cancels one of 100,000, each in under ten seconds.
+test/largest_rebooking.py books the 100,000th in another's place. test/rows_read.py limits how many
+times over a request reads the books.
 
 ## The code
 units, ledger, proposal, search, ranking, resize, write_off and cancellation in src/ are pure

@@ -1,12 +1,12 @@
 #!/usr/bin/env python3
-"""Runs model.py's checks on books that also get cancellations, among write-offs and undos."""
+"""Runs model.py's checks on books whose entries also get cancelled and booked anew in place."""
 from collections import Counter, defaultdict
 
 from harness import server
 from model import check_item, check_rows, entry_for, is_closed, replay, reread, summary
 from model_write_offs import copies, on_both, try_undo, try_write_off
 
-records, outcomes = defaultdict(list), Counter()
+records, outcomes, rebookings = defaultdict(list), Counter(), Counter()
 
 
 def refusal(events, entry):
@@ -46,9 +46,36 @@ def try_cancellation(item, events, packs, history, rng):
     return entry["role"]
 
 
+def try_rebooking(item, events, packs, history, rng):
+    """Mostly names a cancelled entry. The model puts the new one where that one was."""
+    cancelled = [record["movement_id"] for record in records[item]]
+    choices = [entry for entry in history if entry["id"] in cancelled]
+    entry = rng.choice(choices if choices and rng.random() < 0.8 else history)
+    body = {
+        "date": entry["date"] if rng.random() < 0.9 else "2020-01-08",
+        "quantity": rng.randint(1, 5),
+        "unit": rng.choice(["piece", "box"]),
+    } | rng.choice([{"kind": "issue"}, {"kind": "receipt", "total_paid": rng.randint(0, 50)}])
+    replies = on_both(item + "/movements", body | {"in_place_of": entry["id"]})
+
+    is_taken = any(other.get("in_place_of") == entry["id"] for other in history)
+    is_free = entry["id"] in cancelled and not is_taken and body["date"] == entry["date"]
+    if not is_free or is_closed(events, entry):
+        code = "books_closed" if is_free else "not_replaceable"
+        assert set(replies) == {409} and replies[409]["code"] == code, (item, entry, replies)
+        return code
+
+    assert replies[409]["code"] == "not_replaceable", (item, entry, replies)
+    events.append(body | {"id": replies[201]["id"], "place": entry["place"]})
+    history.append(entry_for(events[-1], packs) | {"in_place_of": entry["id"]})
+    return entry["role"]
+
+
 def between(item, events, packs, history, rng):
     rng.choice([try_write_off, try_undo, try_undo])(item, events, packs, history, rng)
     outcomes[try_cancellation(item, events, packs, history, rng)] += 1
+    if rng.random() < 0.7:
+        rebookings[try_rebooking(item, events, packs, history, rng)] += 1
     gaps = replay(events, packs)[1]
     assert all(gaps[event["place"]] == 0 for event in events if event.get("kind") == "write_off")
 
@@ -59,5 +86,6 @@ with server(0) as first, server(1) as second:
     corrections = sum(check_item(copies, seed, resizes, between) for seed in range(120, 150))
     for item, saved in records.items():
         assert first.rows(item + "/cancellations", 2) == saved
-    print(f"{corrections} corrections, {dict(resizes)} and {dict(outcomes)} agreed")
+    print(f"{corrections} corrections, {dict(resizes)}, {dict(outcomes)} and {dict(rebookings)} agreed")
+    assert len(rebookings) == 4 and rebookings["original"] >= 15
     assert len(outcomes) == 5 and outcomes["original"] >= 30 and corrections >= 10

@@ -59,6 +59,9 @@ requests = [
     ("/write-offs", None),
     ("/items/1/cancellations", {"movement_id": 2, "reason": "Entered twice"}),
     ("/items/1/cancellations", None),
+    ("/items/1/movements", {
+        "kind": "issue", "date": "2000-01-01", "quantity": 1, "unit": "box", "in_place_of": 2,
+    }),
 ]
 for history in ("pack-sizes", "movements", "counts", "corrections", "resizes", "write-offs", "stock"):
     requests.append((f"/items/1/{history}", None))
