@@ -2066,6 +2066,53 @@ test "an entry that's booked in another's place gives the books that it would ha
   })
 }
 
+// Returns the error of a write-off that's refused as explained, as its preview has to be too.
+fn Store.warning(self, count_id: Int, gap: Int, value: Money? = none) -> Text {
+  shown = write_off(@supervisor, count_id, request_for(gap, value).put("preview", true))
+  sent = write_off(@supervisor, count_id, request_for(gap, value))
+  expect conflict_of(sent) == "explained" and shown.body == sent.body
+  sent.text_at("error")
+}
+
+fn Store.book_boxes_in_place_of(self, id: Int, date: Str, boxes: Int, total_paid: Int) {
+  expect cancel(@supervisor, id).status() == 201
+  body =
+    movement("receipt", date, boxes, "box").put("total_paid", total_paid).put("in_place_of", id)
+  expect @clerk.post("/items/1/movements", body.finish()).status() == 201
+}
+
+test "a wrong unit that a later loss hides isn't written off, and is mended by booking it anew" {
+  with_box_of(100, "2026-01-01", store => {
+    _ = store.receive("2026-01-05", 20, "box", 100)
+    _ = store.receive("2026-02-01", 2, "piece", 10)
+    for (date, pieces) in [("03-31", 2200), ("06-30", 2000), ("09-30", 2000)] {
+      _ = store.count("2026-{date}", pieces)
+    }
+
+    expect store.warning(3, 198, 9.90)
+      == "Reading entry 2 in the unit box would close that gap exactly."
+    expect proposals_for(3) == []
+    expect conflict_of(approve(store.supervisor, 3, 2, "box", 200)) == "contradicts_counts"
+
+    store.book_boxes_in_place_of(2, "2026-02-01", 2, 10)
+    expect store.gaps() == ["0", "-200", "-200"]
+    expect write_off(store.supervisor, 4, request_for(-200)).status() == 201
+    expect store.gaps() == ["0", "0", "0"] and store.stock() == `{"pieces":2000,"value":100.00}`
+  })
+}
+
+test "a wrong unit whose correction would overdraw the books isn't written off either" {
+  with_box_of(100, "2026-01-01", store => {
+    _ = store.receive("2026-01-05", 1, "box", 5)
+    _ = store.issue("2026-02-01", 2, "piece")
+    _ = store.receive("2026-02-01", 10, "box", 50)
+    _ = store.count("2026-03-31", 900)
+    expect store.warning(4, -198) == "Reading entry 2 in the unit box would close that gap exactly."
+    expect conflict_of(approve(store.supervisor, 4, 2, "box", 200)) == "negative_balance"
+    expect write_off(store.supervisor, 4, request_for(-198).put("anyway", true)).status() == 201
+  })
+}
+
 // Everyone works in one store, so a "customer" here is a shift: a person in each role, and an item
 // whose books have been through every kind of write.
 fn set_up_shift(name: Str) -> Customer {
