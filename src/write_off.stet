@@ -3,6 +3,7 @@
 import ./ledger {
   Count, Ledger, Money, Movement, Price, Summary, describes, gap_of, summary, value_in_cents,
 }
+import ./mistake
 import ./search
 import ./units
 
@@ -68,11 +69,10 @@ pub fn judge(books: Ledger, count: Count, request: Request) -> WriteOff {
     result.request == request and result.is_true_of(books, count)
   }
 
-  claim if request.anyway {
-    succeeds
-      == (not is_closed_at(books.movements, count)
-        and gap_of(books.movements, count) == request.gap)
-  }
+  claim succeeds
+    == (not is_closed_at(books.movements, count)
+      and gap_of(books.movements, count) == request.gap
+      and (request.anyway or not mistake.is_explained(books, count)))
 
   // The stock changes by the gap, and by nothing else.
   claim if succeeds {

@@ -1,6 +1,5 @@
 import random
 import ./ledger { Stock }
-import ./proposal
 import ./samples { as_write_off, counted, in_boxes, issue, january, receipt, screws }
 
 fn loss(gap: Gap) -> Request { Request { gap, value: none, anyway: false } }
@@ -66,13 +65,13 @@ test "only a correction that closes the gap exactly explains it, and anyway over
   expect at_count(nearly, 1, surplus(1187, 1)).after.total_gap == 0
 }
 
-test "a correction that would be refused explains nothing" {
+test "a wrong unit explains a gap even if its correction would be refused, unless it's closed" {
   (movements, recounts) = each<(List<Movement>, List<Count>)>(
     ([in_boxes(receipt(5, 1)), issue(6)], []),
     ([in_boxes(receipt(5, 1))], [counted(500, after: 1)]),
   )
   books = books_of(movements, [counted(5, after: 1)] + recounts)
-  expect at_count(books, 1, loss(-495)).request.gap == -495
+  expect at_count(books, 1, loss(-495)) fails :explained
 
   closed = books_of([receipt(12, 60), as_write_off(issue(2))], [counted(1198, after: 2)])
   expect at_count(closed, 1, surplus(1188, 1)).after.total_gap == 0
@@ -93,27 +92,24 @@ fn careless_books(seed: u64) -> Ledger {
   books_of(movements, counts)
 }
 
-fn has_exact_correction(books: Ledger, count: Count) -> Bool {
-  for at in 0..books.movements.size {
-    for unit in ["piece", "box"] {
-      for asked in books.counts {
-        found = proposal.propose(books, asked, at, unit) catch _ { continue }
-        var corrected = copy books.movements
-        corrected[at].pieces = found.conversion.pieces
-        if count.gap(ledger.balances(corrected)) == 0 { return true }
-      }
+fn has_exact_reading(books: Ledger, count: Count) -> Bool {
+  for at, movement in books.movements {
+    for size in [1, 100] {
+      var corrected = copy books.movements
+      corrected[at].pieces = movement.quantity * size
+      if count.gap(ledger.balances(corrected)) == 0 { return true }
     }
   }
 
   false
 }
 
-test "a gap is explained just if a correction that any count accepts would close it" (seed: u64) {
+test "a gap is explained just if reading one entry in another unit would close it" (seed: u64) {
   books = careless_books(seed)
   for count in books.counts {
     gap = Gap.of(count.gap(ledger.balances(books.movements))) else continue
     request = if gap > 0 { surplus(gap, 1) } else { loss(gap) }
-    if has_exact_correction(books, count) {
+    if has_exact_reading(books, count) {
       expect judge(books, count, request) fails :explained
     } else {
       expect judge(books, count, request).count == count
@@ -123,7 +119,11 @@ test "a gap is explained just if a correction that any count accepts would close
 
 test "those books often have a gap that's explained" {
   samples = List.filled_by(50, seed => careless_books(u64(seed)))
-  expect samples.count(books => books.counts.any(count => has_exact_correction(books, count))) >= 10
+  expect samples.count(
+    books => books.counts.any(
+      count => count.gap(ledger.balances(books.movements)) != 0 and has_exact_reading(books, count)
+    )
+  ) >= 10
 }
 
 test "only the latest write-off can be undone, and it's valued on the books as they are now" {

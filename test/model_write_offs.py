@@ -6,7 +6,7 @@ from fractions import Fraction
 
 from harness import server
 from model import (
-    allowed, check_item, check_rows, entry_for, is_closed, order_of, replay, reread, summary,
+    check_item, check_rows, entry_for, is_closed, order_of, replay, reread, sizes_on, summary,
 )
 
 copies, records, outcomes = [], [], Counter()
@@ -21,15 +21,23 @@ def newest_entry_id(item):
     return max(row["id"] for row in copies[0].rows(item + "/movements", 100))
 
 
+def warning(events, packs, count):
+    """Tries each mistake in each open entry, from the last in the books back."""
+    for entry in sorted(events, key=order_of, reverse=True):
+        if "kind" not in entry or is_closed(events, entry):
+            continue
+        for unit in sizes_on(entry["date"], packs):
+            if replay(reread(events, entry["id"], unit=unit), packs)[1][count["id"]] == 0:
+                return f"Reading entry {entry['id']} in the unit {unit} would close that gap exactly."
+    return None
+
+
 def refusal(events, packs, count, body):
     if is_closed(events, count):
         return "books_closed"
     if replay(events, packs)[1][count["id"]] != body["gap"]:
         return "gap_changed"
-    if not body["anyway"] and any(
-        replay(reread(events, movement_id, unit=unit), packs)[1][count["id"]] == 0
-        for movement_id, unit in allowed(events, packs, count["id"])
-    ):
+    if not body["anyway"] and warning(events, packs, count):
         return "explained"
     return None
 
@@ -44,6 +52,7 @@ def try_write_off(item, events, packs, history, rng):
     replies = on_both(path, body)
     if code := refusal(events, packs, count, body):
         assert (status, shown["code"]) == (409, code) and replies == {409: shown}, (path, replies)
+        assert code != "explained" or shown["error"] == warning(events, packs, count), shown
         return code
 
     before = summary(events, packs)
