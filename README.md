@@ -102,7 +102,11 @@ It's refused with 409 and the first of these that applies:
 | `count_is_void` | The count is void |
 | `books_closed` | This count or a later one has a write-off that stands |
 | `gap_changed` | The count's gap isn't `gap` |
-| `explained` | A correction would close the gap exactly. `"anyway": true` overrides this |
+| `explained` | One mistake in the open books would close the gap exactly. `"anyway": true` overrides this |
+
+A gap is `explained` if reading one open entry in another unit would close it, even where that
+correction would be refused. The `error` gives the entry's id and that unit. If several entries fit,
+it names the last in the books. **This warning misses a wrong pack size, or two mistakes together.**
 
 While it stands, the entries before its count are closed. A movement with an earlier date,
 correcting, resizing or cancelling a closed entry, and voiding that count get `books_closed`. Closed
@@ -138,6 +142,26 @@ a clerk can book and which counts towards the 100,000.
 Each cancelled entry can be named once. A second use, or any other id, gets 409 `not_replaceable`. A
 place in closed books gets `books_closed`.
 
+That mends a wrong price or quantity. It also mends **a true mistake whose correction is refused,**
+as with `contradicts_counts` or `negative_balance`. Had the correction of entry 2 in the example at the
+top been refused, a supervisor would cancel that entry, and anyone would book the right one:
+
+```sh
+api /items/1/cancellations '{"movement_id":2,"reason":"These were boxes"}'
+api /items/1/movements '{"kind":"receipt","date":"2026-02-20","quantity":12,"unit":"box","total_paid":60,"in_place_of":2}'
+```
+
+To mend **a correction that was wrongly approved,** cancel its replacement, whose id is the
+correction's `replacement_id`. Then book the entry as it first was, with that id as `in_place_of`. Had
+the example's correction been wrong:
+
+```sh
+api /items/1/cancellations '{"movement_id":6,"reason":"These were pieces after all"}'
+api /items/1/movements '{"kind":"receipt","date":"2026-02-20","quantity":12,"unit":"piece","total_paid":60,"in_place_of":6}'
+```
+
+If a write-off has closed the entry, undo that first.
+
 ## The score
 A gap is the pieces counted, less those on the books at the time. A proposal's `score` is at most
 100, and `score_from` has its parts:
@@ -165,8 +189,11 @@ A gap is the pieces counted, less those on the books at the time. A proposal's `
   `value_change` is the value after less the value before. That any are found is only tested.
 - A resize is accepted exactly when none of its eight refusals applies. It picks just the movements
   in that unit and period. If every movement had the size in force before, every one still does.
-- A write-off is accepted only if its gap is the count's, and neither that count nor a later one is
-  written off. With `anyway`, that's enough. The count then agrees, and the stock changes by the gap.
+- A write-off is accepted exactly when its gap is the count's, neither that count nor a later one is
+  written off, and either it has `anyway` or no one wrong unit in the open books explains the gap.
+  The count then agrees, and the stock changes by the gap.
+- The mistake that's found for a gap does explain it, and no later entry does. That the `error` names
+  that mistake is only tested.
 - A write-off that stands can be undone exactly when no later one stands. The change in value that's
   worked out for that is the true one.
 - A cancellation is accepted exactly when the entry is in the books, and isn't closed or a write-off.
@@ -217,8 +244,8 @@ they were added.
   `code` a refusal gets.
 - That booking in a cancelled entry's place gives the books that the right entry would have given.
 - The gaps in the lists of counts and discrepancies.
-- That the search misses nothing, the scores and their order, and when a gap is `explained`. If the
-  search offered a correction that the rule refuses, the request would fail.
+- That the search misses nothing, and the scores and their order. If the search offered a correction
+  that the rule refuses, the request would fail.
 - That a pack size isn't added or removed under a reversed entry.
 - That a field or a query name that a route doesn't take is refused.
 - Who may call each route, and that a replaced token saves nothing.
@@ -234,6 +261,6 @@ test/largest_rebooking.py books the 100,000th in another's place. test/rows_read
 times over a request reads the books.
 
 ## The code
-units, ledger, proposal, search, ranking, resize, write_off and cancellation in src/ are pure
+units, ledger, proposal, search, ranking, resize, write_off, mistake and cancellation in src/ are pure
 functions, and hold the rules. database has the tables, access says who may write to them, requests
 refuses what a route doesn't take, and the other modules are routes.

@@ -12,6 +12,8 @@
 // - A write-off's count stops agreeing. `write_off.judge` is proved to close its gap, and
 //   `propose`, `resize.judge` and `cancellation.judge` to leave closed entries alone. The database
 //   checks that the count agrees, and then refuses any earlier entry, and to make that count void.
+// - A gap that one mistake explains is written off with no warning. `write_off.judge` is proved to
+//   refuse that without `anyway`.
 // - A write-off, an undo or a cancellation is saved in part, or its record is changed. The database
 //   refuses that.
 // - A cancelled entry still affects the books, or is restored. stock.stet loads no reversed entry,

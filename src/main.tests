@@ -2101,6 +2101,22 @@ test "a wrong unit that a later loss hides isn't written off, and is mended by b
   })
 }
 
+test "a correction that was wrongly approved is mended by booking its entry anew" {
+  with_box_of(100, "2026-01-01", store => {
+    for paid in [60, 1] { _ = store.receive("2026-01-05", 12, "piece", paid) }
+    _ = store.count("2026-01-05", 1212)
+    expect store.warning(3, 1188, 1)
+      == "Reading entry 2 in the unit box would close that gap exactly."
+    wrong = approve(store.supervisor, 3, 2, "box", 1200).int_at("replacement_id")
+
+    expect cancel(store.supervisor, wrong).status() == 201
+    body = movement("receipt", "2026-01-05", 12, "piece").put("total_paid", 1)
+    _ = store.clerk.post("/items/1/movements", body.put("in_place_of", wrong).finish())
+    expect store.gaps() == ["1188"]
+    expect approve(store.supervisor, 3, 1, "box", 1200).int_at("gap_after") == 0
+  })
+}
+
 test "a wrong unit whose correction would overdraw the books isn't written off either" {
   with_box_of(100, "2026-01-01", store => {
     _ = store.receive("2026-01-05", 1, "box", 5)

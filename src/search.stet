@@ -12,13 +12,7 @@ pub data Reading {
 }
 
 // Calls `visit` with the position and the readings of each movement that has any, latest first.
-// With `is_exact`, it skips those that would leave some of the count's gap.
-pub fn each_suspect(
-  books: Ledger,
-  count: Count,
-  is_exact: Bool = false,
-  visit: fn(Size, [Reading]),
-) {
+pub fn each_suspect(books: Ledger, count: Count, visit: fn(Size, [Reading])) {
   balances = ledger.balances(books.movements)
   gap = count.gap(balances)
   total_gap = books.counts.sum(each => each.gap(balances).abs())
@@ -41,7 +35,6 @@ pub fn each_suspect(
 
       // Every later balance rises by this much, so every later gap falls by it.
       shift = movement.kind.signed(pieces) - movement.change()
-      if is_exact and shift != gap { continue }
       closed = gap.abs() - (gap - shift).abs()
       if closed <= 0 or (shift < 0 and lowest_balance + shift < 0) { continue }
       total_closed = later.distance_from(0) - later.distance_from(shift)

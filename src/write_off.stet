@@ -3,8 +3,7 @@
 import ./ledger {
   Count, Ledger, Money, Movement, Price, Summary, describes, gap_of, summary, value_in_cents,
 }
-import ./mistake
-import ./search
+import ./mistake { Mistake }
 import ./units
 
 pub type Gap = Int
@@ -23,7 +22,7 @@ pub type WriteOff {
 }
 
 // The first that applies is given.
-pub type Refusal = books_closed | gap_changed | explained
+pub type Refusal = books_closed | gap_changed | explained(Mistake)
 
 // This count or a later one has a write-off.
 spec fn is_closed_at(movements: [Movement], count: Count) -> Bool {
@@ -81,7 +80,9 @@ pub fn judge(books: Ledger, count: Count, request: Request) -> WriteOff {
 
   if is_written_off_from(books.movements, count) { fail Refusal.books_closed }
   if count.gap(ledger.balances(books.movements)) != request.gap { fail Refusal.gap_changed }
-  if not request.anyway and is_explained(books, count) { fail Refusal.explained }
+  if not request.anyway and mistake.find(books, count) is some(found) {
+    fail Refusal.explained(found)
+  }
 
   entry = entry_for(count, request)
   var booked = copy books.movements
@@ -97,12 +98,6 @@ fn is_written_off_from(movements: [Movement], count: Count) -> Bool {
 
   count.position < ledger.first_open(movements)
     or movements.any(movement => movement.written_off_at == count.id)
-}
-
-fn is_explained(books: Ledger, count: Count) -> Bool {
-  var is_found = false
-  search.each_suspect(books, count, is_exact: true, (_, _) => is_found = true)
-  is_found
 }
 
 // It has no id until it's saved.

@@ -54,9 +54,9 @@ test "a write-off closes its own count and the earlier ones, but not the very ne
   expect at_count(books, 3, loss(-5)).after.stock.pieces == 85
 }
 
-test "only a correction that closes the gap exactly explains it, and anyway overrides just that" {
+test "only a reading that closes the gap exactly explains it, and anyway overrides just that" {
   books = books_of([receipt(12, 60)], [counted(1200, after: 1)])
-  expect at_count(books, 1, surplus(1188, 1)) fails :explained
+  expect at_count(books, 1, surplus(1188, 1)) fails :explained(_)
   expect at_count(books, 1, surplus(1187, 1)) fails :gap_changed
   expect at_count(books, 1, Request { ..surplus(1187, 1), anyway: true }) fails :gap_changed
   expect at_count(books, 1, Request { ..surplus(1188, 1), anyway: true }).after.total_gap == 0
@@ -71,7 +71,7 @@ test "a wrong unit explains a gap even if its correction would be refused, unles
     ([in_boxes(receipt(5, 1))], [counted(500, after: 1)]),
   )
   books = books_of(movements, [counted(5, after: 1)] + recounts)
-  expect at_count(books, 1, loss(-495)) fails :explained
+  expect at_count(books, 1, loss(-495)) fails :explained(_)
 
   closed = books_of([receipt(12, 60), as_write_off(issue(2))], [counted(1198, after: 2)])
   expect at_count(closed, 1, surplus(1188, 1)).after.total_gap == 0
@@ -110,7 +110,7 @@ test "a gap is explained just if reading one entry in another unit would close i
     gap = Gap.of(count.gap(ledger.balances(books.movements))) else continue
     request = if gap > 0 { surplus(gap, 1) } else { loss(gap) }
     if has_exact_reading(books, count) {
-      expect judge(books, count, request) fails :explained
+      expect judge(books, count, request) fails :explained(_)
     } else {
       expect judge(books, count, request).count == count
     }

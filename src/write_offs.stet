@@ -13,6 +13,7 @@ import ./access { LockedItem, Reader, Supervisor }
 import ./counts
 import ./items { Paging, Reason }
 import ./ledger { Money, Price, Stock, Summary }
+import ./mistake { Mistake }
 import ./movements
 import ./requests { NoFields }
 import ./stock
@@ -122,7 +123,16 @@ fn refused(reason: Refusal) -> error.Error {
   match reason {
     :books_closed => items.books_closed()
     :gap_changed => error.conflict("That isn't the count's gap.", code: "gap_changed")
-    :explained => error.conflict("A correction would close that gap exactly.", code: "explained")
+    :explained(found) => error.conflict(warning_of(found), code: "explained")
+  }
+}
+
+// A unit's name is safe to log, since it has only letters, digits and hyphens.
+fn warning_of(found: Mistake) -> error.Sentence {
+  id = found.movement_id
+  match found.fault {
+    :wrong_unit(meant) =>
+      error.any_text("Reading entry {id} in the unit {meant} would close that gap exactly.")
   }
 }
 

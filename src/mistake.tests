@@ -1,0 +1,31 @@
+import ./samples { counted, in_boxes, issue, january, receipt, screws }
+
+// Numbers the movements from 1, and looks for a mistake behind a count that comes after them all.
+fn behind_count(pieces: ledger.Counted, movements: [Movement], sizes: [PackSize] = []) -> Mistake? {
+  numbered = List.filled_by(movements.size, at => Movement { ..movements[at], id: at + 1 })
+  count = counted(pieces, after: movements.size)
+  books = screws(numbered, [count])
+  find(Ledger { ..books, packs: books.packs + sizes }, count)
+}
+
+fn misread(movement_id: Int, meant: Str) -> Mistake {
+  Mistake { movement_id, fault: :wrong_unit(meant) }
+}
+
+test "of several entries that would explain the gap, the last is named" {
+  expect behind_count(502, [receipt(2, 1), in_boxes(issue(2)), receipt(502, 1)])
+    == misread(2, "piece")
+}
+
+test "an entry is read by the sizes that were in force on its date" {
+  sizes: List<PackSize> = [
+    PackSize { unit: "box", pieces: 50, valid_from: january(10) },
+    PackSize { unit: "bag", pieces: 10, valid_from: january(11) },
+  ]
+  expect [100, 200, 20].map(pieces => behind_count(pieces, [receipt(2, 1)], sizes))
+    == [misread(1, "box"), none, none]
+}
+
+test "a reading of over a billion pieces explains a gap too" {
+  expect behind_count(1_000_000_100, [receipt(10_000_001, 1)]) == misread(1, "box")
+}
