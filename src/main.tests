@@ -2129,6 +2129,54 @@ test "a wrong unit whose correction would overdraw the books isn't written off e
   })
 }
 
+test "a duplicate isn't written off without `anyway`, whatever its reference" {
+  with_ten_boxes(store => {
+    for reference in ["DN-7", each("DN-7", "DN-8")] {
+      body = movement("receipt", "2026-02-01", 10, "box").put("total_paid", 80)
+      _ = store.clerk.post("/items/1/movements", body.put("reference", reference).finish())
+    }
+
+    _ = store.count("2026-03-31", 2000)
+    expect store.warning(4, -1000)
+      == "Cancelling entry 3 as a duplicate would close that gap exactly."
+    expect write_off(store.supervisor, 4, request_for(-1000).put("anyway", true)).status() == 201
+    expect store.stock() == `{"pieces":2000,"value":160.00}`
+  })
+}
+
+test "a receipt of another price or date is no duplicate, and nor is one that leaves a gap" {
+  with_ten_boxes(store => {
+    (date, paid, pieces) = each(("02-01", 81, 2000), ("02-02", 80, 2000), ("02-01", 80, 2100))
+    _ = store.receive("2026-02-01", 10, "box", 80)
+    _ = store.receive("2026-{date}", 10, "box", paid)
+    _ = store.count("2026-03-31", pieces)
+    expect write_off(store.supervisor, 4, request_for(pieces - 3000)).status() == 201
+  })
+}
+
+test "an entry's twin may be closed or come after the count, but can't be cancelled or a write-off" {
+  with_ten_boxes(store => {
+    sue = store.supervisor
+    _ = store.issue("2026-02-01", 7, "piece")
+    _ = store.count("2026-02-01", 988)
+    expect write_off(sue, 3, request_for(-5)).status() == 201
+
+    // Entry 5 is the whole of count 6's gap, and is just like the write-off.
+    _ = store.issue("2026-02-01", 5, "piece")
+    _ = store.count("2026-02-01", 988)
+    shown = request_for(5, 1).put("preview", true).finish()
+    expect sue.post("/counts/6/write-offs", shown).status() == 200
+    twin = store.issue("2026-02-01", 5, "piece").int_at("id")
+    expect store.warning(6, 5, 1).starts_with("Cancelling entry 5 ")
+    _ = cancel(sue, twin)
+    expect sue.post("/counts/6/write-offs", shown).status() == 200
+
+    late = store.issue("2026-02-01", 7, "piece").int_at("id")
+    count = store.count("2026-02-01", 983).int_at("id")
+    expect store.warning(count, 7, 1).starts_with("Cancelling entry {late} ")
+  })
+}
+
 // Everyone works in one store, so a "customer" here is a shift: a person in each role, and an item
 // whose books have been through every kind of write.
 fn set_up_shift(name: Str) -> Customer {
