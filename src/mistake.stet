@@ -3,7 +3,17 @@ import ./ledger { Count, Ledger, Movement, balance, gap_of, is_closed }
 import ./units { PackSize }
 
 pub data Mistake { movement_id: Int, fault: Fault }
-pub type Fault = wrong_unit(meant: Text)
+pub type Fault = wrong_unit(meant: Text) | duplicate
+
+spec fn are_twins(one: Movement, other: Movement) -> Bool {
+  one.written_off_at is none
+    and other.written_off_at is none
+    and one.kind == other.kind
+    and one.date == other.date
+    and one.quantity == other.quantity
+    and one.unit == other.unit
+    and one.total_paid == other.total_paid
+}
 
 // The count would agree, were it not for that fault in that movement.
 spec fn accounts_for(books: Ledger, count: Count, at: Int, fault: Fault) -> Bool {
@@ -14,6 +24,9 @@ spec fn accounts_for(books: Ledger, count: Count, at: Int, fault: Fault) -> Bool
     :wrong_unit(meant) => units.size_on(books.packs, meant, movement.date) is some(size)
       and movement.quantity * size
         == if movement.kind is :receipt { gap_without } else { -gap_without }
+    :duplicate => gap_without == 0 and any other in 0..books.movements.size {
+      other != at and are_twins(movement, books.movements[other])
+    }
   }
 }
 

@@ -29,3 +29,22 @@ test "an entry is read by the sizes that were in force on its date" {
 test "a reading of over a billion pieces explains a gap too" {
   expect behind_count(1_000_000_100, [receipt(10_000_001, 1)]) == misread(1, "box")
 }
+
+test "the last entry that fits is named, whether it's a duplicate or in the wrong unit" {
+  (twin, boxed) = (receipt(198, 1), in_boxes(receipt(2, 1)))
+  expect behind_count(398, [twin, twin, boxed]) == misread(3, "piece")
+  expect behind_count(398, [twin, boxed, twin]) == Mistake { movement_id: 3, fault: :duplicate }
+}
+
+test "entries that differ in their kind, date, quantity, unit or price aren't duplicates" {
+  entry = receipt(100, 1)
+  other = each(
+    issue(100),
+    Movement { ..entry, date: january(9) },
+    receipt(101, 1),
+    Movement { ..entry, unit: "each" },
+    in_boxes(receipt(1, 1)),
+    receipt(100, 1.01),
+  )
+  expect behind_count(1000 + other.change(), [receipt(1000, 1), other, entry]) is none
+}

@@ -86,30 +86,36 @@ fn careless_books(seed: u64) -> Ledger {
     is_boxed = rng.below(2) == 0
     shelf += if is_boxed { in_boxes(entry).change() } else { entry.change() }
     movements.push(if is_boxed != (rng.below(5) == 0) { in_boxes(entry) } else { entry })
+    if rng.below(8) == 0 { movements.push(copy movements[movements.size - 1]) }
     if rng.below(3) == 0 { counts.push(counted(max(shelf, 0), after: movements.size)) }
   }
 
   books_of(movements, counts)
 }
 
-fn has_exact_reading(books: Ledger, count: Count) -> Bool {
+fn has_exact_mistake(books: Ledger, count: Count) -> Bool {
   for at, movement in books.movements {
     for size in [1, 100] {
       var corrected = copy books.movements
       corrected[at].pieces = movement.quantity * size
       if count.gap(ledger.balances(corrected)) == 0 { return true }
     }
+
+    others = books.movements[..at] + books.movements[at + 1..]
+    if at < count.position and others.has(movement) {
+      if count.pieces == ledger.balances(others)[count.position - 1] { return true }
+    }
   }
 
   false
 }
 
-test "a gap is explained just if reading one entry in another unit would close it" (seed: u64) {
+test "a gap is explained just if one wrong unit or one duplicate would close it" (seed: u64) {
   books = careless_books(seed)
   for count in books.counts {
     gap = Gap.of(count.gap(ledger.balances(books.movements))) else continue
     request = if gap > 0 { surplus(gap, 1) } else { loss(gap) }
-    if has_exact_reading(books, count) {
+    if has_exact_mistake(books, count) {
       expect judge(books, count, request) fails :explained(_)
     } else {
       expect judge(books, count, request).count == count
@@ -121,7 +127,7 @@ test "those books often have a gap that's explained" {
   samples = List.filled_by(50, seed => careless_books(u64(seed)))
   expect samples.count(
     books => books.counts.any(
-      count => count.gap(ledger.balances(books.movements)) != 0 and has_exact_reading(books, count)
+      count => count.gap(ledger.balances(books.movements)) != 0 and has_exact_mistake(books, count)
     )
   ) >= 10
 }

@@ -133,6 +133,7 @@ fn warning_of(found: Mistake) -> error.Sentence {
   match found.fault {
     :wrong_unit(meant) =>
       error.any_text("Reading entry {id} in the unit {meant} would close that gap exactly.")
+    :duplicate => "Cancelling entry {id} as a duplicate would close that gap exactly."
   }
 }
 

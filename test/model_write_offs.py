@@ -9,6 +9,8 @@ from model import (
     check_item, check_rows, entry_for, is_closed, order_of, replay, reread, sizes_on, summary,
 )
 
+TYPED = ("kind", "date", "quantity", "unit", "total_paid")
+
 copies, records, outcomes = [], [], Counter()
 
 
@@ -29,6 +31,10 @@ def warning(events, packs, count):
         for unit in sizes_on(entry["date"], packs):
             if replay(reread(events, entry["id"], unit=unit), packs)[1][count["id"]] == 0:
                 return f"Reading entry {entry['id']} in the unit {unit} would close that gap exactly."
+        others = [event for event in events if event is not entry]
+        has_twin = any(all(other.get(name) == entry.get(name) for name in TYPED) for other in others)
+        if has_twin and replay(others, packs)[1][count["id"]] == 0:
+            return f"Cancelling entry {entry['id']} as a duplicate would close that gap exactly."
     return None
 
 
