@@ -36,7 +36,8 @@
 17. A request with a field or a query name that its route doesn't take saves nothing.
 18. Cancelling an entry and booking another in its place gives the stock, value, gaps and proposals
     that booking the right one at first would have given.
-19. Without `anyway`, no gap is written off that one wrong unit in the open books explains exactly.
+19. Without `anyway`, no gap is written off that one wrong unit or one duplicate in the open books
+    explains exactly.
 
 ## Other rules that a user would notice
 - A count is evidence, and doesn't reset the books. Only movements and write-offs change stock.
@@ -75,6 +76,7 @@
   and its count's id as its `place`. The reason is in its record alone.
 - `explained` also reads an entry in a unit that would make it over a billion pieces. Of two units
   with the same size, it names `piece`, or else the one whose size was added first.
+- A duplicate's twin may be in closed books, or come after the count.
 - A record's `anyway` is what was sent, even if nothing explained the gap.
 - A movement that would be refused for another reason gets that refusal, and not `books_closed`.
 - Writing off a count that's dated tomorrow closes today's books too.

@@ -104,9 +104,13 @@ It's refused with 409 and the first of these that applies:
 | `gap_changed` | The count's gap isn't `gap` |
 | `explained` | One mistake in the open books would close the gap exactly. `"anyway": true` overrides this |
 
-A gap is `explained` if reading one open entry in another unit would close it, even where that
-correction would be refused. The `error` gives the entry's id and that unit. If several entries fit,
-it names the last in the books. **This warning misses a wrong pack size, or two mistakes together.**
+A gap is `explained` in two ways, and the `error` gives the entry's id with the unit or the word
+"duplicate". If several entries fit, it names the last in the books.
+- Reading one open entry in another unit would close it, even where that correction would be refused.
+- Cancelling one open entry would close it, and another that stands has the same kind, date, quantity,
+  unit and `total_paid`. References are ignored, and write-offs' entries never count.
+
+**This warning misses a wrong pack size, or two mistakes together.**
 
 While it stands, the entries before its count are closed. A movement with an earlier date,
 correcting, resizing or cancelling a closed entry, and voiding that count get `books_closed`. Closed
@@ -190,8 +194,8 @@ A gap is the pieces counted, less those on the books at the time. A proposal's `
 - A resize is accepted exactly when none of its eight refusals applies. It picks just the movements
   in that unit and period. If every movement had the size in force before, every one still does.
 - A write-off is accepted exactly when its gap is the count's, neither that count nor a later one is
-  written off, and either it has `anyway` or no one wrong unit in the open books explains the gap.
-  The count then agrees, and the stock changes by the gap.
+  written off, and either it has `anyway` or no one wrong unit or duplicate in the open books explains
+  the gap. The count then agrees, and the stock changes by the gap.
 - The mistake that's found for a gap does explain it, and no later entry does. That the `error` names
   that mistake is only tested.
 - A write-off that stands can be undone exactly when no later one stands. The change in value that's
@@ -255,8 +259,8 @@ The ranking has a slow model in src/ranking.tests, and src/database.tests sends 
 rows. test/model.py compares two running copies with a slow model of the books, and
 test/model_write_offs.py and test/model_cancellations.py add those to it. slow/largest.py, which is
 run by hand, tries the largest item, whose search takes a few seconds. test/largest_resize.py rebooks
-5,000 entries, test/largest_write_off.py writes off a gap behind 100,000, and
-test/largest_cancellation.py cancels one of 100,000, each in under ten seconds.
+5,000 entries, test/largest_write_off.py writes off a gap behind 100,000, test/largest_duplicate.py
+finds a duplicate among them, and test/largest_cancellation.py cancels one, each in under ten seconds.
 test/largest_rebooking.py books the 100,000th in another's place. test/rows_read.py limits how many
 times over a request reads the books.
 
