@@ -2177,6 +2177,14 @@ test "an entry's twin may be closed or come after the count, but can't be cancel
   })
 }
 
+test "a write-off's reason can't have a NUL, even to be previewed" {
+  with_ten_boxes(store => {
+    _ = store.count("2026-03-31", 900)
+    body = json.object().put("gap", -100).put("reason", "a\0b").put("preview", each(true, false))
+    expect write_off(store.supervisor, 2, body).status() == 400
+  })
+}
+
 // Everyone works in one store, so a "customer" here is a shift: a person in each role, and an item
 // whose books have been through every kind of write.
 fn set_up_shift(name: Str) -> Customer {
