@@ -2185,6 +2185,37 @@ test "a write-off's reason can't have a NUL, even to be previewed" {
   })
 }
 
+// Text that's drawn at large seldom has the characters that a database or JSON treats specially.
+table Letter | text: Str {
+  plain      | "a"
+  nul        | "\0"
+  newline    | "\n"
+  quote      | "'"
+  backslash  | "\\"
+  astral     | "\u{10FFFF}"
+}
+
+test "whatever text it's sent, a preview is accepted just if saving would be" (
+  letters: [Letter; 3],
+) {
+  set_time_limit(5m)
+  text = letters.map(letter => letter.text).join("")
+  with_loss(store => {
+    for (path, body) in [
+      ("/items/1/resizes", size_of(text, 50, "2026-06-01")),
+      (
+        "/items/1/cancellations",
+        cancellation_of(store.issue("2026-04-01", 1, "piece").int_at("id"), text),
+      ),
+      ("/counts/3/write-offs", json.object().put("gap", -60).put("reason", text)),
+    ] {
+      shown = store.supervisor.post(path, body.put("preview", true).finish())
+      saved = store.supervisor.post(path, body.finish())
+      expect (shown.status(), saved.status()) is (200, 201) or shown.body == saved.body
+    }
+  })
+}
+
 // Everyone works in one store, so a "customer" here is a shift: a person in each role, and an item
 // whose books have been through every kind of write.
 fn set_up_shift(name: Str) -> Customer {
