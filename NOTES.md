@@ -57,8 +57,8 @@
 - A movement that's booked in another's place may differ from it in all but the date, even in kind.
   Its own reversal and replacement don't show `in_place_of`. `not_replaceable` comes after a refusal
   of the unit, and before `over_quota`.
-- A cancellation's reason is in its record alone, and can't have a NUL. Its preview has no
-  `reversal_id`.
+- A cancellation's reason is in its record alone. Its preview has no `reversal_id`.
+- A write-off's or a cancellation's reason can't have a NUL, even in a preview.
 - An approval is judged on the books as they are at that moment, so its effect on value can differ
   from an older proposal's. It needn't be one of the ten best.
 - Of two proposals with the same score, the later movement comes first.

@@ -23,10 +23,7 @@ pub fn add_routes(edit router: http.Router<access.Login>) {
   router.query("GET /items/:item_id/cancellations", list_cancellations)
 }
 
-// Postgres can't store a NUL, which a preview would otherwise let through.
-type StorableReason = Reason where not it.contains("\0"), "can't have a NUL"
-
-data NewCancellation is Json { movement_id: Int, reason: StorableReason, preview: Bool = false }
+data NewCancellation is Json { movement_id: Int, reason: Reason, preview: Bool = false }
 
 // A preview has no id, reversal, approver or time.
 data CancellationView is Json {

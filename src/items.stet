@@ -21,8 +21,11 @@ pub type Paging = owned.Wanted<100>
 // A date that Postgres can store. It has no year 0.
 pub type Day = Date where it.year >= 1
 
+// Postgres can't store a NUL, which a preview would otherwise let through.
+type Storable = Text where not it.contains("\0"), "can't have a NUL"
+
 // Why a supervisor wrote off a gap, or cancelled an entry.
-pub type Reason = Text where 1 <= it.char_count() <= 200
+pub type Reason = Storable where 1 <= it.char_count() <= 200
 
 // Tomorrow in UTC is allowed, since it's today somewhere.
 pub fn refuse_future(date: Date) {
