@@ -1,9 +1,7 @@
 # Notes
 
 ## Open questions
-- Should an entry in closed books be cancellable? The ticket for cancellations doesn't mention
-  write-offs. Cancelling such an entry would break rule 13, so it gets `books_closed` until the
-  write-off is undone. A write-off's own entry gets `not_cancellable`.
+None.
 
 ## Rules that must always hold
 1. No correction is proposed or approved unless it brings the books closer to the counts.
