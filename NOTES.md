@@ -45,8 +45,8 @@ None.
   it.
 - A correction has to shrink both the gap of the count that was asked about and the total gap of all
   the item's counts. So a later loss can hide a true mistake, until that loss is booked.
-- Movements and counts are ordered by date, and within a date by when they were entered. Either may
-  be entered late, but not dated after tomorrow in UTC.
+- Movements and counts are ordered by date, and within a date by when they were entered, unless a
+  movement has `in_place_of`. Either may be entered late, but not dated after tomorrow in UTC.
 - A reversal and a replacement have the original's date and place, so they change past gaps too.
 - A replacement can be corrected, resized or cancelled in its turn. A reversal, a write-off, or an
   entry that's been reversed, can't. Cancelling a replacement doesn't bring its original back.
@@ -73,7 +73,7 @@ None.
 - A write-off's entry has the gap's size as its `quantity`, a surplus's `value` as its `total_paid`,
   and its count's id as its `place`. The reason is in its record alone.
 - `explained` also reads an entry in a unit that would make it over a billion pieces. Of two units
-  with the same size, it names `piece`, or else the one whose size was added first.
+  with the same size, it names just one.
 - A duplicate's twin may be in closed books, or come after the count.
 - A record's `anyway` is what was sent, even if nothing explained the gap.
 - A movement that would be refused for another reason gets that refusal, and not `books_closed`.

@@ -6,7 +6,7 @@ the books, it reads each earlier movement in its other possible units, and ranks
 corrections that would explain the counts. A supervisor approves one, and sees what it does to the
 value of the stock. If it was the pack size that was wrong, a resize mends all of its entries at once.
 If the gap is real, a write-off books it and closes the books behind that count. An entry that
-should never have been booked can be cancelled.
+should never have been booked can be cancelled, and the right one booked in its place.
 
 ## Running it
 Build it with `stet build`. It needs an empty database on Postgres 14 or later, in `DATABASE_URL`.
@@ -112,7 +112,7 @@ A gap is `explained` in two ways, and the `error` gives the entry's id with the 
 
 **This warning misses a wrong pack size, or two mistakes together.**
 
-While it stands, the entries before its count are closed. A movement with an earlier date,
+While it stands, the entries before its count are closed. A movement with an earlier date or place,
 correcting, resizing or cancelling a closed entry, and voiding that count get `books_closed`. Closed
 entries aren't proposed, but are still evidence of what's usual. A write-off's own entry is never
 evidence, and can't be corrected or cancelled.
