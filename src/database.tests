@@ -146,7 +146,7 @@ test "a receipt of 60.00 can't be reversed as 5.00 and replaced as 999.00" {
   if each(false, true) {
     expect outcome_of(entries + [Approval {}.insert()]).contains("approval_changes_only_the_unit")
   } else {
-    expect outcome_of(entries).contains("booked_by_its_approver")
+    expect outcome_of(entries).contains("entry_rebooked_by_its_approver")
   }
 }
 
@@ -180,7 +180,7 @@ test "a replacement differs from its entry only in the unit" {
 
 test "a reversal and its replacement need a record of their approval" {
   outcome = outcome_of([true_reversal.insert(), true_replacement.insert()])
-  expect outcome.contains("booked_by_its_approver")
+  expect outcome.contains("entry_rebooked_by_its_approver")
 }
 
 test "an approval needs a reversal and a replacement of its own" {
@@ -198,7 +198,7 @@ test "both entries are booked in the approver's name" {
     Entry { ..true_reversal, booked_by: first },
     Entry { ..true_replacement, booked_by: second },
   )
-  expect outcome.contains("booked_by_its_approver")
+  expect outcome.contains("entry_rebooked_by_its_approver")
 }
 
 test "a clerk can't be the approver" {
@@ -596,7 +596,7 @@ test "a true cancellation is accepted" { expect outcome_of(cancelling()) == "acc
 test "half a cancellation is refused, and so is one that's in a clerk's name" {
   by_clerk = cancelling(Entry { ..true_reversal, booked_by: 2 }, Cancellation { approved_by: 2 })
   (statements, broken) = each<(List<sql.Statement>, Str)>(
-    ([true_reversal.insert()], "booked_by_its_approver"),
+    ([true_reversal.insert()], "entry_rebooked_by_its_approver"),
     ([Cancellation { reversal_id: 2 }.insert()], "cancellation_only_reverses_its_entry"),
     (by_clerk, "canceller_is_a_supervisor"),
   )
@@ -629,7 +629,7 @@ test "a saved cancellation can't be changed, deleted or repeated, and its entry 
     (["update cancellation set reason = 'lost'"], "cancellation_is_final"),
     (["delete from cancellation"], "cancellation_is_kept"),
     ([Cancellation {}.insert()], "cancellation_movement_id_key"),
-    ([true_replacement.insert()], "booked_by_its_approver"),
+    ([true_replacement.insert()], "entry_rebooked_by_its_approver"),
     ([true_replacement.insert(), Approval {}.insert()], "cancelled_entry_is_not_corrected"),
   )
   expect outcome_of(statements, cancelling()).contains(broken)

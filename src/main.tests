@@ -777,7 +777,7 @@ test "the database refuses a second reversal, one with no replacement, or an edi
   with_mistake(store => {
     expect approve(store.supervisor, 5, 3, "box", 1200).status() == 201
     expect refusal_of(reversal_of(3)).contains("corrected_once")
-    expect refusal_of(reversal_of(1)).contains("booked_by_its_approver")
+    expect refusal_of(reversal_of(1)).contains("entry_rebooked_by_its_approver")
     expect refusal_of("update correction set approved_by = 1").contains("correction_is_final")
     expect refusal_of("update correction set value_after = 1").contains("correction_is_final")
     expect refusal_of("delete from correction").contains("correction_is_kept")
