@@ -1,0 +1,297 @@
+// Cancelling an entry that should never have been booked.
+import json
+import tasks
+import server/scenarios { Reply }
+import server/test_db
+import ./calls {
+  Store, add_account, add_pack, admin, approve, books_of, cancel, cancellation_of, movement,
+  preview_cancelling, proposals_for, request_for, resize, size_of, undo, write_off,
+}
+import ./replies { columns, conflict_of, effect_of }
+import ./setups { with_box_of, with_ten_boxes, with_three_items }
+import ./shelves { Delivery, keep_shelf }
+
+with scenarios
+
+// Entries 2 and 3 are one delivery, and count 4 finds it once.
+fn with_duplicate(scene: fn(Store)) {
+  with_ten_boxes(store => {
+    body = movement("receipt", "2026-02-01", 10, "box")
+      .put("total_paid", 80)
+      .put("reference", "DN-7")
+      .finish()
+    for _ in 0..2 { _ = store.clerk.post("/items/1/movements", body) }
+    expect store.count("2026-03-31", 2000).int_at("id") == 4
+    scene(store)
+  })
+}
+
+test "a preview shows what a cancellation would do, and of eight who then send it, one does that" {
+  with_duplicate(store => {
+    without = store.answers()
+    shown = preview_cancelling(store.supervisor, 3)
+    expect shown.status() == 200
+      and shown.body
+        == [
+          `{"movement_id":3,"reason":"Entered twice","before":`,
+          `{"total_gap":1000,"disagreeing_counts":1,"stock":{"pieces":3000,"value":210.00}},`,
+          `"after":{"total_gap":0,"disagreeing_counts":0,"stock":{"pieces":2000,"value":130.00}},`,
+          `"value_change":-80.00}`,
+        ].join("")
+    unexplained = cancellation_of(3, reason: "").finish()
+    expect store.supervisor.post("/items/1/cancellations", unexplained).status() == 400
+    expect cancel(store.clerk, 3).status() == 403
+    expect preview_cancelling(store.clerk, 3).status() == 403
+    expect store.answers() == without and store.stock() == shown.json_at("before.stock")
+
+    supervisors = List.filled_by(8, at => add_account("sam-{at}", :supervisor))
+    replies = tasks.map_index(8, at => cancel(supervisors[at], 3))
+    [saved] = replies.filter(reply => reply.status() == 201) else panic("just one is saved")
+    expect replies.count(reply => conflict_of(reply) == "not_cancellable") == 7
+    by = 4 + (replies.find_where(reply => reply.status() == 201) else panic("one is saved"))
+    expect saved.body
+      == `{"id":1,"movement_id":3,"reversal_id":5,`
+        + shown.body.trim_prefix(`{"movement_id":3,`).trim_suffix("}")
+        + ",\"approved_by\":{by},\"approved_at\":{saved.json_at("approved_at")}}"
+
+    listed = store.clerk.get("/items/1/movements")
+    expect columns(listed, ["id", "role", "is_reversed", "date", "place", "change", "total_paid"])
+      == [
+        "1 original false 2026-01-05 1 1000 50.00",
+        "2 original false 2026-02-01 2 1000 80.00",
+        "3 original true 2026-02-01 3 1000 80.00",
+        "5 reversal false 2026-02-01 3 -1000 -80.00",
+      ]
+    expect listed.text_at("items.3.reference") == "DN-7"
+      and listed.int_at("items.3.booked_by") == by
+    expect store.stock() == shown.json_at("after.stock")
+    expect store.clerk.get("/discrepancies").int_at("items.size") == 0
+    expect store.clerk.get("/items/1/cancellations").json_at("items") == "[{saved.body}]"
+  })
+}
+
+test "a wrong price is mended by cancelling the receipt and booking it anew" {
+  with_box_of(100, "2026-01-01", store => {
+    _ = store.receive("2026-01-05", 10, "box", 500)
+    _ = store.issue("2026-02-01", 300, "piece")
+    _ = store.count("2026-03-31", 700)
+    expect effect_of(cancel(store.supervisor, 1), [])
+      == "0 to 1000, 0 to 1, 700 to -300, 350.00 to 0.00, -350.00"
+    expect store.receive("2026-01-05", 10, "box", 50).status() == 201
+    expect store.gaps() == ["0"] and store.stock() == `{"pieces":700,"value":35.00}`
+  })
+}
+
+test "a cancelled issue is neither proposed nor resized" {
+  with_ten_boxes(store => {
+    for _ in 0..2 { _ = store.issue("2026-02-01", 2, "box") }
+    _ = store.count("2026-03-31", 800)
+    expect store.clerk.get("/counts/4/proposals").int_at("proposals.size") == 2
+    expect effect_of(cancel(store.supervisor, 3), [])
+      == "200 to 0, 1 to 0, 600 to 800, 30.00 to 40.00, 10.00"
+    expect store.gaps() == ["0"]
+    expect store.clerk.get("/counts/4/proposals").int_at("proposals.size") == 0
+
+    expect store.supervisor.post("/counts/4/void", "").status() == 204
+    expect resize(store.supervisor, "box", 50, "2026-01-01").int_at("rebooked") == 2
+    expect store.stock() == `{"pieces":400,"value":40.00}`
+    expect store.entries().last_items(2) == ["original -200", "reversal 200"]
+  })
+}
+
+test "a replacement can be cancelled, but not its original, a reversal or another item's entry" {
+  with_box_of(100, "2026-01-01", store => {
+    sue = store.supervisor
+    _ = store.receive("2026-02-20", 12, "piece", 60)
+    _ = store.count("2026-03-31", 1200)
+    expect approve(sue, 2, 1, "box", 1200).int_at("replacement_id") == 4
+    _ = sue.post("/items", `{"code":"M8","name":"M8 screw"}`)
+    receipt = movement("receipt", "2026-02-20", 12, "piece").put("total_paid", 60).finish()
+    expect sue.post("/items/2/movements", receipt).int_at("id") == 5
+
+    without = store.answers()
+    for id in [1, 3, 5, 2, 0, -1, Int.max_value()] {
+      expect conflict_of(cancel(sue, id)) == "not_cancellable"
+      expect conflict_of(preview_cancelling(sue, id)) == "not_cancellable"
+    }
+
+    expect store.answers() == without
+
+    saved = cancel(sue, 4)
+    expect effect_of(saved, []) == "0 to 1200, 0 to 1, 1200 to 0, 60.00 to 0.00, -60.00"
+    expect store.entries() == ["original 12", "reversal -12", "replacement 1200", "reversal -1200"]
+    expect conflict_of(cancel(sue, saved.int_at("reversal_id"))) == "not_cancellable"
+    expect conflict_of(approve(sue, 2, 4, "piece", 12)) == "not_correctable"
+    expect sue.delete("/items/1/pack-sizes/1").status() == 409
+    expect add_pack(sue, "box", 50, "2026-02-20").status() == 409
+  })
+}
+
+test "a cancelled entry is no evidence of what's usual" {
+  with_ten_boxes(store => {
+    _ = store.receive("2026-01-20", 40, "box", 800)
+    _ = store.receive("2026-02-20", 12, "piece", 60)
+    _ = store.count("2026-03-31", 2200)
+    expect effect_of(cancel(store.supervisor, 2), []).starts_with("2812 to 1188,")
+    found = store.clerk.get("/counts/4/proposals")
+    expect found.int_at("proposals.size") == 1 and found.int_at("proposals.0.movement_id") == 3
+    expect found.text_at("proposals.0.unit") == "box"
+    expect found.json_at("proposals.0.usual") == `{"pieces":1000,"price_per_piece":0.050000}`
+  })
+}
+
+test "an entry in closed books is only cancelled once they're reopened, and a write-off never" {
+  with_ten_boxes(store => {
+    sue = store.supervisor
+    _ = store.issue("2026-03-31", 300, "piece")
+    _ = store.count("2026-03-31", 640)
+    _ = store.issue("2026-03-31", 5, "piece")
+    expect write_off(sue, 3, request_for(-60)).status() == 201
+    expect [1, 2, 5].map(id => conflict_of(preview_cancelling(sue, id)))
+      == ["books_closed", "books_closed", "not_cancellable"]
+    expect [1, 2, 5, 4].map(id => conflict_of(cancel(sue, id)))
+      == ["books_closed", "books_closed", "not_cancellable", "201"]
+    expect store.gaps() == ["0"]
+
+    expect undo(sue, 1).status() == 200
+    expect [5, 7, 2].map(id => conflict_of(cancel(sue, id)))
+      == ["not_cancellable", "not_cancellable", "201"]
+    expect write_off(sue, 3, request_for(-360)).status() == 201
+    expect conflict_of(cancel(sue, 2)) == "not_cancellable"
+  })
+}
+
+test "a reversal takes its entry's side of a count on that date, and one booked anew comes last" {
+  with_ten_boxes(store => {
+    _ = store.count("2026-01-05", 1000)
+    expect cancel(store.supervisor, 1).int_at("after.total_gap") == 1000
+    _ = store.receive("2026-01-05", 10, "box", 55)
+    expect store.gaps() == ["1000"] and store.count("2026-01-05", 1000).int_at("gap") == 0
+  })
+}
+
+test "a cancellation changes only its own item, and is listed there by id" {
+  with_three_items(sue => {
+    issue = movement("issue", "2027-01-02", 1, "piece").finish()
+    late = sue.post("/items/2/movements", issue).int_at("id")
+    for id in [8, late] {
+      expect sue.post("/items/2/cancellations", cancellation_of(id).finish()).status() == 201
+    }
+
+    expect columns(sue.get("/discrepancies"), ["item_id", "gap"]) == ["1 900", "2 1000", "3 700"]
+    expect [1, 3].map(id => sue.get("/items/{id}/cancellations").int_at("items.size")) == [0, 0]
+    first = sue.get("/items/2/cancellations?limit=1")
+    rest = sue.get("/items/2/cancellations?after={first.text_at("next")}")
+    expect [first, rest].flat_map(page => columns(page, ["id", "movement_id"]))
+      == ["1 8", "2 {late}"]
+    expect sue.get("/items/4/cancellations").status() == 404
+    expect sue.post("/items/4/cancellations", cancellation_of(8).finish()).status() == 404
+  })
+}
+
+test "a cancellation needs a reason of up to 200 characters, even to be previewed" {
+  with_ten_boxes(store => {
+    (is_preview, longest) = (each(false, true), "é".repeat(200))
+    missing = json.object().put("movement_id", 1)
+    for body in [missing, cancellation_of(1, longest + "e"), cancellation_of(1, "a\0b")] {
+      refused = body.put("preview", is_preview).finish()
+      expect store.supervisor.post("/items/1/cancellations", refused).status() == 400
+    }
+
+    accepted = cancellation_of(1, longest).put("preview", is_preview).finish()
+    expect store.supervisor.post("/items/1/cancellations", accepted).text_at("reason") == longest
+  })
+}
+
+test "a cancellation's preview doesn't use up its idempotency key" {
+  with_duplicate(store => {
+    supervisor = store.supervisor.with_header("idempotency-key", "dn-7")
+    expect preview_cancelling(supervisor, 3).status() == 200
+    (saved, repeat) = (cancel(supervisor, 3), cancel(supervisor, 3))
+    expect (saved.status(), repeat.status()) == (201, 201) and repeat.body == saved.body
+  })
+}
+
+test "once an entry is cancelled, an item reads like one that never had it" (
+  stray: Delivery,
+  deliveries: [Delivery; 6],
+) {
+  set_time_limit(5m)
+  with_box_of(10, "2026-01-01", store => {
+    _ = admin().post("/items", `{"code":"M8","name":"M8 screw"}`)
+    _ = admin().post("/items/2/pack-sizes", size_of("box", 10, "2026-01-01").finish())
+    (date, unit) = ("2026-01-0{stray.day}", if stray.is_in_boxes { "box" } else { "piece" })
+    booked = if stray.is_taken_out {
+      store.issue(date, stray.quantity, unit)
+    } else {
+      store.receive(date, stray.quantity, unit, 77)
+    }
+
+    // This count is so far off that any receipt in pieces is a suspect.
+    counts = ["/items/1", "/items/2"].map(item => {
+      keep_shelf(item, deliveries, _ => 10)
+      admin().post("{item}/counts", `{"date":"2026-01-09","pieces":1000}`).int_at("id")
+    })
+
+    expect cancel(store.supervisor, booked.int_at("id")).status() == 201
+    expect books_of("/items/1") == books_of("/items/2")
+    expect proposals_for(counts[0]) == proposals_for(counts[1])
+  })
+}
+
+// ## Races and faults
+
+// Each of these would reverse entry 1, or close the books on it.
+fn rival(choice: Int) -> Reply {
+  match choice {
+    0 => approve(admin(), 2, 1, "piece", 10)
+    1 => resize(admin(), "box", 50, "2026-01-01")
+    else => write_off(admin(), 2, request_for(-980))
+  }
+}
+
+test "whatever races a cancellation, the entry is reversed at most once, and the report is true" {
+  with_ten_boxes(store => {
+    _ = store.count("2026-03-31", 20)
+    (choice, first) = (each(0..3), each(0, 1))
+    replies = tasks.map_index(2, task => {
+      if task == first { cancel(store.supervisor, 1) } else { rival(choice) }
+    })
+
+    (cancelled, other) = (replies[first], replies[1 - first])
+    if cancelled.status() == 201 {
+      expect conflict_of(other) == ["not_correctable", "201", "gap_changed"][choice]
+      expect store.entries() == ["original 1000", "reversal -1000"]
+      expect effect_of(cancelled, []) == "980 to 20, 1 to 1, 1000 to 0, 50.00 to 0.00, -50.00"
+    } else {
+      expect conflict_of(cancelled) == if choice == 2 { "books_closed" } else { "not_cancellable" }
+      expect other.status() == 201 and store.gaps() == [["10", "-480", "0"][choice]]
+      expect store.clerk.get("/items/1/cancellations").int_at("items.size") == 0
+    }
+  })
+}
+
+test "of two cancellations at once, the second starts from the books that the first left" {
+  with_duplicate(store => {
+    supervisors = [store.supervisor, admin()]
+    _ = tasks.map_index(2, at => cancel(supervisors[at], 2 + at))
+    expect columns(store.clerk.get("/items/1/cancellations"), [
+      "before.stock.value", "after.stock.value",
+    ]) == ["210.00 130.00", "130.00 50.00"]
+  })
+}
+
+test "whatever fails, a retried cancellation is saved whole and once" {
+  set_time_limit(5m)
+  with_duplicate(store => {
+    supervisor = store.supervisor.with_header("idempotency-key", "dn-7")
+    _ = simulate(() => cancel(supervisor, 3))
+
+    // It may still be under way, so both tables are read at one moment.
+    saved = test_db.rows("select (select count(*) from cancellation), count(*) from movement")
+    expect saved == [["0", "3"]] or saved == [["1", "4"]]
+    expect cancel(supervisor, 3).json_at("value_change") == "-80.00"
+    expect store.entries().size == 4
+    expect store.clerk.get("/items/1/cancellations").int_at("items.size") == 1
+  })
+}
