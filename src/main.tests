@@ -13,18 +13,20 @@ import ./scenes/calls {
 }
 
 with scenarios
+with Keys, KeyChecks = server_keys()
 
 pub const admin_token: Str = "the admin's token for tests"
+
+// The test database accepts any client, so its password is empty.
+pub fn server_keys() -> FakeKeys {
+  FakeKeys.with_keys([("DATABASE_URL", "".bytes), ("ADMIN_TOKEN", admin_token.bytes)])
+}
 
 pub fn with_server(scene: fn()) { with_old_database(database.Migrations.steps.size, [], scene) }
 
 // Starts the server on a database that has had that many migrations, and then those rows.
 pub fn with_old_database(steps: Size, inserts: [Sql], scene: fn()) {
-  // The test database accepts any client, so its password is empty.
-  secrets = [("DATABASE_URL", "".bytes), ("ADMIN_TOKEN", admin_token.bytes)]
-  with Keys, KeyChecks = FakeKeys.with_keys(secrets) {
-    test_db.run(main, database.Migrations.steps[..steps], inserts: inserts, scene)
-  }
+  test_db.run(main, database.Migrations.steps[..steps], inserts: inserts, scene)
 }
 
 // Everyone works in one store, so a "customer" here is a shift: a person in each role, and an item

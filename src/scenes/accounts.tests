@@ -1,12 +1,14 @@
 // Accounts, and the tokens that sign them in.
 import json
+import keys
 import tasks
 import server/scenarios { Reply, TestClient, anonymous, fill_in_path, served_routes, wait }
 import /src/access { Role }
-import /src/main { with_server }
+import /src/main { server_keys, with_server }
 import ./calls { add_account, admin, with_token }
 
 with scenarios
+with Keys, keys.KeyChecks = server_keys()
 
 test "only an admin hands out tokens, and a new token ends the last one" {
   with_server(() => {

@@ -1,8 +1,10 @@
 // Cancelling an entry that should never have been booked.
 import json
+import keys
 import tasks
 import server/scenarios { Reply }
 import server/test_db
+import /src/main { server_keys }
 import ./calls {
   Store, add_account, add_pack, admin, approve, books_of, cancel, cancellation_of, movement,
   preview_cancelling, proposals_for, request_for, resize, size_of, undo, write_off,
@@ -12,6 +14,7 @@ import ./setups { with_box_of, with_ten_boxes, with_three_items }
 import ./shelves { Delivery, keep_shelf }
 
 with scenarios
+with Keys, keys.KeyChecks = server_keys()
 
 // Entries 2 and 3 are one delivery, and count 4 finds it once.
 fn with_duplicate(scene: fn(Store)) {

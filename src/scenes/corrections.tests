@@ -1,12 +1,15 @@
 // Approving a correction.
+import keys
 import sql
 import tasks
 import server/scenarios
+import /src/main { server_keys }
 import ./calls { add_account, add_pack, admin, approve, movement, refusal_of }
 import ./replies { columns }
 import ./setups { with_mistake, with_store }
 
 with scenarios
+with Keys, keys.KeyChecks = server_keys()
 
 test "an approved correction closes the gap, and keeps the original beside its two new entries" {
   with_mistake(store => {

@@ -1,10 +1,13 @@
 // Counts, their gaps, and making them void.
+import keys
 import server/scenarios
+import /src/main { server_keys }
 import ./calls { admin, approve, refusal_of }
 import ./replies { columns }
 import ./setups { with_mistake, with_store }
 
 with scenarios
+with Keys, keys.KeyChecks = server_keys()
 
 test "a count is compared with the books as they stood when it was taken" {
   with_store(store => {

@@ -1,7 +1,9 @@
 // Booking a movement in a cancelled entry's place.
 import json
+import keys
 import tasks
 import server/scenarios
+import /src/main { server_keys }
 import ./calls {
   Store, add_account, admin, approve, books_of, cancel, cancellation_of, movement, proposals_for,
   rebook, request_for, size_of, undo, write_off,
@@ -11,6 +13,7 @@ import ./setups { with_box_of }
 import ./shelves { Few }
 
 with scenarios
+with Keys, keys.KeyChecks = server_keys()
 
 // Entry 2 was booked at 500.00 for 50.00, ahead of entry 3 and count 4, and entry 6 reverses it.
 fn with_wrong_price_cancelled(scene: fn(Store)) {

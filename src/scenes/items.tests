@@ -1,11 +1,13 @@
 // Items and their codes, and that their books are kept apart.
+import keys
 import server/scenarios
-import /src/main { with_server }
+import /src/main { server_keys, with_server }
 import ./calls { add_account, approve, movement }
 import ./replies { columns }
 import ./setups { with_mistake, with_three_items }
 
 with scenarios
+with Keys, keys.KeyChecks = server_keys()
 
 test "a supervisor adds items, each with a code of its own" {
   with_server(() => {

@@ -1,10 +1,13 @@
 // Receipts and issues, and the stock that they leave.
+import keys
 import sql
 import server/scenarios
+import /src/main { server_keys }
 import ./calls { add_pack, movement, refusal_of }
 import ./setups { with_store }
 
 with scenarios
+with Keys, keys.KeyChecks = server_keys()
 
 test "a movement is converted by the size on its own date, and listed by that date" {
   with_store(store => {

@@ -1,11 +1,14 @@
 // An item's pack sizes over time.
+import keys
 import tasks
 import server/scenarios
+import /src/main { server_keys }
 import ./calls { Store, add_pack, approve, refusal_of }
 import ./replies { columns }
 import ./setups { with_store, with_three_items }
 
 with scenarios
+with Keys, keys.KeyChecks = server_keys()
 
 test "a supervisor keeps each unit's sizes over time" {
   with_store(store => {

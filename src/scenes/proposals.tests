@@ -1,10 +1,13 @@
 // The corrections that are proposed for a count.
+import keys
 import server/scenarios
+import /src/main { server_keys }
 import ./calls { add_pack }
 import ./replies { columns }
 import ./setups { with_mistake, with_store }
 
 with scenarios
+with Keys, keys.KeyChecks = server_keys()
 
 test "a proposal uses the box size of the movement's date, and shows its effect" {
   with_mistake(store => {

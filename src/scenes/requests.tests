@@ -1,12 +1,15 @@
 // What all routes do with a name, a body or some text that they don't take.
 import json
+import keys
 import server/scenarios { anonymous, fill_in_path, served_routes }
 import server/test_db
+import /src/main { server_keys }
 import ./calls { add_pack, admin, cancellation_of, request_for, size_of, write_off }
 import ./replies { columns }
 import ./setups { with_loss, with_mistake, with_ten_boxes }
 
 with scenarios
+with Keys, keys.KeyChecks = server_keys()
 
 test "a preview that's asked for in the address is refused, and so is a filter that isn't one" {
   with_ten_boxes(store => {

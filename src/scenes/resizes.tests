@@ -1,7 +1,9 @@
 // Mending a pack size that has been used.
+import keys
 import tasks
 import server/scenarios
 import server/test_db
+import /src/main { server_keys }
 import ./calls {
   add_account, add_pack, admin, approve, books_of, movement, preview, resize, size_of,
 }
@@ -10,6 +12,7 @@ import ./setups { with_box_of, with_mistyped_box, with_store, with_three_items }
 import ./shelves { Delivery, Few, keep_shelf }
 
 with scenarios
+with Keys, keys.KeyChecks = server_keys()
 
 test "a box of 100 that was entered as 10 can be mended after it's been used" {
   with_mistyped_box(store => {

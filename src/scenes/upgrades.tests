@@ -1,12 +1,14 @@
 // Starting on a database that an older build left.
+import keys
 import sql
 import server/scenarios
-import /src/main { with_old_database }
+import /src/main { server_keys, with_old_database }
 import ./calls {
   admin, approve, cancel, refusal_of, request_for, resize, undo, with_token, write_off,
 }
 
 with scenarios
+with Keys, keys.KeyChecks = server_keys()
 
 test "a token that an older build stored for the first admin ends, and no other does" {
   stored: Sql = """

@@ -1,8 +1,10 @@
 // Writing off a count's gap, and undoing that.
 import json
+import keys
 import tasks
 import server/scenarios { Reply }
 import server/test_db
+import /src/main { server_keys }
 import ./calls {
   Store, add_account, admin, approve, cancel, movement, proposals_for, request_for, resize, undo,
   write_off,
@@ -11,6 +13,7 @@ import ./replies { columns, conflict_of, effect_of }
 import ./setups { with_box_of, with_loss, with_store, with_ten_boxes, with_three_items }
 
 with scenarios
+with Keys, keys.KeyChecks = server_keys()
 
 test "a preview shows what a write-off would do, and of eight who then send it, one does that" {
   with_loss(store => {
