@@ -9,9 +9,9 @@ limits src/main.stet
   only src/access may use server/tables
   nobody may use db.unchecked
 
-  // Entries are added in one place, and rebooked only with a record of the approval.
+  // Entries are added in one place, and reversed only with a record of the approval.
   only src/movements may use src/access.movements_to_add
-  only src/corrections may use src/movements.rebook
-  only src/resizes may use src/movements.rebook_resized
+  only src/corrections may use src/movements.book_correction
+  only src/resizes may use src/movements.book_resize
   only src/write_offs may use src/movements.book_write_off, src/movements.reverse_write_off
   only src/cancellations may use src/movements.cancel

@@ -8,7 +8,7 @@ import server/http { Created }
 import server/row
 import server/verbs { Verbs }
 import ./access { Admin, AdminReader, Role }
-import ./items { Paging }
+import ./inputs { Paging }
 import ./requests { NoFields }
 
 pub fn add_routes(edit router: http.Router<access.Login>) {

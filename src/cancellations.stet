@@ -10,9 +10,11 @@ import server/row_ids
 import server/verbs { Verbs }
 import ./access { LockedItem, Reader, Supervisor }
 import ./cancellation { Cancellation, Refusal }
-import ./items { Paging, Reason }
+import ./inputs { Paging, Reason }
+import ./items
 import ./ledger { Money, Stock, Summary }
 import ./movements
+import ./refusals
 import ./stock
 
 pub fn add_routes(edit router: http.Router<access.Login>) {
@@ -95,7 +97,7 @@ fn refused(reason: Refusal) -> error.Error {
     )
     :is_write_off =>
       error.conflict("A write-off can be undone, but not cancelled.", code: "not_cancellable")
-    :books_closed => items.books_closed()
+    :books_closed => refusals.books_closed()
   }
 }
 

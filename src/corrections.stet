@@ -8,10 +8,12 @@ import server/row
 import server/verbs { Verbs }
 import ./access { LockedItem, Reader, Supervisor }
 import ./counts
-import ./items { Paging }
+import ./inputs { Paging }
+import ./items
 import ./ledger { Money }
 import ./movements
 import ./proposal { Proposal, Refusal }
+import ./refusals
 import ./stock
 import ./units { Amount, Unconvertible, UnitName }
 
@@ -76,7 +78,7 @@ fn approve(
 
   checked = proposal.propose(books, count, at, approval.unit) catch e {
     match e {
-      Unconvertible(reason) => fail movements.unconvertible(reason)
+      Unconvertible(reason) => fail refusals.unconvertible(reason)
       Refusal(reason) => fail refused(reason)
     }
   }
@@ -90,7 +92,7 @@ fn approve(
 
 fn refused(reason: Refusal) -> error.Error {
   match reason {
-    :books_closed => items.books_closed()
+    :books_closed => refusals.books_closed()
     :gap_not_shrunk =>
       error.conflict("That wouldn't shrink the count's gap.", code: "gap_not_shrunk")
     :contradicts_counts =>
@@ -101,7 +103,7 @@ fn refused(reason: Refusal) -> error.Error {
 }
 
 fn record(edit tx: Tx, supervisor: Supervisor, item: LockedItem, checked: Proposal) -> Correction {
-  (reversal_id, replacement_id) = movements.rebook(edit tx, supervisor, item, checked)
+  (reversal_id, replacement_id) = movements.book_correction(edit tx, supervisor, item, checked)
   row.required(tx.execute_one<Correction>("""
     insert into {access.corrections_for(supervisor, item)} (
       item_id, count_id, movement_id, reversal_id, replacement_id,

@@ -8,8 +8,10 @@ import server/http { Created }
 import server/row
 import server/verbs { Verbs }
 import ./access { Clerk, Reader, Supervisor }
-import ./items { Paging }
+import ./inputs { Paging }
+import ./items
 import ./ledger { Counted }
+import ./refusals
 import ./requests { NoFields }
 
 pub fn add_routes(edit router: http.Router<access.Login>) {
@@ -77,11 +79,11 @@ fn history_of(item_id: Int) -> sql.Rows<CountView> {
 }
 
 // Always in pieces, so that a count can't be in the wrong unit too.
-data NewCount is Json { date: items.Day, pieces: Counted }
+data NewCount is Json { date: inputs.Day, pieces: Counted }
 
 fn add_count(clerk: Clerk, edit tx: Tx, item_id: Int, new: NewCount) -> Created<CountView> {
   counts = access.counts_to_write(access.lock_item(edit tx, clerk, item_id))
-  items.refuse_future(new.date)
+  inputs.refuse_future(new.date)
   standing =
     tx.one<Int>("select count(*) from {access.standing_counts()} where item_id = {item_id}")
   if row.required(standing) >= ledger.max_counts {
@@ -109,7 +111,7 @@ pub fn item_of(edit tx: Tx, count_id: Int) -> Int {
 fn void_count(supervisor: Supervisor, edit tx: Tx, id: Int, _: NoFields) {
   item = access.lock_item(edit tx, supervisor, item_of(edit tx, id))
   closing = access.standing_write_offs(item.id).where("count_id = {id}")
-  if tx.one<Int>("select id from {closing}") is not none { fail items.books_closed() }
+  if tx.one<Int>("select id from {closing}") is not none { fail refusals.books_closed() }
 
   tx.execute("""
     update {access.counts_to_write(item)} set voided_by = {supervisor.id}

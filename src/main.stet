@@ -47,10 +47,10 @@ import ./cancellations
 import ./corrections
 import ./counts
 import ./database
-import ./explanations
 import ./items
 import ./movements
 import ./packs
+import ./proposals
 import ./requests
 import ./resizes
 import ./stock
@@ -58,12 +58,12 @@ import ./write_offs
 
 // No route, today's or a later one, books a correction without judging it on books that it read in
 // the same transaction.
-claim before movements.rebook(_, _, _, booked) inside db.change {
+claim before movements.book_correction(_, _, _, booked) inside db.change {
   any stock.load_for_count(_, _) returned loaded { booked.is_true_of(loaded.0, loaded.1) }
 }
 
 // The same goes for a resize, whose books are those of the item that it rebooks.
-claim before movements.rebook_resized(_, _, item, booked, _) inside db.change {
+claim before movements.book_resize(_, _, item, booked, _) inside db.change {
   any stock.load(_, item_id) returned books { item_id == item.id and booked.is_true_of(books) }
 }
 
@@ -90,7 +90,7 @@ fn add_routes(edit router: http.Router<access.Login>) {
   movements.add_routes(edit router)
   stock.add_routes(edit router)
   counts.add_routes(edit router)
-  explanations.add_routes(edit router)
+  proposals.add_routes(edit router)
   corrections.add_routes(edit router)
   resizes.add_routes(edit router)
   write_offs.add_routes(edit router)

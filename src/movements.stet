@@ -10,10 +10,12 @@ import server/row_ids { Id }
 import server/verbs { Verbs }
 import ./access { Clerk, LockedItem, Movements, Reader, Supervisor }
 import ./cancellation { Cancellation }
-import ./items { Paging }
+import ./inputs { Paging }
+import ./items
 import ./ledger { Kind, Money, Price }
 import ./packs
 import ./proposal { Proposal }
+import ./refusals
 import ./resize { Resize }
 import ./units { Amount, Unconvertible, UnitName }
 import ./write_off { Undo, WriteOff }
@@ -28,7 +30,7 @@ type Reference = Text where 1 <= it.char_count() <= 200
 // The unit has no default, since leaving it to one is the mistake that this service looks for.
 data NewMovement is Json {
   kind: Kind,
-  date: items.Day,
+  date: inputs.Day,
   quantity: Amount,
   unit: UnitName,
   total_paid: Price? = none,
@@ -76,7 +78,7 @@ pub fn entries_of(item_id: Int) -> sql.Rows<Entry> {
 
 fn book(clerk: Clerk, edit tx: Tx, item_id: Int, new: NewMovement) -> Created<Entry> {
   entries = access.movements_to_add(access.lock_item(edit tx, clerk, item_id))
-  items.refuse_future(new.date)
+  inputs.refuse_future(new.date)
   if (new.kind is :receipt) != (new.total_paid is not none) {
     fail error.bad_request("A receipt has a total_paid, and an issue has none.", code: "bad_price")
   }
@@ -87,7 +89,7 @@ fn book(clerk: Clerk, edit tx: Tx, item_id: Int, new: NewMovement) -> Created<En
     new.unit,
     new.date,
   ) catch Unconvertible(reason) {
-    fail unconvertible(reason)
+    fail refusals.unconvertible(reason)
   }
 
   place: Int? = if new.in_place_of is some(id) {
@@ -108,7 +110,7 @@ fn book(clerk: Clerk, edit tx: Tx, item_id: Int, new: NewMovement) -> Created<En
   // Unless it takes another's place, a new movement comes after each count of its date.
   closing = access.standing_write_offs(item_id)
     .where("(date, count_id) > ({new.date}, {place else Int.max_value()})")
-  if tx.one<Int>("select id from {closing} limit 1") is not none { fail items.books_closed() }
+  if tx.one<Int>("select id from {closing} limit 1") is not none { fail refusals.books_closed() }
 
   id = row.required(tx.execute_one<Int>("""
     insert into {entries} (
@@ -139,7 +141,7 @@ fn place_left_by(edit tx: Tx, item_id: Int, cancelled_id: Int, date: Date) -> In
 }
 
 // Adds the movement's reversal and its replacement, and returns their ids.
-pub fn rebook(
+pub fn book_correction(
   edit tx: Tx,
   supervisor: Supervisor,
   item: LockedItem,
@@ -181,7 +183,7 @@ fn add_reversal(edit tx: Tx, supervisor: Supervisor, item: LockedItem, wrong: En
 }
 
 // Adds a reversal and a replacement for each movement that the resize covers.
-pub fn rebook_resized(
+pub fn book_resize(
   edit tx: Tx,
   supervisor: Supervisor,
   item: LockedItem,
@@ -230,13 +232,6 @@ pub fn reverse_write_off(edit tx: Tx, supervisor: Supervisor, item: LockedItem, 
       -quantity, unit, pack_size, -change, -total_paid
     from {access.movements()} where id = {checked.entry.id}
     """)
-}
-
-pub fn unconvertible(reason: Unconvertible) -> error.Error {
-  match reason {
-    :no_pack_size => error.conflict("That unit had no size on that date.", code: "no_pack_size")
-    :too_many_pieces => error.bad_request("That's over a billion pieces.", code: "too_many_pieces")
-  }
 }
 
 fn list_entries(_: Reader, edit tx: Tx, item_id: Int, paging: Paging) -> Page<Entry> {

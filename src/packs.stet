@@ -8,7 +8,8 @@ import server/http { Created }
 import server/row_ids { Id }
 import server/verbs { Verbs }
 import ./access { PackSizes, Reader, Supervisor }
-import ./items { Paging }
+import ./inputs { Paging }
+import ./items
 import ./requests { NoFields }
 import ./units { Amount, PackSize, UnitName }
 
@@ -18,7 +19,7 @@ pub fn add_routes(edit router: http.Router<access.Login>) {
   router.change("DELETE /items/:item_id/pack-sizes/:id", remove_pack_size)
 }
 
-data NewPackSize is Json { unit: UnitName, pieces: Amount, valid_from: items.Day }
+data NewPackSize is Json { unit: UnitName, pieces: Amount, valid_from: inputs.Day }
 data PackSizeView is Json, Row { id: Id<PackSizes>, unit: Text, pieces: Int, valid_from: Date }
 
 fn add_pack_size(

@@ -27,7 +27,7 @@ pub data Ranked { proposal: Proposal, score: Score, usual: Usual }
 data Candidate { at: Size, unit: Text, score: Score, usual: Usual }
 
 // The likeliest comes first. Of two with the same score, the later movement does.
-pub fn best_explanations(books: Ledger, count: Count) -> List<Ranked> {
+pub fn best_proposals(books: Ledger, count: Count) -> List<Ranked> {
   claim result.size <= 10
   claim every ranked in result { ranked.proposal.is_true_of(books, count) }
 

@@ -4,7 +4,7 @@ import ./samples { as_write_off, counted, in_boxes, issue, receipt, screws }
 // Explains the last count, with each movement's position as its id.
 fn explain(movements: [Movement], counts: [Count]) -> List<Ranked> {
   numbered = List.filled_by(movements.size, at => Movement { ..movements[at], id: at })
-  best_explanations(screws(numbered, counts), counts[counts.size - 1])
+  best_proposals(screws(numbered, counts), counts[counts.size - 1])
 }
 
 fn suspects(ranked: [Ranked]) -> List<Int> { ranked.map(each => each.proposal.movement.id) }
@@ -180,7 +180,7 @@ fn model_ranking(books: Ledger, count: Count) -> List<Ranked> {
 test "the ten best, and their scores, agree with a slow model" (seed: u64) {
   books = careless_books(seed)
   for count in books.counts {
-    expect best_explanations(books, count) == model_ranking(books, count)
+    expect best_proposals(books, count) == model_ranking(books, count)
   }
 }
 

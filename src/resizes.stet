@@ -9,10 +9,12 @@ import server/row
 import server/row_ids
 import server/verbs { Verbs }
 import ./access { LockedItem, Reader, Supervisor }
-import ./items { Paging }
+import ./inputs { Paging }
+import ./items
 import ./ledger { Money, Stock, Summary }
 import ./movements
 import ./packs
+import ./refusals
 import ./resize { Refusal, Resize }
 import ./stock
 import ./units { Amount, PackSize, UnitName }
@@ -25,7 +27,7 @@ pub fn add_routes(edit router: http.Router<access.Login>) {
 data NewResize is Json {
   unit: UnitName,
   pieces: Amount,
-  valid_from: items.Day,
+  valid_from: inputs.Day,
   preview: Bool = false,
 }
 
@@ -99,14 +101,14 @@ fn preview_of(checked: Resize) -> ResizeView {
 
 fn refused(reason: Refusal) -> error.Error {
   match reason {
-    :no_pack_size => movements.unconvertible(:no_pack_size)
+    :no_pack_size => refusals.unconvertible(:no_pack_size)
     :size_unchanged => error.conflict("That unit already had that size.", code: "size_unchanged")
     :over_quota => packs.over_quota()
     :too_many_entries =>
       error.conflict("That would rebook over 5,000 entries.", code: "too_many_entries")
     :too_many_pieces =>
       error.conflict("An entry would be over a billion pieces.", code: "too_many_pieces")
-    :books_closed => items.books_closed()
+    :books_closed => refusals.books_closed()
     :contradicts_counts =>
       error.conflict("The item's counts contradict that.", code: "contradicts_counts")
     :negative_balance =>
@@ -176,7 +178,7 @@ fn record(edit tx: Tx, supervisor: Supervisor, item: LockedItem, checked: Resize
     values ({item.id}, {size.unit}, {size.pieces}, {size.valid_from})
     on conflict (item_id, unit, valid_from) do update set pieces = excluded.pieces
     """)
-  movements.rebook_resized(edit tx, supervisor, item, checked, stored.id)
+  movements.book_resize(edit tx, supervisor, item, checked, stored.id)
   stored
 }
 

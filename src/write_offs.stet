@@ -11,10 +11,12 @@ import server/row_ids
 import server/verbs { Verbs }
 import ./access { LockedItem, Reader, Supervisor }
 import ./counts
-import ./items { Paging, Reason }
+import ./inputs { Paging, Reason }
+import ./items
 import ./ledger { Money, Price, Stock, Summary }
 import ./mistake { Mistake }
 import ./movements
+import ./refusals
 import ./requests { NoFields }
 import ./stock
 import ./write_off { Gap, Refusal, Request, WriteOff }
@@ -121,7 +123,7 @@ fn preview_of(item: LockedItem, checked: WriteOff, reason: Str) -> WriteOffView 
 
 fn refused(reason: Refusal) -> error.Error {
   match reason {
-    :books_closed => items.books_closed()
+    :books_closed => refusals.books_closed()
     :gap_changed => error.conflict("That isn't the count's gap.", code: "gap_changed")
     :explained(found) => error.conflict(warning_of(found), code: "explained")
   }
@@ -231,7 +233,7 @@ fn undo(supervisor: Supervisor, edit tx: Tx, id: Int, _: NoFields) -> WriteOffVi
   standing = stock.load_movements(edit tx, item.id)
   at = standing.find_where(movement => movement.written_off_at == found.count_id)
     else panic("a write-off that stands has its entry")
-  checked = write_off.undo(standing, at) else fail items.books_closed()
+  checked = write_off.undo(standing, at) else fail refusals.books_closed()
   movements.reverse_write_off(edit tx, supervisor, item, checked)
   undone = tx.execute_one<StoredWriteOff>("""
     update {access.write_offs_for(supervisor, item)}

@@ -18,7 +18,7 @@ pub fn add_routes(edit router: http.Router<access.Login>) {
   })
 }
 
-data Explanation is Json { count_id: Int, gap: Int, proposals: List<ProposalView> }
+data ProposalList is Json { count_id: Int, gap: Int, proposals: List<ProposalView> }
 
 // Its first three fields are what a supervisor sends to approve it.
 data ProposalView {
@@ -48,12 +48,12 @@ data Booked {
 
 data UsualView { pieces: Int?, price_per_piece: PiecePrice? }
 
-fn list_proposals(_: Reader, request: http.Request, count_id: Int) -> Explanation {
+fn list_proposals(_: Reader, request: http.Request, count_id: Int) -> ProposalList {
   (books, count) = db.snapshot(tx => stock.load_for_count(edit tx, count_id))
-  request.compute(() => Explanation {
+  request.compute(() => ProposalList {
     count_id,
     gap: count.gap(ledger.balances(books.movements)),
-    proposals: ranking.best_explanations(books, count).map(view),
+    proposals: ranking.best_proposals(books, count).map(view),
   })
 }
 
