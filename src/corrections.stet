@@ -110,7 +110,7 @@ fn record(edit tx: Tx, supervisor: Supervisor, item: LockedItem, checked: Propos
       gap_before, gap_after, value_before, value_after, approved_by)
     values (
       {item.id}, {checked.count_id}, {checked.movement.id}, {reversal_id}, {replacement_id},
-      {checked.before.gap}, {checked.after.gap},
+      {checked.gap_before}, {checked.gap_after},
       {checked.before.stock.value}, {checked.after.stock.value},
       {supervisor.id})
     returning *

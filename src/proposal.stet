@@ -1,17 +1,8 @@
 // Decides whether one movement may be read in another unit, and what that would do to the books.
-import json { Json }
-import ./ledger { Count, Ledger, Movement, Stock, balance, gap_of, overdraws, total_gap_of }
-import ./units { Amount, Conversion }
-
-// The books as a supervisor sees them, before or after a correction.
-pub data Standing {
-  gap: Int,        // Of the count in question: the pieces counted, less those on the books.
-  total_gap: Int,  // How far all of the item's counts are from the books, added up.
-  disagreeing_counts: Int,
-  stock: Stock,
+import ./ledger {
+  Count, Ledger, Movement, Summary, balance, describes, gap_of, overdraws, summary, total_gap_of,
 }
-
-pub Standing is Json
+import ./units { Amount, Conversion }
 
 // Only `propose` makes one, so whatever is shown or booked has passed its tests.
 pub type Proposal {
@@ -19,8 +10,10 @@ pub type Proposal {
   pub readonly movement: Movement,
   pub readonly unit: Text,
   pub readonly conversion: Conversion,
-  pub readonly before: Standing,
-  pub readonly after: Standing,
+  pub readonly gap_before: Int,  // That count's pieces, less those on the books.
+  pub readonly gap_after: Int,
+  pub readonly before: Summary,
+  pub readonly after: Summary,
 }
 
 pub type Refusal = books_closed | gap_not_shrunk | contradicts_counts | negative_balance
@@ -52,8 +45,10 @@ spec fn Proposal.corrects(self, books: Ledger, count: Count, at: Int) -> Bool {
     and units.is_in_force(books.packs, @unit, @movement.date, @conversion.pack_size)
     and @conversion.pieces == @movement.quantity * @conversion.pack_size
     and is_improvement(books, count, corrected)
-    and describes(@before, books.movements, books.counts, count)
-    and describes(@after, corrected, books.counts, count)
+    and @gap_before == gap_of(books.movements, count)
+    and @gap_after == gap_of(corrected, count)
+    and describes(@before, books.movements, books.counts)
+    and describes(@after, corrected, books.counts)
 }
 
 pub fn propose(books: Ledger, count: Count, at: Size, unit: Str) -> Proposal {
@@ -74,21 +69,11 @@ pub fn propose(books: Ledger, count: Count, at: Size, unit: Str) -> Proposal {
   }
 
   claim if succeeds {
-    describes(result.before, books.movements, books.counts, count)
-      and describes(
-        result.after,
-        reread(books.movements, at, result.conversion.pieces),
-        books.counts,
-        count,
-      )
-  }
-
-  claim if succeeds {
     result.corrects(books, count, at) and result.is_true_of(books, count)
   }
 
   // Nobody is blamed for a count that was right, or for one that came before their entry.
-  claim if succeeds { result.before.gap != 0 and at < count.position }
+  claim if succeeds { result.gap_before != 0 and at < count.position }
 
   // A count in closed books keeps its gap, so one that was written off still agrees.
   claim if succeeds {
@@ -114,33 +99,15 @@ pub fn propose(books: Ledger, count: Count, at: Size, unit: Str) -> Proposal {
   var corrected = copy books.movements
   corrected[at].pieces = conversion.pieces
 
-  before = standing(books.movements, books.counts, count)
-  after = standing(corrected, books.counts, count)
-  if after.gap.abs() >= before.gap.abs() { fail Refusal.gap_not_shrunk }
+  balances_before = ledger.balances(books.movements)
+  balances_after = ledger.balances(corrected)
+  (gap_before, gap_after) = (count.gap(balances_before), count.gap(balances_after))
+  if gap_after.abs() >= gap_before.abs() { fail Refusal.gap_not_shrunk }
+
+  before = summary(books.movements, books.counts)
+  after = summary(corrected, books.counts)
   if after.total_gap >= before.total_gap { fail Refusal.contradicts_counts }
-  if overdraws(ledger.balances(books.movements), ledger.balances(corrected)) {
-    fail Refusal.negative_balance
-  }
+  if overdraws(balances_before, balances_after) { fail Refusal.negative_balance }
 
-  Proposal { count_id: count.id, movement, unit, conversion, before, after }
-}
-
-spec fn describes(shown: Standing, movements: [Movement], counts: [Count], count: Count) -> Bool {
-  shown.gap == gap_of(movements, count)
-    and shown.total_gap == total_gap_of(movements, counts)
-    and shown.disagreeing_counts == counts.count(each => gap_of(movements, each) != 0)
-    and shown.stock.pieces == balance(movements)
-    and shown.stock.value.units == ledger.value_in_cents(movements)
-}
-
-fn standing(movements: [Movement], counts: [Count], count: Count) -> Standing {
-  claim describes(result, movements, counts, count)
-
-  balances = ledger.balances(movements)
-  Standing {
-    gap: count.gap(balances),
-    total_gap: counts.sum(each => each.gap(balances).abs()),
-    disagreeing_counts: counts.count(each => each.gap(balances) != 0),
-    stock: ledger.stock_after(movements),
-  }
+  Proposal { count_id: count.id, movement, unit, conversion, gap_before, gap_after, before, after }
 }

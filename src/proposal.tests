@@ -1,3 +1,4 @@
+import ./ledger { Stock }
 import ./samples { as_write_off, counted, in_boxes, issue, receipt, screws }
 
 fn for_first_count(books: Ledger, at: Size, unit: Str) -> Proposal {
@@ -7,7 +8,7 @@ fn for_first_count(books: Ledger, at: Size, unit: Str) -> Proposal {
 test "twelve boxes that were typed as twelve screws" {
   books = screws([receipt(12, 60), issue(10)], [counted(1190, after: 2)])
   found = for_first_count(books, 0, "box")
-  expect (found.before.gap, found.after.gap) == (1188, 0)
+  expect (found.gap_before, found.gap_after) == (1188, 0)
   expect (found.before.disagreeing_counts, found.after.disagreeing_counts) == (1, 0)
   expect found.before.stock == Stock { pieces: 2, value: 10 }
   expect found.after.stock == Stock { pieces: 1190, value: 59.50 }
@@ -22,7 +23,7 @@ test "overshooting to a gap of the same size doesn't shrink it" {
     0,
     "box",
   ) fails :gap_not_shrunk
-  expect for_first_count(screws([receipt(2, 1)], [counted(102, after: 1)]), 0, "box").after.gap
+  expect for_first_count(screws([receipt(2, 1)], [counted(102, after: 1)]), 0, "box").gap_after
     == -98
 }
 
@@ -33,7 +34,7 @@ test "a count that a recount contradicts explains nothing" {
 
 test "a balance may fall to zero but not below, even for a while after the count" {
   fits = [in_boxes(receipt(5, 1)), issue(5), receipt(900, 9)]
-  expect for_first_count(screws(fits, [counted(5, after: 1)]), 0, "piece").after.gap == 0
+  expect for_first_count(screws(fits, [counted(5, after: 1)]), 0, "piece").gap_after == 0
   dips = [in_boxes(receipt(5, 1)), issue(6), receipt(900, 9)]
   expect for_first_count(screws(dips, [counted(5, after: 1)]), 0, "piece") fails :negative_balance
 }
@@ -51,5 +52,5 @@ test "a write-off closes the movements before it, and no others" {
   for at in [0, 1] { expect for_first_count(books, at, "box") fails :books_closed }
   expect for_first_count(books, 0, "piece") fails :books_closed
   expect for_first_count(books, 0, "crate") fails :no_pack_size
-  expect for_first_count(books, 2, "box").after.gap == 0
+  expect for_first_count(books, 2, "box").gap_after == 0
 }

@@ -1,12 +1,12 @@
 // The route that shows which corrections would explain a count.
+import format { Flat }
 import json { Json }
 import time { Date }
 import server/db
 import server/http
 import server/verbs { Verbs }
 import ./access { Reader }
-import ./ledger { Kind, Money }
-import ./proposal { Standing }
+import ./ledger { Kind, Money, Summary }
 import ./ranking { Points, Ranked, Score }
 import ./stock
 import ./units { Amount }
@@ -30,10 +30,13 @@ data ProposalView {
   usual: UsualView,
   score: Points,
   score_from: Score,
-  before: Standing,
-  after: Standing,
+  before: GapAndSummary,
+  after: GapAndSummary,
   value_change: Money,
 }
+
+// In JSON, the summary's fields follow the count's gap in one object.
+data GapAndSummary { gap: Int, summary: Flat<Summary> }
 
 type PiecePrice = Decimal(6)
 
@@ -63,9 +66,10 @@ fn view(ranked: Ranked) -> ProposalView {
   claim result.movement_id == checked.movement.id
     and result.unit == checked.unit
     and result.pieces == checked.conversion.pieces
-  claim result.before == checked.before and result.after == checked.after
-  claim result.before.stock.value.units + result.value_change.units
-    == result.after.stock.value.units
+  claim result.before.gap == checked.gap_before and result.before.summary.value == checked.before
+  claim result.after.gap == checked.gap_after and result.after.summary.value == checked.after
+  claim checked.before.stock.value.units + result.value_change.units
+    == checked.after.stock.value.units
 
   found = ranked.proposal
   movement = found.movement
@@ -90,8 +94,8 @@ fn view(ranked: Ranked) -> ProposalView {
     },
     score: ranked.score.total(),
     score_from: ranked.score,
-    before: found.before,
-    after: found.after,
+    before: GapAndSummary { gap: found.gap_before, summary: Flat(found.before) },
+    after: GapAndSummary { gap: found.gap_after, summary: Flat(found.after) },
     value_change: found.after.stock.value - found.before.stock.value,
   }
 }

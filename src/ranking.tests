@@ -163,7 +163,7 @@ fn model_ranking(books: Ledger, count: Count) -> List<Ranked> {
       by_price = moved_toward(usual.price_per_piece, model_price(booked), model_price(corrected))
       by_quantity = moved_toward(usual.pieces, F64(booked.pieces), F64(corrected.pieces))
       score = Score {
-        gap: model_points(30, share_closed(found.before.gap, found.after.gap)),
+        gap: model_points(30, share_closed(found.gap_before, found.gap_after)),
         all_counts: model_points(30, share_closed(found.before.total_gap, found.after.total_gap)),
         price: model_points(25, by_price),
         quantity: model_points(15, by_quantity),

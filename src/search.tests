@@ -91,7 +91,7 @@ fn compare_with_rule(steps: [Step]) {
         accepted[(at, copy unit.name)] = Reading {
           unit: unit.name,
           pieces: good.conversion.pieces,
-          gap_closed: share_closed(good.before.gap.abs(), good.after.gap.abs()),
+          gap_closed: share_closed(good.gap_before.abs(), good.gap_after.abs()),
           total_gap_closed: share_closed(good.before.total_gap, good.after.total_gap),
         }
       }
