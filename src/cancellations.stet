@@ -1,19 +1,21 @@
 // The routes by which a supervisor cancels an entry that should never have been booked, and anyone
 // reads those records.
 import error
+import format { Flat }
 import json { Json }
 import sql { Row }
 import server/db { Page, Tx }
-import server/http { Created }
+import server/http
 import server/row
 import server/row_ids
 import server/verbs { Verbs }
 import ./access { LockedItem, Reader, Supervisor }
 import ./cancellation { Cancellation, Refusal }
+import ./effects { Effect, StoredEffect }
 import ./inputs { Paging, Reason }
 import ./items
-import ./ledger { Money, Stock, Summary }
 import ./movements
+import ./previews { Answer }
 import ./refusals
 import ./stock
 
@@ -33,9 +35,7 @@ data CancellationView is Json {
   movement_id: Int,
   reversal_id: Int? = none,
   reason: Text,
-  before: Summary,
-  after: Summary,
-  value_change: Money,
+  effect: Flat<Effect>,
   approved_by: Int? = none,
   approved_at: Moment? = none,
 }
@@ -43,18 +43,12 @@ data CancellationView is Json {
 // A cancellation is never deleted, so a repeat may always show it.
 CancellationView is row_ids.Searchable { skip reason }
 
-type Answer = previewed(CancellationView) | saved(CancellationView)
-
-Answer is http.Reply {
-  fn respond(take self) -> http.Response {
-    match self {
-      :previewed(view) => http.Reply.respond(view)
-      :saved(view) => Created(view).respond()
-    }
-  }
-}
-
-fn approve(supervisor: Supervisor, edit tx: Tx, item_id: Int, new: NewCancellation) -> Answer {
+fn approve(
+  supervisor: Supervisor,
+  edit tx: Tx,
+  item_id: Int,
+  new: NewCancellation,
+) -> Answer<CancellationView> {
   // The books are read under the item's lock.
   claim before stock.load(_, loaded) {
     any access.lock_item(_, _, asked) returned locked { asked == item_id and locked.id == loaded }
@@ -72,8 +66,7 @@ fn approve(supervisor: Supervisor, edit tx: Tx, item_id: Int, new: NewCancellati
   }
 
   if new.preview {
-    tx.rollback()  // Otherwise it would use up its idempotency key.
-    return :previewed(preview_of(checked, new.reason))
+    return previews.roll_back_and_show(edit tx, preview_of(checked, new.reason))
   }
 
   :saved(record(edit tx, supervisor, item, checked, new.reason).view())
@@ -83,9 +76,7 @@ fn preview_of(checked: Cancellation, reason: Str) -> CancellationView {
   CancellationView {
     movement_id: checked.movement.id,
     reason,
-    before: checked.before,
-    after: checked.after,
-    value_change: checked.after.stock.value - checked.before.stock.value,
+    effect: Flat(Effect(checked.before, checked.after)),
   }
 }
 
@@ -106,14 +97,7 @@ data StoredCancellation is Row {
   movement_id: Int,
   reversal_id: Int,
   reason: Text,
-  total_gap_before: Int,
-  total_gap_after: Int,
-  disagreeing_before: Int,
-  disagreeing_after: Int,
-  stock_before: Int,
-  stock_after: Int,
-  value_before: Money,
-  value_after: Money,
+  effect: StoredEffect,
   approved_by: Int,
   approved_at: Moment,
 }
@@ -124,17 +108,7 @@ fn StoredCancellation.view(self) -> CancellationView {
     movement_id: @movement_id,
     reversal_id: @reversal_id,
     reason: @reason,
-    before: Summary {
-      total_gap: @total_gap_before,
-      disagreeing_counts: @disagreeing_before,
-      stock: Stock { pieces: @stock_before, value: @value_before },
-    },
-    after: Summary {
-      total_gap: @total_gap_after,
-      disagreeing_counts: @disagreeing_after,
-      stock: Stock { pieces: @stock_after, value: @value_after },
-    },
-    value_change: @value_after - @value_before,
+    effect: Flat(@effect.view()),
     approved_by: @approved_by,
     approved_at: @approved_at,
   }

@@ -1,19 +1,21 @@
 // The routes by which a supervisor mends a pack size, and anyone reads those that were mended.
 import error
+import format { Flat }
 import json { Json }
 import sql { Row }
 import time { Date }
 import server/db { Page, Tx }
-import server/http { Created }
+import server/http
 import server/row
 import server/row_ids
 import server/verbs { Verbs }
 import ./access { LockedItem, Reader, Supervisor }
+import ./effects { Effect, StoredEffect }
 import ./inputs { Paging }
 import ./items
-import ./ledger { Money, Stock, Summary }
 import ./movements
 import ./packs
+import ./previews { Answer }
 import ./refusals
 import ./resize { Refusal, Resize }
 import ./stock
@@ -39,9 +41,7 @@ data ResizeView is Json {
   valid_from: Date,
   pieces_before: Int,
   rebooked: Int,
-  before: Summary,
-  after: Summary,
-  value_change: Money,
+  effect: Flat<Effect>,
   approved_by: Int? = none,
   approved_at: Moment? = none,
 }
@@ -49,18 +49,12 @@ data ResizeView is Json {
 // A resize is never deleted, so a repeat may always show it.
 ResizeView is row_ids.Searchable { skip unit }
 
-type Answer = previewed(ResizeView) | saved(ResizeView)
-
-Answer is http.Reply {
-  fn respond(take self) -> http.Response {
-    match self {
-      :previewed(view) => http.Reply.respond(view)
-      :saved(view) => Created(view).respond()
-    }
-  }
-}
-
-fn approve(supervisor: Supervisor, edit tx: Tx, item_id: Int, new: NewResize) -> Answer {
+fn approve(
+  supervisor: Supervisor,
+  edit tx: Tx,
+  item_id: Int,
+  new: NewResize,
+) -> Answer<ResizeView> {
   // The books are read under the item's lock.
   claim before stock.load(_, loaded) {
     any access.lock_item(_, _, asked) returned locked { asked == item_id and locked.id == loaded }
@@ -79,8 +73,7 @@ fn approve(supervisor: Supervisor, edit tx: Tx, item_id: Int, new: NewResize) ->
   }
 
   if new.preview {
-    tx.rollback()  // Otherwise it would use up its idempotency key.
-    return :previewed(preview_of(checked))
+    return previews.roll_back_and_show(edit tx, preview_of(checked))
   }
 
   :saved(record(edit tx, supervisor, item, checked).view())
@@ -93,9 +86,7 @@ fn preview_of(checked: Resize) -> ResizeView {
     valid_from: checked.size.valid_from,
     pieces_before: checked.pieces_before,
     rebooked: checked.rebooked_ids.size,
-    before: checked.before,
-    after: checked.after,
-    value_change: checked.after.stock.value - checked.before.stock.value,
+    effect: Flat(Effect(checked.before, checked.after)),
   }
 }
 
@@ -123,14 +114,7 @@ data StoredResize is Row {
   valid_from: Date,
   pieces_before: Int,
   rebooked: Int,
-  total_gap_before: Int,
-  total_gap_after: Int,
-  disagreeing_before: Int,
-  disagreeing_after: Int,
-  stock_before: Int,
-  stock_after: Int,
-  value_before: Money,
-  value_after: Money,
+  effect: StoredEffect,
   approved_by: Int,
   approved_at: Moment,
 }
@@ -143,17 +127,7 @@ fn StoredResize.view(self) -> ResizeView {
     valid_from: @valid_from,
     pieces_before: @pieces_before,
     rebooked: @rebooked,
-    before: Summary {
-      total_gap: @total_gap_before,
-      disagreeing_counts: @disagreeing_before,
-      stock: Stock { pieces: @stock_before, value: @value_before },
-    },
-    after: Summary {
-      total_gap: @total_gap_after,
-      disagreeing_counts: @disagreeing_after,
-      stock: Stock { pieces: @stock_after, value: @value_after },
-    },
-    value_change: @value_after - @value_before,
+    effect: Flat(@effect.view()),
     approved_by: @approved_by,
     approved_at: @approved_at,
   }

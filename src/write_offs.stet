@@ -1,21 +1,24 @@
 // The routes by which a supervisor writes off a count's gap or undoes that, and anyone reads those
 // records.
 import error
+import format { Flat }
 import json { Json }
 import sql { Row }
 import time { Date }
 import server/db { Page, Tx }
-import server/http { Created }
+import server/http
 import server/row
 import server/row_ids
 import server/verbs { Verbs }
 import ./access { LockedItem, Reader, Supervisor }
 import ./counts
+import ./effects { Effect, StoredEffect }
 import ./inputs { Paging, Reason }
 import ./items
-import ./ledger { Money, Price, Stock, Summary }
+import ./ledger { Money, Price }
 import ./mistake { Mistake }
 import ./movements
+import ./previews { Answer }
 import ./refusals
 import ./requests { NoFields }
 import ./stock
@@ -50,9 +53,7 @@ data WriteOffView is Json {
   reason: Text,
   value: Money?,
   anyway: Bool,
-  before: Summary,
-  after: Summary,
-  value_change: Money,
+  effect: Flat<Effect>,
   approved_by: Int? = none,
   approved_at: Moment? = none,
   undone_by: Int? = none,
@@ -63,18 +64,12 @@ data WriteOffView is Json {
 // A write-off is never deleted, so a repeat may always show it.
 WriteOffView is row_ids.Searchable { skip reason }
 
-type Answer = previewed(WriteOffView) | saved(WriteOffView)
-
-Answer is http.Reply {
-  fn respond(take self) -> http.Response {
-    match self {
-      :previewed(view) => http.Reply.respond(view)
-      :saved(view) => Created(view).respond()
-    }
-  }
-}
-
-fn approve(supervisor: Supervisor, edit tx: Tx, count_id: Int, new: NewWriteOff) -> Answer {
+fn approve(
+  supervisor: Supervisor,
+  edit tx: Tx,
+  count_id: Int,
+  new: NewWriteOff,
+) -> Answer<WriteOffView> {
   // The books are read under the lock of the count's item.
   claim before stock.load_for_count(_, loaded) {
     loaded == count_id and any counts.item_of(_, asked) returned item_id {
@@ -99,8 +94,7 @@ fn approve(supervisor: Supervisor, edit tx: Tx, count_id: Int, new: NewWriteOff)
   request = Request { gap: new.gap, value: new.value, anyway: new.anyway }
   checked = write_off.judge(books, count, request) catch Refusal(reason) { fail refused(reason) }
   if new.preview {
-    tx.rollback()  // Otherwise it would use up its idempotency key.
-    return :previewed(preview_of(item, checked, new.reason))
+    return previews.roll_back_and_show(edit tx, preview_of(item, checked, new.reason))
   }
 
   :saved(record(edit tx, supervisor, item, checked, new.reason).view())
@@ -115,9 +109,7 @@ fn preview_of(item: LockedItem, checked: WriteOff, reason: Str) -> WriteOffView 
     reason,
     value: checked.request.value,
     anyway: checked.request.anyway,
-    before: checked.before,
-    after: checked.after,
-    value_change: checked.after.stock.value - checked.before.stock.value,
+    effect: Flat(Effect(checked.before, checked.after)),
   }
 }
 
@@ -148,14 +140,7 @@ data StoredWriteOff is Row {
   reason: Text,
   value: Money?,
   anyway: Bool,
-  total_gap_before: Int,
-  total_gap_after: Int,
-  disagreeing_before: Int,
-  disagreeing_after: Int,
-  stock_before: Int,
-  stock_after: Int,
-  value_before: Money,
-  value_after: Money,
+  effect: StoredEffect,
   approved_by: Int,
   approved_at: Moment,
   undone_by: Int?,
@@ -173,17 +158,7 @@ fn StoredWriteOff.view(self) -> WriteOffView {
     reason: @reason,
     value: @value,
     anyway: @anyway,
-    before: Summary {
-      total_gap: @total_gap_before,
-      disagreeing_counts: @disagreeing_before,
-      stock: Stock { pieces: @stock_before, value: @value_before },
-    },
-    after: Summary {
-      total_gap: @total_gap_after,
-      disagreeing_counts: @disagreeing_after,
-      stock: Stock { pieces: @stock_after, value: @value_after },
-    },
-    value_change: @value_after - @value_before,
+    effect: Flat(@effect.view()),
     approved_by: @approved_by,
     approved_at: @approved_at,
     undone_by: @undone_by,
