@@ -45,9 +45,8 @@ fn counts_of(item_id: Int) -> sql.Rows<StoredCount> {
   "select * from {access.counts()} where item_id = {item_id}"
 }
 
-// A gap isn't stored, since a movement that's entered late changes it. Counts and movements take
-// their ids from one sequence, which orders those of the same date. Only a write-off ties with a
-// count, and it comes first.
+// A gap isn't stored, since a movement that's entered late changes it. The top of movements.stet
+// says how counts and entries are ordered.
 //
 // This adds up the books for each count, so pass it at most one of each item. The `order by` steers
 // Postgres to the index. Without it, if a few items have most movements, it scans all for each.

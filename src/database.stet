@@ -1,4 +1,5 @@
-// The tables, and the rules that the database itself keeps.
+// The tables, and the rules that the database itself keeps. Later steps change earlier ones, so
+// see the top of movements.stet for the `movement` table and its rules as they are today.
 import server/db
 import server/db_rules
 import server/idempotency_sql

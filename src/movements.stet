@@ -1,4 +1,45 @@
-// The routes for receipts and issues. Entries are only ever added.
+// The routes for receipts and issues, and all the code that adds an entry to the books.
+//
+// This is the `movement` table as the migrations in database.stet have left it. Each row is an
+// entry, and has these columns:
+// - `id` comes from the same sequence as a count's, so ids say which of the two was entered first.
+// - `item_id`, `date`, `reference`, `booked_by` and `booked_at` say what, when and who.
+// - `kind` is receipt, issue or write_off. Only a receipt or a surplus has a `total_paid`.
+// - `change` is `quantity` times the `pack_size` of its `unit`, negated if it has no `total_paid`.
+// - `role` is original, reversal or replacement. The last two name an entry in `corrects`, and a
+//   reversal negates that entry's numbers. An entry stands unless it's a reversal or has one.
+// - `resize_id` or `write_off_id` names the record that it was booked for. A correction's or a
+//   cancellation's record names its entries instead.
+// - `in_place_of` names the cancelled entry whose place it took.
+// - `place` is its `original_id`, or its own id if that's null.
+//
+// The books are in order of date and then place, where a count's place is its id. Despite its name,
+// `original_id` is just a place that the entry takes from something else:
+//
+//   This entry                       has this `original_id`
+//   a new receipt or issue           null, so that it comes last on its date
+//   one with `in_place_of`           the cancelled entry's place
+//   a write-off                      its count's id, and it comes just before that count
+//   a reversal or a replacement      the place of the entry that it corrects
+//
+// The database keeps these rules, under these names:
+// - An entry is never changed or deleted: `movement_is_final`, `movement_is_kept`.
+// - Its columns fit together as above, and a write-off is in pieces: `movement_kind_check`,
+//   `movement_role_check`, `movement_quantity_check`, `receipts_are_priced`, `converted_exactly`,
+//   `corrects_an_entry`, `reversals_are_negative`, `has_an_original`.
+// - While it stands, it has the size that's in force: `standing_entry_has_size_in_force`.
+// - It has at most one reversal and one replacement: `corrected_once`.
+// - Those, and a write-off, need a record: `entry_rebooked_by_its_approver`,
+//   `booked_by_its_resizer`, `write_off_is_recorded`.
+// - They match that record, and have the right place: `approval_changes_only_the_unit`,
+//   `resize_changes_only_the_size`, `resize_has_no_other_entries`, `write_off_is_whole`,
+//   `cancellation_only_reverses_its_entry`.
+// - A resized or cancelled entry isn't also corrected: `approval_is_not_of_a_resize`,
+//   `cancelled_entry_is_not_corrected`.
+// - Only a cancelled entry gives up its place, and only once: `in_place_of_a_cancelled_entry`,
+//   `movement_takes_that_very_place`, `place_is_taken_once`.
+// - No entry is added before a count whose write-off stands: `closed_books_take_no_entry`.
+
 import error
 import json { Json }
 import sql { Row }
@@ -17,7 +58,7 @@ import ./packs
 import ./proposal { Proposal }
 import ./refusals
 import ./resize { Resize }
-import ./units { Amount, Unconvertible, UnitName }
+import ./units { Amount, Conversion, Unconvertible, UnitName }
 import ./write_off { Undo, WriteOff }
 
 pub fn add_routes(edit router: http.Router<access.Login>) {
@@ -53,7 +94,6 @@ pub data Entry is Json, Row {
   corrects: Int?,
   in_place_of: Int?,
   is_reversed: Bool,
-  // Orders one date's entries. It's the first id in that place, or a write-off's count's.
   place: Int,
   kind: EntryKind,
   date: Date,
@@ -78,39 +118,15 @@ pub fn entries_of(item_id: Int) -> sql.Rows<Entry> {
 
 fn book(clerk: Clerk, edit tx: Tx, item_id: Int, new: NewMovement) -> Created<Entry> {
   entries = access.movements_to_add(access.lock_item(edit tx, clerk, item_id))
-  inputs.refuse_future(new.date)
-  if (new.kind is :receipt) != (new.total_paid is not none) {
-    fail error.bad_request("A receipt has a total_paid, and an issue has none.", code: "bad_price")
-  }
-
-  conversion = units.convert(
-    packs.load(edit tx, item_id),
-    new.quantity,
-    new.unit,
-    new.date,
-  ) catch Unconvertible(reason) {
-    fail refusals.unconvertible(reason)
-  }
-
-  place: Int? = if new.in_place_of is some(id) {
+  conversion = check_and_convert(edit tx, item_id, new)
+  taken_place: Int? = if new.in_place_of is some(id) {
     place_left_by(edit tx, item_id, id, new.date)
   } else {
     none
   }
 
-  // This leaves out reversals, replacements and write-offs, and each part needs only an index.
-  booked = row.required(tx.one<Int>("""
-    select (select count(*) from {entries} where place = id)
-      + (select count(*) from {entries} where in_place_of is not null)
-    """))
-  if booked >= ledger.max_movements {
-    fail error.conflict("This item has as many movements as it can.", code: "over_quota")
-  }
-
-  // Unless it takes another's place, a new movement comes after each count of its date.
-  closing = access.standing_write_offs(item_id)
-    .where("(date, count_id) > ({new.date}, {place else Int.max_value()})")
-  if tx.one<Int>("select id from {closing} limit 1") is not none { fail refusals.books_closed() }
+  refuse_if_over_quota(edit tx, entries.read_only())
+  refuse_if_closed(edit tx, item_id, new.date, taken_place)
 
   id = row.required(tx.execute_one<Int>("""
     insert into {entries} (
@@ -119,10 +135,23 @@ fn book(clerk: Clerk, edit tx: Tx, item_id: Int, new: NewMovement) -> Created<En
     values (
       {item_id}, {new.kind}, {new.date}, {new.quantity}, {new.unit}, {conversion.pack_size},
       {new.kind.signed(conversion.pieces)}, {new.total_paid}, {new.reference},
-      {clerk.id}, {new.in_place_of}, {place})
+      {clerk.id}, {new.in_place_of}, {taken_place})
     returning id
     """))
   Created(row.required(tx.find<Entry>(entries_of(item_id), id)))
+}
+
+// Refuses a date, a price or a unit that can't be right.
+fn check_and_convert(edit tx: Tx, item_id: Int, new: NewMovement) -> Conversion {
+  inputs.refuse_future(new.date)
+  if (new.kind is :receipt) != (new.total_paid is not none) {
+    fail error.bad_request("A receipt has a total_paid, and an issue has none.", code: "bad_price")
+  }
+
+  sizes = packs.load(edit tx, item_id)
+  units.convert(sizes, new.quantity, new.unit, new.date) catch Unconvertible(reason) {
+    fail refusals.unconvertible(reason)
+  }
 }
 
 // Returns the place of a cancelled entry of that date, unless another has been booked in it.
@@ -138,6 +167,26 @@ fn place_left_by(edit tx: Tx, item_id: Int, cancelled_id: Int, date: Date) -> In
       "That isn't a cancelled entry of this item and date, or its place has been taken.",
       code: "not_replaceable",
     )
+}
+
+// Only the receipts and issues that clerks booked count, whether or not they still stand. Each has
+// either a place of its own, so that `place = id`, or an `in_place_of`. A reversal, a replacement
+// or a write-off has neither. Asked in this way, each part needs only an index.
+fn refuse_if_over_quota(edit tx: Tx, entries: sql.Rows<Movements>) {
+  booked = row.required(tx.one<Int>("""
+    select (select count(*) from {entries} where place = id)
+      + (select count(*) from {entries} where in_place_of is not null)
+    """))
+  if booked >= ledger.max_movements {
+    fail error.conflict("This item has as many movements as it can.", code: "over_quota")
+  }
+}
+
+// Unless it takes another's place, a new movement comes after each count of its date.
+fn refuse_if_closed(edit tx: Tx, item_id: Int, date: Date, taken_place: Int?) {
+  closing = access.standing_write_offs(item_id)
+    .where("(date, count_id) > ({date}, {taken_place else Int.max_value()})")
+  if tx.one<Int>("select id from {closing} limit 1") is not none { fail refusals.books_closed() }
 }
 
 // Adds the movement's reversal and its replacement, and returns their ids.
