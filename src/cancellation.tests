@@ -1,10 +1,9 @@
 import ./ledger { Counted, Price, Stock }
-import ./samples { as_write_off, counted, issue, receipt, screws }
+import ./samples { as_write_off, counted, issue, numbered, receipt, screws }
 import ./units { Amount }
 
-// Numbers the movements from 1, in the order that they're given.
 fn books_of(movements: [Movement], counts: [Count] = []) -> Ledger {
-  screws(List.filled_by(movements.size, at => Movement { ..movements[at], id: at + 1 }), counts)
+  screws(numbered(movements), counts)
 }
 
 test "cancelling a duplicate mends the money as well as the pieces" {

@@ -1,10 +1,9 @@
-import ./samples { counted, in_boxes, issue, january, receipt, screws }
+import ./samples { counted, in_boxes, issue, january, numbered, receipt, screws }
 
-// Numbers the movements from 1, and looks for a mistake behind a count that comes after them all.
+// Looks for a mistake behind a count that comes after them all.
 fn behind_count(pieces: ledger.Counted, movements: [Movement], sizes: [PackSize] = []) -> Mistake? {
-  numbered = List.filled_by(movements.size, at => Movement { ..movements[at], id: at + 1 })
   count = counted(pieces, after: movements.size)
-  books = screws(numbered, [count])
+  books = screws(numbered(movements), [count])
   find(Ledger { ..books, packs: books.packs + sizes }, count)
 }
 

@@ -1,10 +1,9 @@
 import random
-import ./samples { as_write_off, counted, in_boxes, issue, receipt, screws }
+import ./samples { as_write_off, counted, in_boxes, issue, numbered, receipt, screws }
 
 // Explains the last count, with each movement's position as its id.
 fn explain(movements: [Movement], counts: [Count]) -> List<Ranked> {
-  numbered = List.filled_by(movements.size, at => Movement { ..movements[at], id: at })
-  best_proposals(screws(numbered, counts), counts[counts.size - 1])
+  best_proposals(screws(numbered(movements, first: 0), counts), counts[counts.size - 1])
 }
 
 fn suspects(ranked: [Ranked]) -> List<Int> { ranked.map(each => each.proposal.movement.id) }
@@ -95,7 +94,7 @@ test "any amounts and prices can be scored" (
 // in the wrong unit, and some receipts are free. For even seeds, some early ones are write-offs.
 fn careless_books(seed: u64) -> Ledger {
   var rng = random.new(seed), movements = List<Movement>(), counts = List<Count>(), shelf = 0
-  for id in 0..60 {
+  for at in 0..60 {
     quantity = 1 + rng.below(9)
     is_boxed = rng.below(2) == 0
     pieces = if is_boxed { quantity * 100 } else { quantity }
@@ -107,13 +106,13 @@ fn careless_books(seed: u64) -> Ledger {
 
     is_typed_in_boxes = is_boxed != (rng.below(4) == 0)
     typed = if is_typed_in_boxes { in_boxes(entry) } else { entry }
-    is_write_off = seed % 2 == 0 and id < 30 and id % 7 == 0
-    movements.push(Movement { ..(if is_write_off { as_write_off(typed) } else { typed }), id })
+    is_write_off = seed % 2 == 0 and at < 30 and at % 7 == 0
+    movements.push(if is_write_off { as_write_off(typed) } else { typed })
     shelf += typed.kind.signed(pieces)
-    if id % 20 == 19 { counts.push(counted(shelf, after: id + 1)) }
+    if at % 20 == 19 { counts.push(counted(shelf, after: at + 1)) }
   }
 
-  screws(movements, counts)
+  screws(numbered(movements), counts)
 }
 
 fn is_evidence(movement: Movement) -> Bool { movement.written_off_at is none }

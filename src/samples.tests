@@ -29,6 +29,11 @@ pub fn as_write_off(movement: Movement, count_id: Int = 0) -> Movement {
   Movement { ..movement, written_off_at: count_id }
 }
 
+// Gives the movements ids from `first` on, in the order that they come.
+pub fn numbered(movements: [Movement], first: Int = 1) -> List<Movement> {
+  List.filled_by(movements.size, at => Movement { ..movements[at], id: first + at })
+}
+
 pub fn counted(pieces: Counted, after: Size) -> Count {
   Count { id: 0, date: january(10), pieces, position: after }
 }
