@@ -1,6 +1,5 @@
 // Runs the real server beside an empty database, on a simulated network and clock. The tests here
 // try every route at once, and those in scenes/ take one subject each.
-import json
 import keys { FakeKeys }
 import sql
 import server/access_test { Customer }
@@ -8,9 +7,7 @@ import server/db { Schema }
 import server/request_search
 import server/scenarios
 import server/test_db
-import ./scenes/calls {
-  add_account, approve, cancellation_of, movement, request_for, size_of, undo, write_off,
-}
+import ./scenes/calls { Store, add_account }
 
 with scenarios
 with Keys, KeyChecks = server_keys()
@@ -36,49 +33,38 @@ fn set_up_shift(name: Str) -> Customer {
   supervisor = add_account("{name}-supervisor", :supervisor)
   clerk = add_account("{name}-clerk", :clerk)
 
-  added = supervisor.post("/items", json.object().put("code", name).put("name", name).finish())
-  item = "/items/{added.int_at("id")}"
+  store = Store { clerk, supervisor }.add_item(name)
   for (unit, pieces) in [("box", 100), ("bag", 10), ("tin", 5)] {
-    size = json.object().put("unit", unit).put("pieces", pieces).put("valid_from", "2027-01-01")
-    _ = supervisor.post("{item}/pack-sizes", size.finish())
+    _ = store.add_pack(unit, pieces, "2027-01-01")
   }
 
-  receipt = movement("receipt", "2027-01-20", 12, "piece").put("total_paid", 60)
-  wrong = clerk.post("{item}/movements", receipt.put("reference", name).finish()).int_at("id")
-  _ = clerk.post("{item}/movements", movement("issue", "2027-01-20", 2, "piece").finish())
+  wrong = store.receive("2027-01-20", 12, "piece", 60, reference: name).int_at("id")
+  _ = store.issue("2027-01-20", 2, "piece")
 
   // These stay uncorrected, so that the approval below also works with another entry's id.
-  twin = movement("receipt", "2027-01-20", 12, "piece").put("total_paid", 60).finish()
-  for _ in 0..3 { _ = clerk.post("{item}/movements", twin) }
+  for _ in 0..3 { _ = store.receive("2027-01-20", 12, "piece", 60) }
 
-  count = clerk.post("{item}/counts", `{"date":"2027-01-21","pieces":1200}`).int_at("id")
-  miscount = clerk.post("{item}/counts", `{"date":"2027-01-22","pieces":12}`).int_at("id")
-  _ = supervisor.post("/counts/{miscount}/void", "")
-  expect approve(supervisor, count, wrong, "bag", 120).status() == 201
+  count = store.count("2027-01-21", 1200).int_at("id")
+  _ = store.void(store.count("2027-01-22", 12).int_at("id"))
+  expect store.correct(count, wrong, "bag", 120).status() == 201
   _ = clerk.get("/counts/{count}/proposals")
-  _ = clerk.post("{item}/movements", movement("issue", "2027-01-23", 1, "tin").finish())
-  shown = size_of("tin", 3, "2027-01-01").put("preview", true)
-  expect supervisor.post("{item}/resizes", shown.finish()).status() == 200
-  resized = supervisor.post("{item}/resizes", size_of("tin", 4, "2027-01-01").finish())
-  expect resized.int_at("rebooked") == 1
+  _ = store.issue("2027-01-23", 1, "tin")
+  expect store.resize("tin", 3, "2027-01-01", preview: true).status() == 200
+  expect store.resize("tin", 4, "2027-01-01").int_at("rebooked") == 1
 
-  stray = clerk.post("{item}/movements", twin).int_at("id")
-  expect supervisor.post("{item}/cancellations", cancellation_of(stray).finish()).status() == 201
-  mended = movement("issue", "2027-01-20", 1, "piece").put("in_place_of", stray).finish()
-  expect clerk.post("{item}/movements", mended).status() == 201
+  stray = store.receive("2027-01-20", 12, "piece", 60).int_at("id")
+  expect store.cancel(stray).status() == 201
+  expect store.issue("2027-01-20", 1, "piece", in_place_of: stray).status() == 201
 
   // Opening stock is written off before the rest, so that those entries stay open.
   for on in 1..=3 {
-    opening = json.object().put("date", "2027-01-0{on}").put("pieces", on).finish()
-    id = clerk.post("{item}/counts", opening).int_at("id")
-    saved = write_off(supervisor, id, request_for(1, 1)).int_at("id")
-    if on == 3 { expect undo(supervisor, saved).status() == 200 }
+    opening = store.count("2027-01-0{on}", on).int_at("id")
+    saved = store.write_off(opening, 1, value: 1).int_at("id")
+    if on == 3 { expect store.undo(saved).status() == 200 }
   }
 
   // A second discrepancy gives that list a second page.
-  spare =
-    supervisor.post("/items", json.object().put("code", "{name}-2").put("name", name).finish())
-  _ = clerk.post("/items/{spare.int_at("id")}/counts", `{"date":"2027-01-21","pieces":1}`)
+  _ = store.add_item("{name}-2").count("2027-01-21", 1)
   _ = clerk.get("/discrepancies?after={clerk.get("/discrepancies?limit=1").text_at("next")}")
 
   Customer {

@@ -1,11 +1,10 @@
 // Accounts, and the tokens that sign them in.
-import json
 import keys
 import tasks
 import server/scenarios { Reply, TestClient, anonymous, fill_in_path, served_routes, wait }
 import /src/access { Role }
 import /src/main { server_keys, with_server }
-import ./calls { add_account, admin, with_token }
+import ./calls { add_account, admin, with_new_token, with_token }
 
 with scenarios
 with Keys, keys.KeyChecks = server_keys()
@@ -25,7 +24,7 @@ test "a new token is for that account alone" {
   with_server(() => {
     (ann, _, cy) =
       (add_account("ann", :admin), add_account("bo", :clerk), add_account("cy", :admin))
-    bo = with_token("bo", admin().post("/accounts/3/token", "").text_at("token"))
+    bo = with_new_token("bo", 3)
     expect bo.post("/accounts/3/token", "").status() == 403
     for client in [ann, bo, cy] { expect client.get("/items").status() == 200 }
     expect admin().post("/accounts/5/token", "").status() == 404
@@ -60,9 +59,7 @@ test "the list of accounts is enough to lock out whoever a stolen token let in" 
     thief = add_account("eve", :admin)
     var intruders: List<TestClient> = [thief]
     for role in List.filled(each(0..4), each(Role.all)) {
-      id = thief.post("/accounts", json.object().put("name", "admin").put("role", role).finish())
-        .int_at("id")
-      intruders.push(with_token("eve", thief.post("/accounts/{id}/token", "").text_at("token")))
+      intruders.push(add_account("admin", role, asker: thief))
     }
 
     ids = listed_accounts()
@@ -100,7 +97,7 @@ test "no route that writes serves a caller whose token ended as their request ar
     _ = add_account("eve", :admin)
     writes = served_routes().filter(((method, _)) => method is not ("GET" | "HEAD"))
     served = writes.filter(((method, pattern)) => {
-      eve = with_token("eve", admin().post("/accounts/2/token", "").text_at("token"))
+      eve = with_new_token("eve", 2)
       while_token_ends(eve, 2, method, fill_in_path(pattern, ["2"])[0], `{ }`).status() != 401
     })
 

@@ -17,104 +17,125 @@ pub fn with_token(name: Str, token: Str) -> TestClient {
 
 pub fn admin() -> TestClient { with_token("admin", admin_token) }
 
-pub fn add_account(name: Str, role: Role) -> TestClient {
-  body = json.object().put("name", name).put("role", role).finish()
-  id = admin().post("/accounts", body).int_at("id")
-  with_token(name, admin().post("/accounts/{id}/token", "").text_at("token"))
+// Gives that account a new token, and signs in with it.
+pub fn with_new_token(name: Str, account_id: Int, asker: TestClient = admin()) -> TestClient {
+  with_token(name, asker.post("/accounts/{account_id}/token", "").text_at("token"))
 }
 
-// Has item 1, a screw that has come in boxes of 100 since the start of 2027. Today is 2027-03-01.
-pub data Store { clerk: TestClient, supervisor: TestClient }
+pub fn add_account(name: Str, role: Role, asker: TestClient = admin()) -> TestClient {
+  body = json.object().put("name", name).put("role", role).finish()
+  with_new_token(name, asker.post("/accounts", body).int_at("id"), asker)
+}
+
+// Two people who work on one item. Each request is sent by the clerk, unless it takes a supervisor.
+pub data Store { clerk: TestClient, supervisor: TestClient, item: Int = 1 }
+
+// Has that client send every request, whatever its role.
+pub fn Store.sent_by(self, client: TestClient) -> Store {
+  Store { clerk: client, supervisor: client, item: @item }
+}
+
+pub fn Store.with_key(self, key: Str) -> Store {
+  Store { ..self, supervisor: @supervisor.with_header("idempotency-key", key) }
+}
+
+pub fn Store.of_item(self, item: Int) -> Store { Store { ..self, item } }
 
 // ## Writes
 
-pub fn size_of(unit: Str, pieces: Int, from: Str) -> json.Writer {
+// An optional field is left out, so that the server's own default is tested.
+fn put_if<T: json.Json>(take body: json.Writer, name: Str, value: T?) -> json.Writer {
+  if value is some(given) { body.put(name, given) } else { body }
+}
+
+// Returns the same people, working on the new item.
+pub fn Store.add_item(self, code: Str) -> Store {
+  body = json.object().put("code", code).put("name", "{code} screw")
+  @of_item(@supervisor.post("/items", body.finish()).int_at("id"))
+}
+
+fn size_body(unit: Str, pieces: Int, from: Str) -> json.Writer {
   json.object().put("unit", unit).put("pieces", pieces).put("valid_from", from)
 }
 
-pub fn add_pack(client: TestClient, unit: Str, pieces: Int, from: Str) -> Reply {
-  client.post("/items/1/pack-sizes", size_of(unit, pieces, from).finish())
+pub fn Store.add_pack(self, unit: Str, pieces: Int, from: Str) -> Reply {
+  @supervisor.post("/items/{@item}/pack-sizes", size_body(unit, pieces, from).finish())
 }
 
-pub fn movement(kind: Str, date: Str, quantity: Int, unit: Str) -> json.Writer {
+pub fn movement_body(kind: Str, date: Str, quantity: Int, unit: Str) -> json.Writer {
   json.object().put("kind", kind).put("date", date).put("quantity", quantity).put("unit", unit)
 }
 
-pub fn Store.receive(self, date: Str, quantity: Int, unit: Str, total_paid: Int) -> Reply {
-  body = movement("receipt", date, quantity, unit).put("total_paid", total_paid)
-  @clerk.post("/items/1/movements", body.finish())
+pub fn Store.book(self, body: json.Writer, in_place_of: Int? = none) -> Reply {
+  @clerk.post("/items/{@item}/movements", put_if(body, "in_place_of", in_place_of).finish())
 }
 
-pub fn Store.issue(self, date: Str, quantity: Int, unit: Str) -> Reply {
-  @clerk.post("/items/1/movements", movement("issue", date, quantity, unit).finish())
+pub fn Store.receive(
+  self,
+  date: Str,
+  quantity: Int,
+  unit: Str,
+  total_paid: Int,
+  reference: Text? = none,
+  in_place_of: Int? = none,
+) -> Reply {
+  body = movement_body("receipt", date, quantity, unit).put("total_paid", total_paid)
+  @book(put_if(body, "reference", reference), in_place_of)
+}
+
+pub fn Store.issue(self, date: Str, quantity: Int, unit: Str, in_place_of: Int? = none) -> Reply {
+  @book(movement_body("issue", date, quantity, unit), in_place_of)
 }
 
 pub fn Store.count(self, date: Str, pieces: Int) -> Reply {
-  @clerk.post("/items/1/counts", json.object().put("date", date).put("pieces", pieces).finish())
+  body = json.object().put("date", date).put("pieces", pieces)
+  @clerk.post("/items/{@item}/counts", body.finish())
 }
 
-pub fn approve(
-  client: TestClient,
-  count_id: Int,
-  movement_id: Int,
-  unit: Str,
-  pieces: Int,
-) -> Reply {
+pub fn Store.void(self, count_id: Int) -> Reply { @supervisor.post("/counts/{count_id}/void", "") }
+
+pub fn Store.correct(self, count_id: Int, movement_id: Int, unit: Str, pieces: Int) -> Reply {
   body = json.object().put("movement_id", movement_id).put("unit", unit).put("pieces", pieces)
-  client.post("/counts/{count_id}/corrections", body.finish())
+  @supervisor.post("/counts/{count_id}/corrections", body.finish())
 }
 
-pub fn resize(client: TestClient, unit: Str, pieces: Int, from: Str) -> Reply {
-  client.post("/items/1/resizes", size_of(unit, pieces, from).finish())
+pub fn Store.resize(self, unit: Str, pieces: Int, from: Str, preview: Bool? = none) -> Reply {
+  body = put_if(size_body(unit, pieces, from), "preview", preview)
+  @supervisor.post("/items/{@item}/resizes", body.finish())
 }
 
-pub fn preview(client: TestClient, unit: Str, pieces: Int, from: Str) -> Reply {
-  client.post("/items/1/resizes", size_of(unit, pieces, from).put("preview", true).finish())
+pub fn Store.write_off(
+  self,
+  count_id: Int,
+  gap: Int,
+  value: Money? = none,
+  reason: Str = "Stocktake",
+  anyway: Bool? = none,
+  preview: Bool? = none,
+) -> Reply {
+  var body = json.object().put("gap", gap).put("reason", reason)
+  body = put_if(body, "value", value)
+  body = put_if(body, "anyway", anyway)
+  body = put_if(body, "preview", preview)
+  @supervisor.post("/counts/{count_id}/write-offs", body.finish())
 }
 
-pub fn request_for(gap: Int, value: Money? = none) -> json.Writer {
-  body = json.object().put("gap", gap).put("reason", "Stocktake")
-  if value is some(worth) { body.put("value", worth) } else { body }
-}
+pub fn Store.undo(self, id: Int) -> Reply { @supervisor.post("/write-offs/{id}/undo", "") }
 
-pub fn write_off(client: TestClient, count_id: Int, body: json.Writer) -> Reply {
-  client.post("/counts/{count_id}/write-offs", body.finish())
-}
-
-pub fn undo(client: TestClient, id: Int) -> Reply { client.post("/write-offs/{id}/undo", "") }
-
-pub fn cancellation_of(movement_id: Int, reason: Str = "Entered twice") -> json.Writer {
-  json.object().put("movement_id", movement_id).put("reason", reason)
-}
-
-pub fn cancel(client: TestClient, movement_id: Int) -> Reply {
-  client.post("/items/1/cancellations", cancellation_of(movement_id).finish())
-}
-
-pub fn preview_cancelling(client: TestClient, movement_id: Int) -> Reply {
-  client.post("/items/1/cancellations", cancellation_of(movement_id).put("preview", true).finish())
-}
-
-pub fn ten_boxes(date: Str, total_paid: Int, in_place_of: Int?) -> Text {
-  body = movement("receipt", date, 10, "box").put("total_paid", total_paid)
-  (if in_place_of is some(id) { body.put("in_place_of", id) } else { body }).finish()
-}
-
-pub fn rebook(client: TestClient, date: Str, total_paid: Int, in_place_of: Int?) -> Reply {
-  client.post("/items/1/movements", ten_boxes(date, total_paid, in_place_of))
-}
-
-pub fn Store.book_boxes_in_place_of(self, id: Int, date: Str, boxes: Int, total_paid: Int) {
-  expect cancel(@supervisor, id).status() == 201
-  body =
-    movement("receipt", date, boxes, "box").put("total_paid", total_paid).put("in_place_of", id)
-  expect @clerk.post("/items/1/movements", body.finish()).status() == 201
+pub fn Store.cancel(
+  self,
+  movement_id: Int,
+  reason: Str = "Entered twice",
+  preview: Bool? = none,
+) -> Reply {
+  body = json.object().put("movement_id", movement_id).put("reason", reason)
+  @supervisor.post("/items/{@item}/cancellations", put_if(body, "preview", preview).finish())
 }
 
 // Returns the error of a write-off that's refused as explained, as its preview has to be too.
 pub fn Store.warning(self, count_id: Int, gap: Int, value: Money? = none) -> Text {
-  shown = write_off(@supervisor, count_id, request_for(gap, value).put("preview", true))
-  sent = write_off(@supervisor, count_id, request_for(gap, value))
+  shown = @write_off(count_id, gap, value, preview: true)
+  sent = @write_off(count_id, gap, value)
   expect conflict_of(sent) == "explained" and shown.body == sent.body
   sent.text_at("error")
 }
@@ -122,28 +143,30 @@ pub fn Store.warning(self, count_id: Int, gap: Int, value: Money? = none) -> Tex
 // ## Reads
 
 pub fn Store.entries(self) -> List<Text> {
-  columns(@clerk.get("/items/1/movements"), ["role", "change"])
+  columns(@clerk.get("/items/{@item}/movements"), ["role", "change"])
 }
 
-pub fn Store.gaps(self) -> List<Text> { columns(@clerk.get("/items/1/counts"), ["gap"]) }
+pub fn Store.gaps(self) -> List<Text> { columns(@clerk.get("/items/{@item}/counts"), ["gap"]) }
 
-pub fn Store.stock(self) -> Text { @clerk.get("/items/1/stock").body }
+pub fn Store.stock(self) -> Text { @clerk.get("/items/{@item}/stock").body }
 
 // Returns a count's proposals without their ids, which differ from one item to another.
-pub fn proposals_for(count_id: Int) -> List<Text> {
-  found = admin().get("/counts/{count_id}/proposals")
+pub fn Store.proposals(self, count_id: Int) -> List<Text> {
+  found = @clerk.get("/counts/{count_id}/proposals")
   List.filled_by(found.int_at("proposals.size"), at => {
     found.json_at("proposals.{at}").cut(',').1 else panic("it has more than an id")
   })
 }
 
-pub fn books_of(item: Str) -> List<Text> {
-  entries = columns(admin().get("{item}/movements"), ["role", "is_reversed", "date", "change"])
+// What stands, without the ids and roles that tell a mended item from one that was right at first.
+pub fn Store.books(self) -> List<Text> {
+  entries =
+    columns(@clerk.get("/items/{@item}/movements"), ["role", "is_reversed", "date", "change"])
   standing = entries.filter(line => not line.contains("reversal") and not line.contains("true"))
   standing.map(line => line.replace("replacement", "original"))
-    + columns(admin().get("{item}/pack-sizes"), ["valid_from", "pieces"])
-    + columns(admin().get("{item}/counts"), ["gap"])
-    + [admin().get("{item}/stock").body]
+    + columns(@clerk.get("/items/{@item}/pack-sizes"), ["valid_from", "pieces"])
+    + @gaps()
+    + [@stock()]
 }
 
 // Returns what each route that reads, but the list of counts, says of item 1 and count 5.

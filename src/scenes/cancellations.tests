@@ -5,13 +5,10 @@ import tasks
 import server/scenarios { Reply }
 import server/test_db
 import /src/main { server_keys }
-import ./calls {
-  Store, add_account, add_pack, admin, approve, books_of, cancel, cancellation_of, movement,
-  preview_cancelling, proposals_for, request_for, resize, size_of, undo, write_off,
-}
+import ./calls { Store, add_account, admin }
 import ./replies { columns, conflict_of, effect_of }
 import ./setups { with_box_of, with_ten_boxes, with_three_items }
-import ./shelves { Delivery, keep_shelf }
+import ./shelves { Delivery, keep_shelf, with_twin_items }
 
 with scenarios
 with Keys, keys.KeyChecks = server_keys()
@@ -19,11 +16,10 @@ with Keys, keys.KeyChecks = server_keys()
 // Entries 2 and 3 are one delivery, and count 4 finds it once.
 fn with_duplicate(scene: fn(Store)) {
   with_ten_boxes(store => {
-    body = movement("receipt", "2026-02-01", 10, "box")
-      .put("total_paid", 80)
-      .put("reference", "DN-7")
-      .finish()
-    for _ in 0..2 { _ = store.clerk.post("/items/1/movements", body) }
+    for _ in 0..2 {
+      _ = store.receive("2026-02-01", 10, "box", 80, reference: "DN-7")
+    }
+
     expect store.count("2026-03-31", 2000).int_at("id") == 4
     scene(store)
   })
@@ -32,7 +28,7 @@ fn with_duplicate(scene: fn(Store)) {
 test "a preview shows what a cancellation would do, and of eight who then send it, one does that" {
   with_duplicate(store => {
     without = store.answers()
-    shown = preview_cancelling(store.supervisor, 3)
+    shown = store.cancel(3, preview: true)
     expect shown.status() == 200
       and shown.body
         == [
@@ -41,14 +37,13 @@ test "a preview shows what a cancellation would do, and of eight who then send i
           `"after":{"total_gap":0,"disagreeing_counts":0,"stock":{"pieces":2000,"value":130.00}},`,
           `"value_change":-80.00}`,
         ].join("")
-    unexplained = cancellation_of(3, reason: "").finish()
-    expect store.supervisor.post("/items/1/cancellations", unexplained).status() == 400
-    expect cancel(store.clerk, 3).status() == 403
-    expect preview_cancelling(store.clerk, 3).status() == 403
+    expect store.cancel(3, reason: "").status() == 400
+    expect store.sent_by(store.clerk).cancel(3).status() == 403
+    expect store.sent_by(store.clerk).cancel(3, preview: true).status() == 403
     expect store.answers() == without and store.stock() == shown.json_at("before.stock")
 
     supervisors = List.filled_by(8, at => add_account("sam-{at}", :supervisor))
-    replies = tasks.map_index(8, at => cancel(supervisors[at], 3))
+    replies = tasks.map_index(8, at => store.sent_by(supervisors[at]).cancel(3))
     [saved] = replies.filter(reply => reply.status() == 201) else panic("just one is saved")
     expect replies.count(reply => conflict_of(reply) == "not_cancellable") == 7
     by = 4 + (replies.find_where(reply => reply.status() == 201) else panic("one is saved"))
@@ -78,7 +73,7 @@ test "a wrong price is mended by cancelling the receipt and booking it anew" {
     _ = store.receive("2026-01-05", 10, "box", 500)
     _ = store.issue("2026-02-01", 300, "piece")
     _ = store.count("2026-03-31", 700)
-    expect effect_of(cancel(store.supervisor, 1), [])
+    expect effect_of(store.cancel(1), [])
       == "0 to 1000, 0 to 1, 700 to -300, 350.00 to 0.00, -350.00"
     expect store.receive("2026-01-05", 10, "box", 50).status() == 201
     expect store.gaps() == ["0"] and store.stock() == `{"pieces":700,"value":35.00}`
@@ -90,13 +85,12 @@ test "a cancelled issue is neither proposed nor resized" {
     for _ in 0..2 { _ = store.issue("2026-02-01", 2, "box") }
     _ = store.count("2026-03-31", 800)
     expect store.clerk.get("/counts/4/proposals").int_at("proposals.size") == 2
-    expect effect_of(cancel(store.supervisor, 3), [])
-      == "200 to 0, 1 to 0, 600 to 800, 30.00 to 40.00, 10.00"
+    expect effect_of(store.cancel(3), []) == "200 to 0, 1 to 0, 600 to 800, 30.00 to 40.00, 10.00"
     expect store.gaps() == ["0"]
     expect store.clerk.get("/counts/4/proposals").int_at("proposals.size") == 0
 
-    expect store.supervisor.post("/counts/4/void", "").status() == 204
-    expect resize(store.supervisor, "box", 50, "2026-01-01").int_at("rebooked") == 2
+    expect store.void(4).status() == 204
+    expect store.resize("box", 50, "2026-01-01").int_at("rebooked") == 2
     expect store.stock() == `{"pieces":400,"value":40.00}`
     expect store.entries().last_items(2) == ["original -200", "reversal 200"]
   })
@@ -104,29 +98,26 @@ test "a cancelled issue is neither proposed nor resized" {
 
 test "a replacement can be cancelled, but not its original, a reversal or another item's entry" {
   with_box_of(100, "2026-01-01", store => {
-    sue = store.supervisor
     _ = store.receive("2026-02-20", 12, "piece", 60)
     _ = store.count("2026-03-31", 1200)
-    expect approve(sue, 2, 1, "box", 1200).int_at("replacement_id") == 4
-    _ = sue.post("/items", `{"code":"M8","name":"M8 screw"}`)
-    receipt = movement("receipt", "2026-02-20", 12, "piece").put("total_paid", 60).finish()
-    expect sue.post("/items/2/movements", receipt).int_at("id") == 5
+    expect store.correct(2, 1, "box", 1200).int_at("replacement_id") == 4
+    expect store.add_item("M8").receive("2026-02-20", 12, "piece", 60).int_at("id") == 5
 
     without = store.answers()
     for id in [1, 3, 5, 2, 0, -1, Int.max_value()] {
-      expect conflict_of(cancel(sue, id)) == "not_cancellable"
-      expect conflict_of(preview_cancelling(sue, id)) == "not_cancellable"
+      expect conflict_of(store.cancel(id)) == "not_cancellable"
+      expect conflict_of(store.cancel(id, preview: true)) == "not_cancellable"
     }
 
     expect store.answers() == without
 
-    saved = cancel(sue, 4)
+    saved = store.cancel(4)
     expect effect_of(saved, []) == "0 to 1200, 0 to 1, 1200 to 0, 60.00 to 0.00, -60.00"
     expect store.entries() == ["original 12", "reversal -12", "replacement 1200", "reversal -1200"]
-    expect conflict_of(cancel(sue, saved.int_at("reversal_id"))) == "not_cancellable"
-    expect conflict_of(approve(sue, 2, 4, "piece", 12)) == "not_correctable"
-    expect sue.delete("/items/1/pack-sizes/1").status() == 409
-    expect add_pack(sue, "box", 50, "2026-02-20").status() == 409
+    expect conflict_of(store.cancel(saved.int_at("reversal_id"))) == "not_cancellable"
+    expect conflict_of(store.correct(2, 4, "piece", 12)) == "not_correctable"
+    expect store.supervisor.delete("/items/1/pack-sizes/1").status() == 409
+    expect store.add_pack("box", 50, "2026-02-20").status() == 409
   })
 }
 
@@ -135,7 +126,7 @@ test "a cancelled entry is no evidence of what's usual" {
     _ = store.receive("2026-01-20", 40, "box", 800)
     _ = store.receive("2026-02-20", 12, "piece", 60)
     _ = store.count("2026-03-31", 2200)
-    expect effect_of(cancel(store.supervisor, 2), []).starts_with("2812 to 1188,")
+    expect effect_of(store.cancel(2), []).starts_with("2812 to 1188,")
     found = store.clerk.get("/counts/4/proposals")
     expect found.int_at("proposals.size") == 1 and found.int_at("proposals.0.movement_id") == 3
     expect found.text_at("proposals.0.unit") == "box"
@@ -145,72 +136,67 @@ test "a cancelled entry is no evidence of what's usual" {
 
 test "an entry in closed books is only cancelled once they're reopened, and a write-off never" {
   with_ten_boxes(store => {
-    sue = store.supervisor
     _ = store.issue("2026-03-31", 300, "piece")
     _ = store.count("2026-03-31", 640)
     _ = store.issue("2026-03-31", 5, "piece")
-    expect write_off(sue, 3, request_for(-60)).status() == 201
-    expect [1, 2, 5].map(id => conflict_of(preview_cancelling(sue, id)))
+    expect store.write_off(3, -60).status() == 201
+    expect [1, 2, 5].map(id => conflict_of(store.cancel(id, preview: true)))
       == ["books_closed", "books_closed", "not_cancellable"]
-    expect [1, 2, 5, 4].map(id => conflict_of(cancel(sue, id)))
+    expect [1, 2, 5, 4].map(id => conflict_of(store.cancel(id)))
       == ["books_closed", "books_closed", "not_cancellable", "201"]
     expect store.gaps() == ["0"]
 
-    expect undo(sue, 1).status() == 200
-    expect [5, 7, 2].map(id => conflict_of(cancel(sue, id)))
+    expect store.undo(1).status() == 200
+    expect [5, 7, 2].map(id => conflict_of(store.cancel(id)))
       == ["not_cancellable", "not_cancellable", "201"]
-    expect write_off(sue, 3, request_for(-360)).status() == 201
-    expect conflict_of(cancel(sue, 2)) == "not_cancellable"
+    expect store.write_off(3, -360).status() == 201
+    expect conflict_of(store.cancel(2)) == "not_cancellable"
   })
 }
 
 test "a reversal takes its entry's side of a count on that date, and one booked anew comes last" {
   with_ten_boxes(store => {
     _ = store.count("2026-01-05", 1000)
-    expect cancel(store.supervisor, 1).int_at("after.total_gap") == 1000
+    expect store.cancel(1).int_at("after.total_gap") == 1000
     _ = store.receive("2026-01-05", 10, "box", 55)
     expect store.gaps() == ["1000"] and store.count("2026-01-05", 1000).int_at("gap") == 0
   })
 }
 
 test "a cancellation changes only its own item, and is listed there by id" {
-  with_three_items(sue => {
-    issue = movement("issue", "2027-01-02", 1, "piece").finish()
-    late = sue.post("/items/2/movements", issue).int_at("id")
-    for id in [8, late] {
-      expect sue.post("/items/2/cancellations", cancellation_of(id).finish()).status() == 201
-    }
+  with_three_items(store => {
+    late = store.issue("2027-01-02", 1, "piece").int_at("id")
+    for id in [8, late] { expect store.cancel(id).status() == 201 }
 
-    expect columns(sue.get("/discrepancies"), ["item_id", "gap"]) == ["1 900", "2 1000", "3 700"]
-    expect [1, 3].map(id => sue.get("/items/{id}/cancellations").int_at("items.size")) == [0, 0]
-    first = sue.get("/items/2/cancellations?limit=1")
-    rest = sue.get("/items/2/cancellations?after={first.text_at("next")}")
+    expect columns(store.clerk.get("/discrepancies"), ["item_id", "gap"])
+      == ["1 900", "2 1000", "3 700"]
+    expect [1, 3].map(id => store.clerk.get("/items/{id}/cancellations").int_at("items.size"))
+      == [0, 0]
+    first = store.clerk.get("/items/2/cancellations?limit=1")
+    rest = store.clerk.get("/items/2/cancellations?after={first.text_at("next")}")
     expect [first, rest].flat_map(page => columns(page, ["id", "movement_id"]))
       == ["1 8", "2 {late}"]
-    expect sue.get("/items/4/cancellations").status() == 404
-    expect sue.post("/items/4/cancellations", cancellation_of(8).finish()).status() == 404
+    expect store.clerk.get("/items/4/cancellations").status() == 404
+    expect store.of_item(4).cancel(8).status() == 404
   })
 }
 
 test "a cancellation needs a reason of up to 200 characters, even to be previewed" {
   with_ten_boxes(store => {
     (is_preview, longest) = (each(false, true), "é".repeat(200))
-    missing = json.object().put("movement_id", 1)
-    for body in [missing, cancellation_of(1, longest + "e"), cancellation_of(1, "a\0b")] {
-      refused = body.put("preview", is_preview).finish()
-      expect store.supervisor.post("/items/1/cancellations", refused).status() == 400
-    }
-
-    accepted = cancellation_of(1, longest).put("preview", is_preview).finish()
-    expect store.supervisor.post("/items/1/cancellations", accepted).text_at("reason") == longest
+    missing = json.object().put("movement_id", 1).put("preview", is_preview).finish()
+    expect store.supervisor.post("/items/1/cancellations", missing).status() == 400
+    expect store.cancel(1, longest + "e", preview: is_preview).status() == 400
+    expect store.cancel(1, "a\0b", preview: is_preview).status() == 400
+    expect store.cancel(1, longest, preview: is_preview).text_at("reason") == longest
   })
 }
 
 test "a cancellation's preview doesn't use up its idempotency key" {
   with_duplicate(store => {
-    supervisor = store.supervisor.with_header("idempotency-key", "dn-7")
-    expect preview_cancelling(supervisor, 3).status() == 200
-    (saved, repeat) = (cancel(supervisor, 3), cancel(supervisor, 3))
+    keyed = store.with_key("dn-7")
+    expect keyed.cancel(3, preview: true).status() == 200
+    (saved, repeat) = (keyed.cancel(3), keyed.cancel(3))
     expect (saved.status(), repeat.status()) == (201, 201) and repeat.body == saved.body
   })
 }
@@ -220,9 +206,7 @@ test "once an entry is cancelled, an item reads like one that never had it" (
   deliveries: [Delivery; 6],
 ) {
   set_time_limit(5m)
-  with_box_of(10, "2026-01-01", store => {
-    _ = admin().post("/items", `{"code":"M8","name":"M8 screw"}`)
-    _ = admin().post("/items/2/pack-sizes", size_of("box", 10, "2026-01-01").finish())
+  with_twin_items((store, right) => {
     (date, unit) = ("2026-01-0{stray.day}", if stray.is_in_boxes { "box" } else { "piece" })
     booked = if stray.is_taken_out {
       store.issue(date, stray.quantity, unit)
@@ -231,25 +215,25 @@ test "once an entry is cancelled, an item reads like one that never had it" (
     }
 
     // This count is so far off that any receipt in pieces is a suspect.
-    counts = ["/items/1", "/items/2"].map(item => {
+    counts = [store, right].map(item => {
       keep_shelf(item, deliveries, _ => 10)
-      admin().post("{item}/counts", `{"date":"2026-01-09","pieces":1000}`).int_at("id")
+      item.count("2026-01-09", 1000).int_at("id")
     })
 
-    expect cancel(store.supervisor, booked.int_at("id")).status() == 201
-    expect books_of("/items/1") == books_of("/items/2")
-    expect proposals_for(counts[0]) == proposals_for(counts[1])
+    expect store.cancel(booked.int_at("id")).status() == 201
+    expect store.books() == right.books()
+    expect store.proposals(counts[0]) == store.proposals(counts[1])
   })
 }
 
 // ## Races and faults
 
 // Each of these would reverse entry 1, or close the books on it.
-fn rival(choice: Int) -> Reply {
+fn rival(store: Store, choice: Int) -> Reply {
   match choice {
-    0 => approve(admin(), 2, 1, "piece", 10)
-    1 => resize(admin(), "box", 50, "2026-01-01")
-    else => write_off(admin(), 2, request_for(-980))
+    0 => store.sent_by(admin()).correct(2, 1, "piece", 10)
+    1 => store.sent_by(admin()).resize("box", 50, "2026-01-01")
+    else => store.sent_by(admin()).write_off(2, -980)
   }
 }
 
@@ -258,7 +242,7 @@ test "whatever races a cancellation, the entry is reversed at most once, and the
     _ = store.count("2026-03-31", 20)
     (choice, first) = (each(0..3), each(0, 1))
     replies = tasks.map_index(2, task => {
-      if task == first { cancel(store.supervisor, 1) } else { rival(choice) }
+      if task == first { store.cancel(1) } else { rival(store, choice) }
     })
 
     (cancelled, other) = (replies[first], replies[1 - first])
@@ -277,7 +261,7 @@ test "whatever races a cancellation, the entry is reversed at most once, and the
 test "of two cancellations at once, the second starts from the books that the first left" {
   with_duplicate(store => {
     supervisors = [store.supervisor, admin()]
-    _ = tasks.map_index(2, at => cancel(supervisors[at], 2 + at))
+    _ = tasks.map_index(2, at => store.sent_by(supervisors[at]).cancel(2 + at))
     expect columns(store.clerk.get("/items/1/cancellations"), [
       "before.stock.value", "after.stock.value",
     ]) == ["210.00 130.00", "130.00 50.00"]
@@ -287,13 +271,13 @@ test "of two cancellations at once, the second starts from the books that the fi
 test "whatever fails, a retried cancellation is saved whole and once" {
   set_time_limit(5m)
   with_duplicate(store => {
-    supervisor = store.supervisor.with_header("idempotency-key", "dn-7")
-    _ = simulate(() => cancel(supervisor, 3))
+    keyed = store.with_key("dn-7")
+    _ = simulate(() => keyed.cancel(3))
 
     // It may still be under way, so both tables are read at one moment.
     saved = test_db.rows("select (select count(*) from cancellation), count(*) from movement")
     expect saved == [["0", "3"]] or saved == [["1", "4"]]
-    expect cancel(supervisor, 3).json_at("value_change") == "-80.00"
+    expect keyed.cancel(3).json_at("value_change") == "-80.00"
     expect store.entries().size == 4
     expect store.clerk.get("/items/1/cancellations").int_at("items.size") == 1
   })

@@ -4,7 +4,7 @@ import sql
 import tasks
 import server/scenarios
 import /src/main { server_keys }
-import ./calls { add_account, add_pack, admin, approve, movement, refusal_of }
+import ./calls { add_account, admin, refusal_of }
 import ./replies { columns }
 import ./setups { with_mistake, with_store }
 
@@ -15,9 +15,9 @@ test "an approved correction closes the gap, and keeps the original beside its t
   with_mistake(store => {
     _ = store.issue("2027-01-20", 1, "piece")
     original = store.clerk.get("/items/1/movements").json_at("items.2")
-    expect approve(store.clerk, 5, 3, "box", 1200).status() == 403
+    expect store.sent_by(store.clerk).correct(5, 3, "box", 1200).status() == 403
 
-    approved = approve(store.supervisor, 5, 3, "box", 1200)
+    approved = store.correct(5, 3, "box", 1200)
     expect approved.int_at("gap_before") == 1189 and approved.int_at("gap_after") == 1
     expect approved.json_at("value_before") == "5.00"
       and approved.json_at("value_change") == "54.45"
@@ -38,12 +38,11 @@ test "an approved correction closes the gap, and keeps the original beside its t
 
 test "a reversal and a replacement keep the reference and the price, in the approver's name" {
   with_store(store => {
-    body = movement("receipt", "2027-01-20", 12, "piece").put("total_paid", 60)
-    _ = store.clerk.post("/items/1/movements", body.put("reference", "INV-7").finish())
+    _ = store.receive("2027-01-20", 12, "piece", 60, reference: "INV-7")
     expect store.count("2027-01-21", 1200).int_at("counted_by") == 2
-    _ = add_pack(store.supervisor, "bag", 10, "2027-01-01")
-    expect approve(store.supervisor, 2, 1, "bag", 120).int_at("approved_by") == 3
-    expect approve(admin(), 2, 4, "box", 1200).int_at("approved_by") == 1
+    _ = store.add_pack("bag", 10, "2027-01-01")
+    expect store.correct(2, 1, "bag", 120).int_at("approved_by") == 3
+    expect store.sent_by(admin()).correct(2, 4, "box", 1200).int_at("approved_by") == 1
 
     listed = store.clerk.get("/items/1/movements")
     expect columns(listed, ["role", "quantity", "unit", "total_paid", "reference", "booked_by"])
@@ -62,29 +61,29 @@ test "an approval is judged on the books as they are now" {
     _ = store.receive("2027-01-05", 5, "box", 1)
     _ = store.count("2027-01-06", 5)
     expect store.clerk.get("/counts/2/proposals").text_at("proposals.0.unit") == "piece"
-    expect approve(store.supervisor, 2, 1, "piece", 6).text_at("code") == "pieces_differ"
-    expect approve(store.supervisor, 2, 1, "box", 500).text_at("code") == "gap_not_shrunk"
-    expect approve(store.supervisor, 2, 1, "bag", 50).text_at("code") == "no_pack_size"
+    expect store.correct(2, 1, "piece", 6).text_at("code") == "pieces_differ"
+    expect store.correct(2, 1, "box", 500).text_at("code") == "gap_not_shrunk"
+    expect store.correct(2, 1, "bag", 50).text_at("code") == "no_pack_size"
 
     _ = store.issue("2027-01-07", 6, "piece")
-    expect approve(store.supervisor, 2, 1, "piece", 5).text_at("code") == "negative_balance"
+    expect store.correct(2, 1, "piece", 5).text_at("code") == "negative_balance"
     _ = store.count("2027-01-08", 494)
-    expect approve(store.supervisor, 2, 1, "piece", 5).text_at("code") == "contradicts_counts"
+    expect store.correct(2, 1, "piece", 5).text_at("code") == "contradicts_counts"
     expect store.entries() == ["original 500", "original -6"]
   })
 }
 
 test "a replacement can be corrected in its turn, but a reversed entry or a reversal can't" {
   with_store(store => {
-    _ = add_pack(store.supervisor, "bag", 10, "2027-01-01")
+    _ = store.add_pack("bag", 10, "2027-01-01")
     _ = store.receive("2027-01-05", 12, "piece", 60)
     _ = store.count("2027-01-05", 1200)
-    first = approve(store.supervisor, 2, 1, "bag", 120)
+    first = store.correct(2, 1, "bag", 120)
     for id in [1, first.int_at("reversal_id")] {
-      expect approve(store.supervisor, 2, id, "box", 1200).text_at("code") == "not_correctable"
+      expect store.correct(2, id, "box", 1200).text_at("code") == "not_correctable"
     }
 
-    expect approve(store.supervisor, 2, first.int_at("replacement_id"), "box", 1200).status() == 201
+    expect store.correct(2, first.int_at("replacement_id"), "box", 1200).status() == 201
     expect store.entries()
       == ["original 12", "reversal -12", "replacement 120", "reversal -120", "replacement 1200"]
     expect store.clerk.get("/discrepancies").int_at("items.size") == 0
@@ -105,7 +104,7 @@ fn reversal_of(id: Int) -> sql.Statement {
 
 test "the database refuses a second reversal, one with no replacement, or an edited approval" {
   with_mistake(store => {
-    expect approve(store.supervisor, 5, 3, "box", 1200).status() == 201
+    expect store.correct(5, 3, "box", 1200).status() == 201
     expect refusal_of(reversal_of(3)).contains("corrected_once")
     expect refusal_of(reversal_of(1)).contains("entry_rebooked_by_its_approver")
     expect refusal_of("update correction set approved_by = 1").contains("correction_is_final")
@@ -132,7 +131,7 @@ test "when two supervisors explain one gap at once, only one correction is made"
     supervisors = [store.supervisor, add_account("sam", :supervisor)]
     choices = [3, each(3, twin)]
     statuses = tasks.map_index(2, task => {
-      approve(supervisors[task], 5, choices[task], "box", 1200).status()
+      store.sent_by(supervisors[task]).correct(5, choices[task], "box", 1200).status()
     })
 
     expect statuses.sorted() == [201, 409]
@@ -143,10 +142,10 @@ test "when two supervisors explain one gap at once, only one correction is made"
 test "whatever fails, a retried approval is booked whole and once" {
   set_time_limit(5m)
   with_mistake(store => {
-    supervisor = store.supervisor.with_header("idempotency-key", "fix-3")
-    _ = simulate(() => approve(supervisor, 5, 3, "box", 1200))
+    keyed = store.with_key("fix-3")
+    _ = simulate(() => keyed.correct(5, 3, "box", 1200))
     expect store.entries().size is 4 | 6
-    expect approve(supervisor, 5, 3, "box", 1200).json_at("value_change") == "49.50"
+    expect keyed.correct(5, 3, "box", 1200).json_at("value_change") == "49.50"
     expect store.entries().size == 6
     expect store.clerk.get("/items/1/corrections").int_at("items.size") == 1
   })

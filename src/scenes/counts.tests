@@ -2,7 +2,7 @@
 import keys
 import server/scenarios
 import /src/main { server_keys }
-import ./calls { admin, approve, refusal_of }
+import ./calls { admin, refusal_of }
 import ./replies { columns }
 import ./setups { with_mistake, with_store }
 
@@ -35,8 +35,8 @@ test "an item is a discrepancy while its latest count that isn't void disagrees"
     miscount = store.count("2027-02-10", 1000).int_at("id")
     expect store.clerk.get("/discrepancies").int_at("items.0.id") == miscount
 
-    expect store.clerk.post("/counts/{miscount}/void", "").status() == 403
-    expect store.supervisor.post("/counts/{miscount}/void", "").status() == 204
+    expect store.sent_by(store.clerk).void(miscount).status() == 403
+    expect store.void(miscount).status() == 204
     expect store.clerk.get("/discrepancies").int_at("items.size") == 0
     expect store.clerk.get("/items/1/counts").int_at("items.2.voided_by") == 3
   })
@@ -55,9 +55,9 @@ test "a history comes 100 at a time" {
 test "a count stays void in the name of whoever made it so first, and no other count does" {
   with_store(store => {
     for pieces in [90, 100] { _ = store.count("2027-02-10", pieces) }
-    expect store.supervisor.post("/counts/1/void", "").status() == 204
-    expect admin().post("/counts/1/void", "").status() == 204
-    expect admin().post("/counts/3/void", "").status() == 404
+    expect store.void(1).status() == 204
+    expect store.sent_by(admin()).void(1).status() == 204
+    expect store.sent_by(admin()).void(3).status() == 404
 
     listed = store.clerk.get("/items/1/counts")
     expect listed.int_at("items.0.voided_by") == 3 and listed.int_at("items.0.counted_by") == 2
@@ -78,7 +78,7 @@ test "making a count void leaves room for another, on an item that has as many a
   with_store(store => {
     add_miscounts(10_000)
     expect store.count("2027-03-01", 0).text_at("code") == "over_quota"
-    expect store.supervisor.post("/counts/1/void", "").status() == 204
+    expect store.void(1).status() == 204
     expect store.count("2027-03-01", 0).status() == 201
     expect store.count("2027-03-01", 0).text_at("code") == "over_quota"
   })
@@ -91,7 +91,7 @@ test "void counts change no answer but their own list, and stop no write, howeve
     expect refusal_of("update stock_count set voided_by = 3 where id > 5") == "accepted"
     expect store.answers() == without
 
-    expect approve(store.supervisor, 5, 3, "box", 1200).int_at("gap_after") == 0
+    expect store.correct(5, 3, "box", 1200).int_at("gap_after") == 0
     expect store.issue("2027-02-27", 90, "piece").status() == 201
     expect store.count("2027-02-27", 1100).status() == 201
   })

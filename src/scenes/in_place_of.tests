@@ -2,15 +2,12 @@
 import json
 import keys
 import tasks
-import server/scenarios
+import server/scenarios { Reply }
 import /src/main { server_keys }
-import ./calls {
-  Store, add_account, admin, approve, books_of, cancel, cancellation_of, movement, proposals_for,
-  rebook, request_for, size_of, undo, write_off,
-}
+import ./calls { Store, add_account, movement_body }
 import ./replies { columns, conflict_of }
 import ./setups { with_box_of }
-import ./shelves { Few }
+import ./shelves { Few, with_twin_items }
 
 with scenarios
 with Keys, keys.KeyChecks = server_keys()
@@ -22,16 +19,16 @@ fn with_wrong_price_cancelled(scene: fn(Store)) {
     for paid in [500, 80] { _ = store.receive("2026-03-31", 10, "box", paid) }
     _ = store.count("2026-03-31", 2010)
     _ = store.issue("2026-04-01", 1010, "piece")
-    expect cancel(store.supervisor, 2).int_at("reversal_id") == 6
+    expect store.cancel(2).int_at("reversal_id") == 6
     scene(store)
   })
 }
 
 test "a receipt that's booked in a cancelled one's place comes before that day's later entries" {
   with_wrong_price_cancelled(store => {
-    booked = rebook(store.clerk, "2026-03-31", 50, in_place_of: 2)
+    booked = store.receive("2026-03-31", 10, "box", 50, in_place_of: 2)
     expect booked.status() == 201 and booked.int_at("in_place_of") == 2
-    expect store.gaps() == ["0"] and proposals_for(4) == []
+    expect store.gaps() == ["0"] and store.proposals(4) == []
     expect store.stock() == `{"pieces":1000,"value":80.00}`
 
     listed = store.clerk.get("/items/1/movements")
@@ -43,30 +40,34 @@ test "a receipt that's booked in a cancelled one's place comes before that day's
 
 test "without in_place_of, that receipt comes last on its date" {
   with_wrong_price_cancelled(store => {
-    expect not rebook(store.clerk, "2026-03-31", 50, in_place_of: none).contains("in_place_of")
+    expect not store.receive("2026-03-31", 10, "box", 50).contains("in_place_of")
     expect store.gaps() == ["1000"] and store.stock() == `{"pieces":1000,"value":50.00}`
   })
 }
 
 test "only a cancelled entry of that item and date gives up its place, and to one of eight" {
   with_wrong_price_cancelled(store => {
-    sue = store.supervisor
-    expect rebook(store.clerk, "2026-03-31", 50, in_place_of: 2).int_at("id") == 7
-    _ = sue.post("/items", `{"code":"M8","name":"M8 screw"}`)
-    issue = movement("issue", "2026-03-31", 1, "piece").finish()
-    foreign = sue.post("/items/2/movements", issue).int_at("id")
-    expect sue.post("/items/2/cancellations", cancellation_of(foreign).finish()).status() == 201
+    expect store.receive("2026-03-31", 10, "box", 50, in_place_of: 2).int_at("id") == 7
+    other = store.add_item("M8")
+    foreign = other.issue("2026-03-31", 1, "piece").int_at("id")
+    expect other.cancel(foreign).status() == 201
     for id in [2, 6, 3, foreign, 4, 7, 0, -1, Int.max_value()] {
-      expect conflict_of(rebook(store.clerk, "2026-03-31", 50, id)) == "not_replaceable"
+      expect conflict_of(store.receive("2026-03-31", 10, "box", 50, in_place_of: id))
+        == "not_replaceable"
     }
 
-    expect cancel(sue, 7).status() == 201
+    expect store.cancel(7).status() == 201
     for (date, id) in [("2026-03-30", 7), ("2026-04-01", 7), ("2026-03-31", 2)] {
-      expect conflict_of(rebook(store.clerk, date, 55, id)) == "not_replaceable"
+      expect conflict_of(store.receive(date, 10, "box", 55, in_place_of: id)) == "not_replaceable"
     }
 
     clerks = List.filled_by(8, at => add_account("cy-{at}", :clerk))
-    outcomes = tasks.map_index(8, at => conflict_of(rebook(clerks[at], "2026-03-31", 55, 7)))
+    outcomes = tasks.map_index(
+      8,
+      at => conflict_of(
+        store.sent_by(clerks[at]).receive("2026-03-31", 10, "box", 55, in_place_of: 7)
+      ),
+    )
     expect outcomes.count(outcome => outcome == "201") == 1
     expect outcomes.count(outcome => outcome == "not_replaceable") == 7
     expect store.gaps() == ["0"] and store.stock() == `{"pieces":1000,"value":80.00}`
@@ -77,17 +78,17 @@ test "a place in closed books is only taken once they're reopened" {
   with_box_of(100, "2026-01-01", store => {
     _ = store.receive("2026-03-31", 10, "box", 500)
     _ = store.count("2026-03-31", 1000)
-    _ = cancel(store.supervisor, 1)
-    expect write_off(store.supervisor, 2, request_for(1000, 50)).status() == 201
-    expect conflict_of(rebook(store.clerk, "2026-03-31", 50, in_place_of: 1)) == "books_closed"
+    _ = store.cancel(1)
+    expect store.write_off(2, 1000, value: 50).status() == 201
+    expect conflict_of(store.receive("2026-03-31", 10, "box", 50, in_place_of: 1)) == "books_closed"
 
     // A place that comes after the count, on its own date, is open.
     late = store.issue("2026-03-31", 1, "piece").int_at("id")
-    _ = cancel(store.supervisor, late)
-    _ = cancel(store.supervisor, rebook(store.clerk, "2026-03-31", 1, late).int_at("id"))
+    _ = store.cancel(late)
+    _ = store.cancel(store.receive("2026-03-31", 10, "box", 1, in_place_of: late).int_at("id"))
 
-    expect undo(store.supervisor, 1).status() == 200
-    expect rebook(store.clerk, "2026-03-31", 50, in_place_of: 1).status() == 201
+    expect store.undo(1).status() == 200
+    expect store.receive("2026-03-31", 10, "box", 50, in_place_of: 1).status() == 201
     expect store.gaps() == ["0"] and store.stock() == `{"pieces":1000,"value":50.00}`
   })
 }
@@ -98,13 +99,12 @@ test "a correction that was wrongly approved is mended by booking its entry anew
     _ = store.count("2026-01-05", 1212)
     expect store.warning(3, 1188, 1)
       == "Reading entry 2 in the unit box would close that gap exactly."
-    wrong = approve(store.supervisor, 3, 2, "box", 1200).int_at("replacement_id")
+    wrong = store.correct(3, 2, "box", 1200).int_at("replacement_id")
 
-    expect cancel(store.supervisor, wrong).status() == 201
-    body = movement("receipt", "2026-01-05", 12, "piece").put("total_paid", 1)
-    _ = store.clerk.post("/items/1/movements", body.put("in_place_of", wrong).finish())
+    expect store.cancel(wrong).status() == 201
+    _ = store.receive("2026-01-05", 12, "piece", 1, in_place_of: wrong)
     expect store.gaps() == ["1188"]
-    expect approve(store.supervisor, 3, 1, "box", 1200).int_at("gap_after") == 0
+    expect store.correct(3, 1, "box", 1200).int_at("gap_after") == 0
   })
 }
 
@@ -113,20 +113,21 @@ data Line { is_next_day: Bool, what: Booking }
 data Typed { quantity: Few, is_in_boxes: Bool, total_paid: Few? }
 type Booking = moved(Typed) | counted(Few)
 
-fn Line.book(self, item: Str, in_place_of: Int? = none) -> Int {
-  date = if @is_next_day { "2026-01-02" } else { "2026-01-01" }
+fn date_of(is_next_day: Bool) -> Str {
+  if is_next_day { "2026-01-02" } else { "2026-01-01" }
+}
+
+fn Typed.body(self, date: Str) -> json.Writer {
+  kind = if @total_paid is none { "issue" } else { "receipt" }
+  movement_body(kind, date, @quantity, if @is_in_boxes { "box" } else { "piece" })
+    .put("total_paid", @total_paid)
+}
+
+fn Line.enter(self, store: Store) -> Reply {
+  date = date_of(@is_next_day)
   match @what {
-    :counted(boxes) => {
-      body = json.object().put("date", date).put("pieces", 10 * boxes)
-      admin().post("{item}/counts", body.finish()).int_at("id")
-    }
-    :moved(typed) => {
-      kind = if typed.total_paid is none { "issue" } else { "receipt" }
-      body = movement(kind, date, typed.quantity, if typed.is_in_boxes { "box" } else { "piece" })
-        .put("total_paid", typed.total_paid)
-      placed = if in_place_of is some(id) { body.put("in_place_of", id) } else { body }
-      admin().post("{item}/movements", placed.finish()).int_at("id")
-    }
+    :counted(boxes) => store.count(date, 10 * boxes)
+    :moved(typed) => store.book(typed.body(date))
   }
 }
 
@@ -138,23 +139,24 @@ test "an entry that's booked in another's place gives the books that it would ha
   is_next_day: Bool,
 ) {
   set_time_limit(5m)
-  with_box_of(10, "2026-01-01", store => {
-    _ = admin().post("/items", `{"code":"M8","name":"M8 screw"}`)
-    _ = admin().post("/items/2/pack-sizes", size_of("box", 10, "2026-01-01").finish())
-    versions = attempts.map(typed => Line { is_next_day, what: :moved(typed) })
-    lines = [0, 2].map(at => earlier[..] + [versions[at]] + later[..])
-    ids = List.filled_by(2, at => lines[at].map(line => line.book("/items/{at + 1}")))
+  with_twin_items((store, right) => {
+    lines = [attempts[0], attempts[2]].map(typed => {
+      earlier[..] + [Line { is_next_day, what: :moved(typed) }] + later[..]
+    })
+
+    items = [store, right]
+    ids = List.filled_by(2, at => lines[at].map(line => line.enter(items[at]).int_at("id")))
 
     var standing = ids[0][earlier.size]
-    for version in versions[1..] {
-      expect cancel(store.supervisor, standing).status() == 201
-      standing = version.book("/items/1", in_place_of: standing)
+    for attempt in attempts[1..] {
+      expect store.cancel(standing).status() == 201
+      standing = store.book(attempt.body(date_of(is_next_day)), in_place_of: standing).int_at("id")
     }
 
-    expect books_of("/items/1") == books_of("/items/2")
+    expect store.books() == right.books()
     for at, line in lines[0] {
       if line.what is :counted(_) {
-        expect proposals_for(ids[0][at]) == proposals_for(ids[1][at])
+        expect store.proposals(ids[0][at]) == store.proposals(ids[1][at])
       }
     }
   })

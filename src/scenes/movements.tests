@@ -3,7 +3,7 @@ import keys
 import sql
 import server/scenarios
 import /src/main { server_keys }
-import ./calls { add_pack, movement, refusal_of }
+import ./calls { movement_body, refusal_of }
 import ./setups { with_store }
 
 with scenarios
@@ -11,7 +11,7 @@ with Keys, keys.KeyChecks = server_keys()
 
 test "a movement is converted by the size on its own date, and listed by that date" {
   with_store(store => {
-    expect add_pack(store.supervisor, "box", 50, "2027-02-01").status() == 201
+    expect store.add_pack("box", 50, "2027-02-01").status() == 201
     expect store.issue("2027-02-01", 2, "box").int_at("change") == -100
     expect store.receive("2027-01-31", 12, "box", 60).int_at("change") == 1200
     expect store.receive("2026-12-31", 12, "box", 60).text_at("code") == "no_pack_size"
@@ -30,11 +30,9 @@ test "a movement that can't be right is refused" {
     expect store.issue("2027-02-01", 10_000_001, "box").text_at("code") == "too_many_pieces"
     expect store.receive("2027-02-01", 1, "box", -1).status() == 400
 
-    unpriced = movement("receipt", "2027-02-01", 1, "box").finish()
-    priced = movement("issue", "2027-02-01", 1, "box").put("total_paid", 5).finish()
-    for body in [unpriced, priced] {
-      expect store.clerk.post("/items/1/movements", body).text_at("code") == "bad_price"
-    }
+    unpriced = movement_body("receipt", "2027-02-01", 1, "box")
+    priced = movement_body("issue", "2027-02-01", 1, "box").put("total_paid", 5)
+    for body in [unpriced, priced] { expect store.book(body).text_at("code") == "bad_price" }
   })
 }
 

@@ -2,7 +2,6 @@
 import keys
 import server/scenarios
 import /src/main { server_keys }
-import ./calls { add_pack }
 import ./replies { columns }
 import ./setups { with_mistake, with_store }
 
@@ -11,7 +10,7 @@ with Keys, keys.KeyChecks = server_keys()
 
 test "a proposal uses the box size of the movement's date, and shows its effect" {
   with_mistake(store => {
-    expect add_pack(store.supervisor, "box", 50, "2027-01-21").status() == 201
+    expect store.add_pack("box", 50, "2027-01-21").status() == 201
     found = store.clerk.get("/counts/5/proposals")
     expect found.int_at("gap") == 1188 and found.int_at("proposals.size") == 1
     expect found.json_at("proposals.0")
@@ -57,7 +56,7 @@ test "a count that was copied from the books hides the mistake until it's made v
   with_mistake(store => {
     copied = store.count("2027-01-31", 112).int_at("id")
     expect store.clerk.get("/counts/5/proposals").int_at("proposals.size") == 0
-    _ = store.supervisor.post("/counts/{copied}/void", "")
+    _ = store.void(copied)
     expect store.clerk.get("/counts/5/proposals").int_at("proposals.size") == 1
     expect store.clerk.get("/counts/{copied}/proposals").text_at("code") == "count_is_void"
     expect store.clerk.get("/counts/99/proposals").status() == 404

@@ -1,10 +1,9 @@
 // What all routes do with a name, a body or some text that they don't take.
-import json
 import keys
 import server/scenarios { anonymous, fill_in_path, served_routes }
 import server/test_db
 import /src/main { server_keys }
-import ./calls { add_pack, admin, cancellation_of, request_for, size_of, write_off }
+import ./calls { admin }
 import ./replies { columns }
 import ./setups { with_loss, with_mistake, with_ten_boxes }
 
@@ -16,10 +15,10 @@ test "a preview that's asked for in the address is refused, and so is a filter t
     _ = store.receive("2026-02-20", 12, "piece", 60)
     _ = store.count("2026-03-31", 2200)
     for (path, body) in [
-      ("/items/1/cancellations", cancellation_of(2).finish()),
+      ("/items/1/cancellations", `{"movement_id":2,"reason":"Entered twice"}`),
       ("/counts/3/corrections", `{"movement_id":2,"unit":"box","pieces":1200}`),
-      ("/items/1/resizes", size_of("box", 200, "2026-01-01").finish()),
-      ("/counts/3/write-offs", request_for(1188, 59.40).put("anyway", true).finish()),
+      ("/items/1/resizes", `{"unit":"box","pieces":200,"valid_from":"2026-01-01"}`),
+      ("/counts/3/write-offs", `{"gap":1188,"reason":"Stocktake","value":59.40,"anyway":true}`),
     ] {
       expect store.supervisor.post("{path}?preview=true", body).status() == 400
     }
@@ -40,16 +39,16 @@ test "an undo, a void, a size's removal and a new token have no preview, and ref
   with_ten_boxes(store => {
     (sue, asked) = (store.supervisor, `{"preview": true}`)
     _ = store.count("2026-03-31", 900)
-    expect write_off(sue, 2, request_for(-100)).status() == 201
+    expect store.write_off(2, -100).status() == 201
     expect sue.post("/write-offs/1/undo", asked).status() == 400
     expect store.stock() == `{"pieces":900,"value":45.00}`
     expect sue.post("/write-offs/1/undo", `{}`).status() == 200
 
     expect sue.post("/counts/2/void", asked).status() == 400
     expect not store.clerk.get("/items/1/counts").contains("voided_by")
-    expect sue.post("/counts/2/void", "").status() == 204
+    expect store.void(2).status() == 204
 
-    unused = add_pack(sue, "bag", 10, "2026-01-01").int_at("id")
+    unused = store.add_pack("bag", 10, "2026-01-01").int_at("id")
     expect sue.call("DELETE", "/items/1/pack-sizes/{unused}", asked).status() == 400
     expect admin().post("/accounts/2/token", asked).status() == 400
     expect store.issue("2026-04-01", 1, "bag").int_at("change") == -10
@@ -158,16 +157,12 @@ test "whatever text it's sent, a preview is accepted just if saving would be" (
   set_time_limit(5m)
   text = letters.map(letter => letter.text).join("")
   with_loss(store => {
-    for (path, body) in [
-      ("/items/1/resizes", size_of(text, 50, "2026-06-01")),
-      (
-        "/items/1/cancellations",
-        cancellation_of(store.issue("2026-04-01", 1, "piece").int_at("id"), text),
-      ),
-      ("/counts/3/write-offs", json.object().put("gap", -60).put("reason", text)),
+    stray = store.issue("2026-04-01", 1, "piece").int_at("id")
+    for (shown, saved) in [
+      (store.resize(text, 50, "2026-06-01", preview: true), store.resize(text, 50, "2026-06-01")),
+      (store.cancel(stray, reason: text, preview: true), store.cancel(stray, reason: text)),
+      (store.write_off(3, -60, reason: text, preview: true), store.write_off(3, -60, reason: text)),
     ] {
-      shown = store.supervisor.post(path, body.put("preview", true).finish())
-      saved = store.supervisor.post(path, body.finish())
       expect (shown.status(), saved.status()) is (200, 201) or shown.body == saved.body
     }
   })

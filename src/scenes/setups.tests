@@ -1,9 +1,8 @@
 // The books that scenes on several subjects begin with. Today is 2027-03-01.
-import json
-import server/scenarios { TestClient }
 import /src/main { with_server }
-import ./calls { Store, add_account, add_pack, approve, movement }
+import ./calls { Store, add_account }
 
+// Has item 1, a screw that has come in boxes of that size since that date.
 pub fn with_box_of(pieces: Int, from: Str, scene: fn(Store)) {
   with_server(() => {
     store = Store {
@@ -11,8 +10,8 @@ pub fn with_box_of(pieces: Int, from: Str, scene: fn(Store)) {
       supervisor: add_account("sue", :supervisor),
     }
 
-    expect store.supervisor.post("/items", `{"code":"M6","name":"M6 screw"}`).int_at("id") == 1
-    expect add_pack(store.supervisor, "box", pieces, from).status() == 201
+    expect store.add_item("M6").item == 1
+    expect store.add_pack("box", pieces, from).status() == 201
     scene(store)
   })
 }
@@ -60,22 +59,20 @@ pub fn with_loss(scene: fn(Store)) {
 
 // Adds an item that has one of everything, and whose boxes hold 100 times its id. Its pack size has
 // that id too.
-pub fn add_corrected_item(supervisor: TestClient, id: Int) {
-  item = json.object().put("code", "M{id}").put("name", "screw")
-  expect supervisor.post("/items", item.finish()).int_at("id") == id
-  size = json.object().put("unit", "box").put("pieces", 100 * id).put("valid_from", "2027-01-0{id}")
-  expect supervisor.post("/items/{id}/pack-sizes", size.finish()).int_at("id") == id
-
-  receipt = movement("receipt", "2027-01-20", 1, "piece").put("total_paid", id)
-  wrong = supervisor.post("/items/{id}/movements", receipt.finish()).int_at("id")
-  count = supervisor.post("/items/{id}/counts", `{"date":"2027-01-21","pieces":1000}`).int_at("id")
-  expect approve(supervisor, count, wrong, "box", 100 * id).status() == 201
+fn add_corrected_item(people: Store, id: Int) {
+  store = people.add_item("M{id}")
+  expect store.item == id and store.add_pack("box", 100 * id, "2027-01-0{id}").int_at("id") == id
+  wrong = store.receive("2027-01-20", 1, "piece", id).int_at("id")
+  count = store.count("2027-01-21", 1000).int_at("id")
+  expect store.correct(count, wrong, "box", 100 * id).status() == 201
 }
 
-pub fn with_three_items(scene: fn(TestClient)) {
+// One supervisor does everything, and the scene works on item 2.
+pub fn with_three_items(scene: fn(Store)) {
   with_server(() => {
-    supervisor = add_account("sue", :supervisor)
-    for id in 1..=3 { add_corrected_item(supervisor, id) }
-    scene(supervisor)
+    sue = add_account("sue", :supervisor)
+    store = Store { clerk: sue, supervisor: sue, item: 2 }
+    for id in 1..=3 { add_corrected_item(store, id) }
+    scene(store)
   })
 }

@@ -3,9 +3,7 @@ import keys
 import sql
 import server/scenarios
 import /src/main { server_keys, with_old_database }
-import ./calls {
-  admin, approve, cancel, refusal_of, request_for, resize, undo, with_token, write_off,
-}
+import ./calls { Store, admin, refusal_of, with_token }
 
 with scenarios
 with Keys, keys.KeyChecks = server_keys()
@@ -42,14 +40,15 @@ test "books from before the rules on approvals and counts can be corrected, resi
     values (1, 4, 1, 2, 3, 1188, 1080, 60, 60, 1)
     """
   with_old_database(steps: 14, inserts: [corrected_once], () => {
-    expect approve(admin(), 4, 3, "box", 1200).int_at("gap_before") == 1080
-    expect resize(admin(), "bag", 20, "2027-01-01").int_at("rebooked") == 0
-    expect admin().post("/counts/4/void", "").status() == 204
-    expect resize(admin(), "box", 50, "2027-01-01").int_at("after.stock.pieces") == 600
-    late = admin().post("/items/1/counts", `{"date":"2027-01-22","pieces":590}`).int_at("id")
-    expect write_off(admin(), late, request_for(-10)).json_at("value_change") == "-1.00"
-    expect undo(admin(), 1).status() == 200
-    expect cancel(admin(), 8).int_at("after.stock.pieces") == 0
+    store = Store { clerk: admin(), supervisor: admin() }
+    expect store.correct(4, 3, "box", 1200).int_at("gap_before") == 1080
+    expect store.resize("bag", 20, "2027-01-01").int_at("rebooked") == 0
+    expect store.void(4).status() == 204
+    expect store.resize("box", 50, "2027-01-01").int_at("after.stock.pieces") == 600
+    late = store.count("2027-01-22", 590).int_at("id")
+    expect store.write_off(late, -10).json_at("value_change") == "-1.00"
+    expect store.undo(1).status() == 200
+    expect store.cancel(8).int_at("after.stock.pieces") == 0
     expect refusal_of("update stock_count set pieces = 1").contains("count_is_only_made_void")
   })
 }

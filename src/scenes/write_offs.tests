@@ -1,14 +1,10 @@
 // Writing off a count's gap, and undoing that.
-import json
 import keys
 import tasks
 import server/scenarios { Reply }
 import server/test_db
 import /src/main { server_keys }
-import ./calls {
-  Store, add_account, admin, approve, cancel, movement, proposals_for, request_for, resize, undo,
-  write_off,
-}
+import ./calls { Store, add_account, admin, movement_body }
 import ./replies { columns, conflict_of, effect_of }
 import ./setups { with_box_of, with_loss, with_store, with_ten_boxes, with_three_items }
 
@@ -18,12 +14,12 @@ with Keys, keys.KeyChecks = server_keys()
 test "a preview shows what a write-off would do, and of eight who then send it, one does that" {
   with_loss(store => {
     without = store.answers()
-    expect conflict_of(write_off(store.supervisor, 3, request_for(-50))) == "gap_changed"
-    for body in [request_for(0), request_for(-60, 3)] {
-      expect write_off(store.supervisor, 3, body).status() == 400
+    expect conflict_of(store.write_off(3, -50)) == "gap_changed"
+    for refused in [store.write_off(3, 0), store.write_off(3, -60, value: 3)] {
+      expect refused.status() == 400
     }
 
-    shown = write_off(store.supervisor, 3, request_for(-60).put("preview", true))
+    shown = store.write_off(3, -60, preview: true)
     expect shown.status() == 200
       and shown.body
         == [
@@ -34,13 +30,13 @@ test "a preview shows what a write-off would do, and of eight who then send it, 
           `"value_change":-3.00}`,
         ].join("")
     for is_preview in [false, true] {
-      expect write_off(store.clerk, 3, request_for(-60).put("preview", is_preview)).status() == 403
+      expect store.sent_by(store.clerk).write_off(3, -60, preview: is_preview).status() == 403
     }
 
     expect store.answers() == without and store.stock() == shown.json_at("before.stock")
 
     supervisors = List.filled_by(8, at => add_account("sam-{at}", :supervisor))
-    replies = tasks.map_index(8, at => write_off(supervisors[at], 3, request_for(-60)))
+    replies = tasks.map_index(8, at => store.sent_by(supervisors[at]).write_off(3, -60))
     [saved] = replies.filter(reply => reply.status() == 201) else panic("just one is saved")
     expect saved.body.contains(shown.body[1..shown.body.size - 1])
     expect replies.count(reply => conflict_of(reply) == "books_closed") == 7
@@ -66,11 +62,11 @@ test "writing off a loss shows the mistake that it hid" {
     expect store.gaps() == ["-400", "95"]
     expect store.clerk.get("/counts/5/proposals").int_at("proposals.size") == 0
 
-    expect effect_of(write_off(store.supervisor, 2, request_for(-400)), [])
+    expect effect_of(store.write_off(2, -400), [])
       == "495 to 495, 2 to 1, 105 to -295, 35.00 to 0.00, -35.00"
     found = store.clerk.get("/counts/5/proposals")
     expect found.int_at("proposals.size") == 1 and found.int_at("proposals.0.movement_id") == 3
-    expect approve(store.supervisor, 5, 3, "box", 500).status() == 201
+    expect store.correct(5, 3, "box", 500).status() == 201
     expect store.gaps() == ["0", "0"] and store.stock() == `{"pieces":200,"value":12.00}`
   })
 }
@@ -80,25 +76,25 @@ test "closed books refuse whatever would change them, and take what comes after 
     _ = store.count("2026-02-28", 990)
     _ = store.count("2026-03-31", 900)
     _ = store.issue("2026-03-31", 100, "piece")
-    expect effect_of(write_off(store.supervisor, 3, request_for(-100)), [])
+    expect effect_of(store.write_off(3, -100), [])
       == "110 to 10, 2 to 1, 900 to 800, 45.00 to 40.00, -5.00"
     expect columns(store.clerk.get("/items/1/movements"), ["kind"])
       == ["receipt", "write_off", "issue"]
 
     for refused in [
       store.issue("2026-03-30", 1, "piece"),
-      write_off(store.supervisor, 2, request_for(-10)),
-      store.supervisor.post("/counts/3/void", ""),
-      resize(store.supervisor, "box", 50, "2026-01-01"),
+      store.write_off(2, -10),
+      store.void(3),
+      store.resize("box", 50, "2026-01-01"),
     ] {
       expect conflict_of(refused) == "books_closed"
     }
 
     expect store.receive("2026-03-31", 2, "box", 12).status() == 201
-    expect resize(store.supervisor, "box", 50, "2026-03-31").int_at("rebooked") == 1
+    expect store.resize("box", 50, "2026-03-31").int_at("rebooked") == 1
     expect store.stock() == `{"pieces":900,"value":52.00}`
     expect store.clerk.get("/counts/2/proposals").int_at("proposals.size") == 0
-    expect store.supervisor.post("/counts/2/void", "").status() == 204
+    expect store.void(2).status() == 204
 
     // A late count sees the write-off only if it comes after that write-off's count.
     expect store.count("2026-03-30", 1000).int_at("gap") == 0
@@ -107,18 +103,18 @@ test "closed books refuse whatever would change them, and take what comes after 
 }
 
 test "a write-off closes only its own item, and is listed there and for the store" {
-  with_three_items(sue => {
-    expect write_off(sue, 6, request_for(800, 8)).int_at("item_id") == 2
-    expect columns(sue.get("/discrepancies"), ["item_id", "gap"]) == ["1 900", "3 700"]
-    issue = movement("issue", "2027-01-20", 1, "piece").finish()
-    expect [1, 2, 3].map(id => conflict_of(sue.post("/items/{id}/movements", issue)))
+  with_three_items(store => {
+    expect store.write_off(6, 800, value: 8).int_at("item_id") == 2
+    expect columns(store.clerk.get("/discrepancies"), ["item_id", "gap"]) == ["1 900", "3 700"]
+    expect [1, 2, 3].map(id => conflict_of(store.of_item(id).issue("2027-01-20", 1, "piece")))
       == ["201", "books_closed", "201"]
 
-    expect write_off(sue, 2, request_for(901, 9)).status() == 201
-    expect [1, 2, 3].map(id => sue.get("/items/{id}/write-offs").int_at("items.size")) == [1, 1, 0]
-    first = sue.get("/write-offs?limit=1")
+    expect store.write_off(2, 901, value: 9).status() == 201
+    expect [1, 2, 3].map(id => store.clerk.get("/items/{id}/write-offs").int_at("items.size"))
+      == [1, 1, 0]
+    first = store.clerk.get("/write-offs?limit=1")
     expect columns(first, ["id", "item_id"]) == ["1 2"]
-    expect columns(sue.get("/write-offs?after={first.text_at("next")}"), ["id", "item_id"])
+    expect columns(store.clerk.get("/write-offs?after={first.text_at("next")}"), ["id", "item_id"])
       == ["2 1"]
   })
 }
@@ -126,8 +122,8 @@ test "a write-off closes only its own item, and is listed there and for the stor
 test "opening stock is valued like a receipt, but is no evidence and can't be corrected" {
   with_box_of(100, "2026-01-01", store => {
     _ = store.count("2026-01-02", 250)
-    expect write_off(store.supervisor, 1, request_for(250)).status() == 400
-    expect write_off(store.supervisor, 1, request_for(250, 25)).json_at("value") == "25.00"
+    expect store.write_off(1, 250).status() == 400
+    expect store.write_off(1, 250, value: 25).json_at("value") == "25.00"
     expect store.stock() == `{"pieces":250,"value":25.00}`
     expect columns(store.clerk.get("/items/1/movements"), ["id", "place", "quantity", "total_paid"])
       == ["2 1 250 25.00"]
@@ -141,7 +137,7 @@ test "opening stock is valued like a receipt, but is no evidence and can't be co
     found = store.clerk.get("/counts/6/proposals")
     expect found.int_at("proposals.size") == 1 and found.int_at("proposals.0.movement_id") == 5
     expect found.json_at("proposals.0.usual") == `{"pieces":1000,"price_per_piece":0.050000}`
-    expect conflict_of(approve(store.supervisor, 6, 2, "box", 25_000)) == "not_correctable"
+    expect conflict_of(store.correct(6, 2, "box", 25_000)) == "not_correctable"
   })
 }
 
@@ -149,9 +145,9 @@ test "a write-off is checked up to its limits, and only a supervisor's route boo
   with_store(store => {
     billion = 1_000_000_000
     _ = store.count("2027-02-01", billion)
-    for body in [request_for(billion + 1, 1), request_for(-billion - 1), request_for(5, -1)] {
-      expect write_off(store.supervisor, 1, body).status() == 400
-    }
+    expect store.write_off(1, billion + 1, value: 1).status() == 400
+    expect store.write_off(1, -billion - 1).status() == 400
+    expect store.write_off(1, 5, value: -1).status() == 400
 
     for (reason, value, status) in [
       (0, "1", 400),
@@ -165,29 +161,28 @@ test "a write-off is checked up to its limits, and only a supervisor's route boo
     }
 
     void = store.count("2027-01-01", 5).int_at("id")
-    _ = store.supervisor.post("/counts/{void}/void", "")
-    expect conflict_of(write_off(store.supervisor, void, request_for(-1))) == "count_is_void"
-    expect write_off(store.supervisor, 99, request_for(-1)).status() == 404
+    _ = store.void(void)
+    expect conflict_of(store.write_off(void, -1)) == "count_is_void"
+    expect store.write_off(99, -1).status() == 404
     expect store.clerk.get("/items/2/write-offs").status() == 404
-    typed = movement("write_off", "2027-02-02", 1, "piece").finish()
-    expect store.supervisor.post("/items/1/movements", typed).status() == 400
+    typed = movement_body("write_off", "2027-02-02", 1, "piece")
+    expect store.sent_by(store.supervisor).book(typed).status() == 400
   })
 }
 
 test "a write-off's reason can't have a NUL, even to be previewed" {
   with_ten_boxes(store => {
     _ = store.count("2026-03-31", 900)
-    body = json.object().put("gap", -100).put("reason", "a\0b").put("preview", each(true, false))
-    expect write_off(store.supervisor, 2, body).status() == 400
+    expect store.write_off(2, -100, reason: "a\0b", preview: each(true, false)).status() == 400
   })
 }
 
 test "a write-off's preview doesn't use up its idempotency key" {
   with_loss(store => {
-    supervisor = store.supervisor.with_header("idempotency-key", "breakage")
-    expect write_off(supervisor, 3, request_for(-60).put("preview", true)).status() == 200
-    saved = write_off(supervisor, 3, request_for(-60))
-    repeat = write_off(supervisor, 3, request_for(-60))
+    keyed = store.with_key("breakage")
+    expect keyed.write_off(3, -60, preview: true).status() == 200
+    saved = keyed.write_off(3, -60)
+    repeat = keyed.write_off(3, -60)
     expect (saved.status(), repeat.status()) == (201, 201) and repeat.body == saved.body
   })
 }
@@ -204,12 +199,13 @@ test "a wrong unit that a later loss hides isn't written off, and is mended by b
 
     expect store.warning(3, 198, 9.90)
       == "Reading entry 2 in the unit box would close that gap exactly."
-    expect proposals_for(3) == []
-    expect conflict_of(approve(store.supervisor, 3, 2, "box", 200)) == "contradicts_counts"
+    expect store.proposals(3) == []
+    expect conflict_of(store.correct(3, 2, "box", 200)) == "contradicts_counts"
 
-    store.book_boxes_in_place_of(2, "2026-02-01", 2, 10)
+    expect store.cancel(2).status() == 201
+    expect store.receive("2026-02-01", 2, "box", 10, in_place_of: 2).status() == 201
     expect store.gaps() == ["0", "-200", "-200"]
-    expect write_off(store.supervisor, 4, request_for(-200)).status() == 201
+    expect store.write_off(4, -200).status() == 201
     expect store.gaps() == ["0", "0", "0"] and store.stock() == `{"pieces":2000,"value":100.00}`
   })
 }
@@ -221,22 +217,21 @@ test "a wrong unit whose correction would overdraw the books isn't written off e
     _ = store.receive("2026-02-01", 10, "box", 50)
     _ = store.count("2026-03-31", 900)
     expect store.warning(4, -198) == "Reading entry 2 in the unit box would close that gap exactly."
-    expect conflict_of(approve(store.supervisor, 4, 2, "box", 200)) == "negative_balance"
-    expect write_off(store.supervisor, 4, request_for(-198).put("anyway", true)).status() == 201
+    expect conflict_of(store.correct(4, 2, "box", 200)) == "negative_balance"
+    expect store.write_off(4, -198, anyway: true).status() == 201
   })
 }
 
 test "a duplicate isn't written off without `anyway`, whatever its reference" {
   with_ten_boxes(store => {
     for reference in ["DN-7", each("DN-7", "DN-8")] {
-      body = movement("receipt", "2026-02-01", 10, "box").put("total_paid", 80)
-      _ = store.clerk.post("/items/1/movements", body.put("reference", reference).finish())
+      _ = store.receive("2026-02-01", 10, "box", 80, reference)
     }
 
     _ = store.count("2026-03-31", 2000)
     expect store.warning(4, -1000)
       == "Cancelling entry 3 as a duplicate would close that gap exactly."
-    expect write_off(store.supervisor, 4, request_for(-1000).put("anyway", true)).status() == 201
+    expect store.write_off(4, -1000, anyway: true).status() == 201
     expect store.stock() == `{"pieces":2000,"value":160.00}`
   })
 }
@@ -247,26 +242,24 @@ test "a receipt of another price or date is no duplicate, and nor is one that le
     _ = store.receive("2026-02-01", 10, "box", 80)
     _ = store.receive("2026-{date}", 10, "box", paid)
     _ = store.count("2026-03-31", pieces)
-    expect write_off(store.supervisor, 4, request_for(pieces - 3000)).status() == 201
+    expect store.write_off(4, pieces - 3000).status() == 201
   })
 }
 
 test "an entry's twin may be closed or come after the count, but can't be cancelled or a write-off" {
   with_ten_boxes(store => {
-    sue = store.supervisor
     _ = store.issue("2026-02-01", 7, "piece")
     _ = store.count("2026-02-01", 988)
-    expect write_off(sue, 3, request_for(-5)).status() == 201
+    expect store.write_off(3, -5).status() == 201
 
     // Entry 5 is the whole of count 6's gap, and is just like the write-off.
     _ = store.issue("2026-02-01", 5, "piece")
     _ = store.count("2026-02-01", 988)
-    shown = request_for(5, 1).put("preview", true).finish()
-    expect sue.post("/counts/6/write-offs", shown).status() == 200
+    expect store.write_off(6, 5, value: 1, preview: true).status() == 200
     twin = store.issue("2026-02-01", 5, "piece").int_at("id")
     expect store.warning(6, 5, 1).starts_with("Cancelling entry 5 ")
-    _ = cancel(sue, twin)
-    expect sue.post("/counts/6/write-offs", shown).status() == 200
+    _ = store.cancel(twin)
+    expect store.write_off(6, 5, value: 1, preview: true).status() == 200
 
     late = store.issue("2026-02-01", 7, "piece").int_at("id")
     count = store.count("2026-02-01", 983).int_at("id")
@@ -278,22 +271,21 @@ test "an entry's twin may be closed or come after the count, but can't be cancel
 
 test "write-offs are undone from the latest back, which lets a hidden mistake be corrected" {
   with_ten_boxes(store => {
-    sue = store.supervisor
     _ = store.receive("2026-02-20", 12, "piece", 60)
     _ = store.count("2026-03-31", 2200)
     _ = store.count("2026-06-30", 2190)
-    expect conflict_of(write_off(sue, 3, request_for(1188, 59.40))) == "explained"
-    first = write_off(sue, 3, request_for(1188, 59.40).put("anyway", true))
+    expect conflict_of(store.write_off(3, 1188, value: 59.40)) == "explained"
+    first = store.write_off(3, 1188, value: 59.40, anyway: true)
     expect effect_of(first, ["anyway"])
       == "true, 2366 to 10, 2 to 1, 1012 to 2200, 110.00 to 169.40, 59.40"
-    expect write_off(sue, 4, request_for(-10)).json_at("value_change") == "-0.50"
-    for refused in [approve(sue, 3, 2, "box", 1200), undo(sue, 1)] {
+    expect store.write_off(4, -10).json_at("value_change") == "-0.50"
+    for refused in [store.correct(3, 2, "box", 1200), store.undo(1)] {
       expect conflict_of(refused) == "books_closed"
     }
 
-    expect undo(sue, 2).json_at("undo_value_change") == "0.50"
+    expect store.undo(2).json_at("undo_value_change") == "0.50"
     expect conflict_of(store.issue("2026-03-30", 1, "piece")) == "books_closed"
-    undone = undo(admin(), 1)
+    undone = store.sent_by(admin()).undo(1)
     expect undone.status() == 200
       and undone.body
         == first.body.trim_suffix("}")
@@ -301,12 +293,12 @@ test "write-offs are undone from the latest back, which lets a hidden mistake be
           + undone.json_at("undone_at")
           + `,"undo_value_change":-59.40}`
     expect store.gaps() == ["1188", "1178"]
-    for id in [1, 2] { expect conflict_of(undo(sue, id)) == "already_undone" }
+    for id in [1, 2] { expect conflict_of(store.undo(id)) == "already_undone" }
 
-    expect approve(sue, 3, 2, "box", 1200).status() == 201
-    expect write_off(sue, 4, request_for(-10)).status() == 201
+    expect store.correct(3, 2, "box", 1200).status() == 201
+    expect store.write_off(4, -10).status() == 201
     expect store.stock() == `{"pieces":2190,"value":109.50}`
-    for id in [1, 2] { expect conflict_of(undo(sue, id)) == "already_undone" }
+    for id in [1, 2] { expect conflict_of(store.undo(id)) == "already_undone" }
     expect columns(store.clerk.get("/items/1/movements"), ["role", "change", "booked_by"]) == [
       "original 1000 2",
       "original 12 2",
@@ -327,14 +319,14 @@ test "write-offs are undone from the latest back, which lets a hidden mistake be
 test "two counts of one date are written off apart, and of eight who undo one, one does" {
   with_ten_boxes(store => {
     for pieces in [900, 950] { _ = store.count("2026-03-31", pieces) }
-    expect write_off(store.supervisor, 2, request_for(-100)).status() == 201
+    expect store.write_off(2, -100).status() == 201
     expect store.gaps() == ["0", "50"]
-    expect write_off(store.supervisor, 3, request_for(50, 0)).status() == 201
+    expect store.write_off(3, 50, value: 0).status() == 201
     expect store.gaps() == ["0", "0"] and store.stock() == `{"pieces":950,"value":45.00}`
 
-    expect undo(store.clerk, 2).status() == 403 and undo(store.supervisor, 3).status() == 404
+    expect store.sent_by(store.clerk).undo(2).status() == 403 and store.undo(3).status() == 404
     supervisors = List.filled_by(8, at => add_account("sam-{at}", :supervisor))
-    outcomes = tasks.map_index(8, at => conflict_of(undo(supervisors[at], 2)))
+    outcomes = tasks.map_index(8, at => conflict_of(store.sent_by(supervisors[at]).undo(2)))
     expect outcomes.count(outcome => outcome == "200") == 1
     expect outcomes.count(outcome => outcome == "already_undone") == 7
     expect store.gaps() == ["0", "50"]
@@ -344,12 +336,12 @@ test "two counts of one date are written off apart, and of eight who undo one, o
 test "an undo may overdraw the books, and leaves its count free to be made void" {
   with_store(store => {
     _ = store.count("2027-01-02", 250)
-    _ = write_off(store.supervisor, 1, request_for(250, 25))
+    _ = store.write_off(1, 250, value: 25)
     _ = store.issue("2027-01-03", 200, "piece")
-    expect undo(store.supervisor, 1).json_at("undo_value_change") == "-5.00"
+    expect store.undo(1).json_at("undo_value_change") == "-5.00"
     expect store.stock() == `{"pieces":-200,"value":0.00}`
     expect store.issue("2027-01-01", 1, "piece").status() == 201
-    expect store.supervisor.post("/counts/1/void", "").status() == 204
+    expect store.void(1).status() == 204
     expect store.clerk.get("/write-offs").int_at("items.size") == 1
   })
 }
@@ -360,9 +352,9 @@ test "an undo may overdraw the books, and leaves its count free to be made void"
 fn Store.disturb(self, choice: Int) -> Reply {
   match choice {
     0 => @issue("2026-02-01", 5, "piece")
-    1 => approve(admin(), 2, 1, "piece", 10)
-    2 => resize(admin(), "box", 50, "2026-01-01")
-    else => admin().post("/counts/2/void", "")
+    1 => @sent_by(admin()).correct(2, 1, "piece", 10)
+    2 => @sent_by(admin()).resize("box", 50, "2026-01-01")
+    else => @sent_by(admin()).void(2)
   }
 }
 
@@ -371,7 +363,7 @@ test "of a write-off and a change to the books before its count, only one is sav
     _ = store.count("2026-03-31", 20)
     (choice, first) = (each(0..4), each(0, 1))
     replies = tasks.map_index(2, task => {
-      if task == first { return write_off(store.supervisor, 2, request_for(-980)) }
+      if task == first { return store.write_off(2, -980) }
       store.disturb(choice)
     })
 
@@ -389,14 +381,10 @@ test "of a write-off and a change to the books before its count, only one is sav
 test "of an undo and a later count's write-off, only one is saved" {
   with_loss(store => {
     _ = store.count("2026-06-30", 600)
-    _ = write_off(store.supervisor, 3, request_for(-60))
+    _ = store.write_off(3, -60)
     first = each(0, 1)
     replies = tasks.map_index(2, task => {
-      if task == first {
-        undo(store.supervisor, 1)
-      } else {
-        write_off(admin(), 4, request_for(-40))
-      }
+      if task == first { store.undo(1) } else { store.sent_by(admin()).write_off(4, -40) }
     })
 
     outcome = [conflict_of(replies[first]), conflict_of(replies[1 - first])] + store.gaps()
@@ -415,10 +403,10 @@ fn records_undos_and_entries() -> Text {
 test "whatever fails, a retried write-off is saved whole and once" {
   set_time_limit(5m)
   with_loss(store => {
-    supervisor = store.supervisor.with_header("idempotency-key", "breakage")
-    _ = simulate(() => write_off(supervisor, 3, request_for(-60)))
+    keyed = store.with_key("breakage")
+    _ = simulate(() => keyed.write_off(3, -60))
     expect records_undos_and_entries() is "0 0 2" | "1 0 3"
-    expect write_off(supervisor, 3, request_for(-60)).json_at("value_change") == "-3.00"
+    expect keyed.write_off(3, -60).json_at("value_change") == "-3.00"
     expect records_undos_and_entries() == "1 0 3"
   })
 }
@@ -426,11 +414,11 @@ test "whatever fails, a retried write-off is saved whole and once" {
 test "whatever fails, a retried undo is saved whole and once" {
   set_time_limit(5m)
   with_loss(store => {
-    _ = write_off(store.supervisor, 3, request_for(-60))
-    supervisor = store.supervisor.with_header("idempotency-key", "found-them")
-    _ = simulate(() => undo(supervisor, 1))
+    _ = store.write_off(3, -60)
+    keyed = store.with_key("found-them")
+    _ = simulate(() => keyed.undo(1))
     expect records_undos_and_entries() is "1 0 3" | "1 1 4"
-    expect undo(supervisor, 1).json_at("undo_value_change") == "3.00"
+    expect keyed.undo(1).json_at("undo_value_change") == "3.00"
     expect records_undos_and_entries() == "1 1 4"
   })
 }
