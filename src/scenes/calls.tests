@@ -1,6 +1,7 @@
 // The people who call the server in a scene, and a helper for each request that they send.
 import json
 import sql
+import tasks
 import server/db
 import server/scenarios { Reply, TestClient, as_user, fill_in_path, served_routes }
 import server/test_db
@@ -138,6 +139,21 @@ pub fn Store.warning(self, count_id: Int, gap: Int, value: Money? = none) -> Tex
   sent = @write_off(count_id, gap, value)
   expect conflict_of(sent) == "explained" and shown.body == sent.body
   sent.text_at("error")
+}
+
+// Eight new accounts send a request at once. Returns the one reply that isn't that refusal, with
+// its sender's position among the eight.
+pub fn Store.race_of_eight(
+  self,
+  role: Role,
+  refusal: Str,
+  send: concurrent fn(Store) -> Reply,
+) -> (Reply, Size) {
+  racers = List.filled_by(8, at => @sent_by(add_account("racer-{at}", role)))
+  replies = tasks.map_index(8, at => send(racers[at]))
+  expect replies.count(reply => conflict_of(reply) == refusal) == 7
+  winner = replies.find_where(reply => conflict_of(reply) != refusal) else panic("one is left")
+  (replies[winner], winner)
 }
 
 // ## Reads

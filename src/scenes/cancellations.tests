@@ -5,7 +5,7 @@ import tasks
 import server/scenarios { Reply }
 import server/test_db
 import /src/main { server_keys }
-import ./calls { Store, add_account, admin }
+import ./calls { Store, admin }
 import ./replies { columns, conflict_of, effect_of }
 import ./setups { with_box_of, with_ten_boxes, with_three_items }
 import ./shelves { Delivery, keep_shelf, with_twin_items }
@@ -42,11 +42,9 @@ test "a preview shows what a cancellation would do, and of eight who then send i
     expect store.sent_by(store.clerk).cancel(3, preview: true).status() == 403
     expect store.answers() == without and store.stock() == shown.json_at("before.stock")
 
-    supervisors = List.filled_by(8, at => add_account("sam-{at}", :supervisor))
-    replies = tasks.map_index(8, at => store.sent_by(supervisors[at]).cancel(3))
-    [saved] = replies.filter(reply => reply.status() == 201) else panic("just one is saved")
-    expect replies.count(reply => conflict_of(reply) == "not_cancellable") == 7
-    by = 4 + (replies.find_where(reply => reply.status() == 201) else panic("one is saved"))
+    (saved, winner) = store.race_of_eight(:supervisor, "not_cancellable", racer => racer.cancel(3))
+    by = 4 + winner  // There were three accounts before theirs.
+    expect saved.status() == 201
     expect saved.body
       == `{"id":1,"movement_id":3,"reversal_id":5,`
         + shown.body.trim_prefix(`{"movement_id":3,`).trim_suffix("}")
@@ -73,8 +71,7 @@ test "a wrong price is mended by cancelling the receipt and booking it anew" {
     _ = store.receive("2026-01-05", 10, "box", 500)
     _ = store.issue("2026-02-01", 300, "piece")
     _ = store.count("2026-03-31", 700)
-    expect effect_of(store.cancel(1), [])
-      == "0 to 1000, 0 to 1, 700 to -300, 350.00 to 0.00, -350.00"
+    expect effect_of(store.cancel(1)) == "0 to 1000, 0 to 1, 700 to -300, 350.00 to 0.00, -350.00"
     expect store.receive("2026-01-05", 10, "box", 50).status() == 201
     expect store.gaps() == ["0"] and store.stock() == `{"pieces":700,"value":35.00}`
   })
@@ -85,7 +82,7 @@ test "a cancelled issue is neither proposed nor resized" {
     for _ in 0..2 { _ = store.issue("2026-02-01", 2, "box") }
     _ = store.count("2026-03-31", 800)
     expect store.clerk.get("/counts/4/proposals").int_at("proposals.size") == 2
-    expect effect_of(store.cancel(3), []) == "200 to 0, 1 to 0, 600 to 800, 30.00 to 40.00, 10.00"
+    expect effect_of(store.cancel(3)) == "200 to 0, 1 to 0, 600 to 800, 30.00 to 40.00, 10.00"
     expect store.gaps() == ["0"]
     expect store.clerk.get("/counts/4/proposals").int_at("proposals.size") == 0
 
@@ -112,7 +109,7 @@ test "a replacement can be cancelled, but not its original, a reversal or anothe
     expect store.answers() == without
 
     saved = store.cancel(4)
-    expect effect_of(saved, []) == "0 to 1200, 0 to 1, 1200 to 0, 60.00 to 0.00, -60.00"
+    expect effect_of(saved) == "0 to 1200, 0 to 1, 1200 to 0, 60.00 to 0.00, -60.00"
     expect store.entries() == ["original 12", "reversal -12", "replacement 1200", "reversal -1200"]
     expect conflict_of(store.cancel(saved.int_at("reversal_id"))) == "not_cancellable"
     expect conflict_of(store.correct(2, 4, "piece", 12)) == "not_correctable"
@@ -126,7 +123,7 @@ test "a cancelled entry is no evidence of what's usual" {
     _ = store.receive("2026-01-20", 40, "box", 800)
     _ = store.receive("2026-02-20", 12, "piece", 60)
     _ = store.count("2026-03-31", 2200)
-    expect effect_of(store.cancel(2), []).starts_with("2812 to 1188,")
+    expect effect_of(store.cancel(2)).starts_with("2812 to 1188,")
     found = store.clerk.get("/counts/4/proposals")
     expect found.int_at("proposals.size") == 1 and found.int_at("proposals.0.movement_id") == 3
     expect found.text_at("proposals.0.unit") == "box"
@@ -249,7 +246,7 @@ test "whatever races a cancellation, the entry is reversed at most once, and the
     if cancelled.status() == 201 {
       expect conflict_of(other) == ["not_correctable", "201", "gap_changed"][choice]
       expect store.entries() == ["original 1000", "reversal -1000"]
-      expect effect_of(cancelled, []) == "980 to 20, 1 to 1, 1000 to 0, 50.00 to 0.00, -50.00"
+      expect effect_of(cancelled) == "980 to 20, 1 to 1, 1000 to 0, 50.00 to 0.00, -50.00"
     } else {
       expect conflict_of(cancelled) == if choice == 2 { "books_closed" } else { "not_cancellable" }
       expect other.status() == 201 and store.gaps() == [["10", "-480", "0"][choice]]

@@ -1,10 +1,9 @@
 // Booking a movement in a cancelled entry's place.
 import json
 import keys
-import tasks
 import server/scenarios { Reply }
 import /src/main { server_keys }
-import ./calls { Store, add_account, movement_body }
+import ./calls { Store, movement_body }
 import ./replies { columns, conflict_of }
 import ./setups { with_box_of }
 import ./shelves { Few, with_twin_items }
@@ -61,15 +60,11 @@ test "only a cancelled entry of that item and date gives up its place, and to on
       expect conflict_of(store.receive(date, 10, "box", 55, in_place_of: id)) == "not_replaceable"
     }
 
-    clerks = List.filled_by(8, at => add_account("cy-{at}", :clerk))
-    outcomes = tasks.map_index(
-      8,
-      at => conflict_of(
-        store.sent_by(clerks[at]).receive("2026-03-31", 10, "box", 55, in_place_of: 7)
-      ),
-    )
-    expect outcomes.count(outcome => outcome == "201") == 1
-    expect outcomes.count(outcome => outcome == "not_replaceable") == 7
+    (booked, _) = store.race_of_eight(:clerk, "not_replaceable", racer => {
+      racer.receive("2026-03-31", 10, "box", 55, in_place_of: 7)
+    })
+
+    expect booked.status() == 201
     expect store.gaps() == ["0"] and store.stock() == `{"pieces":1000,"value":80.00}`
   })
 }

@@ -12,8 +12,9 @@ pub fn conflict_of(reply: Reply) -> Text {
   if reply.status() == 409 { reply.text_at("code") } else { "{reply.status()}" }
 }
 
-// Returns what a resize, a write-off or a cancellation reports, in the order of its fields.
-pub fn effect_of(reply: Reply, own_fields: [Str] = ["pieces_before", "rebooked"]) -> Text {
+// Returns what a resize, a write-off or a cancellation reports: any fields of its own that are
+// named, each figure before and after, and the change in value.
+pub fn effect_of(reply: Reply, own_fields: [Str] = []) -> Text {
   figures = ["total_gap", "disagreeing_counts", "stock.pieces", "stock.value"].map(field => {
     "{reply.json_at("before.{field}")} to {reply.json_at("after.{field}")}"
   })

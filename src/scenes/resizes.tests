@@ -12,6 +12,8 @@ import ./shelves { Delivery, Few, keep_shelf, with_twin_items }
 with scenarios
 with Keys, keys.KeyChecks = server_keys()
 
+const own_fields: [Str] = ["pieces_before", "rebooked"]
+
 test "a box of 100 that was entered as 10 can be mended after it's been used" {
   with_mistyped_box(store => {
     expect store.resize("box", 100, "2026-01-01").status() == 201
@@ -40,14 +42,11 @@ test "a preview shows what a resize would do, and of eight who then send it, one
     expect store.sent_by(store.clerk).resize("box", 100, "2026-01-01").status() == 403
     expect store.answers() == without and store.clerk.get("/items/1/stock").int_at("pieces") == 20
 
-    supervisors = List.filled_by(8, at => add_account("sam-{at}", :supervisor))
-    replies =
-      tasks.map_index(8, at => store.sent_by(supervisors[at]).resize("box", 100, "2026-01-01"))
-    [saved] = replies.filter(reply => reply.status() == 201) else panic("just one is saved")
-    expect saved.body.contains(shown.body[1..shown.body.size - 1])
-    expect replies.count(
-      reply => reply.status() == 409 and reply.text_at("code") == "size_unchanged"
-    ) == 7
+    (saved, _) = store.race_of_eight(:supervisor, "size_unchanged", racer => {
+      racer.resize("box", 100, "2026-01-01")
+    })
+
+    expect saved.status() == 201 and saved.body.contains(shown.body[1..shown.body.size - 1])
     expect store.entries().size == 6
     expect store.clerk.get("/items/1/resizes").json_at("items") == "[{saved.body}]"
     expect columns(store.clerk.get("/items/1/pack-sizes"), ["pieces"]) == ["100"]
@@ -78,7 +77,8 @@ test "a resize from a new date rebooks the entries until the next size, and no o
     _ = store.receive("2026-06-01", 4, "box", 20)
 
     saved = store.resize("box", 50, "2026-03-01")
-    expect effect_of(saved) == "100, 1, 500 to 0, 1 to 0, 900 to 400, 68.00 to 56.00, -12.00"
+    expect effect_of(saved, own_fields)
+      == "100, 1, 500 to 0, 1 to 0, 900 to 400, 68.00 to 56.00, -12.00"
     expect store.clerk.get("/items/1/resizes").json_at("items") == "[{saved.body}]"
     expect columns(store.clerk.get("/items/1/resizes"), [
       "id", "unit", "pieces", "valid_from", "approved_by",
@@ -117,7 +117,7 @@ test "a resize needs no count, but can't contradict one" {
     }
 
     _ = store.void(count)
-    expect effect_of(store.resize("box", 50, "2026-01-01"))
+    expect effect_of(store.resize("box", 50, "2026-01-01"), own_fields)
       == "100, 1, 0 to 0, 0 to 0, 1000 to 500, 50.00 to 50.00, 0.00"
   })
 }
@@ -130,7 +130,7 @@ test "a resize rebooks a correction's replacement, and leaves a reversed entry a
     expect store.correct(3, 1, "box", 1200).status() == 201
     expect store.correct(3, 2, "piece", 5).status() == 201
 
-    expect effect_of(store.resize("box", 120, "2026-01-01"))
+    expect effect_of(store.resize("box", 120, "2026-01-01"), own_fields)
       == "100, 1, 240 to 0, 1 to 0, 1205 to 1445, 60.25 to 60.25, 0.00"
     expect columns(store.clerk.get("/items/1/movements"), ["role", "quantity", "pack_size"]) == [
       "original 12 1",
@@ -192,7 +192,8 @@ test "a resize is checked as a new pack size is, and its record outlasts its siz
 test "a resize changes only its own item, and is only listed there" {
   with_three_items(store => {
     saved = store.resize("box", 250, "2027-01-10")
-    expect effect_of(saved) == "200, 1, 800 to 750, 1 to 1, 200 to 250, 2.00 to 2.00, 0.00"
+    expect effect_of(saved, own_fields)
+      == "200, 1, 800 to 750, 1 to 1, 200 to 250, 2.00 to 2.00, 0.00"
     expect columns(store.clerk.get("/discrepancies"), ["item_id", "gap"])
       == ["1 900", "2 750", "3 700"]
     expect [1, 2, 3].map(id => store.clerk.get("/items/{id}/resizes").int_at("items.size"))

@@ -4,7 +4,7 @@ import tasks
 import server/scenarios { Reply }
 import server/test_db
 import /src/main { server_keys }
-import ./calls { Store, add_account, admin, movement_body }
+import ./calls { Store, admin, movement_body }
 import ./replies { columns, conflict_of, effect_of }
 import ./setups { with_box_of, with_loss, with_store, with_ten_boxes, with_three_items }
 
@@ -35,11 +35,8 @@ test "a preview shows what a write-off would do, and of eight who then send it, 
 
     expect store.answers() == without and store.stock() == shown.json_at("before.stock")
 
-    supervisors = List.filled_by(8, at => add_account("sam-{at}", :supervisor))
-    replies = tasks.map_index(8, at => store.sent_by(supervisors[at]).write_off(3, -60))
-    [saved] = replies.filter(reply => reply.status() == 201) else panic("just one is saved")
-    expect saved.body.contains(shown.body[1..shown.body.size - 1])
-    expect replies.count(reply => conflict_of(reply) == "books_closed") == 7
+    (saved, _) = store.race_of_eight(:supervisor, "books_closed", racer => racer.write_off(3, -60))
+    expect saved.status() == 201 and saved.body.contains(shown.body[1..shown.body.size - 1])
     expect columns(store.clerk.get("/items/1/movements"), ["kind", "change", "unit", "booked_by"])
       == [
         "receipt 1000 box 2",
@@ -62,7 +59,7 @@ test "writing off a loss shows the mistake that it hid" {
     expect store.gaps() == ["-400", "95"]
     expect store.clerk.get("/counts/5/proposals").int_at("proposals.size") == 0
 
-    expect effect_of(store.write_off(2, -400), [])
+    expect effect_of(store.write_off(2, -400))
       == "495 to 495, 2 to 1, 105 to -295, 35.00 to 0.00, -35.00"
     found = store.clerk.get("/counts/5/proposals")
     expect found.int_at("proposals.size") == 1 and found.int_at("proposals.0.movement_id") == 3
@@ -76,7 +73,7 @@ test "closed books refuse whatever would change them, and take what comes after 
     _ = store.count("2026-02-28", 990)
     _ = store.count("2026-03-31", 900)
     _ = store.issue("2026-03-31", 100, "piece")
-    expect effect_of(store.write_off(3, -100), [])
+    expect effect_of(store.write_off(3, -100))
       == "110 to 10, 2 to 1, 900 to 800, 45.00 to 40.00, -5.00"
     expect columns(store.clerk.get("/items/1/movements"), ["kind"])
       == ["receipt", "write_off", "issue"]
@@ -325,10 +322,8 @@ test "two counts of one date are written off apart, and of eight who undo one, o
     expect store.gaps() == ["0", "0"] and store.stock() == `{"pieces":950,"value":45.00}`
 
     expect store.sent_by(store.clerk).undo(2).status() == 403 and store.undo(3).status() == 404
-    supervisors = List.filled_by(8, at => add_account("sam-{at}", :supervisor))
-    outcomes = tasks.map_index(8, at => conflict_of(store.sent_by(supervisors[at]).undo(2)))
-    expect outcomes.count(outcome => outcome == "200") == 1
-    expect outcomes.count(outcome => outcome == "already_undone") == 7
+    (undone, _) = store.race_of_eight(:supervisor, "already_undone", racer => racer.undo(2))
+    expect undone.status() == 200
     expect store.gaps() == ["0", "50"]
   })
 }
