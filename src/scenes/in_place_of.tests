@@ -103,6 +103,41 @@ test "a correction that was wrongly approved is mended by booking its entry anew
   })
 }
 
+test "a place is handed down through a cancellation, a correction and a resize" {
+  with_box_of(100, "2026-01-01", store => {
+    _ = store.receive("2026-03-31", 12, "piece", 600)
+    _ = store.count("2026-03-31", 1440)
+    expect store.cancel(1).status() == 201
+    anew = store.receive("2026-03-31", 12, "piece", 60, in_place_of: 1).int_at("id")
+    expect store.correct(2, anew, "box", 1200).int_at("gap_after") == 240
+    expect store.resize("box", 120, "2026-01-01").int_at("rebooked") == 1
+    expect store.gaps() == ["0"] and store.stock() == `{"pieces":1440,"value":60.00}`
+
+    listed = store.clerk.get("/items/1/movements")
+    expect columns(listed, ["change"]) == ["12", "-12", "12", "-12", "1200", "-1200", "1440"]
+    expect columns(listed, ["place"]) == List.filled(7, "1")
+    expect listed.int_at("items.2.in_place_of") == 1 and listed.body.count("in_place_of") == 1
+  })
+}
+
+test "two mistakes that block each other's correction are mended by booking one anew" {
+  with_box_of(100, "2026-01-01", store => {
+    _ = store.receive("2026-01-05", 12, "piece", 60)
+    _ = store.issue("2026-02-01", 10, "piece")
+    _ = store.count("2026-03-31", 200)
+    expect store.proposals(3) == []
+    expect conflict_of(store.correct(3, 1, "box", 1200)) == "gap_not_shrunk"
+    expect conflict_of(store.correct(3, 2, "box", 1000)) == "gap_not_shrunk"
+    shown = store.write_off(3, 198, value: 9.90, preview: true)
+    expect shown.json_at("after.stock.value") == "19.90"
+
+    expect store.cancel(1).status() == 201
+    expect store.receive("2026-01-05", 12, "box", 60, in_place_of: 1).status() == 201
+    expect store.correct(3, 2, "box", 1000).status() == 201
+    expect store.gaps() == ["0"] and store.stock() == `{"pieces":200,"value":10.00}`
+  })
+}
+
 // There are just two dates, so that most entries share theirs with others and with counts.
 data Line { is_next_day: Bool, what: Booking }
 data Typed { quantity: Few, is_in_boxes: Bool, total_paid: Few? }

@@ -1,10 +1,11 @@
 // Items and their codes, and that their books are kept apart.
+import json
 import keys
 import server/scenarios
 import /src/main { server_keys, with_server }
 import ./calls { add_account }
 import ./replies { columns }
-import ./setups { with_mistake, with_three_items }
+import ./setups { with_mistake, with_store, with_three_items }
 
 with scenarios
 with Keys, keys.KeyChecks = server_keys()
@@ -19,6 +20,18 @@ test "a supervisor adds items, each with a code of its own" {
     expect supervisor.post("/items", `{"code":"M8","name":"M8 screw"}`).status() == 201
     expect clerk.get("/items").int_at("items.size") == 2
     expect clerk.get("/items?code=M8").text_at("items.0.name") == "M8 screw"
+  })
+}
+
+test "codes are taken as typed, and an empty one lists every item" {
+  with_store(store => {
+    for code in ["M7", "m7", "M7 "] {
+      body = json.object().put("code", code).put("name", "screw").finish()
+      expect store.supervisor.post("/items", body).status() == 201
+    }
+
+    expect columns(store.clerk.get("/items?code=M7"), ["id", "code"]) == ["2 M7"]
+    expect store.clerk.get("/items?code=").body == store.clerk.get("/items").body
   })
 }
 

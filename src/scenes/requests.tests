@@ -35,6 +35,17 @@ test "a preview that's asked for in the address is refused, and so is a filter t
   })
 }
 
+test "a stray name's 400 comes after a stranger's 401 and a low role's 403" {
+  with_ten_boxes(store => {
+    (path, body) = ("/items/1/cancellations?preview=true", `{"movement_id":1,"reason":"Lost"}`)
+    expect anonymous().post(path, body).status() == 401
+    expect store.clerk.post(path, body).status() == 403
+    refused = store.supervisor.post(path, body)
+    expect refused.status() == 400
+    expect refused.text_at("code") == "unknown_name" and refused.text_at("field") == "preview"
+  })
+}
+
 test "an undo, a void, a size's removal and a new token have no preview, and refuse to give one" {
   with_ten_boxes(store => {
     (sue, asked) = (store.supervisor, `{"preview": true}`)

@@ -6,7 +6,9 @@ import server/test_db
 import /src/main { server_keys }
 import ./calls { Store, admin, movement_body }
 import ./replies { columns, conflict_of, effect_of }
-import ./setups { with_box_of, with_loss, with_store, with_ten_boxes, with_three_items }
+import ./setups {
+  with_box_of, with_loss, with_mistyped_box, with_store, with_ten_boxes, with_three_items,
+}
 
 with scenarios
 with Keys, keys.KeyChecks = server_keys()
@@ -96,6 +98,25 @@ test "closed books refuse whatever would change them, and take what comes after 
     // A late count sees the write-off only if it comes after that write-off's count.
     expect store.count("2026-03-30", 1000).int_at("gap") == 0
     expect store.count("2026-03-31", 900).int_at("gap") == 0
+  })
+}
+
+test "writing off tomorrow's count closes today, but a movement's other faults come first" {
+  with_box_of(100, "2026-01-01", store => {
+    (today, tomorrow) = ("2027-03-01", "2027-03-02")
+    _ = store.receive("2026-01-05", 1, "box", 5)
+    count = store.count(tomorrow, 90).int_at("id")
+    expect store.write_off(count, -10).status() == 201
+    expect conflict_of(store.issue(today, 1, "piece")) == "books_closed"
+    expect store.issue(tomorrow, 1, "piece").status() == 201
+    expect store.stock() == `{"pieces":89,"value":4.45}`
+
+    closed = "2026-02-01"
+    expect conflict_of(store.issue(closed, 1, "bag", in_place_of: count)) == "no_pack_size"
+    huge = store.issue(closed, 10_000_001, "box", in_place_of: count)
+    expect huge.status() == 400 and huge.text_at("code") == "too_many_pieces"
+    expect conflict_of(store.issue(closed, 1, "box", in_place_of: count)) == "not_replaceable"
+    expect conflict_of(store.issue(closed, 1, "bag")) == "no_pack_size"
   })
 }
 
@@ -261,6 +282,19 @@ test "an entry's twin may be closed or come after the count, but can't be cancel
     late = store.issue("2026-02-01", 7, "piece").int_at("id")
     count = store.count("2026-02-01", 983).int_at("id")
     expect store.warning(count, 7, 1).starts_with("Cancelling entry {late} ")
+  })
+}
+
+test "a wrong pack size gets no warning, and is resized once its write-off is undone" {
+  with_mistyped_box(store => {
+    expect store.write_off(3, 180, value: 9, preview: true).status() == 200
+    expect store.write_off(3, 180, value: 9, anyway: true).json_at("anyway") == "true"
+    expect store.stock() == `{"pieces":200,"value":19.00}`
+    expect conflict_of(store.resize("box", 100, "2026-01-01")) == "books_closed"
+
+    expect store.undo(1).json_at("undo_value_change") == "-9.00"
+    expect store.resize("box", 100, "2026-01-01").status() == 201
+    expect store.stock() == `{"pieces":200,"value":10.00}`
   })
 }
 
