@@ -261,7 +261,7 @@ test/model_write_offs.py and test/model_cancellations.py add those to it. slow/l
 run by hand, tries the largest item, whose search takes a few seconds. test/largest_resize.py rebooks
 5,000 entries, test/largest_write_off.py writes off a gap behind 100,000, test/largest_duplicate.py
 finds a duplicate among them, and test/largest_cancellation.py cancels one, each in under ten seconds.
-test/largest_rebooking.py books the 100,000th in another's place. test/rows_read.py limits how many
+test/largest_in_place_of.py books the 100,000th in another's place. test/rows_read.py limits how many
 times over a request reads the books.
 
 ## The code

@@ -4,7 +4,7 @@
 It takes over a minute, so the gate leaves it out. To run it:
     cp slow/largest.py test/ && stet test --scripts --only largest.py; rm test/largest.py
 """
-import time
+import functools
 
 from harness import server, sql
 
@@ -21,21 +21,17 @@ select 2, date '1990-01-01' + n, 1000000000 + n * 1000, 1 from generate_series(1
 analyze movement, stock_count
 """
 
+
+def pack(size):
+    return {"unit": f"box-{size}", "pieces": size, "valid_from": "1990-01-01"}
+
+
 with server() as client:
-
-    def expect(status, path, body=None):
-        start = time.monotonic()
-        got, reply = client.call(path, body)
-        print(f"{time.monotonic() - start:6.2f} s  {got} {path}")
-        assert got == status, reply
-        return reply
-
-    def pack(size):
-        return {"unit": f"box-{size}", "pieces": size, "valid_from": "1990-01-01"}
+    expect = functools.partial(client.timed, seconds=60)
 
     # Item 2 is filled. Those on each side of it have quotas of their own.
     for code in ("M4", "M6", "M8"):
-        client.ok("/items", {"code": code, "name": "screw"})
+        client.add_item(code)
     for size in range(2, 51):
         client.ok("/items/2/pack-sizes", pack(size))
     sql(FILL)

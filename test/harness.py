@@ -48,6 +48,28 @@ class Client:
         assert 200 <= status < 300, (path, body, status, reply)
         return reply
 
+    def conflict(self, path, body):
+        """Returns the code of a call that has to get 409."""
+        status, reply = self.call(path, body)
+        assert status == 409, (path, body, status, reply)
+        return reply["code"]
+
+    def timed(self, status, path, body=None, seconds=10):
+        """Returns the reply to a call that has to get that status in time, and prints its time."""
+        start = time.monotonic()
+        got, reply = self.call(path, body)
+        took = time.monotonic() - start
+        print(f"{took:6.2f} s  {got} {path}")
+        assert got == status and took < seconds, (path, got, reply, took)
+        return reply
+
+    def add_item(self, code, *pack_sizes):
+        """Returns the new item's id."""
+        item_id = self.ok("/items", {"code": code, "name": "screw"})["id"]
+        for size in pack_sizes:
+            self.ok(f"/items/{item_id}/pack-sizes", size)
+        return item_id
+
     def rows(self, path, limit):
         """Returns all of a list, which it reads in pages of that size."""
         page = self.ok(f"{path}?limit={limit}")

@@ -14,7 +14,7 @@ def waiting():
 
 
 with server() as admin, ThreadPoolExecutor() as pool:
-    admin.ok("/items", {"code": "M6", "name": "screw"})
+    admin.add_item("M6")
     admin.ok("/accounts", {"name": "carl", "role": "clerk"})
     clerk = Client(admin.port, admin.ok("/accounts/2/token", {})["token"])
 
