@@ -4,9 +4,15 @@ One clerk types twelve boxes as twelve screws, and a store's figures stay wrong 
 HTTP service keeps receipts, issues, counts and pack sizes in Postgres. When a count disagrees with
 the books, it reads each earlier movement in its other possible units, and ranks the single
 corrections that would explain the counts. A supervisor approves one, and sees what it does to the
-value of the stock. If it was the pack size that was wrong, a resize mends all of its entries at once.
-If the gap is real, a write-off books it and closes the books behind that count. An entry that
-should never have been booked can be cancelled, and the right one booked in its place.
+value of the stock.
+
+A *gap* is the pieces counted, less those on the books at the time. Which remedy fits depends on
+what went wrong:
+- If one entry is in the wrong unit, approve a **correction**. It's the only remedy that's proposed.
+- If a pack size was wrong, a **resize** mends all of its entries at once.
+- If an entry should never have been booked, as with a duplicate, make a **cancellation**. If its
+  price or quantity is wrong, or its correction is refused, cancel it and then **book it anew**.
+- If stock really was lost or found, a **write-off** books the gap and closes the books behind it.
 
 ## Running it
 Build it with `stet build`. It needs an empty database on Postgres 14 or later, in `DATABASE_URL`.
@@ -147,12 +153,12 @@ Each cancelled entry can be named once. A second use, or any other id, gets 409 
 place in closed books gets `books_closed`.
 
 That mends a wrong price or quantity. It also mends **a true mistake whose correction is refused,**
-as with `contradicts_counts` or `negative_balance`. Had the correction of entry 2 in the example at the
-top been refused, a supervisor would cancel that entry, and anyone would book the right one:
+as with `contradicts_counts` or `negative_balance`. Going on from the example at the top, suppose
+that the first receipt really cost 55.00:
 
 ```sh
-api /items/1/cancellations '{"movement_id":2,"reason":"These were boxes"}'
-api /items/1/movements '{"kind":"receipt","date":"2026-02-20","quantity":12,"unit":"box","total_paid":60,"in_place_of":2}'
+api /items/1/cancellations '{"movement_id":1,"reason":"The invoice says 55.00"}'
+api /items/1/movements '{"kind":"receipt","date":"2026-01-05","quantity":10,"unit":"box","total_paid":55,"in_place_of":1}'
 ```
 
 To mend **a correction that was wrongly approved,** cancel its replacement, whose id is the
@@ -167,8 +173,7 @@ api /items/1/movements '{"kind":"receipt","date":"2026-02-20","quantity":12,"uni
 If a write-off has closed the entry, undo that first.
 
 ## The score
-A gap is the pieces counted, less those on the books at the time. A proposal's `score` is at most
-100, and `score_from` has its parts:
+A proposal's `score` is at most 100, and `score_from` has its parts:
 
 | Part | Points | For |
 |-|-|-|
@@ -178,6 +183,17 @@ A gap is the pieces counted, less those on the books at the time. A proposal's `
 | `quantity` | -15 to 15 | The same for the number of pieces |
 
 "Usual" is the median of the ten movements of that kind before it and the ten after.
+
+## Known limits
+- Two mistakes can block each other's correction. If a receipt and an issue were both boxes typed as
+  pieces, correcting either alone may widen the gap. Cancel one and book it anew, and then correct
+  the other.
+- A wrong size with over 5,000 entries has to be resized in parts, from the latest date back, and may
+  not be mendable that way. Each part is judged alone and takes one of the item's 50 sizes, and one
+  date's entries can't be split.
+- Codes are taken as typed, so `M7`, `m7` and `M7` with a space after it are three items. An empty
+  `?code=` lists every item.
+- An older build starts on a newer database, and may answer wrongly.
 
 ## What's proved, and what isn't
 **Proved of the rules, for any books that they're given:**
@@ -265,6 +281,8 @@ test/largest_in_place_of.py books the 100,000th in another's place. test/rows_re
 times over a request reads the books.
 
 ## The code
-units, ledger, proposal, search, ranking, resize, write_off, mistake and cancellation in src/ are pure
-functions, and hold the rules. database has the tables, access says who may write to them, requests
-refuses what a route doesn't take, and the other modules are routes.
+The rules are pure functions, in the modules units, ledger, proposal, search, ranking, resize,
+write_off, mistake and cancellation in src/. The tables are in database.stet, and access.stet says
+who may write to them. The top of movements.stet describes an entry and its place in the books. The
+modules requests, inputs, refusals, previews and effects hold what routes share, and the others are
+routes. The tests in src/scenes/ call the server, with a file for each subject.
