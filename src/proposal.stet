@@ -109,5 +109,8 @@ pub fn propose(books: Ledger, count: Count, at: Size, unit: Str) -> Proposal {
   if after.total_gap >= before.total_gap { fail Refusal.contradicts_counts }
   if overdraws(balances_before, balances_after) { fail Refusal.negative_balance }
 
+  // The stock is the last of those balances. Without this step, the proof takes a long search.
+  prove balances_after[corrected.size] >= min(balances_before[corrected.size], 0)
+
   Proposal { count_id: count.id, movement, unit, conversion, gap_before, gap_after, before, after }
 }
