@@ -139,6 +139,12 @@ def check_rows(listed, expected):
         assert {name: row.get(name) for name in fields} == fields, (row, fields)
 
 
+def on_both(copies, path, body):
+    """Sends one request to both copies at once, and returns the replies by their status."""
+    with ThreadPoolExecutor() as pool:
+        return dict(pool.map(lambda copy: copy.call(path, body), copies))
+
+
 def rebooked(events, packs, resized, unit):
     return [
         event for event in events
@@ -170,8 +176,7 @@ def try_resize(copies, item, events, packs, history, rng):
     resized = [pack for pack in packs if (pack[0], pack[2]) != (unit, since)]
     resized.append((unit, pieces, since))
     status, shown = copies[0].call(item + "/resizes", body | {"preview": True})
-    with ThreadPoolExecutor() as pool:
-        replies = dict(pool.map(lambda copy: copy.call(item + "/resizes", body), copies))
+    replies = on_both(copies, item + "/resizes", body)
 
     if code := resize_refusal(events, packs, resized, unit, pieces, since):
         assert (status, shown["code"]) == (409, code), (item, body, shown)
@@ -206,81 +211,92 @@ def try_resize(copies, item, events, packs, history, rng):
     return "rebooked" if wrong else "saved"
 
 
-def check_item(copies, seed, outcomes, between=None):
-    """Approves proposals until none is left, each on both copies at once. Returns how many.
+def check_books(client, item, events, packs, history):
+    assert client.ok(item + "/stock") == summary(events, packs)["stock"], item
+    gaps = [{"id": count, "gap": gap} for count, gap in replay(events, packs)[1].items()]
+    check_rows(client.rows(item + "/counts", 3), gaps)
+    own = [row for row in client.rows("/discrepancies", 9) if item == f"/items/{row['item_id']}"]
+    check_rows(own, [latest for latest in gaps[-1:] if latest["gap"] != 0])
+    history.sort(key=lambda entry: (entry["date"], entry["place"], entry["id"]))
+    check_rows(client.rows(item + "/movements", 7), history)
 
-    Seeds from 40 on also try resizes in between, and add how those ended to `outcomes`. A
-    function that's passed as `between` may change the books in other ways.
+
+def checked_proposals(client, count_id, events, packs):
+    reply = client.ok(f"/counts/{count_id}/proposals")
+    assert (reply["count_id"], reply["gap"]) == (count_id, replay(events, packs)[1][count_id]), reply
+    proposals = reply["proposals"]
+    found = {(proposal["movement_id"], proposal["unit"]) for proposal in proposals}
+    expected = set(allowed(events, packs, count_id))
+    assert found <= expected, (count_id, found, expected)
+    assert len(proposals) == len(found) == min(len(expected), 10), reply
+    return proposals
+
+
+def approve(copies, count_id, chosen, events, packs, history):
+    """Sends a proposal to both copies at once. Updates the model's books, and returns the record."""
+    before = standing(events, packs, count_id)
+    body = {key: chosen[key] for key in ("movement_id", "unit", "pieces")}
+    path = f"/counts/{count_id}/corrections"
+    replies = on_both(copies, path, body)
+    assert set(replies) == {201, 409}, (count_id, replies)
+
+    [wrong] = (event for event in events if event["id"] == chosen["movement_id"])
+    changes = {"unit": chosen["unit"], "id": replies[201]["replacement_id"]}
+    events[:] = reread(events, wrong["id"], **changes)
+    reversal = wrong | {"id": replies[201]["reversal_id"]}
+    history[:] = reread(history, wrong["id"], is_reversed=True) + [
+        entry_for(reversal, packs, "reversal", wrong["id"]),
+        entry_for(wrong | changes, packs, "replacement", wrong["id"]),
+    ]
+    after = standing(events, packs, count_id)
+    change = after["stock"]["value"] - before["stock"]["value"]
+    check_rows([chosen], [{"before": before, "after": after, "value_change": change}])
+    record = {
+        "count_id": count_id,
+        "movement_id": wrong["id"],
+        "gap_before": before["gap"],
+        "gap_after": after["gap"],
+        "value_before": before["stock"]["value"],
+        "value_after": after["stock"]["value"],
+        "value_change": change,
+    }
+    check_rows([replies[201]], [record])
+    return record
+
+
+def check_item(copies, seed, steps=()):
+    """Approves proposals until none is left, and returns how many.
+
+    Before each round, every function in `steps` may change the books in another way.
     """
     client, rng, corrections = copies[0], random.Random(seed), []
-    item_id = client.ok("/items", {"code": str(seed), "name": "screw"})["id"]
-    item = f"/items/{item_id}"
-    for unit, pieces, since in PACKS:
-        client.ok(item + "/pack-sizes", {"unit": unit, "pieces": pieces, "valid_from": since})
-    events = keep_books(client, item, rng)
-    packs = list(PACKS)
+    sizes = [{"unit": unit, "pieces": pieces, "valid_from": since} for unit, pieces, since in PACKS]
+    item = f"/items/{client.add_item(str(seed), *sizes)}"
+    events, packs = keep_books(client, item, rng), list(PACKS)
     history = [entry_for(event, packs) for event in events if "kind" in event]
 
     for count_id in replay(events, packs)[1]:
         while True:
-            if between:
-                between(item, events, packs, history, rng)
-            if seed >= 40:
-                outcomes[try_resize(copies, item, events, packs, history, rng)] += 1
-            before = standing(events, packs, count_id)
-            assert client.ok(item + "/stock") == before["stock"], seed
-            gaps = [{"id": count, "gap": gap} for count, gap in replay(events, packs)[1].items()]
-            check_rows(client.rows(item + "/counts", 3), gaps)
-            own = [row for row in client.rows("/discrepancies", 9) if row["item_id"] == item_id]
-            check_rows(own, [latest for latest in gaps[-1:] if latest["gap"] != 0])
-            history.sort(key=lambda entry: (entry["date"], entry["place"], entry["id"]))
-            check_rows(client.rows(item + "/movements", 7), history)
+            for step in steps:
+                step(copies, item, events, packs, history, rng)
+            check_books(client, item, events, packs, history)
             check_rows(client.rows(item + "/corrections", 2), corrections)
-
-            explanation = client.ok(f"/counts/{count_id}/proposals")
-            assert (explanation["count_id"], explanation["gap"]) == (count_id, before["gap"]), seed
-            proposals = explanation["proposals"]
-            found = {(proposal["movement_id"], proposal["unit"]) for proposal in proposals}
-            expected = set(allowed(events, packs, count_id))
-            assert found <= expected, (seed, found, expected)
-            assert len(proposals) == len(found) == min(len(expected), 10), seed
+            proposals = checked_proposals(client, count_id, events, packs)
             if not proposals:
                 break
-
             chosen = rng.choice(proposals)
-            body = {key: chosen[key] for key in ("movement_id", "unit", "pieces")}
-            path = f"/counts/{count_id}/corrections"
-            with ThreadPoolExecutor() as pool:
-                replies = dict(pool.map(lambda copy: copy.call(path, body), copies))
-            assert set(replies) == {201, 409}, (seed, replies)
-
-            [wrong] = (event for event in events if event["id"] == chosen["movement_id"])
-            changes = {"unit": chosen["unit"], "id": replies[201]["replacement_id"]}
-            events = reread(events, wrong["id"], **changes)
-            reversal = wrong | {"id": replies[201]["reversal_id"]}
-            history = reread(history, wrong["id"], is_reversed=True) + [
-                entry_for(reversal, packs, "reversal", wrong["id"]),
-                entry_for(wrong | changes, packs, "replacement", wrong["id"]),
-            ]
-            after = standing(events, packs, count_id)
-            change = after["stock"]["value"] - before["stock"]["value"]
-            check_rows([chosen], [{"before": before, "after": after, "value_change": change}])
-            corrections.append({
-                "count_id": count_id,
-                "movement_id": wrong["id"],
-                "gap_before": before["gap"],
-                "gap_after": after["gap"],
-                "value_before": before["stock"]["value"],
-                "value_after": after["stock"]["value"],
-                "value_change": change,
-            })
-            check_rows([replies[201]], corrections[-1:])
+            corrections.append(approve(copies, count_id, chosen, events, packs, history))
     return len(corrections)
+
+
+def tallied(step, outcomes):
+    """Returns a step that also counts how it ended."""
+    return lambda *books: outcomes.update([step(*books)])
 
 
 def check_rounding(client):
     """Random books seldom leave half a cent, where rounding the total would give 1.52."""
-    item = f"/items/{client.ok('/items', {'code': 'halves', 'name': 'screw'})['id']}"
+    item = f"/items/{client.add_item('halves')}"
     events = [
         {"kind": "receipt", "quantity": 2, "total_paid": 1.01},
         {"kind": "receipt", "quantity": 1, "total_paid": 1.01},
@@ -296,8 +312,10 @@ def check_rounding(client):
 if __name__ == "__main__":
     with server(0) as first, server(1) as second:
         check_rounding(first)
-        resizes = Counter()
-        total = sum(check_item([first, second], seed, resizes) for seed in range(80))
+        copies, resizes = [first, second], Counter()
+        steps = [tallied(try_resize, resizes)]
+        total = sum(check_item(copies, seed) for seed in range(40))
+        total += sum(check_item(copies, seed, steps) for seed in range(40, 80))
         assert total >= 80, f"only {total} corrections were tried"
         assert len(resizes) == 6 and resizes["rebooked"] >= 20, f"too few were tried: {resizes}"
         print(f"{total} corrections and these resizes agreed: {dict(resizes)}")

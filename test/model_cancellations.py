@@ -3,10 +3,13 @@
 from collections import Counter, defaultdict
 
 from harness import server
-from model import check_item, check_rows, entry_for, is_closed, replay, reread, summary
-from model_write_offs import copies, on_both, try_undo, try_write_off
+from model import (
+    check_item, check_rows, entry_for, is_closed, on_both, replay, reread, summary, tallied,
+    try_resize,
+)
+from model_write_offs import try_undo, try_write_off
 
-records, outcomes, rebookings = defaultdict(list), Counter(), Counter()
+records, outcomes, bookings = defaultdict(list), Counter(), Counter()
 
 
 def refusal(events, entry):
@@ -19,12 +22,12 @@ def refusal(events, entry):
     return None
 
 
-def try_cancellation(item, events, packs, history, rng):
+def try_cancellation(copies, item, events, packs, history, rng):
     """The model forgets a cancelled movement, and so goes on as if it had never been booked."""
     entry = rng.choice(history)
     path, body = item + "/cancellations", {"movement_id": entry["id"], "reason": "Entered twice"}
     status, shown = copies[0].call(path, body | {"preview": True})
-    replies = on_both(path, body)
+    replies = on_both(copies, path, body)
     if refused := refusal(events, entry):
         assert (status, shown["code"]) == (409, refused[1]), (path, body, shown)
         assert replies == {409: shown}, (path, body, replies)
@@ -46,7 +49,7 @@ def try_cancellation(item, events, packs, history, rng):
     return entry["role"]
 
 
-def try_rebooking(item, events, packs, history, rng):
+def try_booking_anew(copies, item, events, packs, history, rng):
     """Mostly names a cancelled entry. The model puts the new one where that one was."""
     cancelled = [record["movement_id"] for record in records[item]]
     choices = [entry for entry in history if entry["id"] in cancelled]
@@ -56,7 +59,7 @@ def try_rebooking(item, events, packs, history, rng):
         "quantity": rng.randint(1, 5),
         "unit": rng.choice(["piece", "box"]),
     } | rng.choice([{"kind": "issue"}, {"kind": "receipt", "total_paid": rng.randint(0, 50)}])
-    replies = on_both(item + "/movements", body | {"in_place_of": entry["id"]})
+    replies = on_both(copies, item + "/movements", body | {"in_place_of": entry["id"]})
 
     is_taken = any(other.get("in_place_of") == entry["id"] for other in history)
     is_free = entry["id"] in cancelled and not is_taken and body["date"] == entry["date"]
@@ -71,21 +74,21 @@ def try_rebooking(item, events, packs, history, rng):
     return entry["role"]
 
 
-def between(item, events, packs, history, rng):
-    rng.choice([try_write_off, try_undo, try_undo])(item, events, packs, history, rng)
-    outcomes[try_cancellation(item, events, packs, history, rng)] += 1
+def between(copies, item, events, packs, history, rng):
+    rng.choice([try_write_off, try_undo, try_undo])(copies, item, events, packs, history, rng)
+    outcomes[try_cancellation(copies, item, events, packs, history, rng)] += 1
     if rng.random() < 0.7:
-        rebookings[try_rebooking(item, events, packs, history, rng)] += 1
+        bookings[try_booking_anew(copies, item, events, packs, history, rng)] += 1
     gaps = replay(events, packs)[1]
     assert all(gaps[event["place"]] == 0 for event in events if event.get("kind") == "write_off")
 
 
 with server(0) as first, server(1) as second:
-    copies += [first, second]
-    resizes = Counter()
-    corrections = sum(check_item(copies, seed, resizes, between) for seed in range(120, 150))
+    copies, resizes = [first, second], Counter()
+    steps = [between, tallied(try_resize, resizes)]
+    corrections = sum(check_item(copies, seed, steps) for seed in range(120, 150))
     for item, saved in records.items():
         assert first.rows(item + "/cancellations", 2) == saved
-    print(f"{corrections} corrections, {dict(resizes)}, {dict(outcomes)} and {dict(rebookings)} agreed")
-    assert len(rebookings) == 4 and rebookings["original"] >= 15
+    print(f"{corrections} corrections, {dict(resizes)}, {dict(outcomes)} and {dict(bookings)} agreed")
+    assert len(bookings) == 4 and bookings["original"] >= 15
     assert len(outcomes) == 5 and outcomes["original"] >= 30 and corrections >= 10

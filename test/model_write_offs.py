@@ -1,25 +1,20 @@
 #!/usr/bin/env python3
 """Runs model.py's checks on books that also get write-offs, undos and late issues."""
 from collections import Counter
-from concurrent.futures import ThreadPoolExecutor
 from fractions import Fraction
 
 from harness import server
 from model import (
-    check_item, check_rows, entry_for, is_closed, order_of, replay, reread, sizes_on, summary,
+    check_item, check_rows, entry_for, is_closed, on_both, order_of, replay, reread, sizes_on,
+    summary, tallied, try_resize,
 )
 
 TYPED = ("kind", "date", "quantity", "unit", "total_paid")
 
-copies, records, outcomes = [], [], Counter()
+records, outcomes = [], Counter()
 
 
-def on_both(path, body):
-    with ThreadPoolExecutor() as pool:
-        return dict(pool.map(lambda copy: copy.call(path, body), copies))
-
-
-def newest_entry_id(item):
+def newest_entry_id(copies, item):
     return max(row["id"] for row in copies[0].rows(item + "/movements", 100))
 
 
@@ -48,14 +43,14 @@ def refusal(events, packs, count, body):
     return None
 
 
-def try_write_off(item, events, packs, history, rng):
+def try_write_off(copies, item, events, packs, history, rng):
     count = rng.choice([event for event in events if "kind" not in event])
     gap = replay(events, packs)[1][count["id"]] or 1
     value = rng.randint(0, 5000) / 100 if gap > 0 else None
     body = {"gap": gap, "reason": "Stocktake", "value": value, "anyway": rng.random() < 0.3}
     path = f"/counts/{count['id']}/write-offs"
     status, shown = copies[0].call(path, body | {"preview": True})
-    replies = on_both(path, body)
+    replies = on_both(copies, path, body)
     if code := refusal(events, packs, count, body):
         assert (status, shown["code"]) == (409, code) and replies == {409: shown}, (path, replies)
         assert code != "explained" or shown["error"] == warning(events, packs, count), shown
@@ -63,7 +58,7 @@ def try_write_off(item, events, packs, history, rng):
 
     before = summary(events, packs)
     events.append({
-        "id": newest_entry_id(item),
+        "id": newest_entry_id(copies, item),
         "kind": "write_off",
         "date": count["date"],
         "place": count["id"],
@@ -87,12 +82,12 @@ def try_write_off(item, events, packs, history, rng):
     return "surplus" if gap > 0 else "shortfall"
 
 
-def try_undo(item, events, packs, history, rng):
+def try_undo(copies, item, events, packs, history, rng):
     own = [record for record in records if item == f"/items/{record['item_id']}"]
     if not own:
         return "nothing_to_undo"
     record = rng.choice(own)
-    replies = on_both(f"/write-offs/{record['id']}/undo", {})
+    replies = on_both(copies, f"/write-offs/{record['id']}/undo", {})
     if "undone_by" in record:
         assert set(replies) == {409} and replies[409]["code"] == "already_undone", replies
         return "already_undone"
@@ -105,7 +100,7 @@ def try_undo(item, events, packs, history, rng):
 
     cents_before = replay(events, packs)[2]
     events.remove(entry)
-    reversal = entry_for(entry | {"id": newest_entry_id(item)}, packs, "reversal", entry["id"])
+    reversal = entry_for(entry | {"id": newest_entry_id(copies, item)}, packs, "reversal", entry["id"])
     history[:] = reread(history, entry["id"], is_reversed=True) + [reversal]
     record["undone_by"], record["undone_at"] = 1, replies[200]["undone_at"]
     record["undo_value_change"] = Fraction(replay(events, packs)[2] - cents_before, 100)
@@ -113,7 +108,7 @@ def try_undo(item, events, packs, history, rng):
     return "undone"
 
 
-def try_late_issue(item, events, packs, history, rng):
+def try_late_issue(copies, item, events, packs, history, rng):
     issue = {"kind": "issue", "date": f"2020-01-0{rng.randint(1, 7)}", "quantity": 1, "unit": "piece"}
     status, reply = copies[0].call(item + "/movements", issue)
     if is_closed(events, issue | {"place": float("inf")}):
@@ -124,18 +119,18 @@ def try_late_issue(item, events, packs, history, rng):
     return "issued"
 
 
-def between(item, events, packs, history, rng):
+def between(copies, item, events, packs, history, rng):
     for step in rng.choices([try_write_off, try_undo, try_late_issue], [6, 3, 1], k=3):
-        outcomes[step(item, events, packs, history, rng)] += 1
+        outcomes[step(copies, item, events, packs, history, rng)] += 1
         gaps = replay(events, packs)[1]
         assert all(gaps[event["place"]] == 0 for event in events if event.get("kind") == "write_off")
 
 
 if __name__ == "__main__":
     with server(0) as first, server(1) as second:
-        copies += [first, second]
-        resizes = Counter()
-        corrections = sum(check_item(copies, seed, resizes, between) for seed in range(80, 120))
+        copies, resizes = [first, second], Counter()
+        steps = [between, tallied(try_resize, resizes)]
+        corrections = sum(check_item(copies, seed, steps) for seed in range(80, 120))
         assert first.rows("/write-offs", 7) == records
         print(f"{corrections} corrections, {dict(resizes)} and {dict(outcomes)} agreed")
         assert len(outcomes) == 11 and corrections >= 10 and resizes["books_closed"] >= 5
